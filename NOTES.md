@@ -1,0 +1,14 @@
+# Notes
+
+## Open questions about the spec
+- **What does a hint tell?** SPEC.md only says that hints are scarce, and are about what a guest needs later. Here a hint truthfully shows everyone three memories in a row, and the party shares one hint for each guest. In simulated games, hints of a single memory barely raised the chance of winning.
+- **What becomes of a guest who leaves during a show?** SPEC.md doesn't say. Here their story stays in the show and is turned face up, so that the others can still win. So a guest who leaves and comes back has shown their story without spending a hint.
+
+## Rules that must always hold
+1. My story advances only in its own order, by at most one memory per slide, and it always advances when the slide is my next memory.
+2. Every deal can be won in the slots that we're given, and there are always too few slots to show our stories separately.
+3. The comparison show contains every story, and no shorter show does.
+4. Until the show ends, nobody else sees a memory of mine that hasn't been shown, unless I hint at it or leave.
+5. Only the guest whose turn it is chooses a slide, and we never wait for a guest who has left.
+6. We never get more slides or hints than the deal allows.
+7. We win exactly when our show contains every story.
