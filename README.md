@@ -1,0 +1,3 @@
+# One Wedding Slideshow
+
+A cooperative game on a TCP server, as SPEC.md describes.

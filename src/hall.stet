@@ -1,0 +1,49 @@
+// The state that all connections share. A change runs on a draft, so if it fails or panics, the
+// state stays as it was and the other connections carry on.
+import shared_state { SharedState, Table, Visitor }
+import tasks
+import ./command { Name }
+import ./party { Outbox, Party }
+
+const party_changed = tasks.Notify.new()
+
+pub shared port Shared = SharedState<Hall>
+
+// A party lasts only while someone is in it, so the limit on connections bounds this table too.
+pub type Hall { parties: Table<Name, Party> = Table() }
+
+fn Hall.visit_tables(edit self, edit visitor: Visitor) { @parties.visit(edit visitor) }
+
+pub fn new() -> SharedState<Hall> { shared_state.new(Hall {}, Hall.visit_tables) }
+
+// A connection's place in a party. However the connection ends, dropping this gives the place up.
+pub unique type Member { party_name: Name, name: Name } cleanup leave(party_name, name)
+
+pub fn join(party_name: Name, name: Name) -> Member {
+  shared_state.change(Shared, (hall, tx) => {
+    hall.parties.get_or_insert(party_name, Party.new()).join(name)
+    tx.wake_all(party_changed.derive_from_text(party_name))
+  })
+
+  Member { party_name, name }
+}
+
+fn leave(party_name: Name, name: Name) {
+  shared_state.change(Shared, (hall, tx) => {
+    edit found = hall.parties.get_to_edit(party_name) else return
+    found.leave(name)
+    if found.is_empty() { hall.parties.remove(party_name) }
+    tx.wake_all(party_changed.derive_from_text(party_name))
+  })
+}
+
+// This is woken whenever the member may have something new to be sent.
+pub fn Member.notify(self) -> tasks.Notify { party_changed.derive_from_text(@party_name) }
+
+pub fn Member.has_output(self) -> Bool {
+  shared_state.read(Shared, hall => hall.parties.at(@party_name).has_output(@name))
+}
+
+pub fn Member.take_outbox(self) -> Outbox {
+  shared_state.change(Shared, (hall, _) => hall.parties.at_to_edit(@party_name).take_outbox(@name))
+}

@@ -1,0 +1,90 @@
+// These tests run the real main on a simulated network and clock.
+import tasks
+import server/scenarios { checkpoint, close, send_sigterm, wait, write_bytes }
+
+fn with_server(scenario: fn()) {
+  scenarios.run(main, settings: ["--listen", "127.0.0.1:8090"], scenario)
+}
+
+// Sends text on the named connection, which stays open, and returns what arrives within a second.
+fn send(connection: Str, text: Str) -> Text {
+  write_bytes(connection, text, 1s).bytes().utf8_lossy()
+}
+
+fn receive(connection: Str) -> Text { send(connection, "") }
+
+// Puts the guests in one party, each on a connection of the same name, and reads all that they're
+// sent.
+fn gather(names: [Str]) {
+  for name in names { _ = send(name, "join smith {name}\n") }
+  for name in names { _ = receive(name) }
+}
+
+test "guests hear who comes and goes, in their own party alone" with scenarios {
+  with_server(() => {
+    expect receive("ann").starts_with("Welcome to One Wedding Slideshow!\n")
+    expect send("ann", "join smith Ann\r\n").starts_with("ann has arrived. Here now: ann.\n")
+    _ = send("cy", "join jones cy\n")
+    _ = send("bob", "join smith bob\n")
+    expect receive("ann").starts_with("bob has arrived. Here now: ann, bob.\n")
+
+    expect write_bytes("bob", "quit\n", 1s).is_closed()
+    expect receive("ann") == "bob has left. Here now: ann.\n"
+    expect receive("cy") == ""
+  })
+}
+
+test "a name is free again once its connection drops" with scenarios {
+  with_server(() => {
+    gather(["ann"])
+    expect send("other", "join smith ANN\n").ends_with("already has that name.\n")
+    close("ann")
+    wait(1s)
+    expect send("other", "join smith ann\n").starts_with("ann has arrived. Here now: ann.\n")
+    expect send("other", "join jones ann\n") == "You're already in a party.\n"
+  })
+}
+
+test "of seven guests who join at once, five get in" with scenarios {
+  with_server(() => {
+    replies = simulate(only: [], () => tasks.map_index(7, i => send("g{i}", "join smith g{i}\n")))
+    expect replies.count(reply => reply.contains("has arrived")) == 5
+    expect replies.count(reply => reply.ends_with("That party is full.\n")) == 2
+  })
+}
+
+test "a typo is forgiven, but an endless line or a browser isn't" with scenarios {
+  with_server(() => {
+    gather(["ann"])
+    expect send("ann", "\n  \n") == ""
+    expect send("ann", "shwo dog\n").starts_with("That isn't a command.")
+
+    reply = write_bytes("ann", "x".repeat(300), 1s)
+    expect reply.bytes() == "That line is too long. Goodbye.\n" and reply.is_closed()
+
+    browser = write_bytes("browser", "POST / HTTP/1.1\r\n\r\njoin smith eve\n", 1s)
+    expect browser.is_closed() and not browser.bytes().contains("eve")
+  })
+}
+
+test "a guest may be quiet for half an hour" with scenarios {
+  with_server(() => {
+    gather(["ann"])
+    wait(29m)
+    expect receive("ann") == ""
+    wait(1m)
+    expect receive("ann") == "You've been quiet for too long. Goodbye.\n"
+  })
+}
+
+test "a shutdown doesn't wait for an idle guest" with scenarios {
+  with_server(() => {
+    gather(["ann"])
+    since = checkpoint()
+    send_sigterm()
+    expect receive("ann") == "The server is shutting down. Goodbye.\n"
+    close("ann")
+    expect since.exit_codes() == [0]
+    expect checkpoint().at - since.at < 1000
+  })
+}

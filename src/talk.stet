@@ -1,0 +1,79 @@
+// Handles one connection: it reads the player's lines, and sends what their party has for them.
+import net
+import tasks
+import server/listener
+import ./command { Command }
+import ./hall { Member }
+import ./party
+
+const max_line_size = 256
+
+pub const options: listener.Options = listener.Options {
+  idle_timeout: 30m,  // People think, and wait for each other.
+  shutdown_timeout: 4s,
+  files_per_connection: 0,
+  memory_per_connection: 3 * party.max_outbox_size,
+  limits: tasks.Limits { cpu: :per_slice(10s), memory: 1 << 20 },
+}
+
+const welcome = "Welcome to One Wedding Slideshow!\nType join PARTY NAME, as in: join smith ann\n"
+
+pub fn handle_connection(edit connection: listener.Connection) {
+  connection.send(welcome)
+  if admit(edit connection) is some(member) { play(edit connection, member) }
+}
+
+// Reads lines until the player has joined a party. Returns none if they quit instead.
+fn admit(edit connection: listener.Connection) -> Member? {
+  loop {
+    connection.mark_idle()  // A shutdown doesn't wait for a connection that is between commands.
+    line = connection.read_line(max_line_size)
+    match understand(edit connection, line) else continue {
+      :join(party_name, name) => {
+        return hall.join(party_name, name) catch refusal {
+          connection.send("{refusal}\n")
+          continue
+        }
+      }
+      :quit => return none
+    }
+  }
+}
+
+fn play(edit connection: listener.Connection, member: Member) {
+  loop {
+    outbox = member.take_outbox()
+    connection.send(outbox.text)
+    if outbox.is_last { return }
+
+    connection.mark_idle()
+    line = connection.read_line_or(max_line_size, member.notify(), () => member.has_output())
+      else continue
+    match understand(edit connection, line) else continue {
+      :join(_, _) => connection.send("You're already in a party.\n")
+      :quit => return
+    }
+  }
+}
+
+// A typo doesn't end the connection, since it would cost the player their private story.
+fn understand(edit connection: listener.Connection, line: [u8]) -> Command? {
+  if line.trim().is_empty() { return none }
+  command.parse(line) catch mistake {
+    connection.send("{mistake}\n")
+    none
+  }
+}
+
+// The listener calls this whenever a connection ends, unless handle_connection returned normally.
+pub fn send_goodbye(socket: net.Conn, reason: listener.EndReason) {
+  goodbye = match reason {
+    :full => "The server is full. Try again later.\n"
+    :draining => "The server is shutting down. Goodbye.\n"
+    :idle => "You've been quiet for too long. Goodbye.\n"
+    :too_long => "That line is too long. Goodbye.\n"
+    :stopped(_) | :closed | :aborted => return
+  }
+
+  _ = Net.write(socket, goodbye)
+}
