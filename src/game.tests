@@ -1,0 +1,51 @@
+import random
+import ./deal { GuestCount, Level }
+
+const names: List<Name> = ["ann", "bob", "cy", "di", "ed"]
+
+// The shortest show is school, seaside, job, dog, baby, and there's one spare slot.
+fn sample() -> Game {
+  stories: List<List<Picture>> = [[:school, :seaside, :job, :dog], [:seaside], [:job, :dog, :baby]]
+  new(names[..3], deal.of(stories, 1) else panic("the sample fits"))
+}
+
+test "one picture serves everyone who needs it next, and nobody who needs it later" {
+  var game = sample()
+  expect game.show(0, :school) == ["ann"]
+  expect game.show(1, :dog) == []
+  expect game.show(2, :seaside) == ["ann", "bob"]
+  expect game.view(2).rows.map(row => row.cards) == [
+    [:told(:school), :told(:seaside), :hidden, :hidden],
+    [:told(:seaside)],
+    [:own(:job), :own(:dog), :own(:baby)],
+  ]
+}
+
+test "turns go round, past a guest whose story is complete" {
+  var game = sample()
+  expect game.show(1, :seaside) fails :not_your_turn("ann")
+  _ = game.show(0, :school)
+  _ = game.show(1, :seaside)
+  _ = game.show(2, :job)
+  _ = game.show(0, :dog)
+  expect game.turn == 2
+}
+
+test "the last slot can win the game, and otherwise loses it" {
+  last = each(Picture.baby, Picture.train)
+  var game = sample()
+  for slide in [Picture.dance, :school, :seaside, :job, :dog, last] {
+    expect game.ending() is none
+    _ = game.show(game.turn, slide)
+  }
+
+  expect game.ending()?.is_won == (last == :baby)
+  expect game.show(game.turn, :baby) fails :show_is_over
+}
+
+test "playing the shortest show wins any deal" (seed: u32, guests: GuestCount, level: Level) {
+  var rng = random.new(seed)
+  var game = new(names[..guests], deal.draw(edit rng, guests, level))
+  for slide in copy game.deal.shortest { _ = game.show(game.turn, slide) }
+  expect game.ending()?.is_won == true
+}
