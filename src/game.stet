@@ -4,20 +4,39 @@ import ./command { Name }
 import ./deal { Deal }
 import ./story { Picture, contains_all, progress }
 
-data Seat { name: Name }
+// How many memories in a row one hint reveals.
+pub const hint_size = 3
+
+// `face_up` has the indexes of the memories that the guest has revealed before their slides.
+data Seat { name: Name, face_up: Set<Int> = Set() }
 
 // A guest is known by their index, which is the same in `seats` and in the deal's stories.
-pub type Game { deal: Deal, seats: List<Seat>, slides: List<Picture> = [], turn: Size = 0 }
+pub type Game {
+  deal: Deal,
+  seats: List<Seat>,
+  slides: List<Picture> = [],
+  turn: Size = 0,
+  hints_used: Size = 0,
+}
   claim @seats.size == @deal.stories.size and @turn < @seats.size
   claim @slides.size <= @deal.slots
+  claim @hints_used <= @seats.size  // The party shares one hint for each guest.
 
-pub type Refusal = show_is_over | not_your_turn(Name)
+pub type Refusal =
+  | show_is_over
+  | not_your_turn(Name)
+  | no_hints_left
+  | not_needed(Picture)
+  | already_known
 
 pub Refusal is Shown {
   fn text(self) -> Text {
     match self {
       :show_is_over => "The show is over."
       :not_your_turn(name) => "It's {name}'s turn."
+      :no_hints_left => "There are no hints left."
+      :not_needed(picture) => "You have no {picture} still to come."
+      :already_known => "That hint would tell the others nothing new."
     }
   }
 }
@@ -25,6 +44,7 @@ pub Refusal is Shown {
 pub fn new(names: [Name], take dealt: Deal) -> Game {
   require names.size == dealt.stories.size
   claim result.slides.is_empty() and result.deal == dealt
+  claim every seat in result.seats { seat.face_up.is_empty() }
 
   Game { deal: dealt, seats: names.map(name => Seat { name }) }
 }
@@ -87,20 +107,91 @@ fn Game.next_turn(self) -> Size {
   order.first_where(guest => not @has_finished(guest)) else @turn
 }
 
+// Reveals a run of the guest's memories, and returns it. It begins at `first`, or else at the first
+// one that the others can't see. A hint doesn't need a turn, and doesn't use one.
+pub fn Game.hint(edit self, guest: Size, first: Picture?) -> List<Picture> {
+  claim if fails { self == old self }
+  claim if succeeds {
+    self == Game { ..old self, seats: @seats, hints_used: old @hints_used + 1 }
+  }
+
+  claim every other, seat in @seats {
+    if other != guest { seat == (old @seats)[other] }
+  }
+
+  // The hint is a short run of the guest's real story, and nothing else is turned face up.
+  claim if succeeds {
+    result.size <= hint_size and any start in 0..=@deal.stories[guest].size - result.size {
+      result == @deal.stories[guest][start..start + result.size]
+        and adds_run((old @seats)[guest].face_up, @seats[guest].face_up, start, start + result.size)
+    }
+  }
+
+  if @is_over() { fail Refusal.show_is_over }
+  if @hints_used == @seats.size { fail Refusal.no_hints_left }
+
+  start = @hint_start(guest, first)
+  end = min(start + hint_size, @deal.stories[guest].size)
+  if not @has_secret(guest, start, end) { fail Refusal.already_known }
+
+  turn_face_up(edit @seats[guest].face_up, start, end)
+  @hints_used += 1
+  copy @deal.stories[guest][start..end]
+}
+
+spec fn adds_run(before: Set<Int>, after: Set<Int>, start: Int, end: Int) -> Bool {
+  every at: Size { after.has(at) == (before.has(at) or start <= at < end) }
+}
+
+fn turn_face_up(edit face_up: Set<Int>, start: Size, end: Size) {
+  claim adds_run(old face_up, face_up, start, end)
+
+  for at in start..end {
+    invariant adds_run(old face_up, face_up, start, at)
+
+    face_up.add(at)
+  }
+}
+
+fn Game.hint_start(self, guest: Size, first: Picture?) -> Size {
+  memories = @deal.stories[guest]
+  for at in @told(guest)..memories.size {
+    if memories[at] == first or (first is none and not @seats[guest].face_up.has(at)) { return at }
+  }
+
+  fail if first is some(picture) { Refusal.not_needed(picture) } else { Refusal.already_known }
+}
+
+fn Game.has_secret(self, guest: Size, start: Size, end: Size) -> Bool {
+  for at in start..end {
+    if not @seats[guest].face_up.has(at) { return true }
+  }
+
+  false
+}
+
 // A memory as one guest sees it. An `own` memory is hidden from the others.
-pub type Card = told(Picture) | own(Picture) | hidden
+pub type Card = told(Picture) | face_up(Picture) | own(Picture) | hidden
 
 pub data Row { name: Name, cards: List<Card> }
 
-pub data View { viewer: Size, rows: List<Row>, turn: Size, slots: Size, slots_used: Size }
+pub data View {
+  viewer: Size,
+  rows: List<Row>,
+  turn: Size,
+  slots: Size,
+  slots_used: Size,
+  hints_left: Size,
+}
 
 pub fn Game.view(self, viewer: Size) -> View {
   claim result.rows.size == @seats.size
 
-  // Nobody else sees a memory that is still to come.
+  // Nobody else sees a memory that is still to come, unless its owner has revealed it.
   claim every guest, row in result.rows {
     every at, card in row.cards {
-      if guest != viewer and at >= progress(@deal.stories[guest], @slides) { card is :hidden }
+      is_public = at < progress(@deal.stories[guest], @slides) or @seats[guest].face_up.has(at)
+      (card is :hidden) == (guest != viewer and not is_public)
     }
   }
 
@@ -109,12 +200,21 @@ pub fn Game.view(self, viewer: Size) -> View {
     cards: List.filled_by(@deal.stories[guest].size, at => @card(viewer, guest, at)),
   })
 
-  View { viewer, rows, turn: @turn, slots: @deal.slots, slots_used: @slides.size }
+  View {
+    viewer,
+    rows,
+    turn: @turn,
+    slots: @deal.slots,
+    slots_used: @slides.size,
+    hints_left: @seats.size - @hints_used,
+  }
 }
 
 fn Game.card(self, viewer: Size, guest: Size, at: Size) -> Card {
   memory = @deal.stories[guest][at]
-  if at < @told(guest) { :told(memory) } else if guest == viewer { :own(memory) } else { :hidden }
+  if at < @told(guest) { return :told(memory) }
+  if @seats[guest].face_up.has(at) { return :face_up(memory) }
+  if guest == viewer { :own(memory) } else { :hidden }
 }
 
 pub data Ending { is_won: Bool, names: List<Name>, deal: Deal, slides: List<Picture> }

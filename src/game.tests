@@ -43,6 +43,33 @@ test "the last slot can win the game, and otherwise loses it" {
   expect game.show(game.turn, :baby) fails :show_is_over
 }
 
+test "a hint reveals three memories in a row, from any that is still to come" {
+  var game = sample()
+  expect game.hint(0, :seaside) == [:seaside, :job, :dog]
+  expect game.view(1).rows[0].cards == [:hidden, :face_up(:seaside), :face_up(:job), :face_up(:dog)]
+  expect game.hint(2, :dog) == [:dog, :baby]
+  expect game.view(1).hints_left == 1 and game.turn == 0
+}
+
+test "a plain hint begins at the first memory that the others can't see" {
+  var game = sample()
+  expect game.hint(0, none) == [:school, :seaside, :job]
+  expect game.hint(0, none) == [:dog]
+  expect game.hint(0, none) fails :already_known
+  expect game.hint(1, none) == [:seaside]
+  expect game.hint(2, none) fails :no_hints_left
+}
+
+test "a hint that is false or tells nothing is refused, and costs nothing" {
+  var game = sample()
+  _ = game.show(0, :school)
+  expect game.hint(0, :school) fails :not_needed(:school)
+  expect game.hint(0, :baby) fails :not_needed(:baby)
+  _ = game.hint(0, none)
+  expect game.hint(0, :job) fails :already_known
+  expect game.view(0).hints_left == 2
+}
+
 test "playing the shortest show wins any deal" (seed: u32, guests: GuestCount, level: Level) {
   var rng = random.new(seed)
   var game = new(names[..guests], deal.draw(edit rng, guests, level))
