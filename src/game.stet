@@ -8,7 +8,7 @@ import ./story { Picture, contains_all, progress }
 pub const hint_size = 3
 
 // `face_up` has the indexes of the memories that the guest has revealed before their slides.
-data Seat { name: Name, face_up: Set<Int> = Set() }
+data Seat { name: Name, is_here: Bool = true, face_up: Set<Int> = Set() }
 
 // A guest is known by their index, which is the same in `seats` and in the deal's stories.
 pub type Game {
@@ -21,6 +21,9 @@ pub type Game {
   claim @seats.size == @deal.stories.size and @turn < @seats.size
   claim @slides.size <= @deal.slots
   claim @hints_used <= @seats.size  // The party shares one hint for each guest.
+
+  // Nobody waits for a guest who has left.
+  claim @seats[@turn].is_here or every seat in @seats { not seat.is_here }
 
 pub type Refusal =
   | show_is_over
@@ -53,8 +56,6 @@ pub fn Game.find_guest(self, name: Str) -> Size? { @seats.find_where(seat => sea
 
 // Progress is worked out from the slides, so the two can never disagree.
 fn Game.told(self, guest: Size) -> Size { story.told_count(@deal.stories[guest], @slides) }
-
-fn Game.has_finished(self, guest: Size) -> Bool { @told(guest) == @deal.stories[guest].size }
 
 fn Game.is_won(self) -> Bool {
   claim result == contains_all(@slides, @deal.stories)
@@ -95,16 +96,60 @@ pub fn Game.show(edit self, guest: Size, slide: Picture) -> List<Name> {
   }
 
   @slides.push(slide)
-  @turn = @next_turn()
+  @turn = next_turn(@seats, @deal, @slides, @turn)
   served
 }
 
-// A guest whose story is complete could only guess, so their turn is skipped.
-fn Game.next_turn(self) -> Size {
-  claim result < @seats.size
+// A guest whose story is complete could only guess, so their turn is skipped. But if the only
+// stories left belong to guests who have gone, whoever is still here finishes them.
+fn next_turn(seats: [Seat], dealt: Deal, slides: [Picture], turn: Size) -> Size {
+  require turn < seats.size
+  claim result < seats.size
+  claim seats[result].is_here or every seat in seats { not seat.is_here }
 
-  order = List.filled_by(@seats.size, i => (@turn + 1 + i) % @seats.size)
-  order.first_where(guest => not @has_finished(guest)) else @turn
+  order = List.filled_by(seats.size, i => if turn + 1 + i < seats.size {
+    turn + 1 + i
+  } else {
+    turn + 1 + i - seats.size
+  })
+
+  prove every guest in 0..seats.size {
+    order[if guest > turn { guest - turn - 1 } else { guest + seats.size - turn - 1 }] == guest
+  }
+
+  here = order.filter(guest => seats[guest].is_here)
+  unfinished = here.first_where(
+    guest => story.told_count(dealt.stories[guest], slides) < dealt.stories[guest].size
+  )
+  unfinished else here.first() else turn
+}
+
+// The guest's story stays in the show, and is turned face up so that the others can finish it.
+pub fn Game.leave(edit self, guest: Size) {
+  claim self == Game { ..old self, seats: @seats, turn: @turn }
+  claim every other, seat in @seats {
+    if other != guest { seat == (old @seats)[other] }
+  }
+
+  claim not @seats[guest].is_here
+  claim guest == old @turn or @turn == old @turn
+
+  @seats[guest].is_here = false
+  turn_face_up(edit @seats[guest].face_up, 0, @deal.stories[guest].size)
+  if @turn == guest { @turn = next_turn(@seats, @deal, @slides, @turn) }
+}
+
+// Anyone may take back a seat, since its story is no longer a secret.
+pub fn Game.come_back(edit self, guest: Size) {
+  claim self == Game { ..old self, seats: @seats, turn: @turn }
+  claim every other, seat in @seats {
+    seat == Seat { ..(old @seats)[other], is_here: seat.is_here }
+  }
+
+  claim @seats[guest].is_here
+
+  if not @seats[@turn].is_here { @turn = guest }
+  @seats[guest].is_here = true
 }
 
 // Reveals a run of the guest's memories, and returns it. It begins at `first`, or else at the first
@@ -173,7 +218,7 @@ fn Game.has_secret(self, guest: Size, start: Size, end: Size) -> Bool {
 // A memory as one guest sees it. An `own` memory is hidden from the others.
 pub type Card = told(Picture) | face_up(Picture) | own(Picture) | hidden
 
-pub data Row { name: Name, cards: List<Card> }
+pub data Row { name: Name, is_here: Bool, cards: List<Card> }
 
 pub data View {
   viewer: Size,
@@ -197,6 +242,7 @@ pub fn Game.view(self, viewer: Size) -> View {
 
   rows = List.filled_by(@seats.size, guest => Row {
     name: @seats[guest].name,
+    is_here: @seats[guest].is_here,
     cards: List.filled_by(@deal.stories[guest].size, at => @card(viewer, guest, at)),
   })
 

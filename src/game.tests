@@ -70,6 +70,29 @@ test "a hint that is false or tells nothing is refused, and costs nothing" {
   expect game.view(0).hints_left == 2
 }
 
+test "a guest who leaves loses their turn and shows their story, until they come back" {
+  var game = sample()
+  game.leave(0)
+  expect game.turn == 1
+  expect game.view(1).rows[0].cards.all(card => card is :face_up(_))
+  _ = game.show(1, :school)
+  _ = game.show(2, :train)
+  expect game.turn == 1
+
+  game.come_back(0)
+  _ = game.show(1, :seaside)
+  _ = game.show(2, :job)
+  expect game.turn == 0
+}
+
+test "the last guest here finishes the others' stories, even once their own is complete" {
+  var game = sample()
+  game.leave(2)
+  game.leave(0)
+  for slide in [Picture.school, :seaside, :job, :dog, :baby] { _ = game.show(1, slide) }
+  expect game.ending()?.is_won == true
+}
+
 test "playing the shortest show wins any deal" (seed: u32, guests: GuestCount, level: Level) {
   var rng = random.new(seed)
   var game = new(names[..guests], deal.draw(edit rng, guests, level))
