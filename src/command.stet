@@ -1,4 +1,6 @@
 // Turns a player's line into a command.
+import ./deal { Level }
+import ./story { Picture }
 
 const max_name_size = 12
 
@@ -10,14 +12,19 @@ fn is_name(text: Str) -> Bool {
   1 <= text.size <= max_name_size and text.bytes.all(byte => byte is 'a'..='z' | '0'..='9')
 }
 
-pub type Command = join(party: Name, guest: Name) | quit
+pub type Command = join(party: Name, guest: Name) | move(Move) | help | quit
 
-pub type Mistake = unknown_command | bad_join
+// What a guest can ask of their party.
+pub type Move = start(Level) | show(Picture) | hint(Picture?) | look
+
+pub type Mistake = unknown_command | bad_join | bad_level | bad_picture
 
 pub Mistake is Shown {
   fn text(self) -> Text {
     match self {
-      :unknown_command => "That isn't a command."
+      :unknown_command => "That isn't a command. Type help for the list."
+      :bad_level => "The levels are {Level.all.map(level => "{level.name}").join(", ")}."
+      :bad_picture => "Name one picture: {story.names(Picture.all).join(", ")}."
       :bad_join => "Type join PARTY NAME. Each is one word of up to {max_name_size} letters (a to z) or digits."
     }
   }
@@ -27,11 +34,29 @@ pub fn parse(line: [u8]) -> Command fails Mistake {
   match line.utf8_lossy().lower_ascii().words().list() {
     ["join", party, guest] if is_name(party) and is_name(guest) => :join(party, guest)
     ["join", ..] => fail Mistake.bad_join
+    ["start"] => :move(:start(:normal))
+    ["start", level] => :move(:start(Level.from_name(level) else fail Mistake.bad_level))
+    ["start", ..] => fail Mistake.bad_level
+    ["show", picture] => :move(:show(parse_picture(picture)))
+    ["hint"] => :move(:hint(none))
+    ["hint", picture] => :move(:hint(parse_picture(picture)))
+    ["show", ..] | ["hint", ..] => fail Mistake.bad_picture
+    ["look"] => :move(:look)
+    ["help"] => :help
     ["quit"] => :quit
     else => fail Mistake.unknown_command
   }
 }
 
+fn parse_picture(word: Str) -> Picture { Picture.from_name(word) else fail Mistake.bad_picture }
+
+expect parse("start") == :move(:start(:normal))
+expect parse("start hard") == :move(:start(:hard))
+expect parse("start soon") fails :bad_level
+expect parse("Show DOG") == :move(:show(:dog))
+expect parse("show dog baby") fails :bad_picture
+expect parse("hint") == :move(:hint(none))
+expect parse("hint cat") fails :bad_picture
 expect parse("  JOIN Smith  Ann2 ") == :join("smith", "ann2")
 expect parse("join smith") fails :bad_join
 expect parse("join smith abcdefghijkl") == :join("smith", "abcdefghijkl")

@@ -2,7 +2,7 @@
 // state stays as it was and the other connections carry on.
 import shared_state { SharedState, Table, Visitor }
 import tasks
-import ./command { Name }
+import ./command { Move, Name }
 import ./party { Outbox, Party }
 
 const party_changed = tasks.Notify.new()
@@ -34,6 +34,14 @@ fn leave(party_name: Name, name: Name) {
     found.leave(name)
     if found.is_empty() { hall.parties.remove(party_name) }
     tx.wake_all(party_changed.derive_from_text(party_name))
+  })
+}
+
+pub fn Member.act(self, move: Move) {
+  seed = Random.bytes(8).le64(0) else panic("eight bytes hold a u64")
+  shared_state.change(Shared, (hall, tx) => {
+    hall.parties.at_to_edit(@party_name).act(@name, move, seed)
+    tx.wake_all(party_changed.derive_from_text(@party_name))
   })
 }
 

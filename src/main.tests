@@ -29,7 +29,8 @@ test "guests hear who comes and goes, in their own party alone" with scenarios {
     expect receive("ann").starts_with("bob has arrived. Here now: ann, bob.\n")
 
     expect write_bytes("bob", "quit\n", 1s).is_closed()
-    expect receive("ann") == "bob has left. Here now: ann.\n"
+    expect receive("ann")
+      == "bob has left. Here now: ann.\nWaiting for more guests. Type help for the rules.\n"
     expect receive("cy") == ""
   })
 }
@@ -50,6 +51,79 @@ test "of seven guests who join at once, five get in" with scenarios {
     replies = simulate(only: [], () => tasks.map_index(7, i => send("g{i}", "join smith g{i}\n")))
     expect replies.count(reply => reply.contains("has arrived")) == 5
     expect replies.count(reply => reply.ends_with("That party is full.\n")) == 2
+  })
+}
+
+// The cards on the latest board in the text, for the row with this label.
+fn cards(text: Str, label: Str) -> List<Text> {
+  row = text.lines().last_where(line => line.starts_with("  {label}  "))
+    else panic("no row for {label} in {text}")
+  row.trim().trim_prefix(label).words().map(word => "{word}")
+}
+
+test "a move is refused until it makes sense" with scenarios {
+  with_server(() => {
+    expect send("ann", "start\n").ends_with("Join a party first: join PARTY NAME\n")
+    expect send("ann", "help\n").contains("show PICTURE")
+    gather(["ann"])
+    expect send("ann", "start\n") == "You need at least one more guest to share pictures with.\n"
+    expect send("ann", each("show dog\n", "hint\n")).starts_with("No show is on.")
+
+    gather(["bob"])
+    _ = send("ann", "start\n")
+    _ = receive("bob")
+    expect send("bob", "show dog\n") == "It's ann's turn.\n"
+    expect send("bob", "start\n") == "That party is in the middle of a show.\n"
+    expect send("cy", "join smith cy\n").ends_with("That party is in the middle of a show.\n")
+    expect receive("ann") == ""
+  })
+}
+
+test "a guest sees another's memories only by a slide or a hint" with scenarios {
+  with_server(() => {
+    gather(["ann", "bob"])
+    memories = cards(send("ann", "start\n"), "ann (you)")
+    expect cards(receive("bob"), "ann") == List.filled(6, "?")
+
+    _ = send("ann", "show {memories[0]}\nhint {memories[4]}\n")
+    seen = receive("bob")
+    expect seen.contains("ann hints: \"I'll need {memories[4]}, then {memories[5]}.\"\n")
+    expect cards(seen, "ann")
+      == ["[{memories[0]}]", "?", "?", "?", memories[4].upper_ascii(), memories[5].upper_ascii()]
+    expect seen.ends_with("Hints left: 1. Your turn: show PICTURE\n")
+    expect cards(send("bob", "look\n"), "ann") == cards(seen, "ann")
+  })
+}
+
+test "a dropped guest's turn passes on, and they can come back" with scenarios {
+  with_server(() => {
+    gather(["ann", "bob"])
+    face_up = cards(send("ann", "start\n"), "ann (you)").map(memory => memory.upper_ascii())
+    close("ann")
+    seen = receive("bob") + receive("bob")
+    expect cards(seen, "ann (away)") == face_up and seen.ends_with("Your turn: show PICTURE\n")
+
+    back = send("ann", "join smith ann\n")
+    expect cards(back, "ann (you)") == face_up and back.ends_with("It's bob's turn.\n")
+
+    // Once everyone has gone, the show has too.
+    for name in ["ann", "bob"] { _ = send(name, "quit\n") }
+    expect send("cy", "join smith cy\n").contains("Here now: cy.\nWaiting for more guests.")
+  })
+}
+
+test "guests who act at once get one deal, and no more hints than there are" with scenarios {
+  with_server(() => {
+    names: List<Str> = ["ann", "bob", "cy"]
+    gather(names)
+    _ = simulate(only: [], () => tasks.map(names, name => send(name, "start\nhint\nhint\n")))
+    for name in names { _ = receive(name) }
+
+    board = send("ann", "look\n")
+    revealed = ["ann (you)", "bob", "cy"].sum(
+      label => cards(board, label).count(card => card != card.lower_ascii())
+    )
+    expect revealed == 9 and board.contains("Hints left: 0.")
   })
 }
 

@@ -1,7 +1,9 @@
-// One party: who is in it, and what each of them has yet to be sent.
-import ./command { Name }
-
-const max_guests = 5
+// One party: who is in it, the show that they're playing, and what each of them has yet to be sent.
+import random
+import ./command { Move, Name }
+import ./deal { GuestCount, Level, max_guests }
+import ./game { Game }
+import ./screen
 
 // A player who falls further behind than this is disconnected.
 pub const max_outbox_size = 32 << 10
@@ -15,16 +17,19 @@ fn Outbox.add(edit self, text: Str) {
   @text.add(if @is_last { "You fell too far behind. Goodbye.\n" } else { text })
 }
 
-// The outboxes are in the order that their guests arrived.
-pub type Party { outboxes: Map<Name, Outbox> = Map() }
+// The outboxes are in the order that their guests arrived. During a show, each has a seat in it.
+pub type Party { outboxes: Map<Name, Outbox> = Map(), playing: Game? = none }
 
-pub type Refusal = name_taken | full
+pub type Refusal = name_taken | full | show_is_on | no_show | alone
 
 pub Refusal is Shown {
   fn text(self) -> Text {
     match self {
       :name_taken => "Someone in that party already has that name."
       :full => "That party is full."
+      :show_is_on => "That party is in the middle of a show."
+      :no_show => "No show is on. Type start when everyone is here."
+      :alone => "You need at least one more guest to share pictures with."
     }
   }
 }
@@ -36,13 +41,71 @@ pub fn Party.is_empty(self) -> Bool { @outboxes.is_empty() }
 pub fn Party.join(edit self, name: Name) {
   if @outboxes.has(name) { fail Refusal.name_taken }
   if @outboxes.size >= max_guests { fail Refusal.full }
+  if edit @playing is some(current) {
+    current.come_back(current.find_guest(name) else fail Refusal.show_is_on)
+  }
+
   @outboxes[name] = Outbox {}
-  @tell_everyone("{name} has arrived. {@guest_list()}\n")
+  @announce("{name} has arrived. {@guest_list()}\n")
 }
 
 pub fn Party.leave(edit self, name: Name) {
+  if edit @playing is some(current) { current.leave(seat_of(current, name)) }
   @outboxes.retain((other, _) => other != name)
-  @tell_everyone("{name} has left. {@guest_list()}\n")
+  @announce("{name} has left. {@guest_list()}\n")
+}
+
+// `seed` decides the deal, if the move starts a show.
+pub fn Party.act(edit self, name: Name, move: Move, seed: u64) {
+  match move {
+    :start(level) => @start(name, level, seed)
+    :show(picture) => {
+      edit current = @playing else fail Refusal.no_show
+      served = current.show(seat_of(current, name), picture)
+      @announce(screen.slide(name, picture, served))
+    }
+    :hint(first) => {
+      edit current = @playing else fail Refusal.no_show
+      memories = current.hint(seat_of(current, name), first)
+      @announce(screen.hint(name, memories))
+    }
+    :look => {
+      if @playing is none { @outboxes[name].add("{@guest_list()}\n") }
+      @send_status(name)
+    }
+  }
+}
+
+fn Party.start(edit self, name: Name, level: Level, seed: u64) {
+  if @playing is not none { fail Refusal.show_is_on }
+  guests = GuestCount.of(@outboxes.size) else fail Refusal.alone
+  var rng = random.new(seed)
+  @playing = game.new(@outboxes.keys(), deal.draw(edit rng, guests, level))
+  @announce(screen.opening(name))
+}
+
+fn seat_of(current: Game, name: Name) -> Size {
+  current.find_guest(name) else panic("only a guest with a seat can be in the party during a show")
+}
+
+// Tells everyone what happened, and then how things stand. A show that's over is put away.
+fn Party.announce(edit self, news: Str) {
+  @tell_everyone(news)
+  if @playing?.ending() is some(ending) {
+    @playing = none
+    @tell_everyone(screen.finale(ending))
+  }
+
+  for name in @outboxes.keys() { @send_status(name) }
+}
+
+fn Party.send_status(edit self, name: Name) {
+  status = match @playing {
+    some(current) => screen.board(current.view(seat_of(current, name)))
+    none => screen.lobby(@outboxes.size)
+  }
+
+  @outboxes[name].add(status)
 }
 
 fn Party.guest_list(self) -> Text { "Here now: {@outboxes.keys().join(", ")}." }

@@ -11,6 +11,8 @@ pub table Picture | caption: Str {
   train           | "the night train to somewhere"
 }
 
+pub fn names(pictures: [Picture]) -> List<Text> { pictures.map(picture => "{picture.name}") }
+
 // A guest's memories, in the order that they happened.
 pub type Story = List<Picture>
 

@@ -5,6 +5,7 @@ import server/listener
 import ./command { Command }
 import ./hall { Member }
 import ./party
+import ./screen
 
 const max_line_size = 256
 
@@ -13,10 +14,11 @@ pub const options: listener.Options = listener.Options {
   shutdown_timeout: 4s,
   files_per_connection: 0,
   memory_per_connection: 3 * party.max_outbox_size,
-  limits: tasks.Limits { cpu: :per_slice(10s), memory: 1 << 20 },
+  // A deal searches up to 7^5 positions.
+  limits: tasks.Limits { cpu: :per_slice(10s), memory: 16 << 20 },
 }
 
-const welcome = "Welcome to One Wedding Slideshow!\nType join PARTY NAME, as in: join smith ann\n"
+const welcome = "Welcome to One Wedding Slideshow!\nType join PARTY NAME, as in: join smith ann\nType help for the rules.\n"
 
 pub fn handle_connection(edit connection: listener.Connection) {
   connection.send(welcome)
@@ -35,6 +37,8 @@ fn admit(edit connection: listener.Connection) -> Member? {
           continue
         }
       }
+      :move(_) => connection.send("Join a party first: join PARTY NAME\n")
+      :help => connection.send(screen.help())
       :quit => return none
     }
   }
@@ -51,6 +55,8 @@ fn play(edit connection: listener.Connection, member: Member) {
       else continue
     match understand(edit connection, line) else continue {
       :join(_, _) => connection.send("You're already in a party.\n")
+      :move(move) => member.act(move) catch refusal { connection.send("{refusal}\n") }
+      :help => connection.send(screen.help())
       :quit => return
     }
   }

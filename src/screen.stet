@@ -1,0 +1,101 @@
+// The text that players read. It's made from a guest's View, and never from the game itself.
+import unicode
+import ./command { Name }
+import ./deal
+import ./game { Card, Ending, View }
+import ./story { Picture }
+
+pub fn help() -> Text {
+  """
+    Each guest has a private story. Fit them all, in order, into one short slideshow.
+    A slide moves on everyone whose NEXT memory it is, so try to make each one serve several.
+
+      join PARTY NAME  join a party of {deal.min_guests} to {deal.max_guests} guests, or begin one
+      start [LEVEL]    deal the stories: easy, normal or hard
+      show PICTURE     on your turn, fill the next slot
+      hint [PICTURE]   at any time, spend a shared hint to reveal {game.hint_size} of your memories in a
+                       row, from that picture or else from your first secret one
+      look, help, quit
+
+    {picture_list()}
+    {legend}
+
+    """
+}
+
+const legend =
+  "On the board, [dog] is told, DOG is known to all, dog is your secret and ? is theirs."
+
+fn picture_list() -> Text { "Pictures: {story.names(Picture.all).join(", ")}." }
+
+pub fn lobby(guests: Size) -> Text {
+  if guests < deal.min_guests { return "Waiting for more guests. Type help for the rules.\n" }
+  "Type start (or start easy, or start hard) when everyone is here.\n"
+}
+
+pub fn opening(name: Name) -> Text {
+  "\n{name} dims the lights. Each story reads from left to right, and has no picture twice.\n"
+    + "{picture_list()}\n{legend}\n"
+}
+
+pub fn slide(name: Name, picture: Picture, served: [Name]) -> Text {
+  reaction = match served {
+    [] => "Polite silence: nobody needed that next."
+    [one] => "It moves {one} on."
+    else =>
+      "A cheer! It moves {served[..served.size - 1].join(", ")} and {served[served.size - 1]} on."
+  }
+
+  "\n{name} shows {picture.name}: {picture.caption}. {reaction}\n"
+}
+
+pub fn hint(name: Name, memories: [Picture]) -> Text {
+  "\n{name} hints: \"I'll need {story.names(memories).join(", then ")}.\"\n"
+}
+
+pub fn board(view: View) -> Text {
+  var rows = List<List<Text>>()
+  for guest, row in view.rows {
+    note = if guest == view.viewer { " (you)" } else if row.is_here { "" } else { " (away)" }
+    rows.push(["  {row.name}{note}"] + row.cards.map(card => card_text(card)))
+  }
+
+  turn = if view.turn == view.viewer {
+    "Your turn: show PICTURE"
+  } else {
+    "It's {view.rows[view.turn].name}'s turn."
+  }
+
+  unicode.format_table(rows, [])
+    + "Slots left: {view.slots - view.slots_used} of {view.slots}. Hints left: {view.hints_left}. {turn}\n"
+}
+
+fn card_text(card: Card) -> Text {
+  match card {
+    :told(memory) => "[{memory.name}]"
+    :face_up(memory) => memory.name.upper_ascii()
+    :own(memory) => memory.name
+    :hidden => "?"
+  }
+}
+
+pub fn finale(ending: Ending) -> Text {
+  if ending.is_won { "You win!\n" } else { "You lose.\n" }
+}
+
+test "a board shows each kind of card, and whose turn it is" {
+  rows: List<game.Row> = [
+    game.Row { name: "ann", is_here: true, cards: [:told(:dog), :face_up(:job), :own(:baby)] },
+    game.Row { name: "bob", is_here: true, cards: [:hidden, :face_up(:seaside), :hidden] },
+    game.Row { name: "cy", is_here: false, cards: [:told(:dog), :face_up(:job), :face_up(:train)] },
+  ]
+  expect board(View { viewer: 0, rows, turn: 1, slots: 7, slots_used: 1, hints_left: 2 }) == """
+      ann (you)  [dog]  JOB      baby
+      bob        ?      SEASIDE  ?
+      cy (away)  [dog]  JOB      TRAIN
+    Slots left: 6 of 7. Hints left: 2. It's bob's turn.
+
+    """
+}
+
+expect slide("ann", :dog, ["ann", "bob", "cy"]).ends_with("It moves ann, bob and cy on.\n")
