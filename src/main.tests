@@ -112,6 +112,22 @@ test "a dropped guest's turn passes on, and they can come back" with scenarios {
   })
 }
 
+test "a show ends with the comparison, and then another can start" with scenarios {
+  with_server(() => {
+    gather(["ann", "bob"])
+    _ = send("ann", "start hard\n")
+    _ = send("bob", "quit\n")
+
+    // No story has a picture twice, so showing only one must run out of slots.
+    var seen = ""
+    for _ in 0..12 { seen.add(send("ann", "show dog\n")) }
+    expect seen.count("OUT OF SLOTS") == 1 and seen.count("The shortest show") == 1
+
+    gather(["cy"])
+    expect cards(send("ann", "start\n"), "cy") == List.filled(6, "?")
+  })
+}
+
 test "guests who act at once get one deal, and no more hints than there are" with scenarios {
   with_server(() => {
     names: List<Str> = ["ann", "bob", "cy"]

@@ -80,22 +80,49 @@ fn card_text(card: Card) -> Text {
 }
 
 pub fn finale(ending: Ending) -> Text {
-  if ending.is_won { "You win!\n" } else { "You lose.\n" }
+  shortest = ending.deal.shortest
+  [
+    "\n{verdict(ending)}",
+    "Your show, in {ending.slides.size} slides:\n{line_up(ending, ending.slides)}",
+    "The shortest show, in {shortest.size} slides:\n{line_up(ending, shortest)}\n",
+  ].join("\n")
 }
 
-test "a board shows each kind of card, and whose turn it is" {
-  rows: List<game.Row> = [
-    game.Row { name: "ann", is_here: true, cards: [:told(:dog), :face_up(:job), :own(:baby)] },
-    game.Row { name: "bob", is_here: true, cards: [:hidden, :face_up(:seaside), :hidden] },
-    game.Row { name: "cy", is_here: false, cards: [:told(:dog), :face_up(:job), :face_up(:train)] },
-  ]
-  expect board(View { viewer: 0, rows, turn: 1, slots: 7, slots_used: 1, hints_left: 2 }) == """
-      ann (you)  [dog]  JOB      baby
-      bob        ?      SEASIDE  ?
-      cy (away)  [dog]  JOB      TRAIN
-    Slots left: 6 of 7. Hints left: 2. It's bob's turn.
+fn verdict(ending: Ending) -> Text {
+  if ending.is_won {
+    extra = ending.slides.size - ending.deal.shortest.size
+    praise = if extra == 0 {
+      "No show could have been shorter."
+    } else {
+      "It took {extra.with_noun("slide", "slides")} more than the shortest."
+    }
 
-    """
+    return "YOU WIN! Every story is told, and there isn't a dry eye in the room.\n{praise}\n"
+  }
+
+  var text = "OUT OF SLOTS. The band strikes up, with memories still untold:\n"
+  for guest, memories in ending.deal.stories {
+    untold = memories[story.told_count(memories, ending.slides)..]
+    if not untold.is_empty() {
+      text.add("  {ending.names[guest]}: {story.names(untold).join(", ")}\n")
+    }
+  }
+
+  text
 }
 
-expect slide("ann", :dog, ["ann", "bob", "cy"]).ends_with("It moves ann, bob and cy on.\n")
+// A row for each slide, and a column for each guest, down which their story can be read.
+fn line_up(ending: Ending, show: [Picture]) -> Text {
+  var rows: List<List<Text>> = [["", "slide", "|"] + ending.names.map(name => "{name}")]
+  for at, picture in show {
+    cells = ending.deal.stories.map(memories => {
+      is_served =
+        story.told_count(memories, show[..at + 1]) > story.told_count(memories, show[..at])
+      if is_served { "{picture.name}" } else { "." }
+    })
+
+    rows.push(["{at + 1}".pad_start(4), "{picture.name}", "|"] + cells)
+  }
+
+  unicode.format_table(rows, [])
+}

@@ -1,0 +1,53 @@
+test "a board shows each kind of card, and whose turn it is" {
+  rows: List<game.Row> = [
+    game.Row { name: "ann", is_here: true, cards: [:told(:dog), :face_up(:job), :own(:baby)] },
+    game.Row { name: "bob", is_here: true, cards: [:hidden, :face_up(:seaside), :hidden] },
+    game.Row { name: "cy", is_here: false, cards: [:told(:dog), :face_up(:job), :face_up(:train)] },
+  ]
+  expect board(View { viewer: 0, rows, turn: 1, slots: 7, slots_used: 1, hints_left: 2 }) == """
+      ann (you)  [dog]  JOB      baby
+      bob        ?      SEASIDE  ?
+      cy (away)  [dog]  JOB      TRAIN
+    Slots left: 6 of 7. Hints left: 2. It's bob's turn.
+
+    """
+}
+
+expect slide("ann", :dog, ["ann", "bob", "cy"]).ends_with("It moves ann, bob and cy on.\n")
+
+fn ending_after(slides: [Picture], is_won: Bool) -> Ending {
+  dealt = deal.of([[:school, :job, :dog], [:job, :dog, :baby]], 1) else panic("the sample fits")
+  Ending { is_won, names: ["ann", "bob"], deal: dealt, slides }
+}
+
+test "a lost show is lined up against the shortest, with what was left untold" {
+  expect finale(ending_after([:job, :school, :train, :job, :dog], false)) == """
+
+    OUT OF SLOTS. The band strikes up, with memories still untold:
+      bob: baby
+
+    Your show, in 5 slides:
+          slide   |  ann     bob
+       1  job     |  .       job
+       2  school  |  school  .
+       3  train   |  .       .
+       4  job     |  job     .
+       5  dog     |  dog     dog
+
+    The shortest show, in 4 slides:
+          slide   |  ann     bob
+       1  school  |  school  .
+       2  job     |  job     job
+       3  dog     |  dog     dog
+       4  baby    |  .       baby
+
+
+    """
+}
+
+test "a win says how close it came to the shortest" {
+  expect verdict(ending_after([:school, :job, :dog, :baby], true))
+    .ends_with("No show could have been shorter.\n")
+  expect verdict(ending_after([:job, :school, :job, :dog, :baby], true))
+    .ends_with("1 slide more than the shortest.\n")
+}
