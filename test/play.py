@@ -1,0 +1,97 @@
+#!/usr/bin/env python3
+"""Plays the built server over real sockets, and checks it against a solver written separately."""
+import functools
+import os
+import re
+import socket
+import subprocess
+import time
+from concurrent.futures import ThreadPoolExecutor
+
+PORT = int(os.environ["PORT"])
+NAMES = ["ann", "bob", "cy", "di", "abcdefghijkl"]
+
+
+@functools.cache
+def shortest(stories):
+    options = {story[0] for story in stories if story}
+    shows = [(slide,) + shortest(after(stories, slide)) for slide in sorted(options)]
+    return min(shows, key=len, default=())
+
+
+def after(stories, slide):
+    return tuple(story[1:] if story[:1] == (slide,) else story for story in stories)
+
+
+class Guest:
+    def __init__(self, party, name):
+        self.name = name
+        self.socket = socket.create_connection(("127.0.0.1", PORT), timeout=60)
+        self.lines = self.socket.makefile()
+        self.send(f"join {party} {name}")
+        self.read_until(f"{name} has arrived")
+
+    def send(self, line):
+        self.socket.sendall(f"{line}\r\n".encode())
+
+    def read_until(self, *starts):
+        text = ""
+        for line in self.lines:
+            text += line
+            if line.startswith(starts):
+                return text
+        raise AssertionError(f"{self.name} was disconnected after: {text}")
+
+
+def check_comparison(finale, stories):
+    table = finale.split("The shortest show")[1]
+    rows = [line.replace("|", "").split()[1:] for line in re.findall(r"^ +\d+ .*", table, re.M)]
+    assert len(rows) == len(shortest(stories)), finale
+    for column, story in enumerate(stories, 1):
+        assert all(row[column] in (row[0], ".") for row in rows), finale
+        assert tuple(row[column] for row in rows if row[column] != ".") == story, finale
+
+
+def play(guests, level, is_perfect):
+    """Plays the shortest show, or else has each guest show their own next memory."""
+    guests[0].send(f"start {level}")
+    boards = [guest.read_until("Slots left") for guest in guests]
+    stories = tuple(tuple(re.search(r"\(you\)(.*)", board)[1].split()) for board in boards)
+    slots = int(re.search(r"Slots left: (\d+)", boards[0])[1])
+    assert len(shortest(stories)) <= slots < sum(map(len, stories))
+
+    rest = stories
+    while slots > 0 and any(rest):
+        [turn] = [i for i, board in enumerate(boards) if "Your turn" in board]
+        slide = shortest(rest)[0] if is_perfect else rest[turn][0]
+        guests[turn].send(f"show {slide}")
+        rest, slots = after(rest, slide), slots - 1
+        boards = [guest.read_until("Slots left", "Type start") for guest in guests]
+        if slots > 0 and any(rest):
+            for board, own in zip(boards, rest):
+                assert board.count("  ?") == sum(map(len, rest)) - len(own), board
+
+    for finale in boards:
+        assert ("OUT OF SLOTS" if any(rest) else "YOU WIN") in finale, finale
+        check_comparison(finale, stories)
+    assert not (is_perfect and any(rest))
+
+
+def run_party(number):
+    guests = [Guest(f"party{number}", name) for name in NAMES[: 2 + number % 4]]
+    for level in ["easy", "normal", "hard"]:
+        play(guests, level, is_perfect=True)
+        play(guests, level, is_perfect=False)
+
+
+server = subprocess.Popen([os.environ["PROGRAM"], "--listen", f"127.0.0.1:{PORT}"], stdout=subprocess.PIPE)
+try:
+    assert server.stdout.readline().startswith(b"listening")
+    began = time.monotonic()
+    with ThreadPoolExecutor(40) as pool:
+        list(pool.map(run_party, range(40)))
+    print(f"40 parties played 240 shows in {time.monotonic() - began:.1f} s")
+    server.terminate()
+    assert server.wait(10) == 0
+finally:
+    server.kill()
