@@ -134,3 +134,32 @@ test "a guest who doesn't read is cut off, and the others aren't" {
   expect outbox.is_last and outbox.text.ends_with("You fell too far behind. Goodbye.\n")
   expect outbox.text.size < max_outbox_size + 100
 }
+
+type Visitor = ann | bob | cy
+type Step = arrive | depart | act(Move)
+
+test "whatever guests do, those in the party are the ones seated and here" (
+  steps: [(Visitor, Step)],
+  seed: u64,
+) {
+  var party = Party.new()
+  for visitor in Visitor.all { party.join("{visitor.name}") }
+  party.act("ann", :start(:hard), seed)
+
+  for (visitor, step) in steps {
+    name: Name = "{visitor.name}"
+    is_member = party.outboxes.has(name)
+    match step {
+      :arrive => party.join(name) catch _ {}
+      :depart => if is_member { party.leave(name) }
+      :act(move) => if is_member {
+        party.act(name, move, seed) catch _ {}
+      }
+    }
+
+    if party.playing is some(current) {
+      here = current.view(0).rows.filter(row => row.is_here).map(row => row.name)
+      expect here.sorted() == party.outboxes.keys().sorted()
+    }
+  }
+}
