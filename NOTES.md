@@ -12,3 +12,15 @@
 5. Only the guest whose turn it is chooses a slide, and we never wait for a guest who has left.
 6. We never get more slides or hints than the deal allows.
 7. We win exactly when our show contains every story.
+
+## Other rules
+- A story has six different pictures, drawn at random.
+- A show has the shortest show's slots plus some spare: one for two or three guests, and two for four or five. `easy` adds one, and `hard` takes one away.
+- Turns go in the order that guests arrived. A guest whose story is complete is skipped, unless the only unfinished stories belong to guests who have left.
+- Any picture may be shown, and one that nobody needs still uses a slot. Play goes on even when the show can no longer be won.
+- A hint near the end of a story reveals fewer than three memories. One that names a picture the guest doesn't still need, or tells nothing new, is refused and costs nothing.
+- There's no chat, since it would make hints free.
+- Names of guests and parties are 1 to 12 letters (a to z) or digits. Case is ignored everywhere.
+- Anyone who knows a party's name may join it between shows. During a show, only the name of a guest who left it may join, and takes that seat back.
+- A party ends, with any show, when its last guest leaves.
+- A mistyped command is answered, and keeps the connection. A player is disconnected for a line over 256 bytes, 30 minutes of silence, or falling too far behind in reading.
