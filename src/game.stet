@@ -191,11 +191,7 @@ spec fn adds_run(before: Set<Int>, after: Set<Int>, start: Int, end: Int) -> Boo
 fn turn_face_up(edit face_up: Set<Int>, start: Size, end: Size) {
   claim adds_run(old face_up, face_up, start, end)
 
-  for at in start..end {
-    invariant adds_run(old face_up, face_up, start, at)
-
-    face_up.add(at)
-  }
+  for at in start..end { face_up.add(at) }
 }
 
 fn Game.hint_start(self, guest: Size, first: Picture?) -> Size {

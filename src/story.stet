@@ -39,11 +39,7 @@ pub fn told_count(story: [Picture], show: [Picture]) -> Size {
   claim result == progress(story, show)
 
   var told: Size = 0
-  for at, slide in show {
-    invariant told == progress(story, show[..at])
-
-    told = advance(story, told, slide)
-  }
+  for slide in show { told = advance(story, told, slide) }
 
   told
 }
