@@ -236,6 +236,15 @@ pub fn Game.view(self, viewer: Size) -> View {
     }
   }
 
+  // The board has each whole story in its own order, told just as far as the slides have got.
+  claim every guest, row in result.rows {
+    memories = @deal.stories[guest]
+    row.cards.size == memories.size and every at, card in row.cards {
+      (card is :told(_)) == (at < progress(memories, @slides))
+        and if card is :told(memory) | :face_up(memory) | :own(memory) { memory == memories[at] }
+    }
+  }
+
   rows = List.filled_by(@seats.size, guest => Row {
     name: @seats[guest].name,
     is_here: @seats[guest].is_here,
