@@ -166,13 +166,5 @@ proof fn stays_explored(
   claim is_explored(stories, after, position)
 
   // Without this step, the proof takes half a minute.
-  prove every slide: Picture { after.has(stepped(stories, position, slide)) } by {
-    stays_seen(before, after, stepped(stories, position, slide))
-  }
-}
-
-proof fn stays_seen(before: Set<Position>, after: Set<Position>, position: Position) {
-  require before.has(position)
-  require every other in before { after.has(other) }
-  claim after.has(position)
+  prove every slide: Picture { after.has(stepped(stories, position, slide)) }
 }
