@@ -226,13 +226,21 @@ pub data View {
 }
 
 pub fn Game.view(self, viewer: Size) -> View {
+  claim result.viewer == viewer and result.turn == @turn
+  claim result.slots == @deal.slots and result.slots_used == @slides.size
+  claim result.hints_left == @seats.size - @hints_used
   claim result.rows.size == @seats.size
+  claim every guest, row in result.rows {
+    row.name == @seats[guest].name and row.is_here == @seats[guest].is_here
+  }
 
-  // Nobody else sees a memory that is still to come, unless its owner has revealed it.
+  // A memory that is still to come is a secret, unless its owner has revealed it. Nobody else sees
+  // it, and its owner sees that it's a secret.
   claim every guest, row in result.rows {
     every at, card in row.cards {
       is_public = at < progress(@deal.stories[guest], @slides) or @seats[guest].face_up.has(at)
       (card is :hidden) == (guest != viewer and not is_public)
+        and (card is :own(_)) == (guest == viewer and not is_public)
     }
   }
 
@@ -258,6 +266,15 @@ pub fn Game.view(self, viewer: Size) -> View {
     slots: @deal.slots,
     slots_used: @slides.size,
     hints_left: @seats.size - @hints_used,
+  }
+}
+
+// A guest is never misled about what the others can see. A card that's marked as their secret is
+// hidden from everyone else, and everyone sees each of their other cards just as they do.
+pub proof fn owner_knows_what_others_see(game: Game, owner: Size, other: Size) {
+  require owner < game.seats.size and other != owner
+  claim every at, card in game.view(owner).rows[owner].cards {
+    game.view(other).rows[owner].cards[at] == if card is :own(_) { Card.hidden } else { card }
   }
 }
 
