@@ -22,7 +22,12 @@ const welcome = "Welcome to One Wedding Slideshow!\nType join PARTY NAME, as in:
 
 pub fn handle_connection(edit connection: listener.Connection) {
   connection.send(welcome)
-  if admit(edit connection) is some(member) { play(edit connection, member) }
+  member = admit(edit connection) else return
+
+  // The others get to send this arrival on before its seat can be free again. Otherwise a crowd
+  // that joins and drops at once could fill their outboxes, and so have them cut off.
+  _ = tasks.sleep(0s)
+  play(edit connection, member)
 }
 
 // Reads lines until the player has joined a party. Returns none if they quit instead.
