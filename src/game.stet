@@ -75,6 +75,11 @@ fn Game.is_over(self) -> Bool { @is_won() or @slides.size == @deal.slots }
 pub fn Game.show(edit self, guest: Size, slide: Picture) -> List<Name> {
   claim succeeds == (guest == old @turn and not (old self).is_over())
   claim if fails { self == old self }
+  claim if fails refusal {
+    refusal
+      == if @is_over() { Refusal.show_is_over } else { Refusal.not_your_turn(@seats[@turn].name) }
+  }
+
   claim if succeeds {
     self == Game { ..old self, slides: old @slides + [slide], turn: @turn }
   }
@@ -85,6 +90,17 @@ pub fn Game.show(edit self, guest: Size, slide: Picture) -> List<Name> {
       told = progress(each, old @slides)
       progress(each, @slides) == if each.get(told) == slide { told + 1 } else { told }
     }
+  }
+
+  // It names just the guests whose stories have got further, in the order of their seats.
+  claim if succeeds {
+    result
+      == range_list(0, @seats.size)
+        .filter(
+          other => progress(@deal.stories[other], @slides)
+            > progress(@deal.stories[other], old @slides)
+        )
+        .map(other => @seats[other].name)
   }
 
   if @is_over() { fail Refusal.show_is_over }
