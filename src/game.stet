@@ -47,7 +47,10 @@ pub Refusal is Shown {
 pub fn new(names: [Name], take dealt: Deal) -> Game {
   require names.size == dealt.stories.size
   claim result.slides.is_empty() and result.deal == dealt
-  claim every seat in result.seats { seat.face_up.is_empty() }
+  claim result.turn == 0 and result.hints_used == 0
+  claim every guest, seat in result.seats {
+    seat.name == names[guest] and seat.is_here and seat.face_up.is_empty()
+  }
 
   Game { deal: dealt, seats: names.map(name => Seat { name }) }
 }
@@ -82,6 +85,7 @@ pub fn Game.show(edit self, guest: Size, slide: Picture) -> List<Name> {
 
   claim if succeeds {
     self == Game { ..old self, slides: old @slides + [slide], turn: @turn }
+      and is_next_turn(@seats, @deal, @slides, guest, @turn)
   }
 
   // A story advances by one memory if that memory is the slide, and otherwise stays where it is.
@@ -116,12 +120,36 @@ pub fn Game.show(edit self, guest: Size, slide: Picture) -> List<Name> {
   served
 }
 
+// How many places round the table `guest` is from `turn`, who is the furthest from themselves.
+spec fn places_after(turn: Int, guest: Int, guests: Int) -> Int {
+  if guest > turn { guest - turn } else { guest + guests - turn }
+}
+
+// Nobody who is here should have come before `next`. Those with a story to finish come first, and
+// among equals, the nearest after `turn`.
+spec fn is_next_turn(seats: [Seat], dealt: Deal, slides: [Picture], turn: Int, next: Int) -> Bool {
+  every other, seat in seats {
+    if not seat.is_here {
+      true
+    } else if is_unfinished(dealt, slides, other) == is_unfinished(dealt, slides, next) {
+      places_after(turn, next, seats.size) <= places_after(turn, other, seats.size)
+    } else {
+      is_unfinished(dealt, slides, next)
+    }
+  }
+}
+
+spec fn is_unfinished(dealt: Deal, slides: [Picture], guest: Int) -> Bool {
+  dealt.stories.get(guest) is some(memories) and progress(memories, slides) < memories.size
+}
+
 // A guest whose story is complete could only guess, so their turn is skipped. But if the only
 // stories left belong to guests who have gone, whoever is still here finishes them.
 fn next_turn(seats: [Seat], dealt: Deal, slides: [Picture], turn: Size) -> Size {
   require turn < seats.size
   claim result < seats.size
   claim seats[result].is_here or every seat in seats { not seat.is_here }
+  claim is_next_turn(seats, dealt, slides, turn, result)
 
   order = List.filled_by(seats.size, i => if turn + 1 + i < seats.size {
     turn + 1 + i
@@ -148,7 +176,11 @@ pub fn Game.leave(edit self, guest: Size) {
   }
 
   claim not @seats[guest].is_here
-  claim guest == old @turn or @turn == old @turn
+  claim if guest == old @turn {
+    is_next_turn(@seats, @deal, @slides, guest, @turn)
+  } else {
+    @turn == old @turn
+  }
 
   @seats[guest].is_here = false
   turn_face_up(edit @seats[guest].face_up, 0, @deal.stories[guest].size)
@@ -163,6 +195,12 @@ pub fn Game.come_back(edit self, guest: Size) {
   }
 
   claim @seats[guest].is_here
+  claim every other, seat in @seats {
+    if other != guest { seat.is_here == (old @seats)[other].is_here }
+  }
+
+  // Coming back never takes the turn from a guest who is here.
+  claim if (old @seats)[old @turn].is_here { @turn == old @turn }
 
   if not @seats[@turn].is_here { @turn = guest }
   @seats[guest].is_here = true
