@@ -212,17 +212,48 @@ pub fn Game.hint(edit self, guest: Size, first: Picture?) -> List<Picture> {
   claim if fails { self == old self }
   claim if succeeds {
     self == Game { ..old self, seats: @seats, hints_used: old @hints_used + 1 }
+      and @seats[guest] == Seat { ..(old @seats)[guest], face_up: @seats[guest].face_up }
   }
 
   claim every other, seat in @seats {
     if other != guest { seat == (old @seats)[other] }
   }
 
-  // The hint is a short run of the guest's real story, and nothing else is turned face up.
+  // While the show is on and a hint is left, one is accepted exactly if it would tell a secret.
+  spec before = old self
+  spec size = before.deal.stories[guest].size
+  spec is_allowed = not before.is_over() and before.hints_used < before.seats.size
+  claim succeeds
+    == (is_allowed and any start in 0..size {
+      before.begins_hint(guest, first, start)
+        and any at in start..min(start + 3, size) { before.is_secret(guest, at) }
+    })
+
+  // So a guest who has any secret can always ask for a plain hint.
+  claim if is_allowed and first is none and any at in 0..size { before.is_secret(guest, at) } {
+    succeeds
+  }
+
+  claim if fails refusal {
+    match refusal {
+      :show_is_over => @is_over()
+      :no_hints_left => @hints_used == @seats.size
+      :not_needed(picture) => first == picture
+        and every at in 0..size { not before.fits_hint(guest, first, at) }
+      :already_known =>
+        is_allowed and (first is none or any at in 0..size { before.fits_hint(guest, first, at) })
+      :not_your_turn(_) => false
+    }
+  }
+
+  // The hint is three memories of the guest's real story, or as many as are left, from where they
+  // asked. Nothing else is turned face up.
   claim if succeeds {
-    result.size <= hint_size and any start in 0..=@deal.stories[guest].size - result.size {
-      result == @deal.stories[guest][start..start + result.size]
-        and adds_run((old @seats)[guest].face_up, @seats[guest].face_up, start, start + result.size)
+    any start in 0..size {
+      end = min(start + 3, size)
+      before.begins_hint(guest, first, start)
+        and result == @deal.stories[guest][start..end]
+        and adds_run(before.seats[guest].face_up, @seats[guest].face_up, start, end)
     }
   }
 
@@ -236,6 +267,25 @@ pub fn Game.hint(edit self, guest: Size, first: Picture?) -> List<Picture> {
   turn_face_up(edit @seats[guest].face_up, start, end)
   @hints_used += 1
   copy @deal.stories[guest][start..end]
+}
+
+// Whether a memory has been neither told nor revealed.
+spec fn Game.is_secret(self, guest: Int, at: Int) -> Bool {
+  @deal.stories.get(guest) is some(memories)
+    and progress(memories, @slides) <= at < memories.size
+    and not @seats[guest].face_up.has(at)
+}
+
+// Whether a memory is still to come, and is the picture asked for, or a secret if none was.
+spec fn Game.fits_hint(self, guest: Int, first: Picture?, at: Int) -> Bool {
+  picture = first else return @is_secret(guest, at)
+  @deal.stories.get(guest) is some(memories)
+    and at >= progress(memories, @slides)
+    and memories.get(at) == picture
+}
+
+spec fn Game.begins_hint(self, guest: Int, first: Picture?, start: Int) -> Bool {
+  @fits_hint(guest, first, start) and every at in 0..start { not @fits_hint(guest, first, at) }
 }
 
 spec fn adds_run(before: Set<Int>, after: Set<Int>, start: Int, end: Int) -> Bool {
