@@ -25,6 +25,19 @@ pub type Game {
   // Nobody waits for a guest who has left.
   claim @seats[@turn].is_here or every seat in @seats { not seat.is_here }
 
+  // A seat that's free for anyone to take holds no secret.
+  claim every guest, seat in @seats {
+    seat.is_here or every at in 0..@deal.stories[guest].size { seat.face_up.has(at) }
+  }
+
+  claim are_different(@seats.map(seat => seat.name))
+
+pub spec fn are_different(names: [Name]) -> Bool {
+  every i in 0..names.size {
+    every j in 0..i { names[i] != names[j] }
+  }
+}
+
 pub type Refusal =
   | show_is_over
   | not_your_turn(Name)
@@ -46,6 +59,7 @@ pub Refusal is Shown {
 
 pub fn new(names: [Name], take dealt: Deal) -> Game {
   require names.size == dealt.stories.size
+  proved require are_different(names)
   claim result.slides.is_empty() and result.deal == dealt
   claim result.turn == 0 and result.hints_used == 0
   claim every guest, seat in result.seats {
@@ -56,6 +70,17 @@ pub fn new(names: [Name], take dealt: Deal) -> Game {
 }
 
 pub fn Game.find_guest(self, name: Str) -> Size? { @seats.find_where(seat => seat.name == name) }
+
+// Whether there's a seat with this name, and its guest hasn't left.
+pub spec fn Game.is_here(self, name: Str) -> Bool {
+  any seat in @seats { seat.name == name and seat.is_here }
+}
+
+pub spec fn Game.awaits_slide_from(self, name: Str) -> Bool {
+  @seats[@turn].name == name
+    and not contains_all(@slides, @deal.stories)
+    and @slides.size < @deal.slots
+}
 
 // Progress is worked out from the slides, so the two can never disagree.
 fn Game.told(self, guest: Size) -> Size { story.told_count(@deal.stories[guest], @slides) }
@@ -175,7 +200,7 @@ pub fn Game.leave(edit self, guest: Size) {
     if other != guest { seat == (old @seats)[other] }
   }
 
-  claim not @seats[guest].is_here
+  claim not @seats[guest].is_here and @seats[guest].name == (old @seats)[guest].name
   claim if guest == old @turn {
     is_next_turn(@seats, @deal, @slides, guest, @turn)
   } else {
@@ -398,6 +423,7 @@ pub fn Game.ending(self) -> Ending? {
   claim if result is some(ending) {
     ending.deal == @deal
       and ending.slides == @slides
+      and ending.names == @seats.map(seat => seat.name)
       and ending.is_won == contains_all(@slides, @deal.stories)
   }
 

@@ -19,6 +19,12 @@ fn Outbox.add(edit self, text: Str) {
 
 // The outboxes are in the order that their guests arrived. During a show, each has a seat in it.
 pub type Party { outboxes: Map<Name, Outbox> = Map(), playing: Game? = none }
+  claim @outboxes.size <= 5
+
+  // The game never waits for someone who has no connection, or treats a member as having left.
+  claim if @playing is some(current) {
+    every name: Name { @outboxes.has(name) == current.is_here(name) }
+  }
 
 pub type Refusal = name_taken | full | show_is_on | no_show | alone
 
@@ -39,6 +45,17 @@ pub fn Party.new() -> Party { Party {} }
 pub fn Party.is_empty(self) -> Bool { @outboxes.is_empty() }
 
 pub fn Party.join(edit self, name: Name) {
+  claim succeeds
+    == (not (old @outboxes).has(name)
+      and (old @outboxes).size < 5
+      and if old @playing is some(current) { current.find_guest(name) is not none })
+  claim if fails { identical(self, old self) }
+  claim if succeeds {
+    every other: Name {
+      @outboxes.has(other) == (other == name or (old @outboxes).has(other))
+    }
+  }
+
   if @outboxes.has(name) { fail Refusal.name_taken }
   if @outboxes.size >= max_guests { fail Refusal.full }
   if edit @playing is some(current) {
@@ -50,6 +67,10 @@ pub fn Party.join(edit self, name: Name) {
 }
 
 pub fn Party.leave(edit self, name: Name) {
+  claim every other: Name {
+    @outboxes.has(other) == (other != name and (old @outboxes).has(other))
+  }
+
   if edit @playing is some(current) { current.leave(seat_of(current, name)) }
   @outboxes.retain((other, _) => other != name)
   @announce("{name} has left. {@guest_list()}\n")
@@ -57,6 +78,16 @@ pub fn Party.leave(edit self, name: Name) {
 
 // `seed` decides the deal, if the move starts a show.
 pub fn Party.act(edit self, name: Name, move: Move, seed: u64) {
+  claim if move is :start(_) {
+    succeeds == (old @playing is none and (old @outboxes).size >= 2)
+  }
+
+  claim if move is :show(_) {
+    succeeds == (old @playing is some(current) and current.awaits_slide_from(name))
+  }
+
+  claim if fails { self == old self }
+
   match move {
     :start(level) => @start(name, level, seed)
     :show(picture) => {
