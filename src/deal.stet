@@ -1,5 +1,5 @@
 // Deals the stories, and decides how many slots they get.
-import random { Rng }
+import random
 import ./shortest { is_shortest }
 import ./story { Picture, Story }
 
@@ -41,8 +41,10 @@ pub fn of(take stories: List<Story>, spare: Size) -> Deal? {
   Deal { stories, shortest: show, slots }
 }
 
-pub fn draw(edit rng: Rng, guests: GuestCount, level: Level) -> Deal {
+pub fn draw(seed: u64, guests: GuestCount, level: Level) -> Deal {
   claim result.stories.size == guests
+
+  var rng = random.new(seed)
 
   // Only two guests often need another try, and at worst about every other one succeeds.
   loop {
@@ -62,8 +64,7 @@ test "each guest gets six different memories, and the level sets the spare slots
   guests = each(2..=5)
   (level, spare) =
     each((Level.easy, [2, 2, 3, 3]), (Level.normal, [1, 1, 2, 2]), (Level.hard, [0, 0, 1, 1]))
-  var rng = random.new(each(0..5))
-  deal = draw(edit rng, guests, level)
+  deal = draw(u64(each(0..5)), guests, level)
   expect deal.stories.all(memories => memories.size == 6 and Set.of(memories).size == 6)
   expect deal.slots == deal.shortest.size + spare[guests - 2]
   expect deal.slots < 6 * guests

@@ -1,5 +1,7 @@
 // The rules of one show. The deal is private to this module, so all that a guest can learn of it
 // comes from `view`, from what a move returns, and from `ending`.
+part privacy/game
+
 import ./command { Name }
 import ./deal { Deal }
 import ./story { Picture, contains_all, progress }

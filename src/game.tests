@@ -1,4 +1,3 @@
-import random
 import ./deal { GuestCount, Level }
 
 const names: List<Name> = ["ann", "bob", "cy", "di", "ed"]
@@ -94,8 +93,7 @@ test "the last guest here finishes the others' stories, even once their own is c
 }
 
 test "playing the shortest show wins any deal" (seed: u32, guests: GuestCount, level: Level) {
-  var rng = random.new(seed)
-  var game = new(names[..guests], deal.draw(edit rng, guests, level))
+  var game = new(names[..guests], deal.draw(seed, guests, level))
   for slide in copy game.deal.shortest { _ = game.show(game.turn, slide) }
   expect game.ending()?.is_won == true
 }

@@ -1,5 +1,4 @@
 // One party: who is in it, the show that they're playing, and what each of them has yet to be sent.
-import random
 import ./command { Move, Name }
 import ./deal { GuestCount, Level, max_guests }
 import ./game { Game }
@@ -9,12 +8,24 @@ import ./screen
 pub const max_outbox_size = 32 << 10
 
 // If `is_last` is set, the connection ends once the text has been sent.
-pub data Outbox { text: Text = "", is_last: Bool = false }
+pub type Outbox { pub readonly text: Text = "", pub readonly is_last: Bool = false }
+  claim @text.size <= max_outbox_size + if @is_last { farewell.size } else { 0 }
+
+const farewell = "You fell too far behind. Goodbye.\n"
 
 fn Outbox.add(edit self, text: Str) {
   if @is_last { return }
   @is_last = @text.size + text.size > max_outbox_size
-  @text.add(if @is_last { "You fell too far behind. Goodbye.\n" } else { text })
+  @text.add(if @is_last { farewell } else { text })
+}
+
+// `add`, for claims, which can't call a method that edits.
+fn Outbox.plus(self, text: Str) -> Outbox {
+  claim never panics
+
+  var outbox = self
+  outbox.add(text)
+  outbox
 }
 
 // The outboxes are in the order that their guests arrived. During a show, each has a seat in it.
@@ -50,10 +61,15 @@ pub fn Party.join(edit self, name: Name) {
       and (old @outboxes).size < 5
       and if old @playing is some(current) { current.find_guest(name) is not none })
   claim if fails { identical(self, old self) }
+  claim if succeeds { @outboxes.keys() == (old @outboxes).keys() + [name] }
   claim if succeeds {
-    every other: Name {
-      @outboxes.has(other) == (other == name or (old @outboxes).has(other))
+    playing = if old @playing is some(current) {
+      some(current.with_return(seat_of(current, name)))
+    } else {
+      none
     }
+
+    @has_announced(old @outboxes, playing, screen.arrival(name, @outboxes.keys()))
   }
 
   if @outboxes.has(name) { fail Refusal.name_taken }
@@ -63,17 +79,24 @@ pub fn Party.join(edit self, name: Name) {
   }
 
   @outboxes[name] = Outbox {}
-  @announce("{name} has arrived. {@guest_list()}\n")
+  @announce(screen.arrival(name, @outboxes.keys()))
 }
 
 pub fn Party.leave(edit self, name: Name) {
-  claim every other: Name {
-    @outboxes.has(other) == (other != name and (old @outboxes).has(other))
-  }
+  claim @outboxes.keys() == (old @outboxes).keys().filter(other => other != name)
+  claim @has_announced(
+    old @outboxes,
+    if old @playing is some(current) {
+      some(current.without(seat_of(current, name)))
+    } else {
+      none
+    },
+    screen.departure(name, @outboxes.keys()),
+  )
 
   if edit @playing is some(current) { current.leave(seat_of(current, name)) }
   @outboxes.retain((other, _) => other != name)
-  @announce("{name} has left. {@guest_list()}\n")
+  @announce(screen.departure(name, @outboxes.keys()))
 }
 
 // `seed` decides the deal, if the move starts a show.
@@ -86,7 +109,30 @@ pub fn Party.act(edit self, name: Name, move: Move, seed: u64) {
     succeeds == (old @playing is some(current) and current.awaits_slide_from(name))
   }
 
-  claim if fails { self == old self }
+  claim if fails { identical(self, old self) }
+  claim @outboxes.keys() == (old @outboxes).keys()
+
+  // The game is given the move as it was asked for, from the guest's own seat.
+  claim if succeeds and move is :start(level) {
+    dealt = deal.draw(seed, @outboxes.size, level)
+    @has_announced(old @outboxes, game.new(@outboxes.keys(), dealt), screen.opening(name))
+  }
+
+  claim if move is :show(picture) and old @playing is some(current) {
+    played = current.with_slide(seat_of(current, name), picture)
+    succeeds == (played.refusal is none)
+      and if succeeds {
+        @has_announced(old @outboxes, played.game, screen.slide(name, picture, played.reply))
+      }
+  }
+
+  claim if move is :hint(first) and old @playing is some(current) {
+    played = current.with_hint(seat_of(current, name), first)
+    succeeds == (played.refusal is none)
+      and if succeeds {
+        @has_announced(old @outboxes, played.game, screen.hint(name, played.reply))
+      }
+  }
 
   match move {
     :start(level) => @start(name, level, seed)
@@ -101,7 +147,7 @@ pub fn Party.act(edit self, name: Name, move: Move, seed: u64) {
       @announce(screen.hint(name, memories))
     }
     :look => {
-      if @playing is none { @outboxes[name].add("{@guest_list()}\n") }
+      if @playing is none { @outboxes[name].add(screen.guest_list(@outboxes.keys())) }
       @send_status(name)
     }
   }
@@ -110,8 +156,7 @@ pub fn Party.act(edit self, name: Name, move: Move, seed: u64) {
 fn Party.start(edit self, name: Name, level: Level, seed: u64) {
   if @playing is not none { fail Refusal.show_is_on }
   guests = GuestCount.of(@outboxes.size) else fail Refusal.alone
-  var rng = random.new(seed)
-  @playing = game.new(@outboxes.keys(), deal.draw(edit rng, guests, level))
+  @playing = game.new(@outboxes.keys(), deal.draw(seed, guests, level))
   @announce(screen.opening(name))
 }
 
@@ -119,30 +164,79 @@ fn seat_of(current: Game, name: Name) -> Size {
   current.find_guest(name) else panic("only a guest with a seat can be in the party during a show")
 }
 
+spec fn is_over(playing: Game?) -> Bool {
+  playing is some(current) and current.ending() is not none
+}
+
+// Whether the game now stands as `playing`, and each member has been sent the news, their own view
+// of that game, and nothing else. If that game is over, it has only to be put away.
+spec fn Party.has_announced(self, before: Map<Name, Outbox>, playing: Game?, news: Str) -> Bool {
+  if is_over(playing) { return @playing is none }
+  identical(@playing, playing) and every name, outbox in @outboxes {
+    outbox
+      == (before.get(name) else Outbox {}).plus(news).plus(status(playing, @outboxes.size, name))
+  }
+}
+
 // Tells everyone what happened, and then how things stand. A show that's over is put away.
 fn Party.announce(edit self, news: Str) {
+  claim @outboxes.keys() == (old @outboxes).keys()
+  claim @has_announced(old @outboxes, old @playing, news)
+
   @tell_everyone(news)
   if @playing?.ending() is some(ending) {
     @playing = none
     @tell_everyone(screen.finale(ending))
   }
 
-  for name in @outboxes.keys() { @send_status(name) }
+  @send_everyone_status()
+}
+
+fn Party.send_everyone_status(edit self) {
+  claim identical(@playing, old @playing) and @outboxes.keys() == (old @outboxes).keys()
+  claim every name, outbox in old @outboxes {
+    @outboxes[name] == outbox.plus(status(@playing, @outboxes.size, name))
+  }
+
+  names = @outboxes.keys()
+  for done, name in names {
+    invariant identical(@playing, old @playing) and @outboxes.keys() == names
+    invariant every at, other in names {
+      before = (old @outboxes)[other]
+      @outboxes[other]
+        == if at < done { before.plus(status(old @playing, names.size, other)) } else { before }
+    }
+
+    @send_status(name)
+  }
 }
 
 fn Party.send_status(edit self, name: Name) {
-  status = match @playing {
-    some(current) => screen.board(current.view(seat_of(current, name)))
-    none => screen.lobby(@outboxes.size)
-  }
-
-  @outboxes[name].add(status)
+  text = status(@playing, @outboxes.size, name)
+  @outboxes[name].add(text)
 }
 
-fn Party.guest_list(self) -> Text { "Here now: {@outboxes.keys().join(", ")}." }
+fn status(playing: Game?, guests: Size, name: Name) -> Text {
+  match playing {
+    some(current) => screen.board(current.view(seat_of(current, name)))
+    none => screen.lobby(guests)
+  }
+}
 
 fn Party.tell_everyone(edit self, text: Str) {
-  for name in @outboxes.keys() { @outboxes[name].add(text) }
+  claim identical(@playing, old @playing) and @outboxes.keys() == (old @outboxes).keys()
+  claim every name, outbox in old @outboxes { @outboxes[name] == outbox.plus(text) }
+
+  names = @outboxes.keys()
+  for done, name in names {
+    invariant identical(@playing, old @playing) and @outboxes.keys() == names
+    invariant every at, other in names {
+      @outboxes[other]
+        == if at < done { (old @outboxes)[other].plus(text) } else { (old @outboxes)[other] }
+    }
+
+    @outboxes[name].add(text)
+  }
 }
 
 pub fn Party.has_output(self, name: Name) -> Bool { not @outboxes[name].text.is_empty() }

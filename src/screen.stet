@@ -28,6 +28,12 @@ const legend =
 
 fn picture_list() -> Text { "Pictures: {story.names(Picture.all).join(", ")}." }
 
+pub fn guest_list(names: [Name]) -> Text { "Here now: {names.join(", ")}.\n" }
+
+pub fn arrival(name: Name, names: [Name]) -> Text { "{name} has arrived. {guest_list(names)}" }
+
+pub fn departure(name: Name, names: [Name]) -> Text { "{name} has left. {guest_list(names)}" }
+
 pub fn lobby(guests: Size) -> Text {
   if guests < deal.min_guests { return "Waiting for more guests. Type help for the rules.\n" }
   "Type start (or start easy, or start hard) when everyone is here.\n"

@@ -1,0 +1,152 @@
+// What a guest may know of a game, and proofs that the game tells them no more. Each compares two
+// games that differ only in other guests' secrets.
+part of game
+
+// Whether two games agree on all that the viewer may know. They may differ in the other guests'
+// secrets, and so in the shortest show. The number of slots is public.
+pub spec fn look_alike(a: Game, b: Game, viewer: Str) -> Bool {
+  identical(a.seats, b.seats)
+    and a.slides == b.slides
+    and a.turn == b.turn
+    and a.hints_used == b.hints_used
+    and a.deal.slots == b.deal.slots
+    and every guest, seat in a.seats {
+      ours = a.deal.stories[guest]
+      theirs = b.deal.stories[guest]
+      ours.size == theirs.size
+        and progress(ours, a.slides) == progress(theirs, b.slides)
+        and every at in 0..ours.size {
+          ours[at] == theirs[at] or (seat.name != viewer and a.is_secret(guest, at))
+        }
+    }
+}
+
+pub proof fn view_keeps_secrets(a: Game, b: Game, viewer: Str) {
+  require look_alike(a, b, viewer)
+  claim a.find_guest(viewer) == b.find_guest(viewer)
+  claim if a.find_guest(viewer) is some(seat) { identical(a.view(seat), b.view(seat)) }
+}
+
+pub proof fn end_keeps_secrets(a: Game, b: Game, viewer: Str) {
+  require look_alike(a, b, viewer)
+  claim contains_all(a.slides, a.deal.stories) == contains_all(b.slides, b.deal.stories)
+  claim (a.ending() is none) == (b.ending() is none)
+
+  prove every guest in 0..a.seats.size {
+    story.contains(a.slides, a.deal.stories[guest])
+      == story.contains(b.slides, b.deal.stories[guest])
+  } by {
+    story.finishes_if_contained(a.deal.stories[guest], a.slides)
+    story.finishes_if_contained(b.deal.stories[guest], b.slides)
+  }
+}
+
+// A claim can't call a method that edits, so these make a move on a copy.
+pub data Played<T> { game: Game, reply: List<T> = [], refusal: Refusal? = none }
+
+pub fn Game.with_slide(self, guest: Size, slide: Picture) -> Played<Name> {
+  var game = self
+  reply = game.show(guest, slide) catch refusal { return Played { game, refusal } }
+  Played { game, reply }
+}
+
+pub fn Game.with_hint(self, guest: Size, first: Picture?) -> Played<Picture> {
+  var game = self
+  reply = game.hint(guest, first) catch refusal { return Played { game, refusal } }
+  Played { game, reply }
+}
+
+pub fn Game.without(self, guest: Size) -> Game {
+  var game = self
+  game.leave(guest)
+  game
+}
+
+pub fn Game.with_return(self, guest: Size) -> Game {
+  var game = self
+  game.come_back(guest)
+  game
+}
+
+// A slide's refusal tells no secret, and the list of who it moved says no more than the new board.
+pub proof fn slide_keeps_secrets(a: Game, b: Game, viewer: Str, guest: Size, slide: Picture) {
+  require look_alike(a, b, viewer) and guest < a.seats.size
+
+  spec ours = a.with_slide(guest, slide)
+  spec theirs = b.with_slide(guest, slide)
+  claim ours.refusal == theirs.refusal
+  claim if look_alike(ours.game, theirs.game, viewer) { ours.reply == theirs.reply }
+
+  end_keeps_secrets(a, b, viewer)
+  if ours.refusal is none and look_alike(ours.game, theirs.game, viewer) {
+    prove theirs.refusal is none
+    prove ours.game.deal == a.deal and theirs.game.deal == b.deal
+    prove every other in 0..a.seats.size {
+      progress(a.deal.stories[other], ours.game.slides)
+          == progress(b.deal.stories[other], theirs.game.slides)
+        and progress(a.deal.stories[other], a.slides) == progress(b.deal.stories[other], b.slides)
+    }
+
+    prove range_list(0, a.seats.size).filter(
+      other => progress(a.deal.stories[other], ours.game.slides)
+        > progress(a.deal.stories[other], a.slides)
+    )
+      == range_list(0, a.seats.size).filter(
+        other => progress(b.deal.stories[other], theirs.game.slides)
+          > progress(b.deal.stories[other], b.slides)
+      )
+  }
+}
+
+// A hint's refusal tells its own guest no secret, and a hint says no more than the new board.
+pub proof fn hint_keeps_secrets(a: Game, b: Game, viewer: Str, guest: Size, first: Picture?) {
+  require look_alike(a, b, viewer) and guest < a.seats.size
+  require a.with_hint(guest, first) returns _ and b.with_hint(guest, first) returns _
+
+  spec ours = a.with_hint(guest, first)
+  spec theirs = b.with_hint(guest, first)
+  claim if a.seats[guest].name == viewer { ours.refusal == theirs.refusal }
+  claim if look_alike(ours.game, theirs.game, viewer) {
+    ours.reply == theirs.reply and (ours.refusal is none) == (theirs.refusal is none)
+  }
+
+  end_keeps_secrets(a, b, viewer)
+  spec size = a.deal.stories[guest].size
+  prove b.deal.stories[guest].size == size and a.is_over() == b.is_over()
+  prove every at in 0..size { a.is_secret(guest, at) == b.is_secret(guest, at) }
+  if a.seats[guest].name == viewer {
+    prove a.deal.stories[guest] == b.deal.stories[guest]
+    prove every at in 0..size {
+      a.fits_hint(guest, first, at) == b.fits_hint(guest, first, at)
+    }
+
+    prove every at in 0..size {
+      a.begins_hint(guest, first, at) == b.begins_hint(guest, first, at)
+    }
+
+    prove (ours.refusal is none) == (theirs.refusal is none)
+  }
+
+  if look_alike(ours.game, theirs.game, viewer) {
+    prove ours.game.hints_used == theirs.game.hints_used
+    prove (ours.refusal is none) == (theirs.refusal is none)
+    if ours.refusal is none {
+      prove ours.game.deal == a.deal and theirs.game.deal == b.deal
+      prove every at in 0..size {
+        if ours.game.seats[guest].face_up.has(at) {
+          a.deal.stories[guest][at] == b.deal.stories[guest][at]
+        }
+      }
+
+      prove every at in 0..size {
+        if a.begins_hint(guest, first, at) or b.begins_hint(guest, first, at) {
+          a.fits_hint(guest, first, at) and b.fits_hint(guest, first, at)
+        }
+      }
+
+      prove every at in 0..size {
+        a.begins_hint(guest, first, at) == b.begins_hint(guest, first, at)
+      }
+    }
+  }
+}
