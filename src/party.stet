@@ -1,4 +1,6 @@
 // One party: who is in it, the show that they're playing, and what each of them has yet to be sent.
+part privacy/party
+
 import ./command { Move, Name }
 import ./deal { GuestCount, Level, max_guests }
 import ./game { Game }

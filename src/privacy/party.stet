@@ -1,0 +1,209 @@
+// Proves that nothing a guest is sent depends on the other guests' secrets. Nothing calls this
+// code. Each proof does one thing to two parties that differ only in those secrets, and compares
+// the text.
+part of party
+
+// Every way to change a party, apart from taking an outbox. Add a case for each new one.
+pub type Event = arrive | depart | act(Move)
+
+spec fn games_look_alike(a: Game?, b: Game?, viewer: Name) -> Bool {
+  match (a, b) {
+    (some(ours), some(theirs)) => game.look_alike(ours, theirs, viewer)
+    (none, none) => true
+    else => false
+  }
+}
+
+// The others' outboxes may differ, since they hold their owners' secrets.
+spec fn look_alike(a: Party, b: Party, viewer: Name) -> Bool {
+  a.outboxes.keys() == b.outboxes.keys()
+    and a.outboxes.get(viewer) == b.outboxes.get(viewer)
+    and games_look_alike(a.playing, b.playing, viewer)
+}
+
+// Whether a guest is refused, and in what words, doesn't depend on the others' secrets. Only the
+// guest who asked is sent a refusal.
+pub fn refusals_keep_secrets(
+  edit a: Party,
+  edit b: Party,
+  viewer: Name,
+  event: Event,
+  seeds: (u64, u64),
+) -> Bool fails nothing {
+  proved require look_alike(a, b, viewer)
+  claim result
+
+  _ = compare_outcomes(a, b, viewer, viewer, event, seeds)
+  a.apply(viewer, event, seeds.0) == b.apply(viewer, event, seeds.1)
+}
+
+// Whoever does whatever, the viewer is sent the same text in both parties, unless it ends the show
+// or what it rightly reveals is different. The parties then still look alike, so the same goes for
+// the next event, and for a whole show.
+pub fn announcements_keep_secrets(
+  edit a: Party,
+  edit b: Party,
+  viewer: Name,
+  name: Name,
+  event: Event,
+  seeds: (u64, u64),
+) -> ProofOnly<Bool> fails nothing {
+  proved require look_alike(a, b, viewer)
+  claim result
+
+  (ours, theirs) = compare_outcomes(a, b, viewer, name, event, seeds)
+  spec reveals_the_same =
+    games_look_alike(ours.playing, theirs.playing, viewer) and not is_over(ours.playing)
+  spec a0 = a
+  spec b0 = b
+  proof status_agrees(ours.playing, theirs.playing, viewer)
+  refusals = (a.apply(name, event, seeds.0), b.apply(name, event, seeds.1))
+  prove if reveals_the_same { (refusals.0 is none) == (refusals.1 is none) }
+  proof if reveals_the_same and refusals.0 is none and event is not :act(:look) {
+    announcements_agree(a, b, a0.outboxes, b0.outboxes, ours, theirs, viewer)
+  }
+
+  proof_only(if reveals_the_same { look_alike(a, b, viewer) })
+}
+
+// What an event should lead to. This asks the game itself, whose claims say what each event may
+// tell or turn face up, so a party that revealed more would not be let off.
+data Outcome { names: List<Name>, playing: Game?, news: Text = "", refusal: game.Refusal? = none }
+
+fn Party.foresee(self, name: Name, event: Event, seed: u64) -> Outcome {
+  names = @outboxes.keys()
+  unchanged = Outcome { names, playing: @playing }
+  match event {
+    :arrive => {
+      after = names + [name]
+      playing = if @playing is some(current) and current.find_guest(name) is some(seat) {
+        some(current.with_return(seat))
+      } else {
+        @playing
+      }
+
+      Outcome { names: after, playing, news: screen.arrival(name, after) }
+    }
+    :depart => {
+      after = names.filter(other => other != name)
+      playing = if @playing is some(current) {
+        some(current.without(seat_of(current, name)))
+      } else {
+        none
+      }
+
+      Outcome { names: after, playing, news: screen.departure(name, after) }
+    }
+    :act(:start(level)) => {
+      if @playing is not none { return unchanged }
+      dealt = deal.draw(seed, GuestCount.of(names.size) else return unchanged, level)
+      Outcome { names, playing: game.new(names, dealt), news: screen.opening(name) }
+    }
+    :act(:show(picture)) => {
+      current = @playing else return unchanged
+      played = current.with_slide(seat_of(current, name), picture)
+      Outcome {
+        names,
+        playing: played.game,
+        news: screen.slide(name, picture, played.reply),
+        refusal: played.refusal,
+      }
+    }
+    :act(:hint(first)) => {
+      current = @playing else return unchanged
+      played = current.with_hint(seat_of(current, name), first)
+      Outcome {
+        names,
+        playing: played.game,
+        news: screen.hint(name, played.reply),
+        refusal: played.refusal,
+      }
+    }
+    :act(:look) => unchanged
+  }
+}
+
+// Runs the real code, and returns the text of its refusal if there is one.
+fn Party.apply(edit self, name: Name, event: Event, seed: u64) -> Text? {
+  claim if result is not none { identical(self, old self) }
+  claim if result is none and event is not :act(:look) {
+    outcome = (old self).foresee(name, event, seed)
+    @outboxes.keys() == outcome.names
+      and @has_announced(old @outboxes, outcome.playing, outcome.news)
+  }
+
+  match event {
+    :arrive => @join(name) catch refusal { return "{refusal}" }
+    :depart => @leave(name)
+    :act(move) => @act(name, move, seed) catch refusal { return "{refusal}" }
+  }
+
+  none
+}
+
+fn compare_outcomes(
+  a: Party,
+  b: Party,
+  viewer: Name,
+  name: Name,
+  event: Event,
+  seeds: (u64, u64),
+) -> (Outcome, Outcome) {
+  proved require look_alike(a, b, viewer)
+  claim identical(result, (a.foresee(name, event, seeds.0), b.foresee(name, event, seeds.1)))
+  claim if name == viewer { result.0.refusal == result.1.refusal }
+  claim if games_look_alike(result.0.playing, result.1.playing, viewer) {
+    result.0.names == result.1.names
+      and result.0.news == result.1.news
+      and (result.0.refusal is none) == (result.1.refusal is none)
+  }
+
+  outcomes = (a.foresee(name, event, seeds.0), b.foresee(name, event, seeds.1))
+  proof if a.playing is some(ours)
+      and b.playing is some(theirs)
+      and ours.find_guest(name) is some(seat) {
+    prove theirs.find_guest(name) == seat
+    if event is :act(:show(picture)) {
+      game.slide_keeps_secrets(ours, theirs, viewer, seat, picture)
+    }
+
+    if event is :act(:hint(first)) { game.hint_keeps_secrets(ours, theirs, viewer, seat, first) }
+  }
+
+  outcomes
+}
+
+proof fn announcements_agree(
+  a: Party,
+  b: Party,
+  before_a: Map<Name, Outbox>,
+  before_b: Map<Name, Outbox>,
+  ours: Outcome,
+  theirs: Outcome,
+  viewer: Name,
+) {
+  require before_a.get(viewer) == before_b.get(viewer) and a.outboxes.keys() == b.outboxes.keys()
+  require a.has_announced(before_a, ours.playing, ours.news)
+    and b.has_announced(before_b, theirs.playing, theirs.news)
+  require ours.news == theirs.news
+    and games_look_alike(ours.playing, theirs.playing, viewer)
+    and not is_over(ours.playing)
+  claim look_alike(a, b, viewer)
+
+  status_agrees(ours.playing, theirs.playing, viewer)
+  prove a.outboxes.size == b.outboxes.size
+  prove a.outboxes.has(viewer) == a.outboxes.keys().has(viewer)
+  prove b.outboxes.has(viewer) == b.outboxes.keys().has(viewer)
+}
+
+proof fn status_agrees(a: Game?, b: Game?, viewer: Name) {
+  claim if games_look_alike(a, b, viewer) { is_over(a) == is_over(b) }
+  claim if games_look_alike(a, b, viewer) {
+    every guests: Size { status(a, guests, viewer) == status(b, guests, viewer) }
+  }
+
+  if games_look_alike(a, b, viewer) and a is some(ours) and b is some(theirs) {
+    game.view_keeps_secrets(ours, theirs, viewer)
+    game.end_keeps_secrets(ours, theirs, viewer)
+  }
+}
