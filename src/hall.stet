@@ -20,6 +20,10 @@ pub fn new() -> SharedState<Hall> { shared_state.new(Hall {}, Hall.visit_tables)
 pub unique type Member { party_name: Name, name: Name } cleanup leave(party_name, name)
 
 pub fn join(party_name: Name, name: Name) -> Member {
+  claim if succeeds {
+    result.party_name == party_name and result.name == name and Party.join(_, name) returned _
+  }
+
   shared_state.change(Shared, (hall, tx) => {
     hall.parties.get_or_insert(party_name, Party.new()).join(name)
     tx.wake_all(party_changed.derive_from_text(party_name))
@@ -29,6 +33,8 @@ pub fn join(party_name: Name, name: Name) -> Member {
 }
 
 fn leave(party_name: Name, name: Name) {
+  claim before Party.leave(_, leaver) { leaver == name }
+
   shared_state.change(Shared, (hall, tx) => {
     edit found = hall.parties.get_to_edit(party_name) else return
     found.leave(name)
@@ -38,6 +44,13 @@ fn leave(party_name: Name, name: Name) {
 }
 
 pub fn Member.act(self, move: Move) {
+  claim before Party.act(_, name, asked, _) { name == @name and asked == move }
+
+  // Nobody can foresee a deal, since its seed is 64 bits fresh from the system.
+  claim before Party.act(_, _, _, seed) {
+    last Random.bytes(8) returned bytes and bytes.le64(0) == seed
+  }
+
   seed = Random.bytes(8).le64(0) else panic("eight bytes hold a u64")
   shared_state.change(Shared, (hall, tx) => {
     hall.parties.at_to_edit(@party_name).act(@name, move, seed)
@@ -53,5 +66,7 @@ pub fn Member.has_output(self) -> Bool {
 }
 
 pub fn Member.take_outbox(self) -> Outbox {
+  claim before Party.take_outbox(_, name) { name == @name }
+
   shared_state.change(Shared, (hall, _) => hall.parties.at_to_edit(@party_name).take_outbox(@name))
 }

@@ -244,6 +244,10 @@ fn Party.tell_everyone(edit self, text: Str) {
 pub fn Party.has_output(self, name: Name) -> Bool { not @outboxes[name].text.is_empty() }
 
 pub fn Party.take_outbox(edit self, name: Name) -> Outbox {
+  claim result == (old @outboxes)[name] and @outboxes[name] == Outbox {}
+  claim identical(@playing, old @playing) and @outboxes.keys() == (old @outboxes).keys()
+  claim every other, outbox in @outboxes { other == name or outbox == (old @outboxes)[other] }
+
   replace(edit @outboxes[name], Outbox {})
 }
 
