@@ -41,8 +41,21 @@ pub fn of(take stories: List<Story>, spare: Size) -> Deal? {
   Deal { stories, shortest: show, slots }
 }
 
+spec fn is_six_different(memories: [Picture]) -> Bool {
+  memories.size == 6 and every j in 0..6 {
+    every i in 0..j { memories[i] != memories[j] }
+  }
+}
+
 pub fn draw(seed: u64, guests: GuestCount, level: Level) -> Deal {
   claim result.stories.size == guests
+  claim every memories in result.stories { is_six_different(memories) }
+  claim result.slots - result.shortest.size
+    == (if guests <= 3 { 1 } else { 2 }) + match level {
+      :easy => 1
+      :normal => 0
+      :hard => -1
+    }
 
   var rng = random.new(seed)
 
@@ -68,4 +81,26 @@ test "each guest gets six different memories, and the level sets the spare slots
   expect deal.stories.all(memories => memories.size == 6 and Set.of(memories).size == 6)
   expect deal.slots == deal.shortest.size + spare[guests - 2]
   expect deal.slots < 6 * guests
+}
+
+test "every bit of the seed changes every guest's story" {
+  usual = draw(0, 3, :normal).stories
+  for bit in 0..64 {
+    stories = draw(u64(1) << bit, 3, :normal).stories
+    expect [0, 1, 2].all(guest => stories[guest] != usual[guest])
+  }
+}
+
+// Each count should be near 100, with a standard deviation of 9.
+test "no memory can be guessed from its place, or from another guest's" {
+  deals = List.filled_by(800, seed => draw(u64(seed), 2, :hard).stories)
+  for at in 0..6 {
+    for picture in Picture.all {
+      for guest in 0..2 {
+        expect 60 < deals.count(stories => stories[guest][at] == picture) < 140
+      }
+    }
+
+    expect 60 < deals.count(stories => stories[0][at] == stories[1][at]) < 140
+  }
 }

@@ -95,6 +95,27 @@ test "a guest sees another's memories only by a slide or a hint" with scenarios 
   })
 }
 
+test "each show has new stories, in another party or in the same one" with scenarios {
+  with_server(() => {
+    var deals = Set<List<Text>>()
+    for party in ["smith", "jones", "smith"] {
+      _ = send("ann", "join {party} ann\n")
+      for _ in 0..3 {
+        _ = send("bob", "join {party} bob\n")
+        own = cards(send("ann", "start\n"), "ann (you)")
+        close("bob")
+        expect deals.add(own + cards(receive("ann"), "bob (away)"))
+
+        // With bob away, it's always ann's turn.
+        expect send("ann", "show dog\n".repeat(12)).contains("OUT OF SLOTS")
+      }
+
+      _ = send("ann", "quit\n")
+      close("ann")
+    }
+  })
+}
+
 test "a dropped guest's turn passes on, and they can come back" with scenarios {
   with_server(() => {
     gather(["ann", "bob"])

@@ -1,5 +1,6 @@
 #!/usr/bin/env python3
 """Plays the built server over real sockets, and checks it against a solver written separately."""
+import contextlib
 import functools
 import os
 import re
@@ -75,23 +76,37 @@ def play(guests, level, is_perfect):
         assert ("OUT OF SLOTS" if any(rest) else "YOU WIN") in finale, finale
         check_comparison(finale, stories)
     assert not (is_perfect and any(rest))
+    return stories
 
 
 def run_party(number):
     guests = [Guest(f"party{number}", name) for name in NAMES[: 2 + number % 4]]
-    for level in ["easy", "normal", "hard"]:
-        play(guests, level, is_perfect=True)
-        play(guests, level, is_perfect=False)
+    levels = ["easy", "normal", "hard"]
+    return [play(guests, level, is_perfect) for level in levels for is_perfect in [True, False]]
 
 
-server = subprocess.Popen([os.environ["PROGRAM"], "--listen", f"127.0.0.1:{PORT}"], stdout=subprocess.PIPE)
-try:
-    assert server.stdout.readline().startswith(b"listening")
+@contextlib.contextmanager
+def new_server():
+    server = subprocess.Popen([os.environ["PROGRAM"], "--listen", f"127.0.0.1:{PORT}"], stdout=subprocess.PIPE)
+    try:
+        assert server.stdout.readline().startswith(b"listening")
+        yield
+        server.terminate()
+        assert server.wait(10) == 0
+    finally:
+        server.kill()
+
+
+# A party of five has the server to itself each time, so the same seeds would give the same deals.
+with new_server():
+    deals = run_party(3)
+with new_server():
+    deals += run_party(3)
     began = time.monotonic()
     with ThreadPoolExecutor(40) as pool:
-        list(pool.map(run_party, range(40)))
+        deals += sum(pool.map(run_party, range(4, 44)), [])
     print(f"40 parties played 240 shows in {time.monotonic() - began:.1f} s")
-    server.terminate()
-    assert server.wait(10) == 0
-finally:
-    server.kill()
+
+# Two guests have few enough deals that one could, very rarely, come up twice by chance.
+larger = [stories for stories in deals if len(stories) > 2]
+assert len(set(larger)) == len(larger), "a deal was repeated"
