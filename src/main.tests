@@ -1,6 +1,10 @@
 // These tests run the real main on a simulated network and clock.
+import random { Rng }
 import tasks
 import server/scenarios { checkpoint, close, send_sigterm, wait, write_bytes }
+import ./model { Answer, Guest, Model }
+import ./screen
+import ./story { Picture }
 
 fn with_server(scenario: fn()) {
   scenarios.run(main, settings: ["--listen", "127.0.0.1:8090"], scenario)
@@ -197,5 +201,82 @@ test "a shutdown doesn't wait for an idle guest" with scenarios {
     close("ann")
     expect since.exit_codes() == [0]
     expect checkpoint().at - since.at < 1000
+  })
+}
+
+// Drops the blank lines, and the spaces that line up columns.
+fn squeezed(text: Str) -> List<Text> {
+  text.lines().filter(line => not line.is_blank()).map(line => line.words().list().join(" "))
+}
+
+// Starts a show, and learns each story from its own guest's board.
+fn start_model(names: [Str]) -> Model {
+  gather(names)
+  boards = names.map(name => send(name, if name == names[0] { "start\n" } else { "" }))
+  guests = List.filled_by(names.size, seat => Guest {
+    name: names[seat],
+    memories: cards(boards[seat], "{names[seat]} (you)")
+      .filter_map(word => Picture.from_name(word)),
+  })
+
+  slots = boards[0].cut_text("Slots left: ").1?.cut(' ').0.to_int() else panic("no slots")
+  model = Model { guests, present: names.map(name => "{name}"), slots }
+  for seat, board in boards {
+    expect squeezed(board) == squeezed(screen.opening("ann") + model.board(seat))
+  }
+
+  model
+}
+
+// Chooses a line for a guest to type, and plays it on the model. One guest always stays.
+fn choose_line(edit model: Model, edit rng: Rng, seat: Int) -> (Text, Answer) {
+  guest = copy model.guests[seat]
+  if not guest.is_here { return ("join smith {guest.name}", model.come_back(seat)) }
+
+  picture = Picture.all[rng.below(8)]
+  needed = guest.memories.get(guest.told) else picture
+  match rng.below(24) {
+    0 if model.present.size > 1 => ("quit", model.leave(seat))
+    1 => ("hint", model.hint(seat, none))
+    2 | 3 | 4 => ("hint {picture.name}", model.hint(seat, picture))
+    5 => ("show {picture.name}", model.show(seat, picture))
+    6 => ("look", :reply(model.board(seat)))
+    7 => ("start", :reply("That party is in the middle of a show."))
+    8 => ("join smith zed", :reply("You're already in a party."))
+    9 => ("say I need a dog", :reply("That isn't a command. Type help for the list."))
+    10 => ("help", :reply(screen.help()))
+    else => ("show {needed.name}", model.show(seat, needed))
+  }
+}
+
+test "all through a show, each guest is sent just what a plain model says" (seed: u32)
+    with scenarios {
+  all_names: List<Str> = ["ann", "bob", "cy", "di", "ed"]
+  names = all_names[..each(2..=5)]
+  with_server(() => {
+    var rng = random.new(seed), model = start_model(names)
+    while not model.is_over() {
+      actor = if rng.chance(0.4) { model.turn } else { rng.below(names.size) }
+      if not model.guests[actor].is_here { _ = receive(names[actor]) }  // the welcome
+      (line, answer) = choose_line(edit model, edit rng, actor)
+      reply = send(names[actor], "{line}\n")
+      if line == "quit" {
+        expect reply == ""
+        close(names[actor])
+      }
+
+      for seat, guest in model.guests {
+        if not guest.is_here { continue }
+        seen = squeezed(if seat == actor { reply } else { receive(guest.name) })
+        match answer {
+          :reply(text) => expect seen == if seat == actor { squeezed(text) } else { [] }
+          :news(text) if model.is_over() => {
+            expect seen[0] == text
+            expect seen[1].starts_with(if model.is_won() { "YOU WIN!" } else { "OUT OF SLOTS." })
+          }
+          :news(text) => expect seen == squeezed("{text}\n{model.board(seat)}")
+        }
+      }
+    }
   })
 }
