@@ -44,9 +44,24 @@ class Guest:
         raise AssertionError(f"{self.name} was disconnected after: {text}")
 
 
+def table_rows(table):
+    return [line.replace("|", "").split()[1:] for line in re.findall(r"^ +\d+ .*", table, re.M)]
+
+
+def check_played(finale, stories, slides):
+    table = finale.split("Your show")[1].split("The shortest show")[0]
+    assert re.search(r"slide +\|(.*)", table)[1].split() == NAMES[: len(stories)], finale
+    rows, rest = [], stories
+    for slide in slides:
+        rows.append([slide] + [slide if story[:1] == (slide,) else "." for story in rest])
+        rest = after(rest, slide)
+    assert table_rows(table) == rows, finale
+    untold = [(name, ", ".join(story)) for name, story in zip(NAMES, rest) if story]
+    assert re.findall(r"^  (\w+): (.*)", finale, re.M) == untold, finale
+
+
 def check_comparison(finale, stories):
-    table = finale.split("The shortest show")[1]
-    rows = [line.replace("|", "").split()[1:] for line in re.findall(r"^ +\d+ .*", table, re.M)]
+    rows = table_rows(finale.split("The shortest show")[1])
     assert len(rows) == len(shortest(stories)), finale
     for column, story in enumerate(stories, 1):
         assert all(row[column] in (row[0], ".") for row in rows), finale
@@ -61,11 +76,12 @@ def play(guests, level, is_perfect):
     slots = int(re.search(r"Slots left: (\d+)", boards[0])[1])
     assert len(shortest(stories)) <= slots < sum(map(len, stories))
 
-    rest = stories
+    rest, slides = stories, []
     while slots > 0 and any(rest):
         [turn] = [i for i, board in enumerate(boards) if "Your turn" in board]
         slide = shortest(rest)[0] if is_perfect else rest[turn][0]
         guests[turn].send(f"show {slide}")
+        slides.append(slide)
         rest, slots = after(rest, slide), slots - 1
         boards = [guest.read_until("Slots left", "Type start") for guest in guests]
         if slots > 0 and any(rest):
@@ -74,6 +90,7 @@ def play(guests, level, is_perfect):
 
     for finale in boards:
         assert ("OUT OF SLOTS" if any(rest) else "YOU WIN") in finale, finale
+        check_played(finale, stories, slides)
         check_comparison(finale, stories)
     assert not (is_perfect and any(rest))
     return stories
