@@ -192,6 +192,37 @@ test "a guest may be quiet for half an hour" with scenarios {
   })
 }
 
+test "the turn passes on from a guest who is cut off for silence" with scenarios {
+  with_server(() => {
+    gather(["ann", "bob"])
+    _ = send("ann", "start\n")
+    wait(29m)
+    expect send("bob", "look\n").ends_with("It's ann's turn.\n")
+    wait(2m)
+    seen = receive("bob")
+    expect seen.starts_with("ann has left.") and seen.ends_with("Your turn: show PICTURE\n")
+  })
+}
+
+test "a guest who stops reading holds nobody up, and is cut off" with scenarios {
+  with_server(() => {
+    gather(["ann", "bob", "cy"])
+    _ = send("ann", "start\n")
+    _ = send("cy", "quit\n")
+
+    // This is enough news to fill ann's socket, and then her outbox.
+    for _ in 0..200 {
+      close("cy")
+      _ = send("cy", "join smith cy\nquit\n")
+      expect receive("bob").ends_with("It's ann's turn.\n")
+    }
+
+    last = write_bytes("ann", "", 1s)
+    expect last.bytes().ends_with("You fell too far behind. Goodbye.\n") and last.is_closed()
+    expect receive("bob").ends_with("Your turn: show PICTURE\n")
+  })
+}
+
 test "a shutdown doesn't wait for an idle guest" with scenarios {
   with_server(() => {
     gather(["ann"])
