@@ -57,6 +57,9 @@ pub fn draw(seed: u64, guests: GuestCount, level: Level) -> Deal {
       :hard => -1
     }
 
+  // With fewer bits of seed, a guest could work out the other stories from their own.
+  claim before random.new(used) { used == seed }
+
   var rng = random.new(seed)
 
   // Only two guests often need another try, and at worst about every other one succeeds.
