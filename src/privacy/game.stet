@@ -37,6 +37,8 @@ pub proof fn end_keeps_secrets(a: Game, b: Game, viewer: Str) {
       == story.contains(b.slides, b.deal.stories[guest])
   } by {
     story.finishes_if_contained(a.deal.stories[guest], a.slides)
+
+    // In each game, a story is contained exactly when it has all been told, and that is public.
     story.finishes_if_contained(b.deal.stories[guest], b.slides)
   }
 }
@@ -81,11 +83,6 @@ pub proof fn slide_keeps_secrets(a: Game, b: Game, viewer: Str, guest: Size, sli
   if ours.refusal is none and look_alike(ours.game, theirs.game, viewer) {
     prove theirs.refusal is none
     prove ours.game.deal == a.deal and theirs.game.deal == b.deal
-    prove every other in 0..a.seats.size {
-      progress(a.deal.stories[other], ours.game.slides)
-          == progress(b.deal.stories[other], theirs.game.slides)
-        and progress(a.deal.stories[other], a.slides) == progress(b.deal.stories[other], b.slides)
-    }
 
     prove range_list(0, a.seats.size).filter(
       other => progress(a.deal.stories[other], ours.game.slides)
@@ -110,25 +107,11 @@ pub proof fn hint_keeps_secrets(a: Game, b: Game, viewer: Str, guest: Size, firs
     ours.reply == theirs.reply and (ours.refusal is none) == (theirs.refusal is none)
   }
 
-  end_keeps_secrets(a, b, viewer)
   spec size = a.deal.stories[guest].size
   prove b.deal.stories[guest].size == size and a.is_over() == b.is_over()
-  prove every at in 0..size { a.is_secret(guest, at) == b.is_secret(guest, at) }
-  if a.seats[guest].name == viewer {
-    prove a.deal.stories[guest] == b.deal.stories[guest]
-    prove every at in 0..size {
-      a.fits_hint(guest, first, at) == b.fits_hint(guest, first, at)
-    }
-
-    prove every at in 0..size {
-      a.begins_hint(guest, first, at) == b.begins_hint(guest, first, at)
-    }
-
-    prove (ours.refusal is none) == (theirs.refusal is none)
-  }
+  if a.seats[guest].name == viewer { prove a.deal.stories[guest] == b.deal.stories[guest] }
 
   if look_alike(ours.game, theirs.game, viewer) {
-    prove ours.game.hints_used == theirs.game.hints_used
     prove (ours.refusal is none) == (theirs.refusal is none)
     if ours.refusal is none {
       prove ours.game.deal == a.deal and theirs.game.deal == b.deal
@@ -138,14 +121,11 @@ pub proof fn hint_keeps_secrets(a: Game, b: Game, viewer: Str, guest: Size, firs
         }
       }
 
+      // Both hints begin at a memory that's now face up, and so at the same one.
       prove every at in 0..size {
         if a.begins_hint(guest, first, at) or b.begins_hint(guest, first, at) {
           a.fits_hint(guest, first, at) and b.fits_hint(guest, first, at)
         }
-      }
-
-      prove every at in 0..size {
-        a.begins_hint(guest, first, at) == b.begins_hint(guest, first, at)
       }
     }
   }

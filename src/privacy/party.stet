@@ -162,7 +162,6 @@ fn compare_outcomes(
   proof if a.playing is some(ours)
       and b.playing is some(theirs)
       and ours.find_guest(name) is some(seat) {
-    prove theirs.find_guest(name) == seat
     if event is :act(:show(picture)) {
       game.slide_keeps_secrets(ours, theirs, viewer, seat, picture)
     }
@@ -191,9 +190,6 @@ proof fn announcements_agree(
   claim look_alike(a, b, viewer)
 
   status_agrees(ours.playing, theirs.playing, viewer)
-  prove a.outboxes.size == b.outboxes.size
-  prove a.outboxes.has(viewer) == a.outboxes.keys().has(viewer)
-  prove b.outboxes.has(viewer) == b.outboxes.keys().has(viewer)
 }
 
 proof fn status_agrees(a: Game?, b: Game?, viewer: Name) {
