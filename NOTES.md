@@ -8,10 +8,13 @@
 1. My story advances only in its own order, by at most one memory per slide, and it always advances when the slide is my next memory.
 2. Every deal can be won in the slots that we're given, and there are always too few slots to show our stories separately.
 3. The comparison show contains every story, and no shorter show does.
-4. Until the show ends, nobody else sees a memory of mine that hasn't been shown, unless I hint at it or leave.
+4. Until the show ends, nobody else sees a memory of mine that hasn't been shown, unless I hint at it or leave. Nothing that they're sent, even a refusal, depends on it, apart from the number of slots and whether a slide moved me on.
 5. Only the guest whose turn it is chooses a slide, and we never wait for a guest who has left.
 6. We never get more slides or hints than the deal allows.
 7. We win exactly when our show contains every story.
+8. What I'm shown is true: whose turn it is, the slots and hints left, who a slide moved, and which of my memories the others can see.
+9. While the show is on and a hint is left, I can spend it on any secret of mine.
+10. Every show has a new deal, which nobody can foresee.
 
 ## Other rules
 - A story has six different pictures, drawn at random.
@@ -23,4 +26,4 @@
 - Names of guests and parties are 1 to 12 letters (a to z) or digits. Case is ignored everywhere.
 - Anyone who knows a party's name may join it between shows. During a show, only the name of a guest who left it may join, and takes that seat back.
 - A party ends, with any show, when its last guest leaves.
-- A mistyped command is answered, and keeps the connection. A player is disconnected for a line over 256 bytes, 30 minutes of silence, or falling too far behind in reading.
+- A mistyped command is answered, and keeps the connection. A player is disconnected for a line over 256 bytes, 30 minutes of silence, or falling too far behind in reading. A burst of others coming and going doesn't disconnect one who keeps reading.

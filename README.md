@@ -27,13 +27,33 @@ After each move, everyone gets their own view of the board:
 `[house]` has been told, `SCHOOL` is known to all, `train` is ann's secret and `?` is someone else's. If ann hints now, bob will see that she needs school just after train. If he saves his school until then, one slide serves them both.
 
 ## What's proved
+**Stories and deals**
 - A slide advances a story by one memory if it's that story's next, and otherwise not at all.
-- Every deal can be won within its slots, which are fewer than its stories need separately.
+- Every deal can be won within its slots, which are fewer than its stories need separately. Each story has six different pictures, and the level sets the spare slots.
+- Each deal is drawn from a seed of 64 bits, fresh from the system. That the draw is fair is only tested.
 - The comparison show contains every story, and no show that does is shorter.
+
+**Playing**
 - A show is won exactly when it contains every story, and ends only then or when its slots run out.
-- A slide is accepted exactly when it's that guest's turn and the show isn't over. The turn is never with a guest who has left, while anyone is still there.
-- A show never uses more slides than it has slots, or more hints than it has guests.
-- A guest's view of the board hides another's memory until it's told or turned face up. A show begins with none face up, and only a guest's own hint or leaving turns theirs. A hint turns at most three, and says what they really are.
+- A slide is accepted exactly when it's that guest's turn and the show isn't over. It's announced with just the guests whose stories it moved.
+- The turn goes to the next guest who is here and has a story to finish, or else to the next who is here. It's never with a guest who has left the party, while anyone is still there.
+- A hint is accepted exactly when the show is on, one is left, and it would tell a secret. It turns up three of that guest's real memories from where they asked, or as many as remain.
+- A show never uses more slides than it has slots, or more hints than it has guests. A refused move changes nothing.
+- A party lets someone in exactly when their name is free, there's room, and either no show is on or they have a seat in it.
+- A guest's board has the game's own stories, names, turn, slots and hints. A card is marked as their secret exactly when it's hidden from the others.
+
+**Secrets**
+- A show begins with no memory face up, and only a guest's own hint or leaving turns theirs. A seat that someone else could take holds no secret.
+- Until the show ends, no board, announcement or refusal that a party has for a guest depends on another guest's secrets. The proof, in src/privacy/, compares the text for two parties that differ only in those. It takes as public the number of slots, which comes from the shortest show, and whether each slide moved each story.
+
+## Where the proofs stop
+- They end at the text that a party holds for each guest. A member joins, moves and reads under their own name, but that hall.stet picks the right party, and that talk.stet sends that text and nothing secret besides, is only tested.
+- The proof of secrecy covers joining, leaving and every move. A new way to change a party has to be added to `Event` in src/privacy/party.stet. It says nothing of timing.
+- They say what goes into a board, an announcement or the finale. The wording and layout in screen.stet are only tested.
+- They cover calls that return. That dealing and the search finish, and that nothing panics, is only tested. Indexes and sums that the compiler can't prove safe are checked at run time.
 
 ## What's only tested
-The proofs cover the rules in src/story.stet, shortest.stet, deal.stet and game.stet. The rest is tested: that dealing and the search finish, the order of turns, the parsing of commands, that each connection acts for its own seat and gets its own view, and the text that players read. The tests run the server on a simulated network, with guests acting at once, and test/play.py plays 240 shows over real sockets against a separate solver.
+Besides those, the parsing of commands, the time limits, and disconnecting a guest.
+- src/main.tests runs the server on a simulated network, with guests acting at once. It also plays whole shows for two to five guests, and compares every word that each is sent before the finale with a plain model, src/model.tests.
+- test/play.py plays some 250 shows over real sockets. It checks each finale against a separate solver, and that deals don't repeat, even after a restart.
+- test/crowd.py checks that a crowd of arrivals can't get a guest cut off.
