@@ -49,7 +49,7 @@ After each move, everyone gets their own view of the board:
 ## Where the proofs stop
 - They end at the text that a party holds for each guest. A member joins, moves and reads under their own name, but that hall.stet picks the right party, and that talk.stet sends that text and nothing secret besides, is only tested.
 - The proof of secrecy covers joining, leaving and every move. A new way to change a party has to be added to `Event` in src/privacy/party.stet. It says nothing of timing.
-- They say what goes into a board, an announcement or the finale. The wording and layout in screen.stet are only tested.
+- They say what goes into a board or an announcement, and what the game hands over at its end. The wording and layout in screen.stet are only tested, and so is the sending of a show's last slide and its finale.
 - They cover calls that return. That dealing and the search finish, and that nothing panics, is only tested. Indexes and sums that the compiler can't prove safe are checked at run time.
 
 ## What's only tested
