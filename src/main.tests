@@ -223,6 +223,32 @@ test "a guest who stops reading holds nobody up, and is cut off" with scenarios 
   })
 }
 
+// Reads what has arrived, once every `pause`, and expects the guest to stay connected.
+fn keep_reading(name: Str, pause: Duration, times: Int) {
+  for _ in 0..times {
+    _ = tasks.sleep(pause)
+    expect not write_bytes(name, "", 1ms).is_closed()
+  }
+}
+
+test "a guest who keeps reading isn't cut off by someone who keeps coming and going"
+    with scenarios {
+  with_server(() => {
+    gather(["ann", "bob", "cy"])
+    _ = send("ann", "start\n")
+    _ = send("cy", "quit\n")
+    _ = tasks.all(
+      () => tasks.map(["ann", "bob"], name => keep_reading(name, 1s, 3)),
+      () => tasks.map_index(300, i => {
+        _ = tasks.sleep(2ms * i)
+        _ = send("visitor{i}", "join smith cy\nquit\n")
+      }),
+    )
+
+    expect cards(send("bob", "look\n"), "ann") == List.filled(6, "?")
+  })
+}
+
 test "a shutdown doesn't wait for an idle guest" with scenarios {
   with_server(() => {
     gather(["ann"])
