@@ -1,7 +1,7 @@
 // These tests run the real main on a simulated network and clock.
 import random { Rng }
 import tasks
-import server/scenarios { checkpoint, close, send_sigterm, wait, write_bytes }
+import server/scenarios { checkpoint, close, send_sigterm, wait, write_bytes, write_bytes_until }
 import ./model { Answer, Guest, Model }
 import ./screen
 import ./story { Picture }
@@ -223,12 +223,18 @@ test "a guest who stops reading holds nobody up, and is cut off" with scenarios 
   })
 }
 
-// Reads what has arrived, once every `pause`, and expects the guest to stay connected.
-fn keep_reading(name: Str, pause: Duration, times: Int) {
-  for _ in 0..times {
-    _ = tasks.sleep(pause)
-    expect not write_bytes(name, "", 1ms).is_closed()
+// Reads what has arrived, once a second, and expects the guest to stay connected. Returns how many
+// bytes that was.
+fn keep_reading(name: Str, seconds: Int) -> Int {
+  var size = 0
+  for _ in 0..seconds {
+    _ = tasks.sleep(1s)
+    reply = write_bytes_until(name, "", 1ms, _ => false)
+    expect not reply.is_closed()
+    size += reply.bytes().size
   }
+
+  size
 }
 
 test "a guest who keeps reading isn't cut off by someone who keeps coming and going"
@@ -238,7 +244,7 @@ test "a guest who keeps reading isn't cut off by someone who keeps coming and go
     _ = send("ann", "start\n")
     _ = send("cy", "quit\n")
     _ = tasks.all(
-      () => tasks.map(["ann", "bob"], name => keep_reading(name, 1s, 3)),
+      () => tasks.map(["ann", "bob"], name => keep_reading(name, 3)),
       () => tasks.map_index(300, i => {
         _ = tasks.sleep(2ms * i)
         _ = send("visitor{i}", "join smith cy\nquit\n")
@@ -246,6 +252,46 @@ test "a guest who keeps reading isn't cut off by someone who keeps coming and go
     )
 
     expect cards(send("bob", "look\n"), "ann") == List.filled(6, "?")
+  })
+}
+
+type Exit = quits | drops | sends_too_much
+
+// Takes a seat if it's free, types a few commands, and is gone as soon as it can be.
+fn visit(connection: Str, name: Str, exit: Exit, edit rng: Rng) {
+  commands: List<Str> = ["start", "show dog", "hint", "hint dog", "look", "help", "oops"]
+  lines = ["join smith {name}"] + rng.sample(commands, rng.below(3)).map(line => "{line}")
+  last = match exit {
+    :quits => "quit\n"
+    :drops => ""
+    :sends_too_much => "x".repeat(300)
+  }
+
+  _ = write_bytes_until(connection, "{lines.join("\n")}\n{last}", 1ms, _ => true)
+  close(connection)
+}
+
+// The names are as long as they can be, and so are the boards.
+test "whatever visitors do, a link of 8 KB a second keeps up with it" (seed: u32) with scenarios {
+  exit = each(Exit.all)
+  is_show_on = each(false, true)
+  seats: List<Str> = ["bob456789012", "cy3456789012", "di3456789012", "ed3456789012"]
+  with_server(() => {
+    gather(["ann456789012"] + seats)
+    if is_show_on { _ = send(seats[0], "start\n") }
+    for name in seats { close(name) }
+    _ = keep_reading("ann456789012", 1)
+
+    (size, _) = tasks.all(
+      () => keep_reading("ann456789012", 3),
+      () => tasks.map_index(300, i => {
+        var rng = random.stream(seed, i)
+        _ = tasks.sleep(10ms * i)
+        visit("visitor{i}", seats[rng.below(4)], exit, edit rng)
+      }),
+    )
+
+    expect 0 < size < 3 * 8000
   })
 }
 
