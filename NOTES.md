@@ -26,4 +26,5 @@
 - Names of guests and parties are 1 to 12 letters (a to z) or digits. Case is ignored everywhere.
 - Anyone who knows a party's name may join it between shows. During a show, only the name of a guest who left it may join, and takes that seat back.
 - A party ends, with any show, when its last guest leaves.
-- A mistyped command is answered, and keeps the connection. A player is disconnected for a line over 256 bytes, 30 minutes of silence, or falling too far behind in reading. A burst of others coming and going doesn't disconnect one who keeps reading.
+- A mistyped command is answered, and keeps the connection. A player is disconnected for a line over 256 bytes, 30 minutes of silence, or falling too far behind in reading.
+- A seat stays taken for at least a second, however soon its guest goes. So others who come and go can't send a guest more than 8 KB a second, or get one who reads that fast disconnected.

@@ -206,14 +206,18 @@ test "the turn passes on from a guest who is cut off for silence" with scenarios
 
 test "a guest who stops reading holds nobody up, and is cut off" with scenarios {
   with_server(() => {
-    gather(["ann", "bob", "cy"])
+    gather(["ann", "bob", "cy", "di", "ed"])
     _ = send("ann", "start\n")
-    _ = send("cy", "quit\n")
+    restless: List<Str> = ["cy", "di", "ed"]
+    for name in restless { _ = send(name, "quit\n") }
 
-    // This is enough news to fill ann's socket, and then her outbox.
-    for _ in 0..200 {
-      close("cy")
-      _ = send("cy", "join smith cy\nquit\n")
+    // This is enough news to fill ann's socket, and then her outbox before the write times out.
+    for _ in 0..50 {
+      _ = tasks.map(restless, name => {
+        close(name)
+        _ = write_bytes_until(name, "join smith {name}\nquit\n", 2s, reply => reply.is_closed())
+      })
+
       expect receive("bob").ends_with("It's ann's turn.\n")
     }
 

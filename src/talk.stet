@@ -9,6 +9,10 @@ import ./screen
 
 const max_line_size = 256
 
+// How long a seat stays taken, however soon its guest goes. Each arrival and departure sends
+// everyone a board, so without this a visitor could flood the others until they were cut off.
+const min_stay = 1s
+
 pub const options: listener.Options = listener.Options {
   idle_timeout: 30m,  // People think, and wait for each other.
   shutdown_timeout: 4s,
@@ -23,11 +27,18 @@ const welcome = "Welcome to One Wedding Slideshow!\nType join PARTY NAME, as in:
 pub fn handle_connection(edit connection: listener.Connection) {
   connection.send(welcome)
   member = admit(edit connection) else return
+  free_at = Clock.monotonic() + min_stay
+  play(edit connection, member) catch reason {
+    leave_at(free_at, member)
+    fail reason
+  }
 
-  // The others get to send this arrival on before its seat can be free again. Otherwise a crowd
-  // that joins and drops at once could fill their outboxes, and so have them cut off.
-  _ = tasks.sleep(0s)
-  play(edit connection, member)
+  leave_at(free_at, member)
+}
+
+// Dropping the member gives up its seat.
+fn leave_at(time: MonotonicTime, take _member: Member) {
+  _ = tasks.sleep(max(time - Clock.monotonic(), 0s))
 }
 
 // Reads lines until the player has joined a party. Returns none if they quit instead.
