@@ -168,6 +168,19 @@ test "guests who act at once get one deal, and no more hints than there are" wit
   })
 }
 
+test "a guest hears who took the last hint before being refused it" with scenarios {
+  with_server(() => {
+    names: List<Str> = ["ann", "bob", "cy"]
+    gather(names)
+    _ = send("ann", "start\nhint\n")
+    for name in names { _ = receive(name) }
+
+    replies = simulate(only: [], () => tasks.map(names, name => send(name, "hint\n")))
+    refused = replies.filter(reply => reply.contains("There are no hints left."))
+    expect refused.size == 1 and refused[0].ends_with("There are no hints left.\n")
+  })
+}
+
 test "a typo is forgiven, but an endless line or a browser isn't" with scenarios {
   with_server(() => {
     gather(["ann"])
