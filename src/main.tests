@@ -181,6 +181,36 @@ test "a guest hears who took the last hint before being refused it" with scenari
   })
 }
 
+// Whether a line agrees with the latest line that said how things stand.
+fn agrees(line: Str, status: Str) -> Bool {
+  if line.starts_with("It's ") { return status.ends_with(line) }
+  if line.starts_with("There are no hints") { return status.contains("Hints left: 0.") }
+  if line.starts_with("No show is on") { return status.starts_with("Type start") }
+  if line.ends_with("in the middle of a show.") { return status.starts_with("Slots left") }
+  true
+}
+
+test "however guests race, each refusal agrees with the board before it" (seed: u32)
+    with scenarios {
+  names: List<Str> = ["ann", "bob", "cy"]
+  commands: List<Str> = ["start", "hint", "look", "show dog", "show job", "show baby"]
+  var rng = random.new(seed)
+  bursts =
+    names.map(_ => List.filled_by(60, _ => "{commands[rng.below(commands.size)]}\n").join(""))
+  with_server(() => {
+    gather(names)
+    for seen in tasks.map_index(3, seat => send(names[seat], bursts[seat])) {
+      var status = "Type start"
+      for line in seen.lines() {
+        if line.starts_with("Slots left") or line.starts_with("Type start") { status = "{line}" }
+        expect agrees(line, status)
+      }
+
+      expect seen.contains("dims the lights")
+    }
+  })
+}
+
 test "a typo is forgiven, but an endless line or a browser isn't" with scenarios {
   with_server(() => {
     gather(["ann"])
