@@ -12,7 +12,7 @@
 5. Only the guest whose turn it is chooses a slide, and we never wait for a guest who has left.
 6. We never get more slides or hints than the deal allows.
 7. We win exactly when our show contains every story.
-8. What I'm shown is true: whose turn it is, the slots and hints left, who a slide moved, and which of my memories the others can see.
+8. What I'm shown is true: whose turn it is, the slots and hints left, who a slide moved, and which of my memories the others can see. A refusal comes after the news that led to it.
 9. While the show is on and a hint is left, I can spend it on any secret of mine.
 10. Every show has a new deal, which nobody can foresee.
 

@@ -61,21 +61,28 @@ fn admit(edit connection: listener.Connection) -> Member? {
 }
 
 fn play(edit connection: listener.Connection, member: Member) {
-  loop {
-    outbox = member.take_outbox()
-    connection.send(outbox.text)
-    if outbox.is_last { return }
-
+  while send_outbox(edit connection, member) {
     connection.mark_idle()
     line = connection.read_line_or(max_line_size, member.notify(), () => member.has_output())
       else continue
     match understand(edit connection, line) else continue {
       :join(_, _) => connection.send("You're already in a party.\n")
-      :move(move) => member.act(move) catch refusal { connection.send("{refusal}\n") }
+      :move(move) => member.act(move) catch refusal {
+        // News may have come since the last send, and be the reason for the refusal.
+        if not send_outbox(edit connection, member) { return }
+        connection.send("{refusal}\n")
+      }
       :help => connection.send(screen.help())
       :quit => return
     }
   }
+}
+
+// Returns false if the member has been cut off.
+fn send_outbox(edit connection: listener.Connection, member: Member) -> Bool {
+  outbox = member.take_outbox()
+  connection.send(outbox.text)
+  not outbox.is_last
 }
 
 // A typo doesn't end the connection, since it would cost the player their private story.
