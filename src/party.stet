@@ -16,6 +16,10 @@ pub type Outbox { pub readonly text: Text = "", pub readonly is_last: Bool = fal
 const farewell = "You fell too far behind. Goodbye.\n"
 
 fn Outbox.add(edit self, text: Str) {
+  // Nothing is lost, and nobody is cut off, until they're 32 KB behind.
+  claim @is_last == (old @is_last or (old @text).size + text.size > 32 * 1024)
+  claim if not @is_last { @text == old @text + text }
+
   if @is_last { return }
   @is_last = @text.size + text.size > max_outbox_size
   @text.add(if @is_last { farewell } else { text })
@@ -111,8 +115,20 @@ pub fn Party.act(edit self, name: Name, move: Move, seed: u64) {
     succeeds == (old @playing is some(current) and current.awaits_slide_from(name))
   }
 
+  claim if move is :hint(_) and old @playing is none { fails }
   claim if fails { identical(self, old self) }
   claim @outboxes.keys() == (old @outboxes).keys()
+
+  // Looking changes nothing for anyone else, and during a show it sends the guest just their board.
+  claim if move is :look {
+    succeeds and identical(@playing, old @playing) and every other, outbox in old @outboxes {
+      if other != name {
+        @outboxes[other] == outbox
+      } else if @playing is some(current) {
+        @outboxes[name] == outbox.plus(screen.board(current.view(seat_of(current, name))))
+      }
+    }
+  }
 
   // The game is given the move as it was asked for, from the guest's own seat.
   claim if succeeds and move is :start(level) {
