@@ -34,12 +34,13 @@ After each move, everyone gets their own view of the board:
 - The comparison show contains every story, and no show that does is shorter.
 
 **Playing**
-- A show is won exactly when it contains every story, and ends only then or when its slots run out.
+- A show is won exactly when it contains every story, and ends only then or when its slots run out. Each guest who is there then gets its last slide and its finale.
 - A slide is accepted exactly when it's that guest's turn and the show isn't over. It's announced with just the guests whose stories it moved.
 - The turn goes to the next guest who is here and has a story to finish, or else to the next who is here. It's never with a guest who has left the party, while anyone is still there.
 - A hint is accepted exactly when the show is on, one is left, and it would tell a secret. It turns up three of that guest's real memories from where they asked, or as many as remain.
 - A show never uses more slides than it has slots, or more hints than it has guests. A refused move changes nothing.
 - A party lets someone in exactly when their name is free, there's room, and either no show is on or they have a seat in it.
+- A party loses none of a guest's news, and doesn't cut them off, until it holds 32 KB that they haven't been sent.
 - A guest's board has the game's own stories, names, turn, slots and hints. A card is marked as their secret exactly when it's hidden from the others.
 
 **Secrets**
@@ -49,7 +50,7 @@ After each move, everyone gets their own view of the board:
 ## Where the proofs stop
 - They end at the text that a party holds for each guest. A member joins, moves and reads under their own name, but that hall.stet picks the right party, and that talk.stet sends that text and nothing secret besides, is only tested.
 - The proof of secrecy covers joining, leaving and every move. A new way to change a party has to be added to `Event` in src/privacy/party.stet. It says nothing of timing.
-- They say what goes into a board or an announcement, and what the game hands over at its end. The wording and layout in screen.stet are only tested, and so is the sending of a show's last slide and its finale.
+- They say what goes into a board or an announcement, and what the game hands over at its end. The wording and layout in screen.stet are only tested, including the finale's tables.
 - They cover calls that return. That dealing and the search finish, and that nothing panics, is only tested. Indexes and sums that the compiler can't prove safe are checked at run time.
 
 ## What's only tested

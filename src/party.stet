@@ -187,9 +187,17 @@ spec fn is_over(playing: Game?) -> Bool {
 }
 
 // Whether the game now stands as `playing`, and each member has been sent the news, their own view
-// of that game, and nothing else. If that game is over, it has only to be put away.
+// of that game, and nothing else. If that game is over, it's put away, and they get its finale.
 spec fn Party.has_announced(self, before: Map<Name, Outbox>, playing: Game?, news: Str) -> Bool {
-  if is_over(playing) { return @playing is none }
+  if playing is some(current) and current.ending() is some(ending) {
+    return @playing is none and every name, outbox in @outboxes {
+      outbox == (before.get(name) else Outbox {})
+        .plus(news)
+        .plus(screen.finale(ending))
+        .plus(screen.lobby(@outboxes.size))
+    }
+  }
+
   identical(@playing, playing) and every name, outbox in @outboxes {
     outbox
       == (before.get(name) else Outbox {}).plus(news).plus(status(playing, @outboxes.size, name))
