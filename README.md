@@ -48,13 +48,13 @@ After each move, everyone gets their own view of the board:
 - Until the show ends, no board, announcement or refusal that a party has for a guest depends on another guest's secrets. The proof, in src/privacy/, compares the text for two parties that differ only in those. It takes as public the number of slots, which comes from the shortest show, and whether each slide moved each story.
 
 ## Where the proofs stop
-- They end at the text that a party holds for each guest. A member joins, moves and reads under their own name, but that hall.stet picks the right party, and that talk.stet sends that text and nothing secret besides, is only tested.
+- They end at the text that a party holds for each guest. A member joins, moves, reads and leaves under their own name, and changes no party but their own. That a party lasts until its last guest leaves, and that talk.stet sends that text, in order and with nothing secret besides, is only tested.
 - The proof of secrecy covers joining, leaving and every move. A new way to change a party has to be added to `Event` in src/privacy/party.stet. It says nothing of timing.
 - They say what goes into a board or an announcement, and what the game hands over at its end. The wording and layout in screen.stet are only tested, including the finale's tables.
 - They cover calls that return. That dealing and the search finish, and that nothing panics, is only tested. Indexes and sums that the compiler can't prove safe are checked at run time.
 
 ## What's only tested
-Besides those, the parsing of commands, the time limits, and disconnecting a guest.
+Besides those, the parsing of commands, the time limits, disconnecting a guest, and how fast visitors can fill a guest's screen.
 - src/main.tests runs the server on a simulated network, with guests acting at once. It also plays whole shows for two to five guests, and compares every word that each is sent before the finale with a plain model, src/model.tests.
 - test/play.py plays some 250 shows over real sockets. It checks each finale against a separate solver, and that deals don't repeat, even after a restart.
 - test/crowd.py checks that a crowd of arrivals can't get a guest cut off.

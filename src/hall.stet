@@ -14,6 +14,12 @@ pub type Hall { parties: Table<Name, Party> = Table() }
 
 fn Hall.visit_tables(edit self, edit visitor: Visitor) { @parties.visit(edit visitor) }
 
+spec fn changes_only(party_name: Name, before: Hall, after: Hall) -> Bool {
+  every other: Name {
+    other == party_name or identical(after.parties.get(other), before.parties.get(other))
+  }
+}
+
 pub fn new() -> SharedState<Hall> { shared_state.new(Hall {}, Hall.visit_tables) }
 
 // A connection's place in a party. However the connection ends, dropping this gives the place up.
@@ -25,6 +31,8 @@ pub fn join(party_name: Name, name: Name) -> Member {
   }
 
   shared_state.change(Shared, (hall, tx) => {
+    claim changes_only(party_name, old hall, hall)
+
     hall.parties.get_or_insert(party_name, Party.new()).join(name)
     tx.wake_all(party_changed.derive_from_text(party_name))
   })
@@ -34,9 +42,12 @@ pub fn join(party_name: Name, name: Name) -> Member {
 
 fn leave(party_name: Name, name: Name) {
   claim before Party.leave(_, leaver) { leaver == name }
+  claim Party.leave returned _
 
   shared_state.change(Shared, (hall, tx) => {
-    edit found = hall.parties.get_to_edit(party_name) else return
+    claim changes_only(party_name, old hall, hall)
+
+    edit found = hall.parties.at_to_edit(party_name)
     found.leave(name)
     if found.is_empty() { hall.parties.remove(party_name) }
     tx.wake_all(party_changed.derive_from_text(party_name))
@@ -45,6 +56,7 @@ fn leave(party_name: Name, name: Name) {
 
 pub fn Member.act(self, move: Move) {
   claim before Party.act(_, name, asked, _) { name == @name and asked == move }
+  claim if succeeds { Party.act returned _ }
 
   // Nobody can foresee a deal, since its seed is 64 bits fresh from the system.
   claim before Party.act(_, _, _, seed) {
@@ -53,6 +65,8 @@ pub fn Member.act(self, move: Move) {
 
   seed = Random.bytes(8).le64(0) else panic("eight bytes hold a u64")
   shared_state.change(Shared, (hall, tx) => {
+    claim changes_only(@party_name, old hall, hall)
+
     hall.parties.at_to_edit(@party_name).act(@name, move, seed)
     tx.wake_all(party_changed.derive_from_text(@party_name))
   })
@@ -67,6 +81,11 @@ pub fn Member.has_output(self) -> Bool {
 
 pub fn Member.take_outbox(self) -> Outbox {
   claim before Party.take_outbox(_, name) { name == @name }
+  claim Party.take_outbox returned result
 
-  shared_state.change(Shared, (hall, _) => hall.parties.at_to_edit(@party_name).take_outbox(@name))
+  shared_state.change(Shared, (hall, _) => {
+    claim changes_only(@party_name, old hall, hall)
+
+    hall.parties.at_to_edit(@party_name).take_outbox(@name)
+  })
 }
