@@ -30,7 +30,7 @@ After each move, everyone gets their own view of the board:
 **Stories and deals**
 - A slide advances a story by one memory if it's that story's next, and otherwise not at all.
 - Every deal can be won within its slots, which are fewer than its stories need separately. Each story has six different pictures, and the level sets the spare slots.
-- Each deal is drawn from a seed of 64 bits, fresh from the system. That the draw is fair is only tested.
+- Each deal is given a seed of 64 bits, fresh from the system. That the draw makes good use of it, and is fair, is only tested.
 - The comparison show contains every story, and no show that does is shorter.
 
 **Playing**

@@ -94,6 +94,12 @@ test "every bit of the seed changes every guest's story" {
   }
 }
 
+// Three guests have 8 trillion deals. If the draw could make only a million, about 18 would repeat.
+test "six thousand seeds give six thousand deals" {
+  deals = List.filled_by(6000, seed => draw(u64(seed), 3, :normal).stories)
+  expect Set.of(deals).size == 6000
+}
+
 // Each count should be near 100, with a standard deviation of 9.
 test "no memory can be guessed from its place, or from another guest's" {
   deals = List.filled_by(800, seed => draw(u64(seed), 2, :hard).stories)
