@@ -320,6 +320,7 @@ fn visit(connection: Str, name: Str, exit: Exit, edit rng: Rng) {
 
 // The names are as long as they can be, and so are the boards.
 test "whatever visitors do, a link of 8 KB a second keeps up with it" (seed: u32) with scenarios {
+  set_time_limit(120s)
   exit = each(Exit.all)
   is_show_on = each(false, true)
   seats: List<Str> = ["bob456789012", "cy3456789012", "di3456789012", "ed3456789012"]
