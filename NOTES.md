@@ -2,7 +2,9 @@
 
 ## Open questions about the spec
 - **What does a hint tell?** SPEC.md only says that hints are scarce, and are about what a guest needs later. Here a hint truthfully shows everyone three memories in a row, and the party shares one hint for each guest. In simulated games, hints of a single memory barely raised the chance of winning.
-- **What becomes of a guest who leaves during a show?** SPEC.md doesn't say. Here their story stays in the show and is turned face up, so that the others can still win. So a guest who leaves and comes back has shown their story without spending a hint.
+- **What becomes of a guest who leaves during a show?** SPEC.md doesn't say. Here their story stays in the show and is turned face up, so that the others can still win. So a party whose guests each quit and come back sees every story, even on `hard`, without spending a hint. And a stranger who knows the party's name and the guest's can take the empty seat, and keep its guest out. The alternative is to keep the story hidden, and give the seat back only for a code. But then a guest who never returns would usually lose the show for everyone.
+- **Should the time limit be on silence, or on a turn?** SPEC.md has neither. Here anyone who types nothing for 30 minutes is disconnected, which shows their story, even if they were only waiting for another's turn. One who keeps typing can hold the turn for ever. The alternative is to time only the guest whose turn it is, and then pass the turn on.
+- **May the number of slots depend on the stories?** Here it's the shortest show's plus a fixed spare, so it tells everyone how much the stories overlap. The alternative is a fixed number for each level and size of party, and dealing until the stories fit it.
 
 ## Rules that must always hold
 1. My story advances only in its own order, by at most one memory per slide, and it always advances when the slide is my next memory.
