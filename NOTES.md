@@ -11,7 +11,7 @@
 2. Every deal can be won in the slots that we're given, and there are always too few slots to show our stories separately.
 3. The comparison show contains every story, and no shorter show does.
 4. Until the show ends, nobody else sees a memory of mine that hasn't been shown, unless I hint at it or leave. Nothing that they're sent, even a refusal, depends on it, apart from the number of slots and whether a slide moved me on.
-5. Only the guest whose turn it is chooses a slide, and we never wait for a guest who has left.
+5. Only the guest whose turn it is chooses a slide, and we never wait more than a second for a guest who has left.
 6. We never get more slides or hints than the deal allows.
 7. We win exactly when our show contains every story.
 8. What I'm shown is true: whose turn it is, the slots and hints left, who a slide moved, and which of my memories the others can see. A refusal comes after the news that led to it.

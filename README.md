@@ -34,13 +34,13 @@ After each move, everyone gets their own view of the board:
 - The comparison show contains every story, and no show that does is shorter.
 
 **Playing**
-- A show is won exactly when it contains every story, and ends only then or when its slots run out. Each guest who is there then gets its last slide and its finale.
+- A show is won exactly when it contains every story, and ends only then or when its slots run out. Each guest who is there, and hasn't been cut off, then gets its last slide and its finale.
 - A slide is accepted exactly when it's that guest's turn and the show isn't over. It's announced with just the guests whose stories it moved.
 - The turn goes to the next guest who is here and has a story to finish, or else to the next who is here. It's never with a guest who has left the party, while anyone is still there.
 - A hint is accepted exactly when the show is on, one is left, and it would tell a secret. It turns up three of that guest's real memories from where they asked, or as many as remain.
 - A show never uses more slides than it has slots, or more hints than it has guests. A refused move changes nothing.
 - A party lets someone in exactly when their name is free, there's room, and either no show is on or they have a seat in it.
-- A party loses none of a guest's news, and doesn't cut them off, until it holds 32 KB that they haven't been sent.
+- A party loses none of a guest's news, and doesn't cut them off, unless over 32 KB would be waiting for them.
 - A guest's board has the game's own stories, names, turn, slots and hints. A card is marked as their secret exactly when it's hidden from the others.
 
 **Secrets**
