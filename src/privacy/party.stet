@@ -63,6 +63,9 @@ pub fn announcements_keep_secrets(
     announcements_agree(a, b, a0.outboxes, b0.outboxes, ours, theirs, viewer)
   }
 
+  // Taking a refusal and a look by themselves keeps the proof quick.
+  prove if refusals.0 is not none and refusals.1 is not none { look_alike(a, b, viewer) }
+  prove if event is :act(:look) { look_alike(a, b, viewer) }
   proof_only(if reveals_the_same { look_alike(a, b, viewer) })
 }
 
