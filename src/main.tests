@@ -50,6 +50,17 @@ test "a name is free again once its connection drops" with scenarios {
   })
 }
 
+test "a guest can't be called nobody or you, though a party can" with scenarios {
+  with_server(() => {
+    _ = receive("ann")
+    for name in ["Nobody", "you"] {
+      expect send("ann", "join smith {name}\n") == "That name would be confusing. Pick another.\n"
+    }
+
+    expect send("ann", "join nobody young\n").contains("young has arrived. Here now: young.\n")
+  })
+}
+
 test "of seven guests who join at once, five get in" with scenarios {
   with_server(() => {
     replies = simulate(only: [], () => tasks.map_index(7, i => send("g{i}", "join smith g{i}\n")))
