@@ -51,3 +51,30 @@ test "a win says how close it came to the shortest" {
   expect verdict(ending_after([:job, :school, :job, :dog, :baby], true))
     .ends_with("1 slide more than the shortest.\n")
 }
+
+// Words that a reader takes to mean some of the guests, or none of them.
+const pronouns: List<Text> = "i me you he him she her we us they them all both none nobody somebody someone anybody anyone everybody everyone".words()
+  .map(word => "{word}")
+
+// The words of a board, and of a slide's announcement whoever it moves.
+fn words_of_play() -> List<Text> {
+  names: List<Name> = ["ann", "bob", "cy"]
+  rows = names.map(name => game.Row { name, is_here: name != "cy", cards: [] })
+  var text = hint("ann", [:dog, :job])
+  for count in 0..=3 { text.add(slide("ann", :dog, names[..count])) }
+  for turn in 0..2 {
+    text.add(board(View { viewer: 0, rows, turn, slots: 7, slots_used: 1, hints_left: 2 }))
+  }
+
+  text.lower_ascii().split_in(ascii_set(" \n.,:!()\"")).map(word => "{word}")
+}
+
+test "a word from the game is free as a guest's name, unless the game uses it to mean people" {
+  words = words_of_play().filter(word => not word.is_empty() and not word.contains("'"))
+  refused = words.filter(word => {
+    _ = command.parse("join smith {word}") catch _ { return true }
+    false
+  })
+
+  expect refused == words.filter(word => pronouns.has(word))
+}
