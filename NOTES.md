@@ -25,7 +25,7 @@
 - Any picture may be shown, and one that nobody needs still uses a slot. Play goes on even when the show can no longer be won.
 - A hint near the end of a story reveals fewer than three memories. One that names a picture the guest doesn't still need, or tells nothing new, is refused and costs nothing.
 - There's no chat, since it would make hints free.
-- Names of guests and parties are 1 to 12 letters (a to z) or digits. Case is ignored everywhere.
+- Names of guests and parties are 1 to 12 letters (a to z) or digits. Case is ignored everywhere. A guest can't be called `nobody` or `you`.
 - Anyone who knows a party's name may join it between shows. During a show, only the name of a guest who left it may join, and takes that seat back.
 - A party ends, with any show, when its last guest leaves.
 - A mistyped command is answered, and keeps the connection. A player is disconnected for a line over 256 bytes, 30 minutes of silence, or falling too far behind in reading.

@@ -17,12 +17,13 @@ pub type Command = join(party: Name, guest: Name) | move(Move) | help | quit
 // What a guest can ask of their party.
 pub type Move = start(Level) | show(Picture) | hint(Picture?) | look
 
-pub type Mistake = unknown_command | bad_join | bad_level | bad_picture
+pub type Mistake = unknown_command | bad_join | confusing_name | bad_level | bad_picture
 
 pub Mistake is Shown {
   fn text(self) -> Text {
     match self {
       :unknown_command => "That isn't a command. Type help for the list."
+      :confusing_name => "That name would be confusing. Pick another."
       :bad_level => "The levels are {Level.all.map(level => "{level.name}").join(", ")}."
       :bad_picture => "Name one picture: {story.names(Picture.all).join(", ")}."
       :bad_join => "Type join PARTY NAME. Each is one word of up to {max_name_size} letters (a to z) or digits."
@@ -32,7 +33,11 @@ pub Mistake is Shown {
 
 pub fn parse(line: [u8]) -> Command fails Mistake {
   match line.utf8_lossy().lower_ascii().words().list() {
-    ["join", party, guest] if is_name(party) and is_name(guest) => :join(party, guest)
+    ["join", party, guest] if is_name(party) and is_name(guest) => {
+      // Announcements use these words for people, as in "nobody needed that next".
+      if guest is "nobody" | "you" { fail Mistake.confusing_name }
+      :join(party, guest)
+    }
     ["join", ..] => fail Mistake.bad_join
     ["start"] => :move(:start(:normal))
     ["start", level] => :move(:start(Level.from_name(level) else fail Mistake.bad_level))
