@@ -148,6 +148,18 @@ test "a dropped guest's turn passes on, and they can come back" with scenarios {
   })
 }
 
+test "a stranger can't take the seat of a guest who is away" with scenarios {
+  with_server(() => {
+    gather(["ann", "bob"])
+    _ = send("ann", "start hard\n")
+    _ = send("bob", "quit\n")
+    _ = receive("ann") + receive("eve")
+
+    expect send("eve", "join smith bob\n") == "That seat needs its code.\n"
+    expect receive("ann") == ""
+  })
+}
+
 test "a show ends with the comparison, and then another can start" with scenarios {
   with_server(() => {
     gather(["ann", "bob"])
