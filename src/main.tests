@@ -17,6 +17,12 @@ fn send(connection: Str, text: Str) -> Text {
 
 fn receive(connection: Str) -> Text { send(connection, "") }
 
+// The code that a guest was told in this text, if any.
+fn code_in(text: Str, name: Str) -> Text? {
+  rest = try text.cut_text("To get this seat back, type: join smith {name} ").1
+  "{rest.cut('\n').0}"
+}
+
 // Puts the guests in one party, each on a connection of the same name, and reads all that they're
 // sent.
 fn gather(names: [Str]) {
@@ -157,6 +163,61 @@ test "a stranger can't take the seat of a guest who is away" with scenarios {
 
     expect send("eve", "join smith bob\n") == "That seat needs its code.\n"
     expect receive("ann") == ""
+  })
+}
+
+// Nothing at all, another's code, or the right one with a slip in it.
+fn wrong_code(code: Str, known: [Text], edit rng: Rng) -> Text {
+  at = rng.below(max(code.size, 1))
+  guesses: List<Text> = [
+    "",
+    "{code[..at]}",
+    "{code}0",
+    "{code[..at]}-{code[min(at + 1, code.size)..]}",
+  ]
+  rng.choice(guesses + known.filter(other => other != code)) else panic("there are guesses")
+}
+
+test "however guests come and go in a show, a seat opens to its own code and no other" (seed: u32)
+    with scenarios {
+  names: List<Str> = ["ann", "bob", "cy", "di", "ed"]
+  with_server(() => {
+    var rng = random.new(seed), heard = names.map(name => send(name, "join smith {name}\n"))
+    codes = List.filled_by(5, seat => code_in(heard[seat], names[seat]) else "")
+    heard[0].add(send("ann", "start\n"))
+    _ = receive("eve")
+
+    // ann stays, so that the party lasts.
+    var is_here = [true; 5]
+    for _ in 0..12 {
+      seat = 1 + rng.below(4)
+      name = names[seat]
+      if is_here[seat] {
+        heard[seat].add(send(name, if rng.chance(0.5) { "quit\n" } else { "" }))
+        close(name)
+        wait(1s)
+      } else {
+        back = send(name, "join smith {name} {codes[seat]}\n")
+        expect back.contains("  {name} (you)  ")
+        heard[seat].add(back)
+      }
+
+      is_here[seat] = not is_here[seat]
+      heard[0].add(receive("ann"))
+      reply = send("eve", "join smith {name} {wrong_code(codes[seat], codes, edit rng)}\n")
+      expect reply
+        == if is_here[seat] {
+          "Someone in that party already has that name.\n"
+        } else {
+          "That seat needs its code.\n"
+        }
+
+      expect receive("ann") == ""
+    }
+
+    for seat, text in heard {
+      expect codes.filter(code => text.contains(code)) == [codes[seat]]
+    }
   })
 }
 
