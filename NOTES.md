@@ -2,7 +2,7 @@
 
 ## Open questions about the spec
 - **What does a hint tell?** SPEC.md only says that hints are scarce, and are about what a guest needs later. Here a hint truthfully shows everyone three memories in a row, and the party shares one hint for each guest. In simulated games, hints of a single memory barely raised the chance of winning.
-- **What becomes of a guest who leaves during a show?** SPEC.md doesn't say. Here their story stays in the show and is turned face up, so that the others can still win. So a party whose guests each quit and come back sees every story, even on `hard`, without spending a hint. And a stranger who knows the party's name and the guest's can take the empty seat, and keep its guest out. The alternative is to keep the story hidden, and give the seat back only for a code. But then a guest who never returns would usually lose the show for everyone.
+- **What becomes of a guest who leaves during a show?** SPEC.md doesn't say. Here their story stays in the show and is turned face up, so that the others can still win. So a party whose guests each quit and come back sees every story, even on `hard`, without spending a hint. The alternative is to keep the story hidden. But then a guest who never returns would usually lose the show for everyone.
 - **Should the time limit be on silence, or on a turn?** SPEC.md has neither. Here anyone who types nothing for 30 minutes is disconnected, which shows their story, even if they were only waiting for another's turn. One who keeps typing can hold the turn for ever. The alternative is to time only the guest whose turn it is, and then pass the turn on.
 - **May the number of slots depend on the stories?** Here it's the shortest show's plus a fixed spare, so it tells everyone how much the stories overlap. The alternative is a fixed number for each level and size of party, and dealing until the stories fit it.
 
@@ -17,6 +17,7 @@
 8. What I'm shown is true: whose turn it is, the slots and hints left, who a slide moved, and which of my memories the others can see. A refusal comes after the news that led to it.
 9. While the show is on and a hint is left, I can spend it on any secret of mine.
 10. Every show has a new deal, which nobody can foresee.
+11. During a show only my code gets my seat. Nobody can foresee it, and nobody else is ever sent it.
 
 ## Other rules
 - A story has six different pictures, drawn at random.
@@ -26,7 +27,8 @@
 - A hint near the end of a story reveals fewer than three memories. One that names a picture the guest doesn't still need, or tells nothing new, is refused and costs nothing.
 - There's no chat, since it would make hints free.
 - Names of guests and parties are 1 to 12 letters (a to z) or digits. Case is ignored everywhere. A guest can't be called `nobody` or `you`.
-- Anyone who knows a party's name may join it between shows. During a show, only the name of a guest who left it may join, and takes that seat back.
+- Anyone who knows a party's name may join it between shows. During a show, only a guest who left it may join, with their code.
+- A code is eight letters or digits. It's the first thing that a guest is told on arriving or coming back, and lasts while they're in the party or have a seat in its show. Between shows a free name gets a new code, and any word given as one is ignored.
 - A party ends, with any show, when its last guest leaves.
 - A mistyped command is answered, and keeps the connection. A player is disconnected for a line over 256 bytes, 30 minutes of silence, or falling too far behind in reading.
 - A seat stays taken for at least a second, however soon its guest goes. So others who come and go can't send a guest more than 8 KB a second, or get one who reads that fast disconnected.

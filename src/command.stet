@@ -12,7 +12,7 @@ fn is_name(text: Str) -> Bool {
   1 <= text.size <= max_name_size and text.bytes.all(byte => byte is 'a'..='z' | '0'..='9')
 }
 
-pub type Command = join(party: Name, guest: Name) | move(Move) | help | quit
+pub type Command = join(party: Name, guest: Name, code: Text?) | move(Move) | help | quit
 
 // What a guest can ask of their party.
 pub type Move = start(Level) | show(Picture) | hint(Picture?) | look
@@ -33,11 +33,8 @@ pub Mistake is Shown {
 
 pub fn parse(line: [u8]) -> Command fails Mistake {
   match line.utf8_lossy().lower_ascii().words().list() {
-    ["join", party, guest] if is_name(party) and is_name(guest) => {
-      // Announcements use these words for people, as in "nobody needed that next".
-      if guest is "nobody" | "you" { fail Mistake.confusing_name }
-      :join(party, guest)
-    }
+    ["join", party, guest] => parse_join(party, guest, none)
+    ["join", party, guest, code] => parse_join(party, guest, code)
     ["join", ..] => fail Mistake.bad_join
     ["start"] => :move(:start(:normal))
     ["start", level] => :move(:start(Level.from_name(level) else fail Mistake.bad_level))
@@ -53,6 +50,15 @@ pub fn parse(line: [u8]) -> Command fails Mistake {
   }
 }
 
+// Any word will do as a code, since only the party knows whether one is needed.
+fn parse_join(party: Str, guest: Str, code: Str?) -> Command {
+  if not (is_name(party) and is_name(guest)) { fail Mistake.bad_join }
+
+  // Announcements use these words for people, as in "nobody needed that next".
+  if guest is "nobody" | "you" { fail Mistake.confusing_name }
+  :join(party, guest, code)
+}
+
 fn parse_picture(word: Str) -> Picture { Picture.from_name(word) else fail Mistake.bad_picture }
 
 expect parse("start") == :move(:start(:normal))
@@ -62,9 +68,12 @@ expect parse("Show DOG") == :move(:show(:dog))
 expect parse("show dog baby") fails :bad_picture
 expect parse("hint") == :move(:hint(none))
 expect parse("hint cat") fails :bad_picture
-expect parse("  JOIN Smith  Ann2 ") == :join("smith", "ann2")
+expect parse("  JOIN Smith  Ann2 ") == :join("smith", "ann2", none)
+expect parse("join smith ann ABCD1234") == :join("smith", "ann", "abcd1234")
+expect parse("join smith you abcd1234") fails :confusing_name
+expect parse("join smith ann abcd 1234") fails :bad_join
 expect parse("join smith") fails :bad_join
-expect parse("join smith abcdefghijkl") == :join("smith", "abcdefghijkl")
+expect parse("join smith abcdefghijkl") == :join("smith", "abcdefghijkl", none)
 expect parse("join smith abcdefghijklm") fails :bad_join
 expect parse("join smith a\u{1b}[2j") fails :bad_join
 expect parse([0xff, 0xfe]) fails :unknown_command

@@ -4,6 +4,8 @@ import shared_state { SharedState, Table, Visitor }
 import tasks
 import ./command { Move, Name }
 import ./party { Outbox, Party }
+import ./screen
+import ./seat_code
 
 const party_changed = tasks.Notify.new()
 
@@ -23,21 +25,31 @@ spec fn changes_only(party_name: Name, before: Hall, after: Hall) -> Bool {
 pub fn new() -> SharedState<Hall> { shared_state.new(Hall {}, Hall.visit_tables) }
 
 // A connection's place in a party. However the connection ends, dropping this gives the place up.
-pub unique type Member { party_name: Name, name: Name } cleanup leave(party_name, name)
+pub unique type Member {
+  party_name: Name,
+  name: Name,
+  pub readonly greeting: Text,  // This has the guest's code, so it's for their connection alone.
+} cleanup leave(party_name, name)
 
-pub fn join(party_name: Name, name: Name) -> Member {
-  claim if succeeds {
-    result.party_name == party_name and result.name == name and Party.join(_, name) returned _
+pub fn join(party_name: Name, name: Name, given: Text?) -> Member {
+  claim before Party.join(_, joiner, offered, fresh) {
+    joiner == name and offered == given and last seat_code.draw() returned fresh
   }
 
-  shared_state.change(Shared, (hall, tx) => {
+  claim if succeeds { result.party_name == party_name and result.name == name }
+  claim if succeeds {
+    any Party.join returned code { result.greeting == screen.way_back(party_name, name, code) }
+  }
+
+  fresh = seat_code.draw()
+  code = shared_state.change(Shared, (hall, tx) => {
     claim changes_only(party_name, old hall, hall)
 
-    hall.parties.get_or_insert(party_name, Party.new()).join(name)
     tx.wake_all(party_changed.derive_from_text(party_name))
+    hall.parties.get_or_insert(party_name, Party.new()).join(name, given, fresh)
   })
 
-  Member { party_name, name }
+  Member { party_name, name, greeting: screen.way_back(party_name, name, code) }
 }
 
 fn leave(party_name: Name, name: Name) {

@@ -24,16 +24,28 @@ fn code_in(text: Str, name: Str) -> Text? {
 }
 
 // Puts the guests in one party, each on a connection of the same name, and reads all that they're
-// sent.
-fn gather(names: [Str]) {
-  for name in names { _ = send(name, "join smith {name}\n") }
+// sent. Returns their codes.
+fn gather(names: [Str]) -> ignorable Map<Text, Text> {
+  codes = Map.of(
+    names,
+    name => ("{name}", code_in(send(name, "join smith {name}\n"), name) else panic("no code")),
+  )
   for name in names { _ = receive(name) }
+  codes
+}
+
+// What follows the line that tells a guest their code.
+fn after_code(text: Str) -> Text {
+  (line, rest) = text.cut('\n')
+  expect line.starts_with("To get this seat back, type: join ")
+  "{rest else ""}"
 }
 
 test "guests hear who comes and goes, in their own party alone" with scenarios {
   with_server(() => {
     expect receive("ann").starts_with("Welcome to One Wedding Slideshow!\n")
-    expect send("ann", "join smith Ann\r\n").starts_with("ann has arrived. Here now: ann.\n")
+    expect after_code(send("ann", "join smith Ann\r\n"))
+      .starts_with("ann has arrived. Here now: ann.\n")
     _ = send("cy", "join jones cy\n")
     _ = send("bob", "join smith bob\n")
     expect receive("ann").starts_with("bob has arrived. Here now: ann, bob.\n")
@@ -51,7 +63,8 @@ test "a name is free again once its connection drops" with scenarios {
     expect send("other", "join smith ANN\n").ends_with("already has that name.\n")
     close("ann")
     wait(1s)
-    expect send("other", "join smith ann\n").starts_with("ann has arrived. Here now: ann.\n")
+    expect after_code(send("other", "join smith ann\n"))
+      .starts_with("ann has arrived. Here now: ann.\n")
     expect send("other", "join jones ann\n") == "You're already in a party.\n"
   })
 }
@@ -139,13 +152,13 @@ test "each show has new stories, in another party or in the same one" with scena
 
 test "a dropped guest's turn passes on, and they can come back" with scenarios {
   with_server(() => {
-    gather(["ann", "bob"])
+    codes = gather(["ann", "bob"])
     face_up = cards(send("ann", "start\n"), "ann (you)").map(memory => memory.upper_ascii())
     close("ann")
     seen = receive("bob") + receive("bob")
     expect cards(seen, "ann (away)") == face_up and seen.ends_with("Your turn: show PICTURE\n")
 
-    back = send("ann", "join smith ann\n")
+    back = send("ann", "join smith ann {codes["ann"]}\n")
     expect cards(back, "ann (you)") == face_up and back.ends_with("It's bob's turn.\n")
 
     // Once everyone has gone, the show has too.
@@ -156,13 +169,46 @@ test "a dropped guest's turn passes on, and they can come back" with scenarios {
 
 test "a stranger can't take the seat of a guest who is away" with scenarios {
   with_server(() => {
-    gather(["ann", "bob"])
+    codes = gather(["ann", "bob"])
     _ = send("ann", "start hard\n")
     _ = send("bob", "quit\n")
     _ = receive("ann") + receive("eve")
 
     expect send("eve", "join smith bob\n") == "That seat needs its code.\n"
+    expect send("eve", "join smith bob {codes["ann"]}\n") == "That seat needs its code.\n"
     expect receive("ann") == ""
+
+    back = send("phone", "join smith bob {codes["bob"].upper_ascii()}\n")
+    expect code_in(back, "bob") == codes["bob"] and back.contains("  bob (you)  ")
+  })
+}
+
+test "between shows a free name gets a new code, and any given is ignored" with scenarios {
+  with_server(() => {
+    first = gather(["ann", "bob"])["bob"]
+    _ = send("bob", "quit\n")
+    expect receive("ann").starts_with("bob has left.")
+
+    given = each("abcd1234", "?", first[..])
+    second = code_in(send("phone", "join smith bob {given}\n"), "bob") else panic("no code")
+    expect second != first and second != given
+    expect send("eve", "join smith bob {first}\n")
+      .ends_with("\nSomeone in that party already has that name.\n")
+  })
+}
+
+test "a code outlasts a show if its guest is there at the end, and not if they're away"
+    with scenarios {
+  with_server(() => {
+    codes = gather(["ann", "bob", "cy"])
+    _ = send("ann", "start\n")
+    for name in ["bob", "cy"] { _ = send(name, "quit\n") }
+    expect send("ann", "show dog\n".repeat(18)).contains("OUT OF SLOTS")
+    expect code_in(send("phone", "join smith bob {codes["bob"]}\n"), "bob") is some(code)
+      and code != codes["bob"]
+
+    _ = send("ann", "start\nquit\n")
+    expect send("tablet", "join smith ann {codes["ann"]}\n").contains("  ann (you)  ")
   })
 }
 
@@ -333,7 +379,7 @@ test "the turn passes on from a guest who is cut off for silence" with scenarios
 
 test "a guest who stops reading holds nobody up, and is cut off" with scenarios {
   with_server(() => {
-    gather(["ann", "bob", "cy", "di", "ed"])
+    codes = gather(["ann", "bob", "cy", "di", "ed"])
     _ = send("ann", "start\n")
     restless: List<Str> = ["cy", "di", "ed"]
     for name in restless { _ = send(name, "quit\n") }
@@ -342,7 +388,12 @@ test "a guest who stops reading holds nobody up, and is cut off" with scenarios 
     for _ in 0..50 {
       _ = tasks.map(restless, name => {
         close(name)
-        _ = write_bytes_until(name, "join smith {name}\nquit\n", 2s, reply => reply.is_closed())
+        _ = write_bytes_until(
+          name,
+          "join smith {name} {codes[name]}\nquit\n",
+          2s,
+          reply => reply.is_closed(),
+        )
       })
 
       expect receive("bob").ends_with("It's ann's turn.\n")
@@ -371,14 +422,14 @@ fn keep_reading(name: Str, seconds: Int) -> Int {
 test "a guest who keeps reading isn't cut off by someone who keeps coming and going"
     with scenarios {
   with_server(() => {
-    gather(["ann", "bob", "cy"])
+    codes = gather(["ann", "bob", "cy"])
     _ = send("ann", "start\n")
     _ = send("cy", "quit\n")
     _ = tasks.all(
       () => tasks.map(["ann", "bob"], name => keep_reading(name, 3)),
       () => tasks.map_index(300, i => {
         _ = tasks.sleep(2ms * i)
-        _ = send("visitor{i}", "join smith cy\nquit\n")
+        _ = send("visitor{i}", "join smith cy {codes["cy"]}\nquit\n")
       }),
     )
 
@@ -389,9 +440,9 @@ test "a guest who keeps reading isn't cut off by someone who keeps coming and go
 type Exit = quits | drops | sends_too_much
 
 // Takes a seat if it's free, types a few commands, and is gone as soon as it can be.
-fn visit(connection: Str, name: Str, exit: Exit, edit rng: Rng) {
+fn visit(connection: Str, name: Str, code: Str, exit: Exit, edit rng: Rng) {
   commands: List<Str> = ["start", "show dog", "hint", "hint dog", "look", "help", "oops"]
-  lines = ["join smith {name}"] + rng.sample(commands, rng.below(3)).map(line => "{line}")
+  lines = ["join smith {name} {code}"] + rng.sample(commands, rng.below(3)).map(line => "{line}")
   last = match exit {
     :quits => "quit\n"
     :drops => ""
@@ -409,7 +460,7 @@ test "whatever visitors do, a link of 8 KB a second keeps up with it" (seed: u32
   is_show_on = each(false, true)
   seats: List<Str> = ["bob456789012", "cy3456789012", "di3456789012", "ed3456789012"]
   with_server(() => {
-    gather(["ann456789012"] + seats)
+    codes = gather(["ann456789012"] + seats)
     if is_show_on { _ = send(seats[0], "start\n") }
     for name in seats { close(name) }
     _ = keep_reading("ann456789012", 1)
@@ -419,7 +470,8 @@ test "whatever visitors do, a link of 8 KB a second keeps up with it" (seed: u32
       () => tasks.map_index(300, i => {
         var rng = random.stream(seed, i)
         _ = tasks.sleep(10ms * i)
-        visit("visitor{i}", seats[rng.below(4)], exit, edit rng)
+        name = seats[rng.below(4)]
+        visit("visitor{i}", name, codes[name], exit, edit rng)
       }),
     )
 
@@ -446,10 +498,11 @@ fn squeezed(text: Str) -> List<Text> {
 
 // Starts a show, and learns each story from its own guest's board.
 fn start_model(names: [Str]) -> Model {
-  gather(names)
+  codes = gather(names)
   boards = names.map(name => send(name, if name == names[0] { "start\n" } else { "" }))
   guests = List.filled_by(names.size, seat => Guest {
     name: names[seat],
+    code: codes[names[seat]],
     memories: cards(boards[seat], "{names[seat]} (you)")
       .filter_map(word => Picture.from_name(word)),
   })
@@ -466,7 +519,9 @@ fn start_model(names: [Str]) -> Model {
 // Chooses a line for a guest to type, and plays it on the model. One guest always stays.
 fn choose_line(edit model: Model, edit rng: Rng, seat: Int) -> (Text, Answer) {
   guest = copy model.guests[seat]
-  if not guest.is_here { return ("join smith {guest.name}", model.come_back(seat)) }
+  if not guest.is_here {
+    return ("join smith {guest.name} {guest.code}", model.come_back(seat))
+  }
 
   picture = Picture.all[rng.below(8)]
   needed = guest.memories.get(guest.told) else picture
@@ -494,7 +549,12 @@ test "all through a show, each guest is sent just what a plain model says" (seed
       actor = if rng.chance(0.4) { model.turn } else { rng.below(names.size) }
       if not model.guests[actor].is_here { _ = receive(names[actor]) }  // the welcome
       (line, answer) = choose_line(edit model, edit rng, actor)
-      reply = send(names[actor], "{line}\n")
+      var reply = send(names[actor], "{line}\n")
+      if line.ends_with(model.guests[actor].code) {
+        expect reply.starts_with("To get this seat back, type: {line}\n")
+        reply = after_code(reply)
+      }
+
       if line == "quit" {
         expect reply == ""
         close(names[actor])

@@ -5,6 +5,7 @@ import ./command { Move, Name }
 import ./deal { GuestCount, Level, max_guests }
 import ./game { Game }
 import ./screen
+import ./seat_code { Code }
 
 // A player who falls further behind than this is disconnected.
 pub const max_outbox_size = 32 << 10
@@ -35,20 +36,37 @@ fn Outbox.plus(self, text: Str) -> Outbox {
 }
 
 // The outboxes are in the order that their guests arrived. During a show, each has a seat in it.
-pub type Party { outboxes: Map<Name, Outbox> = Map(), playing: Game? = none }
+pub type Party {
+  outboxes: Map<Name, Outbox> = Map(),
+  codes: Map<Name, Code> = Map(),
+  playing: Game? = none,
+}
   claim @outboxes.size <= 5
+
+  // A code lasts, and stays the same, just while its guest is in the party or has a seat in its
+  // show.
+  claim every name: Name {
+    @codes.has(name)
+      == (@outboxes.has(name)
+        or (@playing is some(current) and current.find_guest(name) is not none))
+  }
+
+  claim every method {
+    every name, code in old @codes { not @codes.has(name) or @codes[name] == code }
+  }
 
   // The game never waits for someone who has no connection, or treats a member as having left.
   claim if @playing is some(current) {
     every name: Name { @outboxes.has(name) == current.is_here(name) }
   }
 
-pub type Refusal = name_taken | full | show_is_on | no_show | alone
+pub type Refusal = name_taken | needs_code | full | show_is_on | no_show | alone
 
 pub Refusal is Shown {
   fn text(self) -> Text {
     match self {
       :name_taken => "Someone in that party already has that name."
+      :needs_code => "That seat needs its code."
       :full => "That party is full."
       :show_is_on => "That party is in the middle of a show."
       :no_show => "No show is on. Type start when everyone is here."
@@ -61,11 +79,21 @@ pub fn Party.new() -> Party { Party {} }
 
 pub fn Party.is_empty(self) -> Bool { @outboxes.is_empty() }
 
-pub fn Party.join(edit self, name: Name) {
+fn Party.is_code_of(self, name: Name, given: Text?) -> Bool {
+  @codes.get(name) is some(code) and given == code
+}
+
+// Returns the guest's code, which is `fresh` unless they have given the one that they had.
+pub fn Party.join(edit self, name: Name, given: Text?, fresh: Code) -> Code {
+  spec has_code = (old @codes).get(name) is some(code) and given == code
   claim succeeds
     == (not (old @outboxes).has(name)
       and (old @outboxes).size < 5
-      and if old @playing is some(current) { current.find_guest(name) is not none })
+      and (old @playing is none or has_code))
+  claim if succeeds {
+    result == @codes[name] and if has_code { given == result } else { result == fresh }
+  }
+
   claim if fails { identical(self, old self) }
   claim if succeeds { @outboxes.keys() == (old @outboxes).keys() + [name] }
   claim if succeeds {
@@ -80,12 +108,18 @@ pub fn Party.join(edit self, name: Name) {
 
   if @outboxes.has(name) { fail Refusal.name_taken }
   if @outboxes.size >= max_guests { fail Refusal.full }
+  has_given_code = @is_code_of(name, given)
   if edit @playing is some(current) {
-    current.come_back(current.find_guest(name) else fail Refusal.show_is_on)
+    seat = current.find_guest(name) else fail Refusal.show_is_on
+    if not has_given_code { fail Refusal.needs_code }
+    current.come_back(seat)
+  } else {
+    @codes[name] = fresh
   }
 
   @outboxes[name] = Outbox {}
   @announce(screen.arrival(name, @outboxes.keys()))
+  @codes[name]
 }
 
 pub fn Party.leave(edit self, name: Name) {
@@ -100,7 +134,12 @@ pub fn Party.leave(edit self, name: Name) {
     screen.departure(name, @outboxes.keys()),
   )
 
-  if edit @playing is some(current) { current.leave(seat_of(current, name)) }
+  if edit @playing is some(current) {
+    current.leave(seat_of(current, name))
+  } else {
+    @codes.retain((other, _) => other != name)
+  }
+
   @outboxes.retain((other, _) => other != name)
   @announce(screen.departure(name, @outboxes.keys()))
 }
@@ -212,6 +251,7 @@ fn Party.announce(edit self, news: Str) {
   @tell_everyone(news)
   if @playing?.ending() is some(ending) {
     @playing = none
+    @codes.retain((name, _) => @outboxes.has(name))
     @tell_everyone(screen.finale(ending))
   }
 
@@ -277,10 +317,9 @@ pub fn Party.take_outbox(edit self, name: Name) -> Outbox {
 
 test "a guest who doesn't read is cut off, and the others aren't" {
   var party = Party.new()
-  party.join("ann")
-  party.join("bob")
+  for name in ["ann", "bob"] { _ = party.join(name, none, seat_code.draw()) }
   for _ in 0..1000 {
-    party.join("cy")
+    _ = party.join("cy", none, seat_code.draw())
     party.leave("cy")
     expect not party.take_outbox("bob").is_last
   }
@@ -298,14 +337,14 @@ test "whatever guests do, those in the party are the ones seated and here" (
   seed: u64,
 ) {
   var party = Party.new()
-  for visitor in Visitor.all { party.join("{visitor.name}") }
+  for visitor in Visitor.all { _ = party.join("{visitor.name}", none, seat_code.draw()) }
   party.act("ann", :start(:hard), seed)
 
   for (visitor, step) in steps {
     name: Name = "{visitor.name}"
     is_member = party.outboxes.has(name)
     match step {
-      :arrive => party.join(name) catch _ {}
+      :arrive => _ = party.join(name, copy party.codes.get(name), seat_code.draw()) catch _ {}
       :depart => if is_member { party.leave(name) }
       :act(move) => if is_member {
         party.act(name, move, seed) catch _ {}

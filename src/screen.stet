@@ -3,6 +3,7 @@ import unicode
 import ./command { Name }
 import ./deal
 import ./game { Card, Ending, View }
+import ./seat_code { Code }
 import ./story { Picture }
 
 pub fn help() -> Text {
@@ -17,6 +18,8 @@ pub fn help() -> Text {
                        row, from that picture or else from your first secret one
       look, help, quit
 
+    When you join, you alone are told a code. To get your seat back: join PARTY NAME CODE
+
     {picture_list()}
     {legend}
 
@@ -29,6 +32,10 @@ const legend =
 fn picture_list() -> Text { "Pictures: {story.names(Picture.all).join(", ")}." }
 
 pub fn guest_list(names: [Name]) -> Text { "Here now: {names.join(", ")}.\n" }
+
+pub fn way_back(party: Name, name: Name, code: Code) -> Text {
+  "To get this seat back, type: join {party} {name} {code}\n"
+}
 
 pub fn arrival(name: Name, names: [Name]) -> Text { "{name} has arrived. {guest_list(names)}" }
 

@@ -47,8 +47,8 @@ fn admit(edit connection: listener.Connection) -> Member? {
     connection.mark_idle()  // A shutdown doesn't wait for a connection that is between commands.
     line = connection.read_line(max_line_size)
     match understand(edit connection, line) else continue {
-      :join(party_name, name) => {
-        return hall.join(party_name, name) catch refusal {
+      :join(party_name, name, code) => {
+        return hall.join(party_name, name, code) catch refusal {
           connection.send("{refusal}\n")
           continue
         }
@@ -61,12 +61,13 @@ fn admit(edit connection: listener.Connection) -> Member? {
 }
 
 fn play(edit connection: listener.Connection, member: Member) {
+  connection.send(member.greeting)
   while send_outbox(edit connection, member) {
     connection.mark_idle()
     line = connection.read_line_or(max_line_size, member.notify(), () => member.has_output())
       else continue
     match understand(edit connection, line) else continue {
-      :join(_, _) => connection.send("You're already in a party.\n")
+      :join(_, _, _) => connection.send("You're already in a party.\n")
       :move(move) => member.act(move) catch refusal {
         // News may have come since the last send, and be the reason for the refusal.
         if not send_outbox(edit connection, member) { return }

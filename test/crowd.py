@@ -35,10 +35,11 @@ try:
     guests = {name: Player() for name in ["ann", "bob", "cy", "di", "ed"]}
     for name, guest in guests.items():
         guest.send(f"join smith {name}")
-        guest.read_until(f"{name} has arrived")
+        guest.way_back = guest.read_until("To get this seat back").split("type: ")[1].strip()
     guests["ann"].send("start")
     guests["ed"].read_until("Slots left")
-    guests.pop("ed").send("quit")
+    ed = guests.pop("ed")
+    ed.send("quit")
     for guest in guests.values():
         guest.read_until("ed has left")
 
@@ -46,7 +47,7 @@ try:
     crowd = [Player() for _ in range(CROWD)]
     server.send_signal(signal.SIGSTOP)
     for player in crowd:
-        player.send("join smith ed")
+        player.send(ed.way_back)
         player.socket.shutdown(socket.SHUT_WR)
     server.send_signal(signal.SIGCONT)
     for player in crowd:

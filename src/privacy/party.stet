@@ -6,6 +6,14 @@ part of party
 // Every way to change a party, apart from taking an outbox. Add a case for each new one.
 pub type Event = arrive | depart | act(Move)
 
+// What else goes into an event. It may differ between the two parties, so nobody learns it.
+pub data Unseen { seed: u64, given_code: Text?, fresh_code: Code }
+
+// Of a code that someone gives, only whether it's right may make a difference.
+spec fn open_alike(a: Party, b: Party, name: Name, unseen: (Unseen, Unseen)) -> Bool {
+  a.is_code_of(name, unseen.0.given_code) == b.is_code_of(name, unseen.1.given_code)
+}
+
 spec fn games_look_alike(a: Game?, b: Game?, viewer: Name) -> Bool {
   match (a, b) {
     (some(ours), some(theirs)) => game.look_alike(ours, theirs, viewer)
@@ -14,7 +22,7 @@ spec fn games_look_alike(a: Game?, b: Game?, viewer: Name) -> Bool {
   }
 }
 
-// The others' outboxes may differ, since they hold their owners' secrets.
+// The others' outboxes may differ, since they hold their owners' secrets, and so may all the codes.
 spec fn look_alike(a: Party, b: Party, viewer: Name) -> Bool {
   a.outboxes.keys() == b.outboxes.keys()
     and a.outboxes.get(viewer) == b.outboxes.get(viewer)
@@ -28,13 +36,13 @@ pub fn refusals_keep_secrets(
   edit b: Party,
   viewer: Name,
   event: Event,
-  seeds: (u64, u64),
+  unseen: (Unseen, Unseen),
 ) -> Bool fails nothing {
-  proved require look_alike(a, b, viewer)
+  proved require look_alike(a, b, viewer) and open_alike(a, b, viewer, unseen)
   claim result
 
-  _ = compare_outcomes(a, b, viewer, viewer, event, seeds)
-  a.apply(viewer, event, seeds.0) == b.apply(viewer, event, seeds.1)
+  _ = compare_outcomes(a, b, viewer, viewer, event, unseen)
+  a.apply(viewer, event, unseen.0) == b.apply(viewer, event, unseen.1)
 }
 
 // Whoever does whatever, the viewer is sent the same text in both parties, unless it ends the show
@@ -46,18 +54,18 @@ pub fn announcements_keep_secrets(
   viewer: Name,
   name: Name,
   event: Event,
-  seeds: (u64, u64),
+  unseen: (Unseen, Unseen),
 ) -> ProofOnly<Bool> fails nothing {
-  proved require look_alike(a, b, viewer)
+  proved require look_alike(a, b, viewer) and open_alike(a, b, name, unseen)
   claim result
 
-  (ours, theirs) = compare_outcomes(a, b, viewer, name, event, seeds)
+  (ours, theirs) = compare_outcomes(a, b, viewer, name, event, unseen)
   spec reveals_the_same =
     games_look_alike(ours.playing, theirs.playing, viewer) and not is_over(ours.playing)
   spec a0 = a
   spec b0 = b
   proof status_agrees(ours.playing, theirs.playing, viewer)
-  refusals = (a.apply(name, event, seeds.0), b.apply(name, event, seeds.1))
+  refusals = (a.apply(name, event, unseen.0), b.apply(name, event, unseen.1))
   prove if reveals_the_same { (refusals.0 is none) == (refusals.1 is none) }
   proof if reveals_the_same and refusals.0 is none and event is not :act(:look) {
     announcements_agree(a, b, a0.outboxes, b0.outboxes, ours, theirs, viewer)
@@ -73,7 +81,7 @@ pub fn announcements_keep_secrets(
 // tell or turn face up, so a party that revealed more would not be let off.
 data Outcome { names: List<Name>, playing: Game?, news: Text = "", refusal: game.Refusal? = none }
 
-fn Party.foresee(self, name: Name, event: Event, seed: u64) -> Outcome {
+fn Party.foresee(self, name: Name, event: Event, unseen: Unseen) -> Outcome {
   names = @outboxes.keys()
   unchanged = Outcome { names, playing: @playing }
   match event {
@@ -99,7 +107,7 @@ fn Party.foresee(self, name: Name, event: Event, seed: u64) -> Outcome {
     }
     :act(:start(level)) => {
       if @playing is not none { return unchanged }
-      dealt = deal.draw(seed, GuestCount.of(names.size) else return unchanged, level)
+      dealt = deal.draw(unseen.seed, GuestCount.of(names.size) else return unchanged, level)
       Outcome { names, playing: game.new(names, dealt), news: screen.opening(name) }
     }
     :act(:show(picture)) => {
@@ -127,18 +135,20 @@ fn Party.foresee(self, name: Name, event: Event, seed: u64) -> Outcome {
 }
 
 // Runs the real code, and returns the text of its refusal if there is one.
-fn Party.apply(edit self, name: Name, event: Event, seed: u64) -> Text? {
+fn Party.apply(edit self, name: Name, event: Event, unseen: Unseen) -> Text? {
   claim if result is not none { identical(self, old self) }
   claim if result is none and event is not :act(:look) {
-    outcome = (old self).foresee(name, event, seed)
+    outcome = (old self).foresee(name, event, unseen)
     @outboxes.keys() == outcome.names
       and @has_announced(old @outboxes, outcome.playing, outcome.news)
   }
 
   match event {
-    :arrive => @join(name) catch refusal { return "{refusal}" }
+    :arrive => _ = @join(name, unseen.given_code, unseen.fresh_code) catch refusal {
+      return "{refusal}"
+    }
     :depart => @leave(name)
-    :act(move) => @act(name, move, seed) catch refusal { return "{refusal}" }
+    :act(move) => @act(name, move, unseen.seed) catch refusal { return "{refusal}" }
   }
 
   none
@@ -150,10 +160,10 @@ fn compare_outcomes(
   viewer: Name,
   name: Name,
   event: Event,
-  seeds: (u64, u64),
+  unseen: (Unseen, Unseen),
 ) -> (Outcome, Outcome) {
   proved require look_alike(a, b, viewer)
-  claim identical(result, (a.foresee(name, event, seeds.0), b.foresee(name, event, seeds.1)))
+  claim identical(result, (a.foresee(name, event, unseen.0), b.foresee(name, event, unseen.1)))
   claim if name == viewer { result.0.refusal == result.1.refusal }
   claim if games_look_alike(result.0.playing, result.1.playing, viewer) {
     result.0.names == result.1.names
@@ -161,7 +171,7 @@ fn compare_outcomes(
       and (result.0.refusal is none) == (result.1.refusal is none)
   }
 
-  outcomes = (a.foresee(name, event, seeds.0), b.foresee(name, event, seeds.1))
+  outcomes = (a.foresee(name, event, unseen.0), b.foresee(name, event, unseen.1))
   proof if a.playing is some(ours)
       and b.playing is some(theirs)
       and ours.find_guest(name) is some(seat) {
