@@ -167,6 +167,20 @@ test "a dropped guest's turn passes on, and they can come back" with scenarios {
   })
 }
 
+test "quitting and coming back shows the others nothing" with scenarios {
+  with_server(() => {
+    codes = gather(["ann", "bob"])
+    _ = send("ann", "start hard\n")
+    memories = cards(receive("bob"), "bob (you)")
+    _ = send("bob", "quit\n")
+    seen = receive("ann")
+    expect cards(seen, "bob (away)") == List.filled(6, "?") and seen.contains("Hints left: 2.")
+
+    expect cards(send("phone", "join smith bob {codes["bob"]}\n"), "bob (you)") == memories
+    expect cards(receive("ann"), "bob") == List.filled(6, "?")
+  })
+}
+
 test "a stranger can't take the seat of a guest who is away" with scenarios {
   with_server(() => {
     codes = gather(["ann", "bob"])
