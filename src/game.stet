@@ -34,6 +34,12 @@ pub type Game {
 
   claim are_different(@seats.map(seat => seat.name))
 
+  // Whatever else happens to a game, now or in a later version, it turns no memory face up.
+  claim every method except [hint] {
+    @deal == old @deal
+      and every guest, seat in @seats { seat.face_up == (old @seats)[guest].face_up }
+  }
+
 pub spec fn are_different(names: [Name]) -> Bool {
   every i in 0..names.size {
     every j in 0..i { names[i] != names[j] }
