@@ -2,15 +2,14 @@
 
 ## Open questions about the spec
 - **What does a hint tell?** SPEC.md only says that hints are scarce, and are about what a guest needs later. Here a hint truthfully shows everyone three memories in a row, and the party shares one hint for each guest. In simulated games, hints of a single memory barely raised the chance of winning.
-- **What becomes of a guest who leaves during a show?** SPEC.md doesn't say. Here their story stays in the show and is turned face up, so that the others can still win. So a party whose guests each quit and come back sees every story, even on `hard`, without spending a hint. The alternative is to keep the story hidden. But then a guest who never returns would usually lose the show for everyone.
-- **Should the time limit be on silence, or on a turn?** SPEC.md has neither. Here anyone who types nothing for 30 minutes is disconnected, which shows their story, even if they were only waiting for another's turn. One who keeps typing can hold the turn for ever. The alternative is to time only the guest whose turn it is, and then pass the turn on.
+- **Should the time limit be on silence, or on a turn?** SPEC.md has neither. Here anyone who types nothing for 30 minutes is disconnected, even if they were only waiting for another's turn. One who keeps typing can hold the turn for ever. The alternative is to time only the guest whose turn it is, and then pass the turn on.
 - **May the number of slots depend on the stories?** Here it's the shortest show's plus a fixed spare, so it tells everyone how much the stories overlap. The alternative is a fixed number for each level and size of party, and dealing until the stories fit it.
 
 ## Rules that must always hold
 1. My story advances only in its own order, by at most one memory per slide, and it always advances when the slide is my next memory.
 2. Every deal can be won in the slots that we're given, and there are always too few slots to show our stories separately.
 3. The comparison show contains every story, and no shorter show does.
-4. Until the show ends, nobody else sees a memory of mine that hasn't been shown, unless I hint at it or leave. Nothing that they're sent, even a refusal, depends on it, apart from the number of slots and whether a slide moved me on.
+4. Until the show ends, nobody else sees a memory of mine that hasn't been shown, unless I hint at it. Nothing that they're sent, even a refusal, depends on it, apart from the number of slots and whether a slide moved me on.
 5. Only the guest whose turn it is chooses a slide, and we never wait more than a second for a guest who has left.
 6. We never get more slides or hints than the deal allows.
 7. We win exactly when our show contains every story.
@@ -29,6 +28,7 @@
 - Names of guests and parties are 1 to 12 letters (a to z) or digits. Case is ignored everywhere. A guest can't be called `nobody` or `you`.
 - Anyone who knows a party's name may join it between shows. During a show, only a guest who left it may join, with their code.
 - A code is eight letters or digits. It's the first thing that a guest is told on arriving or coming back, and lasts while they're in the party or have a seat in its show. Between shows a free name gets a new code, and any word given as one is ignored.
+- Leaving, in any way, turns nothing face up. Slides still move that story, and turns pass it by.
 - A party ends, with any show, when its last guest leaves.
 - A mistyped command is answered, and keeps the connection. A player is disconnected for a line over 256 bytes, 30 minutes of silence, or falling too far behind in reading.
 - A seat stays taken for at least a second, however soon its guest goes. So others who come and go can't send a guest more than 8 KB a second, or get one who reads that fast disconnected.

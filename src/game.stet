@@ -27,11 +27,6 @@ pub type Game {
   // Nobody waits for a guest who has left.
   claim @seats[@turn].is_here or every seat in @seats { not seat.is_here }
 
-  // A seat that's free for anyone to take holds no secret.
-  claim every guest, seat in @seats {
-    seat.is_here or every at in 0..@deal.stories[guest].size { seat.face_up.has(at) }
-  }
-
   claim are_different(@seats.map(seat => seat.name))
 
   // Whatever else happens to a game, now or in a later version, it turns no memory face up.
@@ -201,7 +196,7 @@ fn next_turn(seats: [Seat], dealt: Deal, slides: [Picture], turn: Size) -> Size 
   unfinished else here.first() else turn
 }
 
-// The guest's story stays in the show, and is turned face up so that the others can finish it.
+// The guest's story stays in the show, with its secrets, and slides still move it.
 pub fn Game.leave(edit self, guest: Size) {
   claim self == Game { ..old self, seats: @seats, turn: @turn }
   claim every other, seat in @seats {
@@ -216,11 +211,9 @@ pub fn Game.leave(edit self, guest: Size) {
   }
 
   @seats[guest].is_here = false
-  turn_face_up(edit @seats[guest].face_up, 0, @deal.stories[guest].size)
   if @turn == guest { @turn = next_turn(@seats, @deal, @slides, @turn) }
 }
 
-// Anyone may take back a seat, since its story is no longer a secret.
 pub fn Game.come_back(edit self, guest: Size) {
   claim self == Game { ..old self, seats: @seats, turn: @turn }
   claim every other, seat in @seats {

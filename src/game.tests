@@ -69,11 +69,11 @@ test "a hint that is false or tells nothing is refused, and costs nothing" {
   expect game.view(0).hints_left == 2
 }
 
-test "a guest who leaves loses their turn and shows their story, until they come back" {
+test "a guest who leaves loses their turn until they come back, and keeps their secrets" {
   var game = sample()
   game.leave(0)
   expect game.turn == 1
-  expect game.view(1).rows[0].cards.all(card => card is :face_up(_))
+  expect game.view(1).rows[0].cards.all(card => card is :hidden)
   _ = game.show(1, :school)
   _ = game.show(2, :train)
   expect game.turn == 1

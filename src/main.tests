@@ -137,8 +137,9 @@ test "each show has new stories, in another party or in the same one" with scena
       for _ in 0..3 {
         _ = send("bob", "join {party} bob\n")
         own = cards(send("ann", "start\n"), "ann (you)")
+        expect deals.add(own + cards(receive("bob"), "bob (you)"))
         close("bob")
-        expect deals.add(own + cards(receive("ann"), "bob (away)"))
+        _ = receive("ann")
 
         // With bob away, it's always ann's turn.
         expect send("ann", "show dog\n".repeat(12)).contains("OUT OF SLOTS")
@@ -153,13 +154,14 @@ test "each show has new stories, in another party or in the same one" with scena
 test "a dropped guest's turn passes on, and they can come back" with scenarios {
   with_server(() => {
     codes = gather(["ann", "bob"])
-    face_up = cards(send("ann", "start\n"), "ann (you)").map(memory => memory.upper_ascii())
+    memories = cards(send("ann", "start\n"), "ann (you)")
     close("ann")
     seen = receive("bob") + receive("bob")
-    expect cards(seen, "ann (away)") == face_up and seen.ends_with("Your turn: show PICTURE\n")
+    expect cards(seen, "ann (away)") == List.filled(6, "?")
+      and seen.ends_with("Your turn: show PICTURE\n")
 
     back = send("ann", "join smith ann {codes["ann"]}\n")
-    expect cards(back, "ann (you)") == face_up and back.ends_with("It's bob's turn.\n")
+    expect cards(back, "ann (you)") == memories and back.ends_with("It's bob's turn.\n")
 
     // Once everyone has gone, the show has too.
     for name in ["ann", "bob"] { _ = send(name, "quit\n") }
@@ -178,6 +180,26 @@ test "quitting and coming back shows the others nothing" with scenarios {
 
     expect cards(send("phone", "join smith bob {codes["bob"]}\n"), "bob (you)") == memories
     expect cards(receive("ann"), "bob") == List.filled(6, "?")
+  })
+}
+
+test "slides move an away guest's story, and they come back to what's left of it" with scenarios {
+  with_server(() => {
+    codes = gather(["ann", "bob"])
+    _ = send("ann", "start\n")
+    memories = cards(receive("bob"), "bob (you)")
+    hinted = memories[..3].map(memory => memory.upper_ascii())
+    _ = send("bob", "hint\n")
+    close("bob")
+    wait(1s)
+    expect cards(receive("ann"), "bob (away)") == hinted + List.filled(3, "?")
+
+    seen = send("ann", "show {memories[0]}\n")
+    expect seen.contains("bob on.\n") and seen.ends_with("Your turn: show PICTURE\n")
+
+    back = send("bob", "join smith bob {codes["bob"]}\n")
+    expect cards(back, "bob (you)") == ["[{memories[0]}]"] + hinted[1..] + memories[3..]
+    expect back.ends_with("It's ann's turn.\n")
   })
 }
 

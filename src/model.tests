@@ -89,7 +89,6 @@ pub fn Model.hint(edit self, seat: Int, first: Picture?) -> Answer {
 pub fn Model.leave(edit self, seat: Int) -> Answer {
   name = @guests[seat].name
   @guests[seat].is_here = false
-  @guests[seat].revealed.extend([0, 1, 2, 3, 4, 5])
   @present.retain(other => other != name)
   if @turn == seat { @pass_turn() }
   :news("{name} has left. Here now: {@present.join(", ")}.")

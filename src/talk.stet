@@ -86,7 +86,7 @@ fn send_outbox(edit connection: listener.Connection, member: Member) -> Bool {
   not outbox.is_last
 }
 
-// A typo doesn't end the connection, since it would cost the player their private story.
+// A typo doesn't end the connection, since it would cost the player their place in the party.
 fn understand(edit connection: listener.Connection, line: [u8]) -> Command? {
   if line.trim().is_empty() { return none }
   command.parse(line) catch mistake {

@@ -1,7 +1,7 @@
 #!/usr/bin/env python3
 """A crowd takes and drops one empty seat, all at once. The guests who are playing must not be cut
-off by the news of it, since that would turn their stories face up. The simulated network doesn't
-schedule the connections in the order that shows this, so it needs the built server."""
+off by the news of it. The simulated network doesn't schedule the connections in the order that
+shows this, so it needs the built server."""
 import os
 import signal
 import socket
@@ -53,12 +53,12 @@ try:
     for player in crowd:
         player.lines.read()
 
-    # Everyone is still connected, and sees nothing of the other three stories.
+    # Everyone is still connected, and sees nothing of the other four stories.
     for guest in guests.values():
         guest.send("help")
         guest.read_until("Each guest has")
         guest.send("look")
         board = guest.read_until("Slots left")
-        assert board.count("  ?") == 3 * 6, board
+        assert board.count("  ?") == 4 * 6, board
 finally:
     server.kill()
