@@ -9,14 +9,15 @@
 1. My story advances only in its own order, by at most one memory per slide, and it always advances when the slide is my next memory.
 2. Every deal can be won in the slots that we're given, and there are always too few slots to show our stories separately.
 3. The comparison show contains every story, and no shorter show does.
-4. Until the show ends, nobody else sees a memory of mine that hasn't been shown, unless I hint at it. Nothing that they're sent, even a refusal, depends on it, apart from the number of slots and whether a slide moved me on.
+4. Until the show ends, nobody else sees a memory of mine that hasn't been shown, unless I hint at it or my seat is released. Nothing that they're sent, even a refusal, depends on it, apart from the number of slots and whether a slide moved me on.
 5. Only the guest whose turn it is chooses a slide, and we never wait more than a second for a guest who has left.
 6. We never get more slides or hints than the deal allows.
 7. We win exactly when our show contains every story.
 8. What I'm shown is true: whose turn it is, the slots and hints left, who a slide moved, and which of my memories the others can see. A refusal comes after the news that led to it.
 9. While the show is on and a hint is left, I can spend it on any secret of mine.
 10. Every show has a new deal, which nobody can foresee.
-11. During a show only my code gets my seat. Nobody can foresee it, and nobody else is ever sent it.
+11. During a show only my code gets my seat, and it always does until I'm released. Nobody can foresee it, and nobody else is ever sent it.
+12. Nobody is released before their two minutes are up.
 
 ## Other rules
 - A story has six different pictures, drawn at random.
@@ -29,6 +30,7 @@
 - Anyone who knows a party's name may join it between shows. During a show, only a guest who left it may join, with their code.
 - A code is eight letters or digits. It's the first thing that a guest is told on arriving or coming back, and lasts while they're in the party or have a seat in its show. Between shows a free name gets a new code, and any word given as one is ignored.
 - Leaving, in any way, turns nothing face up. Slides still move that story, and turns pass it by.
+- Once a guest has been away for two minutes in a row, anyone here may `release` them. Their story is turned face up, and until that show ends they're refused like any newcomer, even with their code. Too soon, the answer gives the seconds left, rounded up.
 - A party ends, with any show, when its last guest leaves.
 - A mistyped command is answered, and keeps the connection. A player is disconnected for a line over 256 bytes, 30 minutes of silence, or falling too far behind in reading.
 - A seat stays taken for at least a second, however soon its guest goes. So others who come and go can't send a guest more than 8 KB a second, or get one who reads that fast disconnected.

@@ -15,9 +15,15 @@ fn is_name(text: Str) -> Bool {
 pub type Command = join(party: Name, guest: Name, code: Text?) | move(Move) | help | quit
 
 // What a guest can ask of their party.
-pub type Move = start(Level) | show(Picture) | hint(Picture?) | look
+pub type Move = start(Level) | show(Picture) | hint(Picture?) | release(Text) | look
 
-pub type Mistake = unknown_command | bad_join | confusing_name | bad_level | bad_picture
+pub type Mistake =
+  | unknown_command
+  | bad_join
+  | confusing_name
+  | bad_level
+  | bad_picture
+  | bad_release
 
 pub Mistake is Shown {
   fn text(self) -> Text {
@@ -26,6 +32,7 @@ pub Mistake is Shown {
       :confusing_name => "That name would be confusing. Pick another."
       :bad_level => "The levels are {Level.all.map(level => "{level.name}").join(", ")}."
       :bad_picture => "Name one picture: {story.names(Picture.all).join(", ")}."
+      :bad_release => "Type release NAME."
       :bad_join => "Type join PARTY NAME. Each is one word of up to {max_name_size} letters (a to z) or digits."
     }
   }
@@ -43,6 +50,8 @@ pub fn parse(line: [u8]) -> Command fails Mistake {
     ["hint"] => :move(:hint(none))
     ["hint", picture] => :move(:hint(parse_picture(picture)))
     ["show", ..] | ["hint", ..] => fail Mistake.bad_picture
+    ["release", guest] => :move(:release(guest))
+    ["release", ..] => fail Mistake.bad_release
     ["look"] => :move(:look)
     ["help"] => :help
     ["quit"] => :quit
@@ -68,6 +77,8 @@ expect parse("Show DOG") == :move(:show(:dog))
 expect parse("show dog baby") fails :bad_picture
 expect parse("hint") == :move(:hint(none))
 expect parse("hint cat") fails :bad_picture
+expect parse("release Bob") == :move(:release("bob"))
+expect parse("release") fails :bad_release
 expect parse("  JOIN Smith  Ann2 ") == :join("smith", "ann2", none)
 expect parse("join smith ann ABCD1234") == :join("smith", "ann", "abcd1234")
 expect parse("join smith you abcd1234") fails :confusing_name

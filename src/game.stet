@@ -9,8 +9,15 @@ import ./story { Picture, contains_all, progress }
 // How many memories in a row one hint reveals.
 pub const hint_size = 3
 
-// `face_up` has the indexes of the memories that the guest has revealed before their slides.
-data Seat { name: Name, is_here: Bool = true, face_up: Set<Int> = Set() }
+// How long the others have to wait for a guest before they may go on without them.
+pub const patience = 2m
+
+type Presence = here | away(since: MonotonicTime) | released
+
+// `face_up` has the indexes of the memories that have been revealed before their slides.
+data Seat { name: Name, presence: Presence = :here, face_up: Set<Int> = Set() }
+
+fn Seat.is_here(self) -> Bool { @presence is :here }
 
 // A guest is known by their index, which is the same in `seats` and in the deal's stories.
 pub type Game {
@@ -25,12 +32,12 @@ pub type Game {
   claim @hints_used <= @seats.size  // The party shares one hint for each guest.
 
   // Nobody waits for a guest who has left.
-  claim @seats[@turn].is_here or every seat in @seats { not seat.is_here }
+  claim @seats[@turn].is_here() or every seat in @seats { not seat.is_here() }
 
   claim are_different(@seats.map(seat => seat.name))
 
   // Whatever else happens to a game, now or in a later version, it turns no memory face up.
-  claim every method except [hint] {
+  claim every method except [hint, release] {
     @deal == old @deal
       and every guest, seat in @seats { seat.face_up == (old @seats)[guest].face_up }
   }
@@ -47,6 +54,8 @@ pub type Refusal =
   | no_hints_left
   | not_needed(Picture)
   | already_known
+  | not_away
+  | too_soon(Name, seconds: Int)
 
 pub Refusal is Shown {
   fn text(self) -> Text {
@@ -56,6 +65,8 @@ pub Refusal is Shown {
       :no_hints_left => "There are no hints left."
       :not_needed(picture) => "You have no {picture} still to come."
       :already_known => "That hint would tell the others nothing new."
+      :not_away => "Nobody by that name is waiting to come back."
+      :too_soon(name, seconds) => "Give {name} {seconds.with_noun("more second")}."
     }
   }
 }
@@ -66,7 +77,7 @@ pub fn new(names: [Name], take dealt: Deal) -> Game {
   claim result.slides.is_empty() and result.deal == dealt
   claim result.turn == 0 and result.hints_used == 0
   claim every guest, seat in result.seats {
-    seat.name == names[guest] and seat.is_here and seat.face_up.is_empty()
+    seat.name == names[guest] and seat.is_here() and seat.face_up.is_empty()
   }
 
   Game { deal: dealt, seats: names.map(name => Seat { name }) }
@@ -76,7 +87,13 @@ pub fn Game.find_guest(self, name: Str) -> Size? { @seats.find_where(seat => sea
 
 // Whether there's a seat with this name, and its guest hasn't left.
 pub spec fn Game.is_here(self, name: Str) -> Bool {
-  any seat in @seats { seat.name == name and seat.is_here }
+  any seat in @seats { seat.name == name and seat.is_here() }
+}
+
+// The seat that a guest may come back to, which is theirs until it's released.
+pub fn Game.find_kept_seat(self, name: Str) -> Size? {
+  guest = try @find_guest(name)
+  if @seats[guest].presence is :released { none } else { guest }
 }
 
 pub spec fn Game.awaits_slide_from(self, name: Str) -> Bool {
@@ -157,7 +174,7 @@ spec fn places_after(turn: Int, guest: Int, guests: Int) -> Int {
 // among equals, the nearest after `turn`.
 spec fn is_next_turn(seats: [Seat], dealt: Deal, slides: [Picture], turn: Int, next: Int) -> Bool {
   every other, seat in seats {
-    if not seat.is_here {
+    if not seat.is_here() {
       true
     } else if is_unfinished(dealt, slides, other) == is_unfinished(dealt, slides, next) {
       places_after(turn, next, seats.size) <= places_after(turn, other, seats.size)
@@ -176,7 +193,7 @@ spec fn is_unfinished(dealt: Deal, slides: [Picture], guest: Int) -> Bool {
 fn next_turn(seats: [Seat], dealt: Deal, slides: [Picture], turn: Size) -> Size {
   require turn < seats.size
   claim result < seats.size
-  claim seats[result].is_here or every seat in seats { not seat.is_here }
+  claim seats[result].is_here() or every seat in seats { not seat.is_here() }
   claim is_next_turn(seats, dealt, slides, turn, result)
 
   order = List.filled_by(seats.size, i => if turn + 1 + i < seats.size {
@@ -189,7 +206,7 @@ fn next_turn(seats: [Seat], dealt: Deal, slides: [Picture], turn: Size) -> Size 
     order[if guest > turn { guest - turn - 1 } else { guest + seats.size - turn - 1 }] == guest
   }
 
-  here = order.filter(guest => seats[guest].is_here)
+  here = order.filter(guest => seats[guest].is_here())
   unfinished = here.first_where(
     guest => story.told_count(dealt.stories[guest], slides) < dealt.stories[guest].size
   )
@@ -197,39 +214,78 @@ fn next_turn(seats: [Seat], dealt: Deal, slides: [Picture], turn: Size) -> Size 
 }
 
 // The guest's story stays in the show, with its secrets, and slides still move it.
-pub fn Game.leave(edit self, guest: Size) {
+pub fn Game.leave(edit self, guest: Size, now: MonotonicTime) {
   claim self == Game { ..old self, seats: @seats, turn: @turn }
   claim every other, seat in @seats {
     if other != guest { seat == (old @seats)[other] }
   }
 
-  claim not @seats[guest].is_here and @seats[guest].name == (old @seats)[guest].name
+  claim @seats[guest] == Seat { ..(old @seats)[guest], presence: :away(now) }
   claim if guest == old @turn {
     is_next_turn(@seats, @deal, @slides, guest, @turn)
   } else {
     @turn == old @turn
   }
 
-  @seats[guest].is_here = false
+  @seats[guest].presence = :away(now)
   if @turn == guest { @turn = next_turn(@seats, @deal, @slides, @turn) }
 }
 
 pub fn Game.come_back(edit self, guest: Size) {
   claim self == Game { ..old self, seats: @seats, turn: @turn }
   claim every other, seat in @seats {
-    seat == Seat { ..(old @seats)[other], is_here: seat.is_here }
-  }
-
-  claim @seats[guest].is_here
-  claim every other, seat in @seats {
-    if other != guest { seat.is_here == (old @seats)[other].is_here }
+    before = (old @seats)[other]
+    seat == if other == guest { Seat { ..before, presence: :here } } else { before }
   }
 
   // Coming back never takes the turn from a guest who is here.
-  claim if (old @seats)[old @turn].is_here { @turn == old @turn }
+  claim if (old @seats)[old @turn].is_here() { @turn == old @turn }
 
-  if not @seats[@turn].is_here { @turn = guest }
-  @seats[guest].is_here = true
+  if not @seats[@turn].is_here() { @turn = guest }
+  @seats[guest].presence = :here
+}
+
+// Gives up on a guest who is away, and turns their story face up so that the others can finish it.
+pub fn Game.release(edit self, name: Str, now: MonotonicTime) {
+  claim succeeds == any seat in old @seats {
+    seat.name == name and seat.presence is :away(since) and now - since >= 120s
+  }
+
+  claim if fails { self == old self }
+  claim self == Game { ..old self, seats: @seats }
+  claim every guest, seat in old @seats {
+    if succeeds and seat.name == name {
+      @seats[guest] == Seat { name: seat.name, presence: :released, face_up: @seats[guest].face_up }
+        and adds_run(seat.face_up, @seats[guest].face_up, 0, @deal.stories[guest].size)
+    } else {
+      @seats[guest] == seat
+    }
+  }
+
+  guest = @find_guest(name) else fail Refusal.not_away
+  :away(since) = @seats[guest].presence else fail Refusal.not_away
+  check_patience(@seats[guest].name, now - since)
+
+  @seats[guest].presence = :released
+  turn_face_up(edit @seats[guest].face_up, 0, @deal.stories[guest].size)
+}
+
+// Refuses until the others have waited long enough for this guest.
+fn check_patience(name: Name, waited: Duration) {
+  claim succeeds == (waited >= 120s)
+
+  // The wait that it asks for is enough, and a second less wouldn't be.
+  claim if fails refusal {
+    refusal is :too_soon(who, seconds)
+      and who == name
+      and if waited >= 0s {
+        0 <= waited.micros() + (seconds - 120) * 1_000_000 < 1_000_000
+      }
+  }
+
+  if waited < patience {
+    fail Refusal.too_soon(name, (patience - waited).round_up(1s).seconds())
+  }
 }
 
 // Reveals a run of the guest's memories, and returns it. It begins at `first`, or else at the first
@@ -268,7 +324,7 @@ pub fn Game.hint(edit self, guest: Size, first: Picture?) -> List<Picture> {
         and every at in 0..size { not before.fits_hint(guest, first, at) }
       :already_known =>
         is_allowed and (first is none or any at in 0..size { before.fits_hint(guest, first, at) })
-      :not_your_turn(_) => false
+      :not_your_turn(_) | :not_away | :too_soon(_, _) => false
     }
   }
 
@@ -361,10 +417,10 @@ pub fn Game.view(self, viewer: Size) -> View {
   claim result.hints_left == @seats.size - @hints_used
   claim result.rows.size == @seats.size
   claim every guest, row in result.rows {
-    row.name == @seats[guest].name and row.is_here == @seats[guest].is_here
+    row.name == @seats[guest].name and row.is_here == @seats[guest].is_here()
   }
 
-  // A memory that is still to come is a secret, unless its owner has revealed it. Nobody else sees
+  // A memory that is still to come is a secret, unless it has been turned face up. Nobody else sees
   // it, and its owner sees that it's a secret.
   claim every guest, row in result.rows {
     every at, card in row.cards {
@@ -385,7 +441,7 @@ pub fn Game.view(self, viewer: Size) -> View {
 
   rows = List.filled_by(@seats.size, guest => Row {
     name: @seats[guest].name,
-    is_here: @seats[guest].is_here,
+    is_here: @seats[guest].is_here(),
     cards: List.filled_by(@deal.stories[guest].size, at => @card(viewer, guest, at)),
   })
 

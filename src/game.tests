@@ -71,7 +71,7 @@ test "a hint that is false or tells nothing is refused, and costs nothing" {
 
 test "a guest who leaves loses their turn until they come back, and keeps their secrets" {
   var game = sample()
-  game.leave(0)
+  game.leave(0, Clock.monotonic())
   expect game.turn == 1
   expect game.view(1).rows[0].cards.all(card => card is :hidden)
   _ = game.show(1, :school)
@@ -84,10 +84,27 @@ test "a guest who leaves loses their turn until they come back, and keeps their 
   expect game.turn == 0
 }
 
+test "a seat can be released from exactly two minutes after its guest left" {
+  left = Clock.monotonic()
+  var game = sample()
+  game.leave(2, left)
+  expect game.release("cy", left) fails :too_soon("cy", 120)
+  expect game.release("cy", left + 119s - 1us) fails :too_soon("cy", 2)
+  expect game.release("cy", left + 119s) fails :too_soon("cy", 1)
+  expect game.release("cy", left + 120s - 1us) fails :too_soon("cy", 1)
+
+  game.release("cy", left + 120s)
+  expect game.view(1).rows.map(row => row.cards) == [
+    List.filled(4, Card.hidden),
+    [:own(:seaside)],
+    [:face_up(:job), :face_up(:dog), :face_up(:baby)],
+  ]
+}
+
 test "the last guest here finishes the others' stories, even once their own is complete" {
   var game = sample()
-  game.leave(2)
-  game.leave(0)
+  game.leave(2, Clock.monotonic())
+  game.leave(0, Clock.monotonic())
   for slide in [Picture.school, :seaside, :job, :dog, :baby] { _ = game.show(1, slide) }
   expect game.ending()?.is_won == true
 }

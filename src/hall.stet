@@ -53,25 +53,31 @@ pub fn join(party_name: Name, name: Name, given: Text?) -> Member {
 }
 
 fn leave(party_name: Name, name: Name) {
-  claim before Party.leave(_, leaver) { leaver == name }
+  claim before Party.leave(_, leaver, now) {
+    leaver == name and last Clock.monotonic() returned now
+  }
+
   claim Party.leave returned _
 
   shared_state.change(Shared, (hall, tx) => {
     claim changes_only(party_name, old hall, hall)
 
     edit found = hall.parties.at_to_edit(party_name)
-    found.leave(name)
+    found.leave(name, Clock.monotonic())
     if found.is_empty() { hall.parties.remove(party_name) }
     tx.wake_all(party_changed.derive_from_text(party_name))
   })
 }
 
 pub fn Member.act(self, move: Move) {
-  claim before Party.act(_, name, asked, _) { name == @name and asked == move }
+  claim before Party.act(_, name, asked, _, now) {
+    name == @name and asked == move and last Clock.monotonic() returned now
+  }
+
   claim if succeeds { Party.act returned _ }
 
   // Nobody can foresee a deal, since its seed is 64 bits fresh from the system.
-  claim before Party.act(_, _, _, seed) {
+  claim before Party.act(_, _, _, seed, _) {
     last Random.bytes(8) returned bytes and bytes.le64(0) == seed
   }
 
@@ -79,7 +85,7 @@ pub fn Member.act(self, move: Move) {
   shared_state.change(Shared, (hall, tx) => {
     claim changes_only(@party_name, old hall, hall)
 
-    hall.parties.at_to_edit(@party_name).act(@name, move, seed)
+    hall.parties.at_to_edit(@party_name).act(@name, move, seed, Clock.monotonic())
     tx.wake_all(party_changed.derive_from_text(@party_name))
   })
 }

@@ -101,7 +101,7 @@ test "a move is refused until it makes sense" with scenarios {
     expect send("ann", "help\n").contains("show PICTURE")
     gather(["ann"])
     expect send("ann", "start\n") == "You need at least one more guest to share pictures with.\n"
-    expect send("ann", each("show dog\n", "hint\n")).starts_with("No show is on.")
+    expect send("ann", each("show dog\n", "hint\n", "release bob\n")).starts_with("No show is on.")
 
     gather(["bob"])
     _ = send("ann", "start\n")
@@ -300,6 +300,63 @@ test "however guests come and go in a show, a seat opens to its own code and no 
     for seat, text in heard {
       expect codes.filter(code => text.contains(code)) == [codes[seat]]
     }
+  })
+}
+
+test "a guest who is away for two minutes in a row can be released, for the rest of the show"
+    with scenarios {
+  with_server(() => {
+    code = gather(["ann", "bob"])["bob"]
+    _ = send("ann", "start\n")
+    memories = cards(receive("bob"), "bob (you)")
+    close("bob")
+    wait(100s)
+    _ = receive("ann")
+    expect send("ann", "release bob\n") == "Give bob 20 more seconds.\n"
+
+    _ = send("bob", "join smith bob {code}\n")
+    wait(1s)
+    close("bob")
+    wait(100s)
+    _ = receive("ann")
+    expect send("ann", "release bob\n") == "Give bob 20 more seconds.\n"
+
+    wait(20s)
+    seen = send("ann", "release Bob\n")
+    expect seen.starts_with("\nann releases bob's seat.\n")
+    expect cards(seen, "bob (away)") == memories.map(memory => memory.upper_ascii())
+    for name in ["bob", "ann", "zed", "b-o-b"] {
+      expect send("ann", "release {name}\n") == "Nobody by that name is waiting to come back.\n"
+    }
+
+    _ = receive("bob")
+    for given in [code, ""] {
+      expect send("bob", "join smith bob {given}\n") == "That party is in the middle of a show.\n"
+    }
+
+    expect send("ann", "show dog\n".repeat(12)).contains("OUT OF SLOTS")
+    expect code_in(send("bob", "join smith bob\n"), "bob") is some(fresh) and fresh != code
+  })
+}
+
+test "a guest who returns just as two others release them gets their seat and secrets, or neither"
+    with scenarios {
+  with_server(() => {
+    code = gather(["ann", "bob", "cy"])["bob"]
+    _ = send("ann", "start\n")
+    close("bob")
+    wait(2m + 1s)
+    for name in ["ann", "bob", "cy"] { _ = receive(name) }
+
+    lines: List<(Str, Text)> = [
+      ("ann", "release bob"),
+      ("bob", "join smith bob {code}"),
+      ("cy", "release bob"),
+    ]
+    replies = simulate(only: [], () => tasks.map(lines, ((name, line)) => send(name, "{line}\n")))
+    is_back = replies[1].contains("bob has arrived.")
+    expect replies[0].count("releases bob's seat.") == if is_back { 0 } else { 1 }
+    expect send("ann", "look\n").count("  ?") == if is_back { 12 } else { 6 }
   })
 }
 

@@ -89,7 +89,10 @@ pub fn Party.join(edit self, name: Name, given: Text?, fresh: Code) -> Code {
   claim succeeds
     == (not (old @outboxes).has(name)
       and (old @outboxes).size < 5
-      and (old @playing is none or has_code))
+      and if old @playing is some(current) {
+        has_code and current.find_kept_seat(name) is not none
+      })
+
   claim if succeeds {
     result == @codes[name] and if has_code { given == result } else { result == fresh }
   }
@@ -110,7 +113,7 @@ pub fn Party.join(edit self, name: Name, given: Text?, fresh: Code) -> Code {
   if @outboxes.size >= max_guests { fail Refusal.full }
   has_given_code = @is_code_of(name, given)
   if edit @playing is some(current) {
-    seat = current.find_guest(name) else fail Refusal.show_is_on
+    seat = current.find_kept_seat(name) else fail Refusal.show_is_on
     if not has_given_code { fail Refusal.needs_code }
     current.come_back(seat)
   } else {
@@ -122,12 +125,12 @@ pub fn Party.join(edit self, name: Name, given: Text?, fresh: Code) -> Code {
   @codes[name]
 }
 
-pub fn Party.leave(edit self, name: Name) {
+pub fn Party.leave(edit self, name: Name, now: MonotonicTime) {
   claim @outboxes.keys() == (old @outboxes).keys().filter(other => other != name)
   claim @has_announced(
     old @outboxes,
     if old @playing is some(current) {
-      some(current.without(seat_of(current, name)))
+      some(current.without(seat_of(current, name), now))
     } else {
       none
     },
@@ -135,7 +138,7 @@ pub fn Party.leave(edit self, name: Name) {
   )
 
   if edit @playing is some(current) {
-    current.leave(seat_of(current, name))
+    current.leave(seat_of(current, name), now)
   } else {
     @codes.retain((other, _) => other != name)
   }
@@ -145,7 +148,7 @@ pub fn Party.leave(edit self, name: Name) {
 }
 
 // `seed` decides the deal, if the move starts a show.
-pub fn Party.act(edit self, name: Name, move: Move, seed: u64) {
+pub fn Party.act(edit self, name: Name, move: Move, seed: u64, now: MonotonicTime) {
   claim if move is :start(_) {
     succeeds == (old @playing is none and (old @outboxes).size >= 2)
   }
@@ -154,7 +157,7 @@ pub fn Party.act(edit self, name: Name, move: Move, seed: u64) {
     succeeds == (old @playing is some(current) and current.awaits_slide_from(name))
   }
 
-  claim if move is :hint(_) and old @playing is none { fails }
+  claim if move is :hint(_) | :release(_) and old @playing is none { fails }
   claim if fails { identical(self, old self) }
   claim @outboxes.keys() == (old @outboxes).keys()
 
@@ -191,6 +194,14 @@ pub fn Party.act(edit self, name: Name, move: Move, seed: u64) {
       }
   }
 
+  claim if move is :release(absent) and old @playing is some(current) {
+    played = current.with_release(absent, now)
+    succeeds == (played.refusal is none)
+      and if succeeds {
+        @has_announced(old @outboxes, played.game, screen.release(name, absent))
+      }
+  }
+
   match move {
     :start(level) => @start(name, level, seed)
     :show(picture) => {
@@ -202,6 +213,11 @@ pub fn Party.act(edit self, name: Name, move: Move, seed: u64) {
       edit current = @playing else fail Refusal.no_show
       memories = current.hint(seat_of(current, name), first)
       @announce(screen.hint(name, memories))
+    }
+    :release(absent) => {
+      edit current = @playing else fail Refusal.no_show
+      current.release(absent, now)
+      @announce(screen.release(name, absent))
     }
     :look => {
       if @playing is none { @outboxes[name].add(screen.guest_list(@outboxes.keys())) }
@@ -320,7 +336,7 @@ test "a guest who doesn't read is cut off, and the others aren't" {
   for name in ["ann", "bob"] { _ = party.join(name, none, seat_code.draw()) }
   for _ in 0..1000 {
     _ = party.join("cy", none, seat_code.draw())
-    party.leave("cy")
+    party.leave("cy", Clock.monotonic())
     expect not party.take_outbox("bob").is_last
   }
 
@@ -338,16 +354,18 @@ test "whatever guests do, those in the party are the ones seated and here" (
 ) {
   var party = Party.new()
   for visitor in Visitor.all { _ = party.join("{visitor.name}", none, seat_code.draw()) }
-  party.act("ann", :start(:hard), seed)
+  party.act("ann", :start(:hard), seed, Clock.monotonic())
 
+  var now = Clock.monotonic()
   for (visitor, step) in steps {
+    now += 1m
     name: Name = "{visitor.name}"
     is_member = party.outboxes.has(name)
     match step {
       :arrive => _ = party.join(name, copy party.codes.get(name), seat_code.draw()) catch _ {}
-      :depart => if is_member { party.leave(name) }
+      :depart => if is_member { party.leave(name, now) }
       :act(move) => if is_member {
-        party.act(name, move, seed) catch _ {}
+        party.act(name, move, seed, now) catch _ {}
       }
     }
 

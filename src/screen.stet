@@ -16,6 +16,8 @@ pub fn help() -> Text {
       show PICTURE     on your turn, fill the next slot
       hint [PICTURE]   at any time, spend a shared hint to reveal {game.hint_size} of your memories in a
                        row, from that picture or else from your first secret one
+      release NAME     give up on a guest who has been away for {game.patience / 1m} minutes: their story is
+                       turned face up, and they can't come back to this show
       look, help, quit
 
     When you join, you alone are told a code. To get your seat back: join PARTY NAME CODE
@@ -65,6 +67,8 @@ pub fn slide(name: Name, picture: Picture, served: [Name]) -> Text {
 pub fn hint(name: Name, memories: [Picture]) -> Text {
   "\n{name} hints: \"I'll need {story.names(memories).join(", then ")}.\"\n"
 }
+
+pub fn release(name: Name, absent: Str) -> Text { "\n{name} releases {absent}'s seat.\n" }
 
 pub fn board(view: View) -> Text {
   var rows = List<List<Text>>()

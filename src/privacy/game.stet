@@ -58,9 +58,15 @@ pub fn Game.with_hint(self, guest: Size, first: Picture?) -> Played<Picture> {
   Played { game, reply }
 }
 
-pub fn Game.without(self, guest: Size) -> Game {
+pub fn Game.with_release(self, name: Str, now: MonotonicTime) -> Played<Name> {
   var game = self
-  game.leave(guest)
+  game.release(name, now) catch refusal { return Played { game, refusal } }
+  Played { game }
+}
+
+pub fn Game.without(self, guest: Size, now: MonotonicTime) -> Game {
+  var game = self
+  game.leave(guest, now)
   game
 }
 

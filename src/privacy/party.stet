@@ -36,13 +36,14 @@ pub fn refusals_keep_secrets(
   edit b: Party,
   viewer: Name,
   event: Event,
+  now: MonotonicTime,
   unseen: (Unseen, Unseen),
 ) -> Bool fails nothing {
   proved require look_alike(a, b, viewer) and open_alike(a, b, viewer, unseen)
   claim result
 
-  _ = compare_outcomes(a, b, viewer, viewer, event, unseen)
-  a.apply(viewer, event, unseen.0) == b.apply(viewer, event, unseen.1)
+  _ = compare_outcomes(a, b, viewer, viewer, event, now, unseen)
+  a.apply(viewer, event, now, unseen.0) == b.apply(viewer, event, now, unseen.1)
 }
 
 // Whoever does whatever, the viewer is sent the same text in both parties, unless it ends the show
@@ -54,18 +55,19 @@ pub fn announcements_keep_secrets(
   viewer: Name,
   name: Name,
   event: Event,
+  now: MonotonicTime,
   unseen: (Unseen, Unseen),
 ) -> ProofOnly<Bool> fails nothing {
   proved require look_alike(a, b, viewer) and open_alike(a, b, name, unseen)
   claim result
 
-  (ours, theirs) = compare_outcomes(a, b, viewer, name, event, unseen)
+  (ours, theirs) = compare_outcomes(a, b, viewer, name, event, now, unseen)
   spec reveals_the_same =
     games_look_alike(ours.playing, theirs.playing, viewer) and not is_over(ours.playing)
   spec a0 = a
   spec b0 = b
   proof status_agrees(ours.playing, theirs.playing, viewer)
-  refusals = (a.apply(name, event, unseen.0), b.apply(name, event, unseen.1))
+  refusals = (a.apply(name, event, now, unseen.0), b.apply(name, event, now, unseen.1))
   prove if reveals_the_same { (refusals.0 is none) == (refusals.1 is none) }
   proof if reveals_the_same and refusals.0 is none and event is not :act(:look) {
     announcements_agree(a, b, a0.outboxes, b0.outboxes, ours, theirs, viewer)
@@ -81,7 +83,7 @@ pub fn announcements_keep_secrets(
 // tell or turn face up, so a party that revealed more would not be let off.
 data Outcome { names: List<Name>, playing: Game?, news: Text = "", refusal: game.Refusal? = none }
 
-fn Party.foresee(self, name: Name, event: Event, unseen: Unseen) -> Outcome {
+fn Party.foresee(self, name: Name, event: Event, now: MonotonicTime, unseen: Unseen) -> Outcome {
   names = @outboxes.keys()
   unchanged = Outcome { names, playing: @playing }
   match event {
@@ -98,7 +100,7 @@ fn Party.foresee(self, name: Name, event: Event, unseen: Unseen) -> Outcome {
     :depart => {
       after = names.filter(other => other != name)
       playing = if @playing is some(current) {
-        some(current.without(seat_of(current, name)))
+        some(current.without(seat_of(current, name), now))
       } else {
         none
       }
@@ -130,15 +132,24 @@ fn Party.foresee(self, name: Name, event: Event, unseen: Unseen) -> Outcome {
         refusal: played.refusal,
       }
     }
+    :act(:release(absent)) => {
+      played = (@playing else return unchanged).with_release(absent, now)
+      Outcome {
+        names,
+        playing: played.game,
+        news: screen.release(name, absent),
+        refusal: played.refusal,
+      }
+    }
     :act(:look) => unchanged
   }
 }
 
 // Runs the real code, and returns the text of its refusal if there is one.
-fn Party.apply(edit self, name: Name, event: Event, unseen: Unseen) -> Text? {
+fn Party.apply(edit self, name: Name, event: Event, now: MonotonicTime, unseen: Unseen) -> Text? {
   claim if result is not none { identical(self, old self) }
   claim if result is none and event is not :act(:look) {
-    outcome = (old self).foresee(name, event, unseen)
+    outcome = (old self).foresee(name, event, now, unseen)
     @outboxes.keys() == outcome.names
       and @has_announced(old @outboxes, outcome.playing, outcome.news)
   }
@@ -147,8 +158,8 @@ fn Party.apply(edit self, name: Name, event: Event, unseen: Unseen) -> Text? {
     :arrive => _ = @join(name, unseen.given_code, unseen.fresh_code) catch refusal {
       return "{refusal}"
     }
-    :depart => @leave(name)
-    :act(move) => @act(name, move, unseen.seed) catch refusal { return "{refusal}" }
+    :depart => @leave(name, now)
+    :act(move) => @act(name, move, unseen.seed, now) catch refusal { return "{refusal}" }
   }
 
   none
@@ -160,10 +171,14 @@ fn compare_outcomes(
   viewer: Name,
   name: Name,
   event: Event,
+  now: MonotonicTime,
   unseen: (Unseen, Unseen),
 ) -> (Outcome, Outcome) {
   proved require look_alike(a, b, viewer)
-  claim identical(result, (a.foresee(name, event, unseen.0), b.foresee(name, event, unseen.1)))
+  claim identical(
+    result,
+    (a.foresee(name, event, now, unseen.0), b.foresee(name, event, now, unseen.1)),
+  )
   claim if name == viewer { result.0.refusal == result.1.refusal }
   claim if games_look_alike(result.0.playing, result.1.playing, viewer) {
     result.0.names == result.1.names
@@ -171,7 +186,7 @@ fn compare_outcomes(
       and (result.0.refusal is none) == (result.1.refusal is none)
   }
 
-  outcomes = (a.foresee(name, event, unseen.0), b.foresee(name, event, unseen.1))
+  outcomes = (a.foresee(name, event, now, unseen.0), b.foresee(name, event, now, unseen.1))
   proof if a.playing is some(ours)
       and b.playing is some(theirs)
       and ours.find_guest(name) is some(seat) {
