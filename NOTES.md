@@ -29,6 +29,7 @@
 - Names of guests and parties are 1 to 12 letters (a to z) or digits. Case is ignored everywhere. A guest can't be called `nobody` or `you`.
 - Anyone who knows a party's name may join it between shows. During a show, only a guest who left it may join, with their code.
 - A code is eight letters or digits. It's the first thing that a guest is told on arriving or coming back, and lasts while they're in the party or have a seat in its show. Between shows a free name gets a new code, and any word given as one is ignored.
+- The right code also takes over an occupied seat, during or between shows. The old connection is told so and closed, and any news that it hadn't been sent is dropped. The new one gets just the board or the lobby. The others are told nothing, and the turn and order stay.
 - Leaving, in any way, turns nothing face up. Slides still move that story, and turns pass it by.
 - Once a guest has been away for two minutes in a row, anyone here may `release` them. Their story is turned face up, and until that show ends they're refused like any newcomer, even with their code. Too soon, the answer gives the seconds left, rounded up.
 - A party ends, with any show, when its last guest leaves.

@@ -5,16 +5,29 @@ import tasks
 import ./command { Move, Name }
 import ./party { Outbox, Party }
 import ./screen
-import ./seat_code
+import ./seat_code { Code }
 
 const party_changed = tasks.Notify.new()
 
 pub shared port Shared = SharedState<Hall>
 
-// A party lasts only while someone is in it, so the limit on connections bounds this table too.
-pub type Hall { parties: Table<Name, Party> = Table() }
+// A party lasts only while someone is in it, so the limit on connections bounds these tables too.
+pub type Hall {
+  parties: Table<Name, Party> = Table(),
+  holders: Table<(Name, Name), Int> = Table(),  // a Member's id, by its party and name
+  last_id: Int = 0,
+}
 
-fn Hall.visit_tables(edit self, edit visitor: Visitor) { @parties.visit(edit visitor) }
+fn Hall.visit_tables(edit self, edit visitor: Visitor) {
+  @parties.visit(edit visitor)
+  @holders.visit(edit visitor)
+}
+
+// This is false once the seat has been taken over. No id is used twice, so it stays false even if
+// the old connection outlives the party.
+fn Hall.is_holder(self, party_name: Name, name: Name, id: Int) -> Bool {
+  @holders.get((party_name, name)) == id
+}
 
 spec fn changes_only(party_name: Name, before: Hall, after: Hall) -> Bool {
   every other: Name {
@@ -24,12 +37,14 @@ spec fn changes_only(party_name: Name, before: Hall, after: Hall) -> Bool {
 
 pub fn new() -> SharedState<Hall> { shared_state.new(Hall {}, Hall.visit_tables) }
 
-// A connection's place in a party. However the connection ends, dropping this gives the place up.
+// A connection's place in a party. However the connection ends, dropping this gives the place up,
+// unless another connection has taken it over.
 pub unique type Member {
   party_name: Name,
   name: Name,
-  pub readonly greeting: Text,  // This has the guest's code, so it's for their connection alone.
-} cleanup leave(party_name, name)
+  id: Int,
+  pub readonly greeting: Text,  // This may have the guest's code, so it's for them alone.
+} cleanup leave(party_name, name, id)
 
 pub fn join(party_name: Name, name: Name, given: Text?) -> Member {
   claim before Party.join(_, joiner, offered, fresh) {
@@ -38,30 +53,40 @@ pub fn join(party_name: Name, name: Name, given: Text?) -> Member {
 
   claim if succeeds { result.party_name == party_name and result.name == name }
   claim if succeeds {
-    any Party.join returned code { result.greeting == screen.way_back(party_name, name, code) }
+    any Party.join returned code { result.greeting == greeting(party_name, name, code) }
   }
 
   fresh = seat_code.draw()
-  code = shared_state.change(Shared, (hall, tx) => {
+  (id, code) = shared_state.change(Shared, (hall, tx) => {
     claim changes_only(party_name, old hall, hall)
 
+    told = hall.parties.get_or_insert(party_name, Party.new()).join(name, given, fresh)
+    hall.last_id += 1
+    hall.holders.put((party_name, name), hall.last_id)
     tx.wake_all(party_changed.derive_from_text(party_name))
-    hall.parties.get_or_insert(party_name, Party.new()).join(name, given, fresh)
+    (hall.last_id, told)
   })
 
-  Member { party_name, name, greeting: screen.way_back(party_name, name, code) }
+  Member { party_name, name, id, greeting: greeting(party_name, name, code) }
 }
 
-fn leave(party_name: Name, name: Name) {
+fn greeting(party_name: Name, name: Name, told: Code?) -> Text {
+  told.map(code => screen.way_back(party_name, name, code)) else ""
+}
+
+fn leave(party_name: Name, name: Name, id: Int) {
   claim before Party.leave(_, leaver, now) {
     leaver == name and last Clock.monotonic() returned now
   }
 
-  claim Party.leave returned _
+  claim Party.leave returned _ or Hall.is_holder(_, party_name, name, id) returned false
 
   shared_state.change(Shared, (hall, tx) => {
     claim changes_only(party_name, old hall, hall)
+    claim (old hall).is_holder(party_name, name, id) or identical(hall, old hall)
 
+    if not hall.is_holder(party_name, name, id) { return }
+    hall.holders.remove((party_name, name))
     edit found = hall.parties.at_to_edit(party_name)
     found.leave(name, Clock.monotonic())
     if found.is_empty() { hall.parties.remove(party_name) }
@@ -74,7 +99,9 @@ pub fn Member.act(self, move: Move) {
     name == @name and asked == move and last Clock.monotonic() returned now
   }
 
-  claim if succeeds { Party.act returned _ }
+  claim if succeeds {
+    Party.act returned _ or Hall.is_holder(_, @party_name, @name, @id) returned false
+  }
 
   // Nobody can foresee a deal, since its seed is 64 bits fresh from the system.
   claim before Party.act(_, _, _, seed, _) {
@@ -84,7 +111,9 @@ pub fn Member.act(self, move: Move) {
   seed = Random.bytes(8).le64(0) else panic("eight bytes hold a u64")
   shared_state.change(Shared, (hall, tx) => {
     claim changes_only(@party_name, old hall, hall)
+    claim (old hall).is_holder(@party_name, @name, @id) or identical(hall, old hall)
 
+    if not hall.is_holder(@party_name, @name, @id) { return }
     hall.parties.at_to_edit(@party_name).act(@name, move, seed, Clock.monotonic())
     tx.wake_all(party_changed.derive_from_text(@party_name))
   })
@@ -93,17 +122,27 @@ pub fn Member.act(self, move: Move) {
 // This is woken whenever the member may have something new to be sent.
 pub fn Member.notify(self) -> tasks.Notify { party_changed.derive_from_text(@party_name) }
 
+pub fn Member.holds_seat(self) -> Bool {
+  shared_state.read(Shared, hall => hall.is_holder(@party_name, @name, @id))
+}
+
 pub fn Member.has_output(self) -> Bool {
-  shared_state.read(Shared, hall => hall.parties.at(@party_name).has_output(@name))
+  shared_state.read(Shared, hall => {
+    not hall.is_holder(@party_name, @name, @id) or hall.parties.at(@party_name).has_output(@name)
+  })
 }
 
 pub fn Member.take_outbox(self) -> Outbox {
   claim before Party.take_outbox(_, name) { name == @name }
   claim Party.take_outbox returned result
+    or Hall.is_holder(_, @party_name, @name, @id) returned false
 
   shared_state.change(Shared, (hall, _) => {
     claim changes_only(@party_name, old hall, hall)
+    claim (old hall).is_holder(@party_name, @name, @id)
+      or (identical(hall, old hall) and result == Outbox.taken_over())
 
+    if not hall.is_holder(@party_name, @name, @id) { return Outbox.taken_over() }
     hall.parties.at_to_edit(@party_name).take_outbox(@name)
   })
 }

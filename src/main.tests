@@ -360,6 +360,79 @@ test "a guest who returns just as two others release them gets their seat and se
   })
 }
 
+const taken_over = "Your seat was taken back from another connection. Goodbye.\n"
+
+test "the right code takes over an occupied seat, and the others notice nothing" with scenarios {
+  all_names: List<Str> = ["ann", "bob", "cy", "di", "ed"]
+  names = all_names[..each(2, 5)]
+  is_show_on = each(true, false)
+  with_server(() => {
+    codes = gather(names)
+    own = if is_show_on { send("ann", "start\n") } else { "" }
+    _ = receive("bob") + receive("phone")
+    before = send("bob", "look\n")
+    for given in ["", codes["bob"]] {
+      expect send("phone", "join smith ann {given}\n")
+        == "Someone in that party already has that name.\n"
+    }
+
+    seen = send("phone", "join smith ann {codes["ann"]}\n")
+    if is_show_on {
+      expect seen.starts_with("  ann (you)") and own.ends_with(seen)
+      expect seen.ends_with("Your turn: show PICTURE\n")
+    } else {
+      expect seen == "Type start (or start easy, or start hard) when everyone is here.\n"
+    }
+
+    last = write_bytes("ann", "", 1s)
+    expect last.bytes() == taken_over and last.is_closed()
+    close("ann")
+    wait(5m)
+    expect receive("bob") == "" and send("bob", "look\n") == before
+
+    _ = send("phone", "quit\n")
+    expect receive("bob").starts_with("ann has left.")
+  })
+}
+
+test "of connections that give one code at once, one keeps the seat" with scenarios {
+  with_server(() => {
+    code = gather(["ann", "bob"])["ann"]
+    _ = send("ann", "start\n")
+    _ = receive("bob")
+    replies = simulate(only: [], () => tasks.map_index(4, i => {
+      write_bytes_until("phone{i}", "join smith ann {code}\nlook\nlook\n", 3s, _ => false)
+    }))
+
+    expect replies.count(reply => reply.is_closed() and reply.bytes().ends_with(taken_over)) == 3
+    expect replies.count(reply => not reply.is_closed()) == 1
+    expect receive("ann") == taken_over and receive("bob") == ""
+  })
+}
+
+test "a stuck connection that has lost its seat can't act or leave, even in a later party"
+    with scenarios {
+  has_party_ended = each(false, true)
+  with_server(() => {
+    code = gather(["ann", "bob"])["ann"]
+
+    // ann doesn't read, so the server is stuck on her replies and hasn't got to her last lines.
+    _ = write_bytes_until("ann", "help\n".repeat(200) + "start\nquit\n", 0s, _ => true)
+    wait(2s)
+    expect send("phone", "join smith ann {code}\n").ends_with("when everyone is here.\n")
+    if has_party_ended {
+      for name in ["phone", "bob"] { close(name) }
+      wait(2s)
+      _ = send("phone", "join smith ann\n") + send("bob", "join smith bob\n")
+    }
+
+    last = write_bytes_until("ann", "", 5s, reply => reply.is_closed())
+    expect last.bytes().ends_with(taken_over) and last.is_closed()
+    expect receive("bob") == ""
+      and send("bob", "look\n").starts_with("Here now: ann, bob.\nType start")
+  })
+}
+
 test "a show ends with the comparison, and then another can start" with scenarios {
   with_server(() => {
     gather(["ann", "bob"])

@@ -16,6 +16,11 @@ pub type Outbox { pub readonly text: Text = "", pub readonly is_last: Bool = fal
 
 const farewell = "You fell too far behind. Goodbye.\n"
 
+// What's left for a connection once another has taken its seat.
+pub fn Outbox.taken_over() -> Outbox {
+  Outbox { text: "Your seat was taken back from another connection. Goodbye.\n", is_last: true }
+}
+
 fn Outbox.add(edit self, text: Str) {
   // Nothing is lost, and nobody is cut off, until they're 32 KB behind.
   claim @is_last == (old @is_last or (old @text).size + text.size > 32 * 1024)
@@ -83,23 +88,44 @@ fn Party.is_code_of(self, name: Name, given: Text?) -> Bool {
   @codes.get(name) is some(code) and given == code
 }
 
-// Returns the guest's code, which is `fresh` unless they have given the one that they had.
-pub fn Party.join(edit self, name: Name, given: Text?, fresh: Code) -> Code {
+// Returns the code to tell a guest who arrives or comes back, or none if they take over their seat.
+pub fn Party.join(edit self, name: Name, given: Text?, fresh: Code) -> Code? {
   spec has_code = (old @codes).get(name) is some(code) and given == code
+  spec is_occupied = (old @outboxes).has(name)
   claim succeeds
-    == (not (old @outboxes).has(name)
-      and (old @outboxes).size < 5
-      and if old @playing is some(current) {
-        has_code and current.find_kept_seat(name) is not none
-      })
-
-  claim if succeeds {
-    result == @codes[name] and if has_code { given == result } else { result == fresh }
-  }
+    == if is_occupied {
+      has_code
+    } else if old @playing is some(current) {
+      has_code and current.find_kept_seat(name) is not none
+    } else {
+      (old @outboxes).size < 5
+    }
 
   claim if fails { identical(self, old self) }
-  claim if succeeds { @outboxes.keys() == (old @outboxes).keys() + [name] }
+
+  // Taking over a seat changes nothing but that guest's outbox, which begins again.
+  claim if succeeds and is_occupied {
+    identical(@playing, old @playing)
+      and @outboxes.keys() == (old @outboxes).keys()
+      and every other, outbox in old @outboxes {
+        @outboxes[other]
+          == if other == name {
+            Outbox {}.plus(status(@playing, @outboxes.size, name))
+          } else {
+            outbox
+          }
+      }
+  }
+
+  // Nobody is told a code unless it's their own, and either new or the one that they gave.
   claim if succeeds {
+    result == if is_occupied { none } else { @codes.get(name) }
+  }
+
+  claim if succeeds { has_code or @codes[name] == fresh }
+
+  claim if succeeds and not is_occupied { @outboxes.keys() == (old @outboxes).keys() + [name] }
+  claim if succeeds and not is_occupied {
     playing = if old @playing is some(current) {
       some(current.with_return(seat_of(current, name)))
     } else {
@@ -109,9 +135,15 @@ pub fn Party.join(edit self, name: Name, given: Text?, fresh: Code) -> Code {
     @has_announced(old @outboxes, playing, screen.arrival(name, @outboxes.keys()))
   }
 
-  if @outboxes.has(name) { fail Refusal.name_taken }
-  if @outboxes.size >= max_guests { fail Refusal.full }
   has_given_code = @is_code_of(name, given)
+  if @outboxes.has(name) {
+    if not has_given_code { fail Refusal.name_taken }
+    @outboxes[name] = Outbox {}
+    @send_status(name)
+    return none
+  }
+
+  if @outboxes.size >= max_guests { fail Refusal.full }
   if edit @playing is some(current) {
     seat = current.find_kept_seat(name) else fail Refusal.show_is_on
     if not has_given_code { fail Refusal.needs_code }
@@ -343,6 +375,16 @@ test "a guest who doesn't read is cut off, and the others aren't" {
   outbox = party.take_outbox("ann")
   expect outbox.is_last and outbox.text.ends_with("You fell too far behind. Goodbye.\n")
   expect outbox.text.size < max_outbox_size + 100
+}
+
+test "a guest who was too far behind starts afresh on taking over their seat" {
+  var party = Party.new()
+  code = party.join("ann", none, seat_code.draw())
+  for _ in 0..1000 { party.act("ann", :look, 0, Clock.monotonic()) }
+  expect party.outboxes["ann"].is_last
+
+  _ = party.join("ann", code, seat_code.draw())
+  expect party.take_outbox("ann") == Outbox { text: screen.lobby(1) }
 }
 
 type Visitor = ann | bob | cy

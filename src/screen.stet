@@ -20,7 +20,8 @@ pub fn help() -> Text {
                        turned face up, and they can't come back to this show
       look, help, quit
 
-    When you join, you alone are told a code. To get your seat back: join PARTY NAME CODE
+    When you join, you alone are told a code. Type join PARTY NAME CODE to get your seat back,
+    even if your old connection still looks open.
 
     {picture_list()}
     {legend}

@@ -37,8 +37,8 @@ pub fn handle_connection(edit connection: listener.Connection) {
 }
 
 // Dropping the member gives up its seat.
-fn leave_at(time: MonotonicTime, take _member: Member) {
-  _ = tasks.sleep(max(time - Clock.monotonic(), 0s))
+fn leave_at(time: MonotonicTime, take member: Member) {
+  if member.holds_seat() { _ = tasks.sleep(max(time - Clock.monotonic(), 0s)) }
 }
 
 // Reads lines until the player has joined a party. Returns none if they quit instead.
@@ -79,7 +79,7 @@ fn play(edit connection: listener.Connection, member: Member) {
   }
 }
 
-// Returns false if the member has been cut off.
+// Returns false if the member has been cut off, or their seat taken over.
 fn send_outbox(edit connection: listener.Connection, member: Member) -> Bool {
   outbox = member.take_outbox()
   connection.send(outbox.text)
