@@ -543,6 +543,33 @@ test "the turn passes on from a guest who is cut off for silence" with scenarios
   })
 }
 
+test "a guest who has had the turn for two minutes can be skipped, even if they keep looking"
+    with scenarios {
+  with_server(() => {
+    names: List<Str> = ["ann", "bob", "cy"]
+    gather(names)
+    _ = send("ann", "start\n")
+    for name in ["bob", "cy"] { _ = receive(name) }
+    boards = names.map(name => send(name, "look\n"))
+    expect send("ann", "skip\n") == "It's your own turn.\n"
+
+    wait(119s)
+    _ = send("ann", "look\n")
+    expect send("cy", "skip\n") == "Give ann 1 more second.\n"
+
+    wait(1s)
+    seen = send("cy", "skip\n")
+    for seat, name in names {
+      turn = if name == "bob" { "Your turn: show PICTURE\n" } else { "It's bob's turn.\n" }
+      same = boards[seat].trim_suffix("Your turn: show PICTURE\n").trim_suffix("It's ann's turn.\n")
+      expect (if name == "cy" { seen } else { receive(name) })
+        == "\ncy skips ann's turn.\n{same}{turn}"
+    }
+
+    expect send("ann", "skip\n") == "Give bob 120 more seconds.\n"
+  })
+}
+
 test "a guest who stops reading holds nobody up, and is cut off" with scenarios {
   with_server(() => {
     codes = gather(["ann", "bob", "cy", "di", "ed"])
