@@ -570,6 +570,44 @@ test "a guest who has had the turn for two minutes can be skipped, even if they 
   })
 }
 
+type Stall = looks | hints | starts | skips | mistypes | takes_over | another_comes_and_goes
+type Stalls = List<Stall> where it.size <= 8
+
+test "whatever a guest does short of playing, their turn is safe for two minutes and no longer" (
+  stalls: Stalls,
+) with scenarios {
+  with_server(() => {
+    codes = gather(["ann", "bob", "cy"])
+    began = Clock.monotonic()
+    _ = send("ann", "start\n")
+    var ann = "ann"
+    for stall in stalls {
+      wait(10s)
+      match stall {
+        :looks => _ = send(ann, "look\n")
+        :hints => _ = send(ann, "hint\n")
+        :starts => _ = send(ann, "start\n")
+        :skips => _ = send(ann, "skip\n")
+        :mistypes => _ = send(ann, "show cat\n")
+        :takes_over => {
+          ann.add("2")
+          expect send(ann, "join smith ann {codes["ann"]}\n").ends_with("Your turn: show PICTURE\n")
+        }
+        :another_comes_and_goes => {
+          close("cy")
+          wait(1s)
+          _ = send("cy", "join smith cy {codes["cy"]}\n")
+        }
+      }
+    }
+
+    wait(began + 119.5s - Clock.monotonic())
+    expect not send("bob", "skip\n").contains("Your turn")
+    wait(0.5s)
+    expect send("bob", "skip\n").ends_with("Your turn: show PICTURE\n")
+  })
+}
+
 test "a guest who stops reading holds nobody up, and is cut off" with scenarios {
   with_server(() => {
     codes = gather(["ann", "bob", "cy", "di", "ed"])
