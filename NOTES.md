@@ -2,7 +2,6 @@
 
 ## Open questions about the spec
 - **What does a hint tell?** SPEC.md only says that hints are scarce, and are about what a guest needs later. Here a hint truthfully shows everyone three memories in a row, and the party shares one hint for each guest. In simulated games, hints of a single memory barely raised the chance of winning.
-- **Should the time limit be on silence, or on a turn?** SPEC.md has neither. Here anyone who types nothing for 30 minutes is disconnected, even if they were only waiting for another's turn. One who keeps typing can hold the turn for ever. The alternative is to time only the guest whose turn it is, and then pass the turn on.
 - **May the number of slots depend on the stories?** Here it's the shortest show's plus a fixed spare, so it tells everyone how much the stories overlap. The alternative is a fixed number for each level and size of party, and dealing until the stories fit it.
 
 ## Rules that must always hold
@@ -10,19 +9,20 @@
 2. Every deal can be won in the slots that we're given, and there are always too few slots to show our stories separately.
 3. The comparison show contains every story, and no shorter show does.
 4. Until the show ends, nobody else sees a memory of mine that hasn't been shown, unless I hint at it or my seat is released. Nothing that they're sent, even a refusal, depends on it, apart from the number of slots and whether a slide moved me on.
-5. Only the guest whose turn it is chooses a slide, and we never wait more than a second for a guest who has left.
+5. Only the guest whose turn it is chooses a slide, and we never wait more than a second for a guest who has left, or more than two minutes for one who holds the turn unless we choose to.
 6. We never get more slides or hints than the deal allows.
 7. We win exactly when our show contains every story.
 8. What I'm shown is true: whose turn it is, the slots and hints left, who a slide moved, and which of my memories the others can see. A refusal comes after the news that led to it.
 9. While the show is on and a hint is left, I can spend it on any secret of mine.
 10. Every show has a new deal, which nobody can foresee.
 11. During a show only my code gets my seat, and it always does until I'm released. Nobody can foresee it, and nobody else is ever sent it.
-12. Nobody is released before their two minutes are up.
+12. Nobody is skipped or released before their two minutes are up.
 
 ## Other rules
 - A story has six different pictures, drawn at random.
 - A show has the shortest show's slots plus some spare: one for two or three guests, and two for four or five. `easy` adds one, and `hard` takes one away.
-- Turns go in the order that guests arrived. A guest whose story is complete is skipped, unless the only unfinished stories belong to guests who have left.
+- Turns go in the order that guests arrived. They pass by a guest whose story is complete, unless the only unfinished stories belong to guests who have left.
+- Once a guest has had the turn for two minutes, any other guest may `skip` them. No slot is used. The turn goes to the next other guest here with a story to finish, or else to the next other guest here. Each new turn has its own two minutes, even if it's the same guest's, and looking, hinting or taking over a seat doesn't restart them.
 - Any picture may be shown, and one that nobody needs still uses a slot. Play goes on even when the show can no longer be won.
 - A hint near the end of a story reveals fewer than three memories. One that names a picture the guest doesn't still need, or tells nothing new, is refused and costs nothing.
 - There's no chat, since it would make hints free.
@@ -31,7 +31,8 @@
 - A code is eight letters or digits. It's the first thing that a guest is told on arriving or coming back, and lasts while they're in the party or have a seat in its show. Between shows a free name gets a new code, and any word given as one is ignored.
 - The right code also takes over an occupied seat, during or between shows. The old connection is told so and closed, and any news that it hadn't been sent is dropped. The new one gets just the board or the lobby. The others are told nothing, and the turn and order stay.
 - Leaving, in any way, turns nothing face up. Slides still move that story, and turns pass it by.
-- Once a guest has been away for two minutes in a row, anyone here may `release` them. Their story is turned face up, and until that show ends they're refused like any newcomer, even with their code. Too soon, the answer gives the seconds left, rounded up.
+- Once a guest has been away for two minutes in a row, anyone here may `release` them. Their story is turned face up, and until that show ends they're refused like any newcomer, even with their code.
+- A `skip` or `release` that comes too soon is answered with the seconds left, rounded up.
 - A party ends, with any show, when its last guest leaves.
 - A mistyped command is answered, and keeps the connection. A player is disconnected for a line over 256 bytes, 30 minutes of silence, or falling too far behind in reading.
 - A seat stays taken for at least a second, however soon its guest goes. So others who come and go can't send a guest more than 8 KB a second, or get one who reads that fast disconnected.

@@ -16,6 +16,7 @@ Each player connects with a line-by-line client, such as `nc 127.0.0.1 9000`. Ga
 | `start`, `start easy`, `start hard` | Deal a story to everyone in the party. |
 | `show dog` | Fill the next slot, on your turn. The pictures are school, seaside, job, dog, house, baby, dance and train. |
 | `hint`, `hint dog` | Reveal three of your memories in a row, from your first secret one or from that picture. The party shares one hint for each guest, to spend at any time. |
+| `skip` | Pass the turn on from another guest who has had it for two minutes. |
 | `release bob` | Give up on a guest who has been away for two minutes. Their story is turned face up, and they can't come back to that show. |
 | `look`, `help`, `quit` | See the board again, read the rules, or leave. |
 

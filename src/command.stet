@@ -15,7 +15,7 @@ fn is_name(text: Str) -> Bool {
 pub type Command = join(party: Name, guest: Name, code: Text?) | move(Move) | help | quit
 
 // What a guest can ask of their party.
-pub type Move = start(Level) | show(Picture) | hint(Picture?) | release(Text) | look
+pub type Move = start(Level) | show(Picture) | hint(Picture?) | skip | release(Text) | look
 
 pub type Mistake =
   | unknown_command
@@ -50,6 +50,7 @@ pub fn parse(line: [u8]) -> Command fails Mistake {
     ["hint"] => :move(:hint(none))
     ["hint", picture] => :move(:hint(parse_picture(picture)))
     ["show", ..] | ["hint", ..] => fail Mistake.bad_picture
+    ["skip"] => :move(:skip)
     ["release", guest] => :move(:release(guest))
     ["release", ..] => fail Mistake.bad_release
     ["look"] => :move(:look)

@@ -25,6 +25,7 @@ pub type Game {
   seats: List<Seat>,
   slides: List<Picture> = [],
   turn: Size = 0,
+  turn_began: MonotonicTime,
   hints_used: Size = 0,
 }
   claim @seats.size == @deal.stories.size and @turn < @seats.size
@@ -54,6 +55,7 @@ pub type Refusal =
   | no_hints_left
   | not_needed(Picture)
   | already_known
+  | own_turn
   | not_away
   | too_soon(Name, seconds: Int)
 
@@ -65,22 +67,23 @@ pub Refusal is Shown {
       :no_hints_left => "There are no hints left."
       :not_needed(picture) => "You have no {picture} still to come."
       :already_known => "That hint would tell the others nothing new."
+      :own_turn => "It's your own turn."
       :not_away => "Nobody by that name is waiting to come back."
       :too_soon(name, seconds) => "Give {name} {seconds.with_noun("more second")}."
     }
   }
 }
 
-pub fn new(names: [Name], take dealt: Deal) -> Game {
+pub fn new(names: [Name], take dealt: Deal, now: MonotonicTime) -> Game {
   require names.size == dealt.stories.size
   proved require are_different(names)
   claim result.slides.is_empty() and result.deal == dealt
-  claim result.turn == 0 and result.hints_used == 0
+  claim result.turn == 0 and result.turn_began == now and result.hints_used == 0
   claim every guest, seat in result.seats {
     seat.name == names[guest] and seat.is_here() and seat.face_up.is_empty()
   }
 
-  Game { deal: dealt, seats: names.map(name => Seat { name }) }
+  Game { deal: dealt, seats: names.map(name => Seat { name }), turn_began: now }
 }
 
 pub fn Game.find_guest(self, name: Str) -> Size? { @seats.find_where(seat => seat.name == name) }
@@ -95,6 +98,8 @@ pub fn Game.find_kept_seat(self, name: Str) -> Size? {
   guest = try @find_guest(name)
   if @seats[guest].presence is :released { none } else { guest }
 }
+
+pub fn Game.whose_turn(self) -> Name { @seats[@turn].name }
 
 pub spec fn Game.awaits_slide_from(self, name: Str) -> Bool {
   @seats[@turn].name == name
@@ -120,7 +125,7 @@ fn Game.is_won(self) -> Bool {
 fn Game.is_over(self) -> Bool { @is_won() or @slides.size == @deal.slots }
 
 // Puts a picture in the next slot, and returns the guests whose stories it advanced.
-pub fn Game.show(edit self, guest: Size, slide: Picture) -> List<Name> {
+pub fn Game.show(edit self, guest: Size, slide: Picture, now: MonotonicTime) -> List<Name> {
   claim succeeds == (guest == old @turn and not (old self).is_over())
   claim if fails { self == old self }
   claim if fails refusal {
@@ -129,8 +134,8 @@ pub fn Game.show(edit self, guest: Size, slide: Picture) -> List<Name> {
   }
 
   claim if succeeds {
-    self == Game { ..old self, slides: old @slides + [slide], turn: @turn }
-      and is_next_turn(@seats, @deal, @slides, guest, @turn)
+    self == Game { ..old self, slides: old @slides + [slide], turn: @turn, turn_began: now }
+      and is_next_turn(@seats, @deal, @slides, guest, @turn, none)
   }
 
   // A story advances by one memory if that memory is the slide, and otherwise stays where it is.
@@ -162,7 +167,36 @@ pub fn Game.show(edit self, guest: Size, slide: Picture) -> List<Name> {
 
   @slides.push(slide)
   @turn = next_turn(@seats, @deal, @slides, @turn)
+  @turn_began = now
   served
+}
+
+// Passes the turn on from a guest who has had it for too long.
+pub fn Game.skip(edit self, guest: Size, now: MonotonicTime) {
+  claim succeeds == (guest != old @turn and now - old @turn_began >= 120s)
+  claim if fails { self == old self }
+  claim if fails refusal {
+    refusal
+      == if guest == @turn {
+        Refusal.own_turn
+      } else {
+        too_soon(@seats[@turn].name, now - @turn_began)
+      }
+  }
+
+  claim if succeeds {
+    self == Game { ..old self, turn: @turn, turn_began: now }
+      and is_next_turn(@seats, @deal, @slides, old @turn, @turn, old @turn)
+  }
+
+  // So nobody can keep the turn from those who are here.
+  claim if succeeds and @seats.get(guest) is some(seat) and seat.is_here() { @turn != old @turn }
+
+  if guest == @turn { fail Refusal.own_turn }
+  if too_soon(@whose_turn(), now - @turn_began) is some(refusal) { fail refusal }
+
+  @turn = next_turn(@seats, @deal, @slides, @turn, skipped: @turn)
+  @turn_began = now
 }
 
 // How many places round the table `guest` is from `turn`, who is the furthest from themselves.
@@ -170,11 +204,18 @@ spec fn places_after(turn: Int, guest: Int, guests: Int) -> Int {
   if guest > turn { guest - turn } else { guest + guests - turn }
 }
 
-// Nobody who is here should have come before `next`. Those with a story to finish come first, and
-// among equals, the nearest after `turn`.
-spec fn is_next_turn(seats: [Seat], dealt: Deal, slides: [Picture], turn: Int, next: Int) -> Bool {
+// Nobody who is here, unless they were skipped, should have come before `next`. Those with a story
+// to finish come first, and among equals, the nearest after `turn`.
+spec fn is_next_turn(
+  seats: [Seat],
+  dealt: Deal,
+  slides: [Picture],
+  turn: Int,
+  next: Int,
+  skipped: Size?,
+) -> Bool {
   every other, seat in seats {
-    if not seat.is_here() {
+    if not seat.is_here() or other == skipped {
       true
     } else if is_unfinished(dealt, slides, other) == is_unfinished(dealt, slides, next) {
       places_after(turn, next, seats.size) <= places_after(turn, other, seats.size)
@@ -188,13 +229,24 @@ spec fn is_unfinished(dealt: Deal, slides: [Picture], guest: Int) -> Bool {
   dealt.stories.get(guest) is some(memories) and progress(memories, slides) < memories.size
 }
 
-// A guest whose story is complete could only guess, so their turn is skipped. But if the only
+// A guest whose story is complete could only guess, so the turn passes them by. But if the only
 // stories left belong to guests who have gone, whoever is still here finishes them.
-fn next_turn(seats: [Seat], dealt: Deal, slides: [Picture], turn: Size) -> Size {
+fn next_turn(
+  seats: [Seat],
+  dealt: Deal,
+  slides: [Picture],
+  turn: Size,
+  skipped: Size? = none,
+) -> Size {
   require turn < seats.size
   claim result < seats.size
-  claim seats[result].is_here() or every seat in seats { not seat.is_here() }
-  claim is_next_turn(seats, dealt, slides, turn, result)
+  claim if any guest, seat in seats { seat.is_here() and guest != skipped } {
+    seats[result].is_here() and result != skipped
+  } else {
+    result == turn
+  }
+
+  claim is_next_turn(seats, dealt, slides, turn, result, skipped)
 
   order = List.filled_by(seats.size, i => if turn + 1 + i < seats.size {
     turn + 1 + i
@@ -206,7 +258,7 @@ fn next_turn(seats: [Seat], dealt: Deal, slides: [Picture], turn: Size) -> Size 
     order[if guest > turn { guest - turn - 1 } else { guest + seats.size - turn - 1 }] == guest
   }
 
-  here = order.filter(guest => seats[guest].is_here())
+  here = order.filter(guest => seats[guest].is_here() and guest != skipped)
   unfinished = here.first_where(
     guest => story.told_count(dealt.stories[guest], slides) < dealt.stories[guest].size
   )
@@ -215,20 +267,23 @@ fn next_turn(seats: [Seat], dealt: Deal, slides: [Picture], turn: Size) -> Size 
 
 // The guest's story stays in the show, with its secrets, and slides still move it.
 pub fn Game.leave(edit self, guest: Size, now: MonotonicTime) {
-  claim self == Game { ..old self, seats: @seats, turn: @turn }
+  claim self == Game { ..old self, seats: @seats, turn: @turn, turn_began: @turn_began }
   claim every other, seat in @seats {
     if other != guest { seat == (old @seats)[other] }
   }
 
   claim @seats[guest] == Seat { ..(old @seats)[guest], presence: :away(now) }
   claim if guest == old @turn {
-    is_next_turn(@seats, @deal, @slides, guest, @turn)
+    is_next_turn(@seats, @deal, @slides, guest, @turn, none) and @turn_began == now
   } else {
-    @turn == old @turn
+    @turn == old @turn and @turn_began == old @turn_began
   }
 
   @seats[guest].presence = :away(now)
-  if @turn == guest { @turn = next_turn(@seats, @deal, @slides, @turn) }
+  if @turn == guest {
+    @turn = next_turn(@seats, @deal, @slides, @turn)
+    @turn_began = now
+  }
 }
 
 pub fn Game.come_back(edit self, guest: Size) {
@@ -264,18 +319,18 @@ pub fn Game.release(edit self, name: Str, now: MonotonicTime) {
 
   guest = @find_guest(name) else fail Refusal.not_away
   :away(since) = @seats[guest].presence else fail Refusal.not_away
-  check_patience(@seats[guest].name, now - since)
+  if too_soon(@seats[guest].name, now - since) is some(refusal) { fail refusal }
 
   @seats[guest].presence = :released
   turn_face_up(edit @seats[guest].face_up, 0, @deal.stories[guest].size)
 }
 
-// Refuses until the others have waited long enough for this guest.
-fn check_patience(name: Name, waited: Duration) {
-  claim succeeds == (waited >= 120s)
+// Returns a refusal until the others have waited long enough for this guest.
+fn too_soon(name: Name, waited: Duration) -> Refusal? {
+  claim (result is none) == (waited >= 120s)
 
   // The wait that it asks for is enough, and a second less wouldn't be.
-  claim if fails refusal {
+  claim if result is some(refusal) {
     refusal is :too_soon(who, seconds)
       and who == name
       and if waited >= 0s {
@@ -283,9 +338,8 @@ fn check_patience(name: Name, waited: Duration) {
       }
   }
 
-  if waited < patience {
-    fail Refusal.too_soon(name, (patience - waited).round_up(1s).seconds())
-  }
+  if waited >= patience { return none }
+  Refusal.too_soon(name, (patience - waited).round_up(1s).seconds())
 }
 
 // Reveals a run of the guest's memories, and returns it. It begins at `first`, or else at the first
@@ -324,7 +378,7 @@ pub fn Game.hint(edit self, guest: Size, first: Picture?) -> List<Picture> {
         and every at in 0..size { not before.fits_hint(guest, first, at) }
       :already_known =>
         is_allowed and (first is none or any at in 0..size { before.fits_hint(guest, first, at) })
-      :not_your_turn(_) | :not_away | :too_soon(_, _) => false
+      :not_your_turn(_) | :own_turn | :not_away | :too_soon(_, _) => false
     }
   }
 

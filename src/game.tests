@@ -1,18 +1,19 @@
 import ./deal { GuestCount, Level }
 
 const names: List<Name> = ["ann", "bob", "cy", "di", "ed"]
+const now = MonotonicTime.distant_past()
 
 // The shortest show is school, seaside, job, dog, baby, and there's one spare slot.
 fn sample() -> Game {
   stories: List<List<Picture>> = [[:school, :seaside, :job, :dog], [:seaside], [:job, :dog, :baby]]
-  new(names[..3], deal.of(stories, 1) else panic("the sample fits"))
+  new(names[..3], deal.of(stories, 1) else panic("the sample fits"), now)
 }
 
 test "one picture serves everyone who needs it next, and nobody who needs it later" {
   var game = sample()
-  expect game.show(0, :school) == ["ann"]
-  expect game.show(1, :dog) == []
-  expect game.show(2, :seaside) == ["ann", "bob"]
+  expect game.show(0, :school, now) == ["ann"]
+  expect game.show(1, :dog, now) == []
+  expect game.show(2, :seaside, now) == ["ann", "bob"]
   expect game.view(2).rows.map(row => row.cards) == [
     [:told(:school), :told(:seaside), :hidden, :hidden],
     [:told(:seaside)],
@@ -22,11 +23,11 @@ test "one picture serves everyone who needs it next, and nobody who needs it lat
 
 test "turns go round, past a guest whose story is complete" {
   var game = sample()
-  expect game.show(1, :seaside) fails :not_your_turn("ann")
-  _ = game.show(0, :school)
-  _ = game.show(1, :seaside)
-  _ = game.show(2, :job)
-  _ = game.show(0, :dog)
+  expect game.show(1, :seaside, now) fails :not_your_turn("ann")
+  _ = game.show(0, :school, now)
+  _ = game.show(1, :seaside, now)
+  _ = game.show(2, :job, now)
+  _ = game.show(0, :dog, now)
   expect game.turn == 2
 }
 
@@ -35,11 +36,11 @@ test "the last slot can win the game, and otherwise loses it" {
   var game = sample()
   for slide in [Picture.dance, :school, :seaside, :job, :dog, last] {
     expect game.ending() is none
-    _ = game.show(game.turn, slide)
+    _ = game.show(game.turn, slide, now)
   }
 
   expect game.ending()?.is_won == (last == :baby)
-  expect game.show(game.turn, :baby) fails :show_is_over
+  expect game.show(game.turn, :baby, now) fails :show_is_over
 }
 
 test "a hint reveals three memories in a row, from any that is still to come" {
@@ -61,7 +62,7 @@ test "a plain hint begins at the first memory that the others can't see" {
 
 test "a hint that is false or tells nothing is refused, and costs nothing" {
   var game = sample()
-  _ = game.show(0, :school)
+  _ = game.show(0, :school, now)
   expect game.hint(0, :school) fails :not_needed(:school)
   expect game.hint(0, :baby) fails :not_needed(:baby)
   _ = game.hint(0, none)
@@ -71,29 +72,28 @@ test "a hint that is false or tells nothing is refused, and costs nothing" {
 
 test "a guest who leaves loses their turn until they come back, and keeps their secrets" {
   var game = sample()
-  game.leave(0, Clock.monotonic())
+  game.leave(0, now)
   expect game.turn == 1
   expect game.view(1).rows[0].cards.all(card => card is :hidden)
-  _ = game.show(1, :school)
-  _ = game.show(2, :train)
+  _ = game.show(1, :school, now)
+  _ = game.show(2, :train, now)
   expect game.turn == 1
 
   game.come_back(0)
-  _ = game.show(1, :seaside)
-  _ = game.show(2, :job)
+  _ = game.show(1, :seaside, now)
+  _ = game.show(2, :job, now)
   expect game.turn == 0
 }
 
 test "a seat can be released from exactly two minutes after its guest left" {
-  left = Clock.monotonic()
   var game = sample()
-  game.leave(2, left)
-  expect game.release("cy", left) fails :too_soon("cy", 120)
-  expect game.release("cy", left + 119s - 1us) fails :too_soon("cy", 2)
-  expect game.release("cy", left + 119s) fails :too_soon("cy", 1)
-  expect game.release("cy", left + 120s - 1us) fails :too_soon("cy", 1)
+  game.leave(2, now)
+  expect game.release("cy", now) fails :too_soon("cy", 120)
+  expect game.release("cy", now + 119s - 1us) fails :too_soon("cy", 2)
+  expect game.release("cy", now + 119s) fails :too_soon("cy", 1)
+  expect game.release("cy", now + 120s - 1us) fails :too_soon("cy", 1)
 
-  game.release("cy", left + 120s)
+  game.release("cy", now + 120s)
   expect game.view(1).rows.map(row => row.cards) == [
     List.filled(4, Card.hidden),
     [:own(:seaside)],
@@ -101,16 +101,43 @@ test "a seat can be released from exactly two minutes after its guest left" {
   ]
 }
 
+test "a skip goes to a guest with a story to finish, or else to any other who is here" {
+  var game = sample()
+  _ = game.show(0, :seaside, now)
+  expect game.turn == 2  // bob's story is complete.
+  game.skip(1, now + 2m)
+  expect game.turn == 0
+  game.skip(1, now + 4m)
+  expect game.turn == 2
+
+  game.leave(2, now + 7m)
+  expect game.skip(1, now + 8m) fails :too_soon("ann", 60)
+  game.skip(1, now + 9m)
+  expect game.turn == 1
+
+  _ = game.show(1, :train, now + 10m)
+  expect game.skip(1, now + 12m - 1us) fails :too_soon("ann", 1)
+  expect game.skip(0, now + 12m) fails :own_turn
+}
+
+test "a guest who gets the turn twice in a row has two minutes each time" {
+  var game = sample()
+  game.leave(2, now)
+  _ = game.show(0, :seaside, now + 1m)
+  expect game.turn == 0
+  expect game.skip(1, now + 2m) fails :too_soon("ann", 60)
+}
+
 test "the last guest here finishes the others' stories, even once their own is complete" {
   var game = sample()
-  game.leave(2, Clock.monotonic())
-  game.leave(0, Clock.monotonic())
-  for slide in [Picture.school, :seaside, :job, :dog, :baby] { _ = game.show(1, slide) }
+  game.leave(2, now)
+  game.leave(0, now)
+  for slide in [Picture.school, :seaside, :job, :dog, :baby] { _ = game.show(1, slide, now) }
   expect game.ending()?.is_won == true
 }
 
 test "playing the shortest show wins any deal" (seed: u32, guests: GuestCount, level: Level) {
-  var game = new(names[..guests], deal.draw(seed, guests, level))
-  for slide in copy game.deal.shortest { _ = game.show(game.turn, slide) }
+  var game = new(names[..guests], deal.draw(seed, guests, level), now)
+  for slide in copy game.deal.shortest { _ = game.show(game.turn, slide, now) }
   expect game.ending()?.is_won == true
 }

@@ -101,7 +101,8 @@ test "a move is refused until it makes sense" with scenarios {
     expect send("ann", "help\n").contains("show PICTURE")
     gather(["ann"])
     expect send("ann", "start\n") == "You need at least one more guest to share pictures with.\n"
-    expect send("ann", each("show dog\n", "hint\n", "release bob\n")).starts_with("No show is on.")
+    expect send("ann", each("show dog\n", "hint\n", "skip\n", "release bob\n"))
+      .starts_with("No show is on.")
 
     gather(["bob"])
     _ = send("ann", "start\n")
@@ -567,6 +568,40 @@ test "a guest who has had the turn for two minutes can be skipped, even if they 
     }
 
     expect send("ann", "skip\n") == "Give bob 120 more seconds.\n"
+  })
+}
+
+test "a guest whose story is complete can skip the last other, who then gets a new turn"
+    with scenarios {
+  with_server(() => {
+    gather(["ann", "bob"])
+    ours = cards(send("ann", "start easy\n"), "ann (you)")
+    _ = receive("bob")
+    for at, picture in ours {
+      _ = send(if at % 2 == 0 { "ann" } else { "bob" }, "show {picture}\n")
+    }
+
+    wait(2m)
+    _ = receive("ann")
+    seen = send("ann", "skip\n")
+    expect seen.starts_with("\nann skips bob's turn.\n")
+      and seen.ends_with("Your turn: show PICTURE\n")
+
+    needed = cards(receive("bob"), "bob (you)").first_where(card => not card.starts_with("["))
+    expect send("ann", "show {if needed == "dog" { "job" } else { "dog" }}\n")
+      .ends_with("It's bob's turn.\n")
+    expect send("ann", "skip\n") == "Give bob 120 more seconds.\n"
+  })
+}
+
+test "two guests who skip at once move the turn only once" with scenarios {
+  with_server(() => {
+    gather(["ann", "bob", "cy", "di"])
+    _ = send("ann", "start\n")
+    wait(2m)
+    _ = simulate(only: [], () => tasks.map(["cy", "di"], name => send(name, "skip\n")))
+    seen = receive("ann")
+    expect seen.count(" skips ") == 1 and seen.ends_with("It's bob's turn.\n")
   })
 }
 

@@ -189,7 +189,7 @@ pub fn Party.act(edit self, name: Name, move: Move, seed: u64, now: MonotonicTim
     succeeds == (old @playing is some(current) and current.awaits_slide_from(name))
   }
 
-  claim if move is :hint(_) | :release(_) and old @playing is none { fails }
+  claim if move is :hint(_) | :skip | :release(_) and old @playing is none { fails }
   claim if fails { identical(self, old self) }
   claim @outboxes.keys() == (old @outboxes).keys()
 
@@ -207,11 +207,11 @@ pub fn Party.act(edit self, name: Name, move: Move, seed: u64, now: MonotonicTim
   // The game is given the move as it was asked for, from the guest's own seat.
   claim if succeeds and move is :start(level) {
     dealt = deal.draw(seed, @outboxes.size, level)
-    @has_announced(old @outboxes, game.new(@outboxes.keys(), dealt), screen.opening(name))
+    @has_announced(old @outboxes, game.new(@outboxes.keys(), dealt, now), screen.opening(name))
   }
 
   claim if move is :show(picture) and old @playing is some(current) {
-    played = current.with_slide(seat_of(current, name), picture)
+    played = current.with_slide(seat_of(current, name), picture, now)
     succeeds == (played.refusal is none)
       and if succeeds {
         @has_announced(old @outboxes, played.game, screen.slide(name, picture, played.reply))
@@ -226,6 +226,14 @@ pub fn Party.act(edit self, name: Name, move: Move, seed: u64, now: MonotonicTim
       }
   }
 
+  claim if move is :skip and old @playing is some(current) {
+    played = current.with_skip(seat_of(current, name), now)
+    succeeds == (played.refusal is none)
+      and if succeeds {
+        @has_announced(old @outboxes, played.game, screen.skip(name, current.whose_turn()))
+      }
+  }
+
   claim if move is :release(absent) and old @playing is some(current) {
     played = current.with_release(absent, now)
     succeeds == (played.refusal is none)
@@ -235,16 +243,22 @@ pub fn Party.act(edit self, name: Name, move: Move, seed: u64, now: MonotonicTim
   }
 
   match move {
-    :start(level) => @start(name, level, seed)
+    :start(level) => @start(name, level, seed, now)
     :show(picture) => {
       edit current = @playing else fail Refusal.no_show
-      served = current.show(seat_of(current, name), picture)
+      served = current.show(seat_of(current, name), picture, now)
       @announce(screen.slide(name, picture, served))
     }
     :hint(first) => {
       edit current = @playing else fail Refusal.no_show
       memories = current.hint(seat_of(current, name), first)
       @announce(screen.hint(name, memories))
+    }
+    :skip => {
+      edit current = @playing else fail Refusal.no_show
+      skipped = current.whose_turn()
+      current.skip(seat_of(current, name), now)
+      @announce(screen.skip(name, skipped))
     }
     :release(absent) => {
       edit current = @playing else fail Refusal.no_show
@@ -258,10 +272,10 @@ pub fn Party.act(edit self, name: Name, move: Move, seed: u64, now: MonotonicTim
   }
 }
 
-fn Party.start(edit self, name: Name, level: Level, seed: u64) {
+fn Party.start(edit self, name: Name, level: Level, seed: u64, now: MonotonicTime) {
   if @playing is not none { fail Refusal.show_is_on }
   guests = GuestCount.of(@outboxes.size) else fail Refusal.alone
-  @playing = game.new(@outboxes.keys(), deal.draw(seed, guests, level))
+  @playing = game.new(@outboxes.keys(), deal.draw(seed, guests, level), now)
   @announce(screen.opening(name))
 }
 

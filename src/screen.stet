@@ -16,6 +16,7 @@ pub fn help() -> Text {
       show PICTURE     on your turn, fill the next slot
       hint [PICTURE]   at any time, spend a shared hint to reveal {game.hint_size} of your memories in a
                        row, from that picture or else from your first secret one
+      skip             pass the turn on from a guest who has had it for {game.patience / 1m} minutes
       release NAME     give up on a guest who has been away for {game.patience / 1m} minutes: their story is
                        turned face up, and they can't come back to this show
       look, help, quit
@@ -68,6 +69,8 @@ pub fn slide(name: Name, picture: Picture, served: [Name]) -> Text {
 pub fn hint(name: Name, memories: [Picture]) -> Text {
   "\n{name} hints: \"I'll need {story.names(memories).join(", then ")}.\"\n"
 }
+
+pub fn skip(name: Name, skipped: Name) -> Text { "\n{name} skips {skipped}'s turn.\n" }
 
 pub fn release(name: Name, absent: Str) -> Text { "\n{name} releases {absent}'s seat.\n" }
 

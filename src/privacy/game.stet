@@ -8,6 +8,7 @@ pub spec fn look_alike(a: Game, b: Game, viewer: Str) -> Bool {
   identical(a.seats, b.seats)
     and a.slides == b.slides
     and a.turn == b.turn
+    and a.turn_began == b.turn_began
     and a.hints_used == b.hints_used
     and a.deal.slots == b.deal.slots
     and every guest, seat in a.seats {
@@ -46,9 +47,9 @@ pub proof fn end_keeps_secrets(a: Game, b: Game, viewer: Str) {
 // A claim can't call a method that edits, so these make a move on a copy.
 pub data Played<T> { game: Game, reply: List<T> = [], refusal: Refusal? = none }
 
-pub fn Game.with_slide(self, guest: Size, slide: Picture) -> Played<Name> {
+pub fn Game.with_slide(self, guest: Size, slide: Picture, now: MonotonicTime) -> Played<Name> {
   var game = self
-  reply = game.show(guest, slide) catch refusal { return Played { game, refusal } }
+  reply = game.show(guest, slide, now) catch refusal { return Played { game, refusal } }
   Played { game, reply }
 }
 
@@ -56,6 +57,12 @@ pub fn Game.with_hint(self, guest: Size, first: Picture?) -> Played<Picture> {
   var game = self
   reply = game.hint(guest, first) catch refusal { return Played { game, refusal } }
   Played { game, reply }
+}
+
+pub fn Game.with_skip(self, guest: Size, now: MonotonicTime) -> Played<Name> {
+  var game = self
+  game.skip(guest, now) catch refusal { return Played { game, refusal } }
+  Played { game }
 }
 
 pub fn Game.with_release(self, name: Str, now: MonotonicTime) -> Played<Name> {
@@ -77,11 +84,18 @@ pub fn Game.with_return(self, guest: Size) -> Game {
 }
 
 // A slide's refusal tells no secret, and the list of who it moved says no more than the new board.
-pub proof fn slide_keeps_secrets(a: Game, b: Game, viewer: Str, guest: Size, slide: Picture) {
+pub proof fn slide_keeps_secrets(
+  a: Game,
+  b: Game,
+  viewer: Str,
+  guest: Size,
+  slide: Picture,
+  now: MonotonicTime,
+) {
   require look_alike(a, b, viewer) and guest < a.seats.size
 
-  spec ours = a.with_slide(guest, slide)
-  spec theirs = b.with_slide(guest, slide)
+  spec ours = a.with_slide(guest, slide, now)
+  spec theirs = b.with_slide(guest, slide, now)
   claim ours.refusal == theirs.refusal
   claim if look_alike(ours.game, theirs.game, viewer) { ours.reply == theirs.reply }
 

@@ -110,11 +110,11 @@ fn Party.foresee(self, name: Name, event: Event, now: MonotonicTime, unseen: Uns
     :act(:start(level)) => {
       if @playing is not none { return unchanged }
       dealt = deal.draw(unseen.seed, GuestCount.of(names.size) else return unchanged, level)
-      Outcome { names, playing: game.new(names, dealt), news: screen.opening(name) }
+      Outcome { names, playing: game.new(names, dealt, now), news: screen.opening(name) }
     }
     :act(:show(picture)) => {
       current = @playing else return unchanged
-      played = current.with_slide(seat_of(current, name), picture)
+      played = current.with_slide(seat_of(current, name), picture, now)
       Outcome {
         names,
         playing: played.game,
@@ -129,6 +129,16 @@ fn Party.foresee(self, name: Name, event: Event, now: MonotonicTime, unseen: Uns
         names,
         playing: played.game,
         news: screen.hint(name, played.reply),
+        refusal: played.refusal,
+      }
+    }
+    :act(:skip) => {
+      current = @playing else return unchanged
+      played = current.with_skip(seat_of(current, name), now)
+      Outcome {
+        names,
+        playing: played.game,
+        news: screen.skip(name, current.whose_turn()),
         refusal: played.refusal,
       }
     }
@@ -191,7 +201,7 @@ fn compare_outcomes(
       and b.playing is some(theirs)
       and ours.find_guest(name) is some(seat) {
     if event is :act(:show(picture)) {
-      game.slide_keeps_secrets(ours, theirs, viewer, seat, picture)
+      game.slide_keeps_secrets(ours, theirs, viewer, seat, picture, now)
     }
 
     if event is :act(:hint(first)) { game.hint_keeps_secrets(ours, theirs, viewer, seat, first) }
