@@ -762,9 +762,19 @@ fn squeezed(text: Str) -> List<Text> {
   text.lines().filter(line => not line.is_blank()).map(line => line.words().list().join(" "))
 }
 
+// A line takes one or two milliseconds to arrive, which the model can't know. So each step comes at
+// its own point within a second, and the time between two is never so near a whole number of
+// seconds that this could change how it's rounded.
+fn wait_for_step(step: Int) {
+  micros = (Clock.monotonic() - MonotonicTime.distant_past()).micros()
+  wait(1us * (5000 * step - micros).floor_mod(1_000_000))
+}
+
 // Starts a show, and learns each story from its own guest's board.
 fn start_model(names: [Str]) -> Model {
   codes = gather(names)
+  wait_for_step(0)
+  turn_began = Clock.monotonic()
   boards = names.map(name => send(name, if name == names[0] { "start\n" } else { "" }))
   guests = List.filled_by(names.size, seat => Guest {
     name: names[seat],
@@ -774,7 +784,7 @@ fn start_model(names: [Str]) -> Model {
   })
 
   slots = boards[0].cut_text("Slots left: ").1?.cut(' ').0.to_int() else panic("no slots")
-  model = Model { guests, present: names.map(name => "{name}"), slots }
+  model = Model { guests, present: names.map(name => "{name}"), slots, turn_began }
   for seat, board in boards {
     expect squeezed(board) == squeezed(screen.opening("ann") + model.board(seat))
   }
@@ -785,13 +795,13 @@ fn start_model(names: [Str]) -> Model {
 // Chooses a line for a guest to type, and plays it on the model. One guest always stays.
 fn choose_line(edit model: Model, edit rng: Rng, seat: Int) -> (Text, Answer) {
   guest = copy model.guests[seat]
-  if not guest.is_here {
-    return ("join smith {guest.name} {guest.code}", model.come_back(seat))
-  }
+  way_back = "join smith {guest.name} {guest.code}"
+  if not guest.is_here { return (way_back, model.come_back(seat)) }
 
   picture = Picture.all[rng.below(8)]
   needed = guest.memories.get(guest.told) else picture
-  match rng.below(24) {
+  other = rng.below(model.guests.size)
+  match rng.below(32) {
     0 if model.present.size > 1 => ("quit", model.leave(seat))
     1 => ("hint", model.hint(seat, none))
     2 | 3 | 4 => ("hint {picture.name}", model.hint(seat, picture))
@@ -801,6 +811,12 @@ fn choose_line(edit model: Model, edit rng: Rng, seat: Int) -> (Text, Answer) {
     8 => ("join smith zed", :reply("You're already in a party."))
     9 => ("say I need a dog", :reply("That isn't a command. Type help for the list."))
     10 => ("help", :reply(screen.help()))
+    11 => (way_back, model.take_over(seat))
+    12..=14 => ("skip", model.skip(seat))
+    15..=18 => {
+      absent = model.guests.find_where(each => not each.is_here and not each.is_released) else other
+      ("release {model.guests[absent].name}", model.release(seat, absent))
+    }
     else => ("show {needed.name}", model.show(seat, needed))
   }
 }
@@ -811,24 +827,43 @@ test "all through a show, each guest is sent just what a plain model says" (seed
   names = all_names[..each(2..=5)]
   with_server(() => {
     var rng = random.new(seed), model = start_model(names)
+    var connections = names.map(name => "{name}"), step = 0
     while not model.is_over() {
+      if rng.chance(0.15) {
+        wait(1s * rng.below(150))
+
+        // The model has no limit on silence, so everyone types a blank line.
+        for seat, guest in model.guests {
+          if guest.is_here { expect send(connections[seat], "\n") == "" }
+        }
+      }
+
       actor = if rng.chance(0.4) { model.turn } else { rng.below(names.size) }
-      if not model.guests[actor].is_here { _ = receive(names[actor]) }  // the welcome
+      was_here = model.guests[actor].is_here
+      spare = "{connections[actor]}2"
+      _ = receive(spare)  // the welcome
+      step += 1
+      wait_for_step(step)
       (line, answer) = choose_line(edit model, edit rng, actor)
-      var reply = send(names[actor], "{line}\n")
-      if line.ends_with(model.guests[actor].code) {
-        expect reply.starts_with("To get this seat back, type: {line}\n")
-        reply = after_code(reply)
+      is_new_connection = line.ends_with(model.guests[actor].code)
+      var reply = send(if is_new_connection { spare } else { connections[actor] }, "{line}\n")
+      if is_new_connection {
+        if was_here {
+          expect receive(connections[actor]) == taken_over
+        } else if answer is :news(_) {
+          expect reply.starts_with("To get this seat back, type: {line}\n")
+          reply = after_code(reply)
+        }
+
+        close(replace(edit connections[actor], spare))
+      } else {
+        close(spare)
       }
 
-      if line == "quit" {
-        expect reply == ""
-        close(names[actor])
-      }
-
+      if line == "quit" { expect reply == "" }
       for seat, guest in model.guests {
-        if not guest.is_here { continue }
-        seen = squeezed(if seat == actor { reply } else { receive(guest.name) })
+        if not guest.is_here and (seat != actor or line == "quit") { continue }
+        seen = squeezed(if seat == actor { reply } else { receive(connections[seat]) })
         match answer {
           :reply(text) => expect seen == if seat == actor { squeezed(text) } else { [] }
           :news(text) if model.is_over() => {

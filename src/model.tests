@@ -9,6 +9,8 @@ pub data Guest {
   told: Int = 0,
   revealed: Set<Int> = Set(),
   is_here: Bool = true,
+  is_released: Bool = false,
+  since: MonotonicTime = MonotonicTime.distant_past(),  // when they last sat down, or left
 }
 
 // `present` has the names of those who are here, in the order that they last arrived.
@@ -19,6 +21,7 @@ pub data Model {
   slides: Int = 0,
   hints: Int = 0,
   turn: Int = 0,
+  turn_began: MonotonicTime,
 }
 
 // A reply goes only to the guest who asked. News goes to everyone, followed by their board.
@@ -40,7 +43,7 @@ pub fn Model.show(edit self, seat: Int, picture: Picture) -> Answer {
   }
 
   @slides += 1
-  @pass_turn()
+  @pass_turn(Clock.monotonic(), may_stay: true)
   reaction = match moved.pop() {
     none => "Polite silence: nobody needed that next."
     some(only) if moved.is_empty() => "It moves {only} on."
@@ -50,10 +53,12 @@ pub fn Model.show(edit self, seat: Int, picture: Picture) -> Answer {
   :news("{@guests[seat].name} shows {picture.name}: {picture.caption}. {reaction}")
 }
 
-fn Model.pass_turn(edit self) {
+fn Model.pass_turn(edit self, now: MonotonicTime, may_stay: Bool) {
+  @turn_began = now
   for may_be_finished in [false, true] {
     for places in 1..=@guests.size {
       seat = (@turn + places) % @guests.size
+      if seat == @turn and not may_stay { continue }
       if @guests[seat].is_here and (may_be_finished or @guests[seat].told < 6) {
         @turn = seat
         return
@@ -89,16 +94,56 @@ pub fn Model.hint(edit self, seat: Int, first: Picture?) -> Answer {
 pub fn Model.leave(edit self, seat: Int) -> Answer {
   name = @guests[seat].name
   @guests[seat].is_here = false
+  @guests[seat].since = max(Clock.monotonic(), @guests[seat].since + 1s)
   @present.retain(other => other != name)
-  if @turn == seat { @pass_turn() }
+  if @turn == seat { @pass_turn(@guests[seat].since, may_stay: false) }
   :news("{name} has left. Here now: {@present.join(", ")}.")
 }
 
 pub fn Model.come_back(edit self, seat: Int) -> Answer {
+  if @guests[seat].is_released { return :reply("That party is in the middle of a show.") }
+
   name = @guests[seat].name
   @guests[seat].is_here = true
+  @guests[seat].since = Clock.monotonic()
   @present.push(name)
   :news("{name} has arrived. Here now: {@present.join(", ")}.")
+}
+
+pub fn Model.take_over(edit self, seat: Int) -> Answer {
+  @guests[seat].since = Clock.monotonic()
+  :reply(@board(seat))
+}
+
+fn too_soon(name: Str, since: MonotonicTime) -> Answer? {
+  var seconds = 0
+  while Clock.monotonic() + 1s * seconds < since + 2m { seconds += 1 }
+  match seconds {
+    0 => none
+    1 => :reply("Give {name} 1 more second.")
+    else => :reply("Give {name} {seconds} more seconds.")
+  }
+}
+
+pub fn Model.skip(edit self, seat: Int) -> Answer {
+  if seat == @turn { return :reply("It's your own turn.") }
+
+  name = @guests[@turn].name
+  if too_soon(name, @turn_began) is some(answer) { return answer }
+  @pass_turn(Clock.monotonic(), may_stay: false)
+  :news("{@guests[seat].name} skips {name}'s turn.")
+}
+
+pub fn Model.release(edit self, seat: Int, absent: Int) -> Answer {
+  edit guest = @guests[absent]
+  if guest.is_here or guest.is_released {
+    return :reply("Nobody by that name is waiting to come back.")
+  }
+
+  if too_soon(guest.name, guest.since) is some(answer) { return answer }
+  guest.is_released = true
+  guest.revealed.extend([0, 1, 2, 3, 4, 5])
+  :news("{@guests[seat].name} releases {@guests[absent].name}'s seat.")
 }
 
 pub fn Model.board(self, viewer: Int) -> Text {
