@@ -28,7 +28,7 @@ pub type Game {
   turn_began: MonotonicTime,
   hints_used: Size = 0,
 }
-  claim @seats.size == @deal.stories.size and @turn < @seats.size
+  claim @seats.size == @deal.stories.size and @turn < @seats.size <= 5
   claim @slides.size <= @deal.slots
   claim @hints_used <= @seats.size  // The party shares one hint for each guest.
 
@@ -75,7 +75,7 @@ pub Refusal is Shown {
 }
 
 pub fn new(names: [Name], take dealt: Deal, now: MonotonicTime) -> Game {
-  require names.size == dealt.stories.size
+  require names.size == dealt.stories.size and names.size <= deal.max_guests
   proved require are_different(names)
   claim result.slides.is_empty() and result.deal == dealt
   claim result.turn == 0 and result.turn_began == now and result.hints_used == 0
@@ -97,6 +97,16 @@ pub spec fn Game.is_here(self, name: Str) -> Bool {
 pub fn Game.find_kept_seat(self, name: Str) -> Size? {
   guest = try @find_guest(name)
   if @seats[guest].presence is :released { none } else { guest }
+}
+
+pub proof fn Game.has_room_for(self, present: [Name], name: Name) {
+  require are_different(present) and not present.has(name)
+  require every other in present { @is_here(other) }
+  claim if @find_guest(name) is not none { present.size < 5 }
+
+  if @find_guest(name) is not none {
+    pigeonhole(present + [name], each => each, @seats.map(seat => seat.name))
+  }
 }
 
 pub fn Game.whose_turn(self) -> Name { @seats[@turn].name }

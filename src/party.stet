@@ -65,6 +65,21 @@ pub type Party {
     every name: Name { @outboxes.has(name) == current.is_here(name) }
   }
 
+  // The proof of secrecy covers these three, so any other method may only empty an outbox. To add
+  // one to the list, give it a case in `Event`.
+  claim every pub method except [join, leave, act] {
+    identical(self, Party { ..old self, outboxes: @outboxes })
+      and @outboxes.keys() == (old @outboxes).keys()
+      and every name, outbox in @outboxes { outbox == (old @outboxes)[name] or outbox == Outbox {} }
+  }
+
+  // Nothing but a move tells a secret, and `act` says which moves. `apply` only passes them on.
+  claim every method except [act, apply] { keeps_secrets(old @playing, @playing) }
+
+spec fn keeps_secrets(before: Game?, after: Game?) -> Bool {
+  if before is some(was) and after is some(current) { game.keeps_secrets(was, current) }
+}
+
 pub type Refusal = name_taken | needs_code | full | show_is_on | no_show | alone
 
 pub Refusal is Shown {
@@ -143,6 +158,8 @@ pub fn Party.join(edit self, name: Name, given: Text?, fresh: Code) -> Code? {
     return none
   }
 
+  // There's always room for a guest who has a seat.
+  proof if @playing is some(current) { current.has_room_for(@outboxes.keys(), name) }
   if @outboxes.size >= max_guests { fail Refusal.full }
   if edit @playing is some(current) {
     seat = current.find_kept_seat(name) else fail Refusal.show_is_on
@@ -193,13 +210,18 @@ pub fn Party.act(edit self, name: Name, move: Move, seed: u64, now: MonotonicTim
   claim if fails { identical(self, old self) }
   claim @outboxes.keys() == (old @outboxes).keys()
 
-  // Looking changes nothing for anyone else, and during a show it sends the guest just their board.
+  claim move is :show(_) | :hint(_) | :release(_) or keeps_secrets(old @playing, @playing)
+
+  // Looking changes nothing for anyone else, and sends the guest just their board or the lobby.
   claim if move is :look {
     succeeds and identical(@playing, old @playing) and every other, outbox in old @outboxes {
       if other != name {
         @outboxes[other] == outbox
       } else if @playing is some(current) {
         @outboxes[name] == outbox.plus(screen.board(current.view(seat_of(current, name))))
+      } else {
+        @outboxes[name]
+          == outbox.plus(screen.guest_list(@outboxes.keys())).plus(screen.lobby(@outboxes.size))
       }
     }
   }

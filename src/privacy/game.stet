@@ -22,6 +22,15 @@ pub spec fn look_alike(a: Game, b: Game, viewer: Str) -> Bool {
     }
 }
 
+// Whether every memory that was a secret in one game is still a secret in the next.
+pub spec fn keeps_secrets(before: Game, after: Game) -> Bool {
+  after.deal == before.deal and every guest in 0..before.seats.size {
+    every at in 0..before.deal.stories[guest].size {
+      if before.is_secret(guest, at) { after.is_secret(guest, at) }
+    }
+  }
+}
+
 pub proof fn view_keeps_secrets(a: Game, b: Game, viewer: Str) {
   require look_alike(a, b, viewer)
   claim a.find_guest(viewer) == b.find_guest(viewer)

@@ -3,7 +3,7 @@
 // the text.
 part of party
 
-// Every way to change a party, apart from taking an outbox. Add a case for each new one.
+// Every way to change a party, apart from taking an outbox. A claim on Party rules out any other.
 pub type Event = arrive | depart | act(Move)
 
 // What else goes into an event. It may differ between the two parties, so nobody learns it.
@@ -69,13 +69,16 @@ pub fn announcements_keep_secrets(
   proof status_agrees(ours.playing, theirs.playing, viewer)
   refusals = (a.apply(name, event, now, unseen.0), b.apply(name, event, now, unseen.1))
   prove if reveals_the_same { (refusals.0 is none) == (refusals.1 is none) }
-  proof if reveals_the_same and refusals.0 is none and event is not :act(:look) {
+  proof if reveals_the_same and refusals.0 is none and a0.is_announced(name, event) {
     announcements_agree(a, b, a0.outboxes, b0.outboxes, ours, theirs, viewer)
   }
 
-  // Taking a refusal and a look by themselves keeps the proof quick.
+  proof if reveals_the_same and refusals.0 is none and not a0.is_announced(name, event) {
+    replies_agree(a, b, a0, b0, viewer, name, event)
+  }
+
+  // Taking a refusal by itself keeps the proof quick.
   prove if refusals.0 is not none and refusals.1 is not none { look_alike(a, b, viewer) }
-  prove if event is :act(:look) { look_alike(a, b, viewer) }
   proof_only(if reveals_the_same { look_alike(a, b, viewer) })
 }
 
@@ -88,6 +91,7 @@ fn Party.foresee(self, name: Name, event: Event, now: MonotonicTime, unseen: Uns
   unchanged = Outcome { names, playing: @playing }
   match event {
     :arrive => {
+      if @outboxes.has(name) { return unchanged }
       after = names + [name]
       playing = if @playing is some(current) and current.find_guest(name) is some(seat) {
         some(current.with_return(seat))
@@ -155,13 +159,42 @@ fn Party.foresee(self, name: Name, event: Event, now: MonotonicTime, unseen: Uns
   }
 }
 
+// Looking and taking over a seat send something only to the guest who asked.
+spec fn Party.is_announced(self, name: Name, event: Event) -> Bool {
+  not (event is :act(:look) or (event is :arrive and @outboxes.has(name)))
+}
+
+// Whether that guest has been sent how things stand, and nothing else has changed.
+spec fn Party.has_replied(self, before: Party, name: Name, event: Event) -> Bool {
+  identical(@playing, before.playing)
+    and @outboxes.keys() == before.outboxes.keys()
+    and every other, outbox in before.outboxes {
+      if other != name {
+        @outboxes.get(other) == outbox
+      } else if event is :arrive {
+        @outboxes.get(other) == Outbox {}.plus(status(@playing, @outboxes.size, name))
+      } else if @playing is none {
+        @outboxes.get(other) == outbox
+          .plus(screen.guest_list(@outboxes.keys()))
+          .plus(status(@playing, @outboxes.size, name))
+      } else {
+        @outboxes.get(other) == outbox.plus(status(@playing, @outboxes.size, name))
+      }
+    }
+}
+
 // Runs the real code, and returns the text of its refusal if there is one.
 fn Party.apply(edit self, name: Name, event: Event, now: MonotonicTime, unseen: Unseen) -> Text? {
   claim if result is not none { identical(self, old self) }
-  claim if result is none and event is not :act(:look) {
-    outcome = (old self).foresee(name, event, now, unseen)
+  claim if result is none
+      and (old self).is_announced(name, event)
+      and (old self).foresee(name, event, now, unseen) returns outcome {
     @outboxes.keys() == outcome.names
       and @has_announced(old @outboxes, outcome.playing, outcome.news)
+  }
+
+  claim if result is none and not (old self).is_announced(name, event) {
+    @has_replied(old self, name, event)
   }
 
   match event {
@@ -228,6 +261,22 @@ proof fn announcements_agree(
   claim look_alike(a, b, viewer)
 
   status_agrees(ours.playing, theirs.playing, viewer)
+}
+
+proof fn replies_agree(
+  a: Party,
+  b: Party,
+  before_a: Party,
+  before_b: Party,
+  viewer: Name,
+  name: Name,
+  event: Event,
+) {
+  require look_alike(before_a, before_b, viewer)
+  require a.has_replied(before_a, name, event) and b.has_replied(before_b, name, event)
+  claim look_alike(a, b, viewer)
+
+  status_agrees(a.playing, b.playing, viewer)
 }
 
 proof fn status_agrees(a: Game?, b: Game?, viewer: Name) {
