@@ -95,6 +95,9 @@ pub spec fn Game.is_here(self, name: Str) -> Bool {
 
 // The seat that a guest may come back to, which is theirs until it's released.
 pub fn Game.find_kept_seat(self, name: Str) -> Size? {
+  claim (result is not none)
+    == any seat in @seats { seat.name == name and seat.presence is not :released }
+
   guest = try @find_guest(name)
   if @seats[guest].presence is :released { none } else { guest }
 }

@@ -29,10 +29,15 @@ fn Hall.is_holder(self, party_name: Name, name: Name, id: Int) -> Bool {
   @holders.get((party_name, name)) == id
 }
 
-spec fn changes_only(party_name: Name, before: Hall, after: Hall) -> Bool {
-  every other: Name {
-    other == party_name or identical(after.parties.get(other), before.parties.get(other))
-  }
+// Whether every other party is as it was, and every other seat is held by the same member.
+spec fn changes_only(party_name: Name, name: Name, before: Hall, after: Hall) -> Bool {
+  after.last_id >= before.last_id
+    and every other: Name {
+      other == party_name or identical(after.parties.get(other), before.parties.get(other))
+    }
+    and every seat: (Name, Name) {
+      seat == (party_name, name) or after.holders.get(seat) == before.holders.get(seat)
+    }
 }
 
 pub fn new() -> SharedState<Hall> { shared_state.new(Hall {}, Hall.visit_tables) }
@@ -58,7 +63,12 @@ pub fn join(party_name: Name, name: Name, given: Text?) -> Member {
 
   fresh = seat_code.draw()
   (id, code) = shared_state.change(Shared, (hall, tx) => {
-    claim changes_only(party_name, old hall, hall)
+    claim changes_only(party_name, name, old hall, hall)
+    claim if succeeds {
+      hall.holders.get((party_name, name)) == result.0
+        and result.0 == hall.last_id
+        and result.0 > (old hall).last_id
+    }
 
     told = hall.parties.get_or_insert(party_name, Party.new()).join(name, given, fresh)
     hall.last_id += 1
@@ -82,7 +92,7 @@ fn leave(party_name: Name, name: Name, id: Int) {
   claim Party.leave returned _ or Hall.is_holder(_, party_name, name, id) returned false
 
   shared_state.change(Shared, (hall, tx) => {
-    claim changes_only(party_name, old hall, hall)
+    claim changes_only(party_name, name, old hall, hall)
     claim (old hall).is_holder(party_name, name, id) or identical(hall, old hall)
 
     if not hall.is_holder(party_name, name, id) { return }
@@ -110,8 +120,9 @@ pub fn Member.act(self, move: Move) {
 
   seed = Random.bytes(8).le64(0) else panic("eight bytes hold a u64")
   shared_state.change(Shared, (hall, tx) => {
-    claim changes_only(@party_name, old hall, hall)
+    claim changes_only(@party_name, @name, old hall, hall)
     claim (old hall).is_holder(@party_name, @name, @id) or identical(hall, old hall)
+    claim identical(hall.holders, (old hall).holders)
 
     if not hall.is_holder(@party_name, @name, @id) { return }
     hall.parties.at_to_edit(@party_name).act(@name, move, seed, Clock.monotonic())
@@ -138,7 +149,7 @@ pub fn Member.take_outbox(self) -> Outbox {
     or Hall.is_holder(_, @party_name, @name, @id) returned false
 
   shared_state.change(Shared, (hall, _) => {
-    claim changes_only(@party_name, old hall, hall)
+    claim changes_only(@party_name, @name, old hall, hall)
     claim (old hall).is_holder(@party_name, @name, @id)
       or (identical(hall, old hall) and result == Outbox.taken_over())
 
