@@ -98,7 +98,10 @@ fn cards(text: Str, label: Str) -> List<Text> {
 test "a move is refused until it makes sense" with scenarios {
   with_server(() => {
     expect send("ann", "start\n").ends_with("Join a party first: join PARTY NAME\n")
-    expect send("ann", "help\n").contains("show PICTURE")
+    help = send("ann", "help\n")
+    expect ["show PICTURE", "  skip  ", "release NAME", "join PARTY NAME CODE"].all(
+      entry => help.contains(entry)
+    )
     gather(["ann"])
     expect send("ann", "start\n") == "You need at least one more guest to share pictures with.\n"
     expect send("ann", each("show dog\n", "hint\n", "skip\n", "release bob\n"))
@@ -739,6 +742,37 @@ test "whatever visitors do, a link of 8 KB a second keeps up with it" (seed: u32
         name = seats[rng.below(4)]
         visit("visitor{i}", name, codes[name], exit, edit rng)
       }),
+    )
+
+    expect 0 < size < 3 * 8000
+  })
+}
+
+// Above, visitors who have the code take a seat over from each other, which sends ann nothing.
+test "a link of 8 KB a second keeps up with guests who come back as soon as they've left"
+    with scenarios {
+  seats: List<Str> = ["bob456789012", "cy3456789012", "di3456789012", "ed3456789012"]
+  with_server(() => {
+    codes = gather(["ann456789012"] + seats)
+    _ = send(seats[0], "start\n")
+    for name in seats { close(name) }
+    _ = keep_reading("ann456789012", 1)
+
+    end = Clock.monotonic() + 3s
+    (size, _) = tasks.all(
+      () => keep_reading("ann456789012", 3),
+      () => tasks.map(
+        seats,
+        name => while Clock.monotonic() < end {
+          _ = write_bytes_until(
+            name,
+            "join smith {name} {codes[name]}\nquit\n",
+            2s,
+            reply => reply.is_closed(),
+          )
+          close(name)
+        },
+      ),
     )
 
     expect 0 < size < 3 * 8000
