@@ -1,15 +1,14 @@
 # Notes
 
 ## Open questions about the spec
-- **What does a hint tell?** SPEC.md only says that hints are scarce, and are about what a guest needs later. Here a hint truthfully shows everyone three memories in a row, and the party shares one hint for each guest. In simulated games, hints of a single memory barely raised the chance of winning.
-- **May the number of slots depend on the stories?** Here it's the shortest show's plus a fixed spare, so it tells everyone how much the stories overlap. The alternative is a fixed number for each level and size of party, and dealing until the stories fit it.
+- **Should other names be refused as confusing?** Only `nobody` and `you` are, as the owner asked. But a slide that serves just a guest called `everyone` is announced as "It moves everyone on.", and `all`, `both` and `none` mislead in the same way. The alternative is a longer list, or marking names in announcements.
 
 ## Rules that must always hold
 1. My story advances only in its own order, by at most one memory per slide, and it always advances when the slide is my next memory.
 2. Every deal can be won in the slots that we're given, and there are always too few slots to show our stories separately.
 3. The comparison show contains every story, and no shorter show does.
 4. Until the show ends, nobody else sees a memory of mine that hasn't been shown, unless I hint at it or my seat is released. Nothing that they're sent, even a refusal, depends on it, apart from the number of slots and whether a slide moved me on.
-5. Only the guest whose turn it is chooses a slide, and we never wait more than a second for a guest who has left, or more than two minutes for one who holds the turn unless we choose to.
+5. Only the guest whose turn it is chooses a slide. We never wait more than a second for a guest who has left, and never have to wait more than two minutes for one who holds the turn.
 6. We never get more slides or hints than the deal allows.
 7. We win exactly when our show contains every story.
 8. What I'm shown is true: whose turn it is, the slots and hints left, who a slide moved, and which of my memories the others can see. A refusal comes after the news that led to it.
@@ -20,7 +19,7 @@
 
 ## Other rules
 - A story has six different pictures, drawn at random.
-- A show has the shortest show's slots plus some spare: one for two or three guests, and two for four or five. `easy` adds one, and `hard` takes one away.
+- A show has the shortest show's slots plus some spare, and everyone may know the total. There's one spare for two or three guests, and two for four or five. `easy` adds one, and `hard` takes one away.
 - Turns go in the order that guests arrived. They pass by a guest whose story is complete, unless the only unfinished stories belong to guests who have left.
 - Once a guest has had the turn for two minutes, any other guest may `skip` them. No slot is used. The turn goes to the next other guest here with a story to finish, or else to the next other guest here. Each new turn has its own two minutes, even if it's the same guest's, and looking, hinting or taking over a seat doesn't restart them.
 - Any picture may be shown, and one that nobody needs still uses a slot. Play goes on even when the show can no longer be won.
@@ -31,8 +30,8 @@
 - A code is eight letters or digits. It's the first thing that a guest is told on arriving or coming back, and lasts while they're in the party or have a seat in its show. Between shows a free name gets a new code, and any word given as one is ignored.
 - The right code also takes over an occupied seat, during or between shows. The old connection is told so and closed, and any news that it hadn't been sent is dropped. The new one gets just the board or the lobby. The others are told nothing, and the turn and order stay.
 - Leaving, in any way, turns nothing face up. Slides still move that story, and turns pass it by.
-- Once a guest has been away for two minutes in a row, anyone here may `release` them. Their story is turned face up, and until that show ends they're refused like any newcomer, even with their code.
+- Once a guest has been away for two minutes in a row, counted from when their leaving was announced, anyone here may `release` them. Their story is turned face up, and until that show ends they're refused like any newcomer, even with their code.
 - A `skip` or `release` that comes too soon is answered with the seconds left, rounded up.
-- A party ends, with any show, when its last guest leaves.
+- A party ends, with any show and all its codes, when its last guest leaves.
 - A mistyped command is answered, and keeps the connection. A player is disconnected for a line over 256 bytes, 30 minutes of silence, or falling too far behind in reading.
 - A seat stays taken for at least a second, however soon its guest goes. So others who come and go can't send a guest more than 8 KB a second, or get one who reads that fast disconnected.

@@ -40,24 +40,31 @@ After each move, everyone gets their own view of the board:
 - A show is won exactly when it contains every story, and ends only then or when its slots run out. Each guest who is there, and hasn't been cut off, then gets its last slide and its finale.
 - A slide is accepted exactly when it's that guest's turn and the show isn't over. It's announced with just the guests whose stories it moved.
 - The turn goes to the next guest who is here and has a story to finish, or else to the next who is here. It's never with a guest who has left the party, while anyone is still there.
+- A skip is accepted exactly when it's another guest's turn and has been for two minutes. It passes the turn to someone else by the same rule, and changes nothing more. Each slide, skip or departure that begins a turn restarts that time, and nothing else does.
+- A release is accepted exactly when that guest has been away for two minutes in a row, and hasn't been released yet. It turns up their whole story, and nobody else's.
 - A hint is accepted exactly when the show is on, one is left, and it would tell a secret. It turns up three of that guest's real memories from where they asked, or as many as remain.
 - A show never uses more slides than it has slots, or more hints than it has guests. A refused move changes nothing.
-- A party lets someone in exactly when their name is free, there's room, and either no show is on or they have a seat in it.
-- A party loses none of a guest's news, and doesn't cut them off, unless over 32 KB would be waiting for them.
+- A party loses none of a guest's news, and doesn't cut them off, unless over 32 KB would be waiting for them or they take over their seat.
 - A guest's board has the game's own stories, names, turn, slots and hints. A card is marked as their secret exactly when it's hidden from the others.
 
+**Seats**
+- Between shows, a free name gets in exactly when there's room. During a show, an empty seat is given back exactly when it's asked for with its code and hasn't been released.
+- An occupied seat is taken over exactly when it's asked for with its code. That changes nothing in the game, and sends the others nothing. The connection that had it can then change nothing.
+- A new code is drawn fresh from the system, out of 36^8. It lasts, unchanged, just while its guest is in the party or has a seat in its show.
+
 **Secrets**
-- A show begins with no memory face up, and only a guest's own hint or leaving turns theirs. A seat that someone else could take holds no secret.
+- A show begins with no memory face up, and only a guest's own hint or their release turns theirs. Leaving, coming back, skipping and taking over a seat tell no secret.
+- A party tells a code only to someone who has just given it, or for whom it was just drawn. No board, announcement or refusal depends on a code, beyond whether the one that was given is right.
 - Until the show ends, no board, announcement or refusal that a party has for a guest depends on another guest's secrets. The proof, in src/privacy/, compares the text for two parties that differ only in those. It takes as public the number of slots, which comes from the shortest show, and whether each slide moved each story.
 
 ## Where the proofs stop
 - They end at the text that a party holds for each guest. A member joins, moves, reads and leaves under their own name, and changes no party but their own. That a party lasts until its last guest leaves, and that talk.stet sends that text, in order and with nothing secret besides, is only tested.
-- The proof of secrecy covers joining, leaving and every move. A new way to change a party has to be added to `Event` in src/privacy/party.stet. It says nothing of timing.
+- The proof of secrecy covers joining, taking over a seat, leaving and every move. A new move doesn't compile until the proof has a case for it, and any other public method of `Party` that does more than empty an outbox fails a claim. Only a function in party.stet that isn't a method, or code that replaces a whole party, could go around that. The proof says nothing of timing.
 - They say what goes into a board or an announcement, and what the game hands over at its end. The wording and layout in screen.stet are only tested, including the finale's tables.
 - They cover calls that return. That dealing and the search finish, and that nothing panics, is only tested. Indexes and sums that the compiler can't prove safe are checked at run time.
 
 ## What's only tested
-Besides those, the parsing of commands, the time limits, disconnecting a guest, and how fast visitors can fill a guest's screen.
+Besides those, the parsing of commands, which names are refused, the limit on silence, closing a connection, and how fast visitors can fill a guest's screen.
 - src/main.tests runs the server on a simulated network, with guests acting at once. It also plays whole shows for two to five guests, and compares every word that each is sent before the finale with a plain model, src/model.tests.
 - test/play.py plays some 250 shows over real sockets. It checks each finale against a separate solver, and that deals don't repeat, even after a restart.
-- test/crowd.py checks that a crowd of arrivals can't get a guest cut off.
+- test/crowd.py checks that a crowd who all ask for one seat, with its code, can't get another guest cut off.
