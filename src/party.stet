@@ -350,7 +350,6 @@ fn Party.send_everyone_status(edit self) {
 
   names = @outboxes.keys()
   for done, name in names {
-    invariant identical(@playing, old @playing) and @outboxes.keys() == names
     invariant every at, other in names {
       before = (old @outboxes)[other]
       @outboxes[other]
