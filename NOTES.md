@@ -1,7 +1,7 @@
 # Notes
 
 ## Open questions about the spec
-- **Should other names be refused as confusing?** Only `nobody` and `you` are, as the owner asked. But a slide that serves just a guest called `everyone` is announced as "It moves everyone on.", and `all`, `both` and `none` mislead in the same way. The alternative is a longer list, or marking names in announcements.
+None.
 
 ## Rules that must always hold
 1. My story advances only in its own order, by at most one memory per slide, and it always advances when the slide is my next memory.
@@ -16,22 +16,31 @@
 10. Every show has a new deal, which nobody can foresee.
 11. During a show only my code gets my seat, and it always does until I'm released. Nobody can foresee it, and nobody else is ever sent it.
 12. Nobody is skipped or released before their two minutes are up.
+13. A computer never peeks. What it does depends only on its own story and what everyone's board shows.
+14. Until the show ends, all that I learn of a computer's secrets comes from the slides and hints, and from the number of slots. This stands in for rule 4, since a computer chooses its slides by its own story, and any person may ask for its hint.
+15. Nobody ever waits for a computer: whenever I get a board, it's a person's turn.
 
 ## Other rules
 - A story has six different pictures, drawn at random.
 - A show has the shortest show's slots plus some spare, and everyone may know the total. There's one spare for two or three guests, and two for four or five. `easy` adds one, and `hard` takes one away.
-- Turns go in the order that guests arrived. They pass by a guest whose story is complete, unless the only unfinished stories belong to guests who have left.
-- Once a guest has had the turn for two minutes, any other guest may `skip` them. No slot is used. The turn goes to the next other guest here with a story to finish, or else to the next other guest here. Each new turn has its own two minutes, even if it's the same guest's, and looking, hinting or taking over a seat doesn't restart them.
+- Turns go in the order that guests arrived or were invited, beginning with the earliest person. They pass by a guest whose story is complete. But if the only unfinished stories belong to guests who have left, they go round the people who are here.
+- Once a guest has had the turn for two minutes, any other guest may `skip` them. No slot is used. The turn goes to the next other guest here with a story to finish, or else to the next other person here. Each new turn has its own two minutes, even if it's the same guest's, and looking, hinting or taking over a seat doesn't restart them.
 - Any picture may be shown, and one that nobody needs still uses a slot. Play goes on even when the show can no longer be won.
 - A hint near the end of a story reveals fewer than three memories. One that names a picture the guest doesn't still need, or tells nothing new, is refused and costs nothing.
 - There's no chat, since it would make hints free.
-- Names of guests and parties are 1 to 12 letters (a to z) or digits. Case is ignored everywhere. A guest can't be called `nobody` or `you`.
+- Names of guests and parties are 1 to 12 letters (a to z) or digits. Case is ignored everywhere. No guest, person or computer, can be called `nobody`, `you`, `everyone`, `all`, `both` or `none`.
 - Anyone who knows a party's name may join it between shows. During a show, only a guest who left it may join, with their code.
 - A code is eight letters or digits. It's the first thing that a guest is told on arriving or coming back, and lasts while they're in the party or have a seat in its show. Between shows a free name gets a new code, and any word given as one is ignored.
 - The right code also takes over an occupied seat, during or between shows. The old connection is told so and closed, and any news that it hadn't been sent is dropped. The new one gets just the board or the lobby. The others are told nothing, and the turn and order stay.
 - Leaving, in any way, turns nothing face up. Slides still move that story, and turns pass it by.
 - Once a guest has been away for two minutes in a row, counted from when their leaving was announced, anyone here may `release` them. Their story is turned face up, and until that show ends they're refused like any newcomer, even with their code.
 - A `skip` or `release` that comes too soon is answered with the seconds left, rounded up.
-- A party ends, with any show and all its codes, when its last guest leaves.
+- A party ends, with any show, its computers and all its codes, when its last person leaves.
 - A mistyped command is answered, and keeps the connection. A player is disconnected for a line over 256 bytes, 30 minutes of silence, or falling too far behind in reading.
-- A seat stays taken for at least a second, however soon its guest goes. So others who come and go can't send a guest more than 8 KB a second, or get one who reads that fast disconnected.
+- A seat stays taken for at least a second, however soon its guest goes, and a computer can't be dismissed sooner. So others who come and go can't send a guest more than 8 KB a second, or get one who reads that fast disconnected.
+- Between shows, any person may `invite` or `dismiss` a computer. It counts as a guest for the limits of two and five, the deal, the spare slots and the hints. It stays from show to show, has no code and is never away, and nobody can join under its name.
+- Boards and lists of who is here mark a computer "(computer)". Announcements and the finale give just its name.
+- A computer plays as soon as the turn reaches it. Everyone gets the news that passed the turn, each computer's slide, and then one board or the finale. The next person's two minutes start then, even if they've just been skipped.
+- A story's *known run* is its untold memories, up to the first that the computer can't see. Of the pictures that begin a known run, it shows the one after which the rest of those runs fit into the shortest show. On a tie, it prefers one that isn't its own next memory, and then the earliest in `help`'s list.
+- A computer hints only when a person types `ask`, which works and is refused as its own plain `hint` would be.
+- `invite`, `dismiss` and `ask` check whether a show is on before whose name it is. But as with `join`, a malformed or confusing name for `invite` is refused first, even during a show.
