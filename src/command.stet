@@ -63,10 +63,13 @@ pub fn parse(line: [u8]) -> Command fails Mistake {
 // Any word will do as a code, since only the party knows whether one is needed.
 fn parse_join(party: Str, guest: Str, code: Str?) -> Command {
   if not (is_name(party) and is_name(guest)) { fail Mistake.bad_join }
-
-  // Announcements use these words for people, as in "nobody needed that next".
-  if guest is "nobody" | "you" { fail Mistake.confusing_name }
+  if is_confusing(guest) { fail Mistake.confusing_name }
   :join(party, guest, code)
+}
+
+// In an announcement these would pass for ordinary words, as in "It moves everyone on."
+fn is_confusing(guest: Str) -> Bool {
+  guest is "nobody" | "you" | "everyone" | "all" | "both" | "none"
 }
 
 fn parse_picture(word: Str) -> Picture { Picture.from_name(word) else fail Mistake.bad_picture }
@@ -83,6 +86,7 @@ expect parse("release") fails :bad_release
 expect parse("  JOIN Smith  Ann2 ") == :join("smith", "ann2", none)
 expect parse("join smith ann ABCD1234") == :join("smith", "ann", "abcd1234")
 expect parse("join smith you abcd1234") fails :confusing_name
+expect parse("join smith everybody") == :join("smith", "everybody", none)
 expect parse("join smith ann abcd 1234") fails :bad_join
 expect parse("join smith") fails :bad_join
 expect parse("join smith abcdefghijkl") == :join("smith", "abcdefghijkl", none)

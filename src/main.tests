@@ -69,10 +69,10 @@ test "a name is free again once its connection drops" with scenarios {
   })
 }
 
-test "a guest can't be called nobody or you, though a party can" with scenarios {
+test "a guest can't have a name such as nobody or everyone, though a party can" with scenarios {
   with_server(() => {
     _ = receive("ann")
-    for name in ["Nobody", "you"] {
+    for name in ["Nobody", "you", "everyone", "ALL", "both", "none"] {
       expect send("ann", "join smith {name}\n") == "That name would be confusing. Pick another.\n"
     }
 
