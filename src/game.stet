@@ -3,6 +3,7 @@
 part privacy/game
 
 import ./command { Name }
+import ./computer
 import ./deal { Deal }
 import ./story { Picture, contains_all, progress }
 
@@ -12,12 +13,19 @@ pub const hint_size = 3
 // How long the others have to wait for a guest before they may go on without them.
 pub const patience = 2m
 
-type Presence = here | away(since: MonotonicTime) | released
+pub type Kind = person | computer(invited: MonotonicTime)
+
+pub data Guest { name: Name, kind: Kind = :person }
+
+// Only a person comes and goes, so the first three are for people.
+type Presence = here | away(since: MonotonicTime) | released | computer
 
 // `face_up` has the indexes of the memories that have been revealed before their slides.
 data Seat { name: Name, presence: Presence = :here, face_up: Set<Int> = Set() }
 
 fn Seat.is_here(self) -> Bool { @presence is :here }
+
+fn Seat.is_computer(self) -> Bool { @presence is :computer }
 
 // A guest is known by their index, which is the same in `seats` and in the deal's stories.
 pub type Game {
@@ -32,8 +40,8 @@ pub type Game {
   claim @slides.size <= @deal.slots
   claim @hints_used <= @seats.size  // The party shares one hint for each guest.
 
-  // Nobody waits for a guest who has left.
-  claim @seats[@turn].is_here() or every seat in @seats { not seat.is_here() }
+  // Nobody waits for a guest who has left, or for a computer whose story is complete.
+  claim may_have_turn(@seats, @deal, @slides, @turn) or every seat in @seats { not seat.is_here() }
 
   claim are_different(@seats.map(seat => seat.name))
 
@@ -74,32 +82,44 @@ pub Refusal is Shown {
   }
 }
 
-pub fn new(names: [Name], take dealt: Deal, now: MonotonicTime) -> Game {
-  require names.size == dealt.stories.size and names.size <= deal.max_guests
-  proved require are_different(names)
+pub fn new(guests: [Guest], take dealt: Deal, now: MonotonicTime) -> Game {
+  require guests.size == dealt.stories.size and guests.size <= deal.max_guests
+  proved require are_different(guests.map(guest => guest.name))
   claim result.slides.is_empty() and result.deal == dealt
-  claim result.turn == 0 and result.turn_began == now and result.hints_used == 0
-  claim every guest, seat in result.seats {
-    seat.name == names[guest] and seat.is_here() and seat.face_up.is_empty()
+  claim result.turn_began == now and result.hints_used == 0
+  claim every at, seat in result.seats {
+    seat.name == guests[at].name
+      and seat.face_up.is_empty()
+      and if guests[at].kind is :person { seat.is_here() } else { seat.is_computer() }
   }
 
-  Game { deal: dealt, seats: names.map(name => Seat { name }), turn_began: now }
+  // The first turn goes to the earliest person.
+  claim guests[result.turn].kind is :person
+    and every at in 0..result.turn { guests[at].kind is not :person }
+
+  seats = guests.map(guest => Seat {
+    name: guest.name,
+    presence: if guest.kind is :person { :here } else { :computer },
+  })
+
+  turn = guests.find_where(guest => guest.kind is :person) else panic("a person starts each show")
+  Game { deal: dealt, seats, turn, turn_began: now }
 }
 
 pub fn Game.find_guest(self, name: Str) -> Size? { @seats.find_where(seat => seat.name == name) }
 
-// Whether there's a seat with this name, and its guest hasn't left.
+// Whether there's a person's seat with this name, and they haven't left.
 pub spec fn Game.is_here(self, name: Str) -> Bool {
   any seat in @seats { seat.name == name and seat.is_here() }
 }
 
-// The seat that a guest may come back to, which is theirs until it's released.
+// The seat that a person may come back to, which is theirs until it's released.
 pub fn Game.find_kept_seat(self, name: Str) -> Size? {
   claim (result is not none)
-    == any seat in @seats { seat.name == name and seat.presence is not :released }
+    == any seat in @seats { seat.name == name and seat.presence is :here | :away(_) }
 
   guest = try @find_guest(name)
-  if @seats[guest].presence is :released { none } else { guest }
+  if @seats[guest].presence is :released | :computer { none } else { guest }
 }
 
 pub proof fn Game.has_room_for(self, present: [Name], name: Name) {
@@ -184,6 +204,25 @@ pub fn Game.show(edit self, guest: Size, slide: Picture, now: MonotonicTime) -> 
   served
 }
 
+pub data Slide { shown_by: Name, picture: Picture, served: List<Name> }
+
+// Computers don't play to an empty room.
+pub fn Game.awaits_computer(self) -> Bool {
+  @seats[@turn].is_computer() and not @is_over() and @seats.any(seat => seat.is_here())
+}
+
+// Plays each computer that the turn reaches, until it's a person's turn or the show is over.
+pub fn Game.play_computers(edit self, now: MonotonicTime) -> List<Slide> {
+  var played = List<Slide>()
+  while @awaits_computer() {
+    shown_by = @whose_turn()
+    picture = computer.choose(@view(@turn)) else panic("it can see its own next memory")
+    played.push(Slide { shown_by, picture, served: @show(@turn, picture, now) })
+  }
+
+  played
+}
+
 // Passes the turn on from a guest who has had it for too long.
 pub fn Game.skip(edit self, guest: Size, now: MonotonicTime) {
   claim succeeds == (guest != old @turn and now - old @turn_began >= 120s)
@@ -217,8 +256,14 @@ spec fn places_after(turn: Int, guest: Int, guests: Int) -> Int {
   if guest > turn { guest - turn } else { guest + guests - turn }
 }
 
-// Nobody who is here, unless they were skipped, should have come before `next`. Those with a story
-// to finish come first, and among equals, the nearest after `turn`.
+spec fn may_have_turn(seats: [Seat], dealt: Deal, slides: [Picture], guest: Int) -> Bool {
+  seats.get(guest) is some(seat)
+    and (seat.presence is :here
+      or (seat.presence is :computer and is_unfinished(dealt, slides, guest)))
+}
+
+// Nobody who may have the turn, unless they were skipped, should have come before `next`. Those
+// with a story to finish come first, and among equals, the nearest after `turn`.
 spec fn is_next_turn(
   seats: [Seat],
   dealt: Deal,
@@ -227,8 +272,8 @@ spec fn is_next_turn(
   next: Int,
   skipped: Size?,
 ) -> Bool {
-  every other, seat in seats {
-    if not seat.is_here() or other == skipped {
+  every other in 0..seats.size {
+    if not may_have_turn(seats, dealt, slides, other) or other == skipped {
       true
     } else if is_unfinished(dealt, slides, other) == is_unfinished(dealt, slides, next) {
       places_after(turn, next, seats.size) <= places_after(turn, other, seats.size)
@@ -243,7 +288,7 @@ spec fn is_unfinished(dealt: Deal, slides: [Picture], guest: Int) -> Bool {
 }
 
 // A guest whose story is complete could only guess, so the turn passes them by. But if the only
-// stories left belong to guests who have gone, whoever is still here finishes them.
+// stories left belong to guests who have gone, the people who are still here finish them.
 fn next_turn(
   seats: [Seat],
   dealt: Deal,
@@ -253,8 +298,10 @@ fn next_turn(
 ) -> Size {
   require turn < seats.size
   claim result < seats.size
-  claim if any guest, seat in seats { seat.is_here() and guest != skipped } {
-    seats[result].is_here() and result != skipped
+  claim if any guest in 0..seats.size {
+    may_have_turn(seats, dealt, slides, guest) and guest != skipped
+  } {
+    may_have_turn(seats, dealt, slides, result) and result != skipped
   } else {
     result == turn
   }
@@ -271,11 +318,11 @@ fn next_turn(
     order[if guest > turn { guest - turn - 1 } else { guest + seats.size - turn - 1 }] == guest
   }
 
-  here = order.filter(guest => seats[guest].is_here() and guest != skipped)
-  unfinished = here.first_where(
+  at_table = order.filter(guest => seats[guest].presence is :here | :computer and guest != skipped)
+  unfinished = at_table.first_where(
     guest => story.told_count(dealt.stories[guest], slides) < dealt.stories[guest].size
   )
-  unfinished else here.first() else turn
+  unfinished else at_table.first_where(guest => seats[guest].is_here()) else turn
 }
 
 // The guest's story stays in the show, with its secrets, and slides still move it.
@@ -306,10 +353,10 @@ pub fn Game.come_back(edit self, guest: Size) {
     seat == if other == guest { Seat { ..before, presence: :here } } else { before }
   }
 
-  // Coming back never takes the turn from a guest who is here.
-  claim if (old @seats)[old @turn].is_here() { @turn == old @turn }
+  // Coming back never moves the turn while anyone else is here.
+  claim if any seat in old @seats { seat.is_here() } { @turn == old @turn }
 
-  if not @seats[@turn].is_here() { @turn = guest }
+  if not @seats.any(seat => seat.is_here()) { @turn = guest }
   @seats[guest].presence = :here
 }
 
@@ -467,7 +514,7 @@ fn Game.has_secret(self, guest: Size, start: Size, end: Size) -> Bool {
 // A memory as one guest sees it. An `own` memory is hidden from the others.
 pub type Card = told(Picture) | face_up(Picture) | own(Picture) | hidden
 
-pub data Row { name: Name, is_here: Bool, cards: List<Card> }
+pub data Row { name: Name, is_here: Bool, is_computer: Bool = false, cards: List<Card> }
 
 pub data View {
   viewer: Size,
@@ -484,7 +531,9 @@ pub fn Game.view(self, viewer: Size) -> View {
   claim result.hints_left == @seats.size - @hints_used
   claim result.rows.size == @seats.size
   claim every guest, row in result.rows {
-    row.name == @seats[guest].name and row.is_here == @seats[guest].is_here()
+    row.name == @seats[guest].name
+      and row.is_here == @seats[guest].is_here()
+      and row.is_computer == @seats[guest].is_computer()
   }
 
   // A memory that is still to come is a secret, unless it has been turned face up. Nobody else sees
@@ -509,6 +558,7 @@ pub fn Game.view(self, viewer: Size) -> View {
   rows = List.filled_by(@seats.size, guest => Row {
     name: @seats[guest].name,
     is_here: @seats[guest].is_here(),
+    is_computer: @seats[guest].is_computer(),
     cards: List.filled_by(@deal.stories[guest].size, at => @card(viewer, guest, at)),
   })
 

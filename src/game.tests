@@ -3,10 +3,17 @@ import ./deal { GuestCount, Level }
 const names: List<Name> = ["ann", "bob", "cy", "di", "ed"]
 const now = MonotonicTime.distant_past()
 
+fn seated(count: Size, computers: [Str] = []) -> List<Guest> {
+  names[..count].map(name => Guest {
+    name,
+    kind: if computers.has(name) { :computer(now) } else { :person },
+  })
+}
+
 // The shortest show is school, seaside, job, dog, baby, and there's one spare slot.
-fn sample() -> Game {
+fn sample(computers: [Str] = []) -> Game {
   stories: List<List<Picture>> = [[:school, :seaside, :job, :dog], [:seaside], [:job, :dog, :baby]]
-  new(names[..3], deal.of(stories, 1) else panic("the sample fits"), now)
+  new(seated(3, computers), deal.of(stories, 1) else panic("the sample fits"), now)
 }
 
 test "one picture serves everyone who needs it next, and nobody who needs it later" {
@@ -137,7 +144,54 @@ test "the last guest here finishes the others' stories, even once their own is c
 }
 
 test "playing the shortest show wins any deal" (seed: u32, guests: GuestCount, level: Level) {
-  var game = new(names[..guests], deal.draw(seed, guests, level), now)
+  var game = new(seated(guests), deal.draw(seed, guests, level), now)
   for slide in copy game.deal.shortest { _ = game.show(game.turn, slide, now) }
   expect game.ending()?.is_won == true
+}
+
+test "the first turn goes to the earliest person" {
+  var game = sample(computers: ["ann"])
+  expect game.turn == 1 and game.play_computers(now) == []
+}
+
+test "computers play in order until it's a person's turn, whose two minutes start then" {
+  var game = sample(computers: ["ann", "cy"])
+  _ = game.show(1, :train, now)
+  expect game.play_computers(now + 1s) == [
+    Slide { shown_by: "cy", picture: :job, served: ["cy"] },
+    Slide { shown_by: "ann", picture: :school, served: ["ann"] },
+  ]
+  expect game.turn == 1 and game.turn_began == now + 1s
+}
+
+test "computers stop when the slots run out" {
+  var game = sample(computers: ["ann", "cy"])
+  _ = game.show(1, :seaside, now)
+  expect game.play_computers(now).map(slide => slide.picture)
+    == [:job, :school, :dog, :seaside, :baby]
+  expect game.ending()?.is_won == false
+}
+
+test "a computer whose story is complete never gets the turn, even by a skip or a departure" {
+  var game = sample(computers: ["bob"])
+  _ = game.show(0, :seaside, now)
+  expect game.turn == 2
+  game.skip(0, now + 2m)
+  expect game.turn == 0
+  game.leave(0, now + 2m)
+  expect game.turn == 2
+}
+
+test "computers don't play on once every person has left" {
+  var game = sample(computers: ["bob", "cy"])
+  game.leave(0, now)
+  expect game.play_computers(now) == []
+  game.come_back(0)
+  expect game.turn == 0
+}
+
+test "a computer's seat can't be come back to or released" {
+  var game = sample(computers: ["bob"])
+  expect game.find_kept_seat("bob") is none
+  expect game.release("bob", now + 1h) fails :not_away
 }

@@ -3,7 +3,7 @@ part privacy/party
 
 import ./command { Move, Name }
 import ./deal { GuestCount, Level, max_guests }
-import ./game { Game }
+import ./game { Game, Guest }
 import ./screen
 import ./seat_code { Code }
 
@@ -229,7 +229,11 @@ pub fn Party.act(edit self, name: Name, move: Move, seed: u64, now: MonotonicTim
   // The game is given the move as it was asked for, from the guest's own seat.
   claim if succeeds and move is :start(level) {
     dealt = deal.draw(seed, @outboxes.size, level)
-    @has_announced(old @outboxes, game.new(@outboxes.keys(), dealt, now), screen.opening(name))
+    @has_announced(
+      old @outboxes,
+      game.new(people(@outboxes.keys()), dealt, now),
+      screen.opening(name),
+    )
   }
 
   claim if move is :show(picture) and old @playing is some(current) {
@@ -297,9 +301,11 @@ pub fn Party.act(edit self, name: Name, move: Move, seed: u64, now: MonotonicTim
 fn Party.start(edit self, name: Name, level: Level, seed: u64, now: MonotonicTime) {
   if @playing is not none { fail Refusal.show_is_on }
   guests = GuestCount.of(@outboxes.size) else fail Refusal.alone
-  @playing = game.new(@outboxes.keys(), deal.draw(seed, guests, level), now)
+  @playing = game.new(people(@outboxes.keys()), deal.draw(seed, guests, level), now)
   @announce(screen.opening(name))
 }
+
+fn people(names: [Name]) -> List<Guest> { names.map(name => Guest { name }) }
 
 fn seat_of(current: Game, name: Name) -> Size {
   current.find_guest(name) else panic("only a guest with a seat can be in the party during a show")

@@ -2,7 +2,7 @@
 import unicode
 import ./command { Name }
 import ./deal
-import ./game { Card, Ending, View }
+import ./game { Card, Ending, Row, View }
 import ./seat_code { Code }
 import ./story { Picture }
 
@@ -77,8 +77,9 @@ pub fn release(name: Name, absent: Str) -> Text { "\n{name} releases {absent}'s 
 pub fn board(view: View) -> Text {
   var rows = List<List<Text>>()
   for guest, row in view.rows {
-    note = if guest == view.viewer { " (you)" } else if row.is_here { "" } else { " (away)" }
-    rows.push(["  {row.name}{note}"] + row.cards.map(card => card_text(card)))
+    rows.push(
+      ["  {row.name}{note(row, guest == view.viewer)}"] + row.cards.map(card => card_text(card))
+    )
   }
 
   turn = if view.turn == view.viewer {
@@ -89,6 +90,13 @@ pub fn board(view: View) -> Text {
 
   unicode.format_table(rows, [])
     + "Slots left: {view.slots - view.slots_used} of {view.slots}. Hints left: {view.hints_left}. {turn}\n"
+}
+
+table note(row: Row, is_viewer: Bool) -> Str {
+  _                             | true => " (you)"
+  Row { is_computer: true, .. } | _    => " (computer)"
+  Row { is_here: false, .. }    | _    => " (away)"
+  else                                 => ""
 }
 
 fn card_text(card: Card) -> Text {

@@ -3,11 +3,13 @@ test "a board shows each kind of card, and whose turn it is" {
     game.Row { name: "ann", is_here: true, cards: [:told(:dog), :face_up(:job), :own(:baby)] },
     game.Row { name: "bob", is_here: true, cards: [:hidden, :face_up(:seaside), :hidden] },
     game.Row { name: "cy", is_here: false, cards: [:told(:dog), :face_up(:job), :face_up(:train)] },
+    game.Row { name: "di", is_here: false, is_computer: true, cards: [:hidden, :hidden, :hidden] },
   ]
   expect board(View { viewer: 0, rows, turn: 1, slots: 7, slots_used: 1, hints_left: 2 }) == """
-      ann (you)  [dog]  JOB      baby
-      bob        ?      SEASIDE  ?
-      cy (away)  [dog]  JOB      TRAIN
+      ann (you)      [dog]  JOB      baby
+      bob            ?      SEASIDE  ?
+      cy (away)      [dog]  JOB      TRAIN
+      di (computer)  ?      ?        ?
     Slots left: 6 of 7. Hints left: 2. It's bob's turn.
 
     """

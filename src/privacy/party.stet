@@ -114,7 +114,7 @@ fn Party.foresee(self, name: Name, event: Event, now: MonotonicTime, unseen: Uns
     :act(:start(level)) => {
       if @playing is not none { return unchanged }
       dealt = deal.draw(unseen.seed, GuestCount.of(names.size) else return unchanged, level)
-      Outcome { names, playing: game.new(names, dealt, now), news: screen.opening(name) }
+      Outcome { names, playing: game.new(people(names), dealt, now), news: screen.opening(name) }
     }
     :act(:show(picture)) => {
       current = @playing else return unchanged
