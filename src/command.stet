@@ -15,7 +15,14 @@ fn is_name(text: Str) -> Bool {
 pub type Command = join(party: Name, guest: Name, code: Text?) | move(Move) | help | quit
 
 // What a guest can ask of their party.
-pub type Move = start(Level) | show(Picture) | hint(Picture?) | skip | release(Text) | look
+pub type Move =
+  | start(Level)
+  | show(Picture)
+  | hint(Picture?)
+  | skip
+  | release(Text)
+  | invite(Name)
+  | look
 
 pub type Mistake =
   | unknown_command
@@ -23,7 +30,7 @@ pub type Mistake =
   | confusing_name
   | bad_level
   | bad_picture
-  | bad_release
+  | needs_name(command: Text)
 
 pub Mistake is Shown {
   fn text(self) -> Text {
@@ -32,7 +39,7 @@ pub Mistake is Shown {
       :confusing_name => "That name would be confusing. Pick another."
       :bad_level => "The levels are {Level.all.map(level => "{level.name}").join(", ")}."
       :bad_picture => "Name one picture: {story.names(Picture.all).join(", ")}."
-      :bad_release => "Type release NAME."
+      :needs_name(command) => "Type {command} NAME."
       :bad_join => "Type join PARTY NAME. Each is one word of up to {max_name_size} letters (a to z) or digits."
     }
   }
@@ -52,7 +59,9 @@ pub fn parse(line: [u8]) -> Command fails Mistake {
     ["show", ..] | ["hint", ..] => fail Mistake.bad_picture
     ["skip"] => :move(:skip)
     ["release", guest] => :move(:release(guest))
-    ["release", ..] => fail Mistake.bad_release
+    ["invite", guest] if is_confusing(guest) => fail Mistake.confusing_name
+    ["invite", guest] if is_name(guest) => :move(:invite(guest))
+    [command, ..] if command is "release" | "invite" => fail Mistake.needs_name(command)
     ["look"] => :move(:look)
     ["help"] => :help
     ["quit"] => :quit
@@ -82,7 +91,10 @@ expect parse("show dog baby") fails :bad_picture
 expect parse("hint") == :move(:hint(none))
 expect parse("hint cat") fails :bad_picture
 expect parse("release Bob") == :move(:release("bob"))
-expect parse("release") fails :bad_release
+expect parse("release") fails :needs_name("release")
+expect parse("invite Gran") == :move(:invite("gran"))
+expect parse("invite g-ma") fails :needs_name("invite")
+expect parse("invite abcdefghijklm") fails :needs_name("invite")
 expect parse("  JOIN Smith  Ann2 ") == :join("smith", "ann2", none)
 expect parse("join smith ann ABCD1234") == :join("smith", "ann", "abcd1234")
 expect parse("join smith you abcd1234") fails :confusing_name

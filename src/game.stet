@@ -113,6 +113,10 @@ pub spec fn Game.is_here(self, name: Str) -> Bool {
   any seat in @seats { seat.name == name and seat.is_here() }
 }
 
+pub spec fn Game.is_computer(self, name: Str) -> Bool {
+  any seat in @seats { seat.name == name and seat.is_computer() }
+}
+
 // The seat that a person may come back to, which is theirs until it's released.
 pub fn Game.find_kept_seat(self, name: Str) -> Size? {
   claim (result is not none)
@@ -124,7 +128,7 @@ pub fn Game.find_kept_seat(self, name: Str) -> Size? {
 
 pub proof fn Game.has_room_for(self, present: [Name], name: Name) {
   require are_different(present) and not present.has(name)
-  require every other in present { @is_here(other) }
+  require every other in present { @is_here(other) or @is_computer(other) }
   claim if @find_guest(name) is not none { present.size < 5 }
 
   if @find_guest(name) is not none {
@@ -217,7 +221,8 @@ pub fn Game.play_computers(edit self, now: MonotonicTime) -> List<Slide> {
   while @awaits_computer() {
     shown_by = @whose_turn()
     picture = computer.choose(@view(@turn)) else panic("it can see its own next memory")
-    played.push(Slide { shown_by, picture, served: @show(@turn, picture, now) })
+    served = @show(@turn, picture, now) catch _ { panic("it's the computer's turn") }
+    played.push(Slide { shown_by, picture, served })
   }
 
   played

@@ -41,6 +41,9 @@ fn after_code(text: Str) -> Text {
   "{rest else ""}"
 }
 
+const lone_lobby =
+  "Waiting for more guests. Type invite NAME for a computer guest, or help for the rules.\n"
+
 test "guests hear who comes and goes, in their own party alone" with scenarios {
   with_server(() => {
     expect receive("ann").starts_with("Welcome to One Wedding Slideshow!\n")
@@ -51,8 +54,7 @@ test "guests hear who comes and goes, in their own party alone" with scenarios {
     expect receive("ann").starts_with("bob has arrived. Here now: ann, bob.\n")
 
     expect write_bytes("bob", "quit\n", 1s).is_closed()
-    expect receive("ann")
-      == "bob has left. Here now: ann.\nWaiting for more guests. Type help for the rules.\n"
+    expect receive("ann") == "bob has left. Here now: ann.\n{lone_lobby}"
     expect receive("cy") == ""
   })
 }
@@ -99,7 +101,7 @@ test "a move is refused until it makes sense" with scenarios {
   with_server(() => {
     expect send("ann", "start\n").ends_with("Join a party first: join PARTY NAME\n")
     help = send("ann", "help\n")
-    expect ["show PICTURE", "  skip  ", "release NAME", "join PARTY NAME CODE"].all(
+    expect ["show PICTURE", "  skip  ", "release NAME", "invite NAME", "join PARTY NAME CODE"].all(
       entry => help.contains(entry)
     )
     gather(["ann"])
@@ -788,6 +790,108 @@ test "a shutdown doesn't wait for an idle guest" with scenarios {
     close("ann")
     expect since.exit_codes() == [0]
     expect checkpoint().at - since.at < 1000
+  })
+}
+
+const lobby = "Type start (or start easy, or start hard) when everyone is here.\n"
+
+// ann joins and invites gran, and then the others join. Returns ann's code.
+fn gather_with_gran(others: [Str]) -> ignorable Text {
+  code = gather(["ann"])["ann"]
+  expect send("ann", "invite gran\n")
+    == "ann invites gran. Here now: ann, gran (computer).\n{lobby}"
+  gather(others)
+  _ = receive("ann")
+  code
+}
+
+test "an invitation is refused as joining would be" with scenarios {
+  with_server(() => {
+    gather_with_gran([])
+    _ = receive("di")
+    for name in ["Gran", "ann"] {
+      expect send("ann", "invite {name}\n") == "Someone in that party already has that name.\n"
+    }
+
+    expect send("ann", "invite everyone\n") == "That name would be confusing. Pick another.\n"
+    expect send("di", "join smith all\n") == "That name would be confusing. Pick another.\n"
+    for line in ["invite\n", "invite aunt mary\n"] {
+      expect send("ann", line) == "Type invite NAME.\n"
+    }
+
+    _ = send("ann", "invite pop\ninvite bob\ninvite cy\n")
+    expect send("ann", "invite di\n") == "That party is full.\n"
+    expect send("di", "join smith di\n") == "That party is full.\n"
+  })
+}
+
+test "a computer's seat is nobody's to take, and the party ends with its last person"
+    with scenarios {
+  with_server(() => {
+    code = gather_with_gran(["bob"])
+    _ = send("ann", "quit\n")
+    expect receive("bob") == "ann has left. Here now: gran (computer), bob.\n{lobby}"
+
+    board = send("bob", "start\n")
+    expect cards(board, "gran (computer)") == List.filled(6, "?")
+    expect cards(board, "bob (you)").all(card => not card.starts_with("["))
+    expect not board.contains(" shows ") and board.ends_with("Your turn: show PICTURE\n")
+    expect send("bob", "invite pop\n") == "That party is in the middle of a show.\n"
+    expect send("bob", "release gran\n") == "Nobody by that name is waiting to come back.\n"
+
+    _ = receive("new")
+    for given in ["", code] {
+      expect send("new", "join smith gran {given}\n")
+        == "Someone in that party already has that name.\n"
+    }
+
+    _ = send("bob", "quit\n")
+    expect after_code(send("new", "join smith gran\n"))
+      == "gran has arrived. Here now: gran.\n{lone_lobby}"
+  })
+}
+
+test "a skip or a departure is followed by the computer's slide, and then one board"
+    with scenarios {
+  is_skipped = each(true, false)
+  with_server(() => {
+    gather_with_gran(["bob"])
+    _ = send("ann", "start\n") + receive("bob")
+    wait(2m)
+    seen = squeezed(
+      if is_skipped { send("bob", "skip\n") } else { send("ann", "quit\n") + receive("bob") }
+    )
+    expect seen[0]
+      == if is_skipped {
+        "bob skips ann's turn."
+      } else {
+        "ann has left. Here now: gran (computer), bob."
+      }
+
+    expect seen[1].starts_with("gran shows ")
+    expect seen.size == 6 and seen[5].ends_with("Your turn: show PICTURE")
+    if is_skipped {
+      own = squeezed(receive("ann"))
+      expect own[..2] == seen[..2] and own.size == 6 and own[5].ends_with("It's bob's turn.")
+      expect send("ann", "skip\n") == "Give bob 120 more seconds.\n"
+    }
+  })
+}
+
+test "of guests who invite and join at once, no more get in than there are seats, or twice"
+    with scenarios {
+  with_server(() => {
+    gather(["ann", "bob"])
+    lines: List<(Str, Str)> = [
+      ("ann", "invite gran\ninvite pop\n"),
+      ("bob", "invite gran\ninvite di\n"),
+      ("gran", "join smith gran\n"),
+      ("cy", "join smith cy\n"),
+    ]
+    _ = simulate(only: [], () => tasks.map(lines, ((name, line)) => send(name, line)))
+    _ = receive("ann")
+    here = squeezed(send("ann", "look\n"))[0]
+    expect here.count(", ") == 4 and here.count("gran") <= 1
   })
 }
 

@@ -3,7 +3,7 @@ part privacy/party
 
 import ./command { Move, Name }
 import ./deal { GuestCount, Level, max_guests }
-import ./game { Game, Guest }
+import ./game { Game, Guest, Slide }
 import ./screen
 import ./seat_code { Code }
 
@@ -40,20 +40,27 @@ fn Outbox.plus(self, text: Str) -> Outbox {
   outbox
 }
 
-// The outboxes are in the order that their guests arrived. During a show, each has a seat in it.
+// The guests are in the order that they arrived or were invited. During a show, each has a seat in
+// it.
 pub type Party {
+  guests: List<Guest> = [],
   outboxes: Map<Name, Outbox> = Map(),
   codes: Map<Name, Code> = Map(),
   playing: Game? = none,
 }
-  claim @outboxes.size <= 5
+  claim @guests.size <= 5 and game.are_different(@guests.map(guest => guest.name))
+
+  // Each person has an outbox, and no computer does.
+  claim every name: Name { @outboxes.has(name) == @guests.has(Guest { name }) }
 
   // A code lasts, and stays the same, just while its guest is in the party or has a seat in its
-  // show.
+  // show. A computer has none.
   claim every name: Name {
     @codes.has(name)
       == (@outboxes.has(name)
-        or (@playing is some(current) and current.find_guest(name) is not none))
+        or (@playing is some(current)
+          and current.find_guest(name) is not none
+          and not current.is_computer(name)))
   }
 
   claim every method {
@@ -65,6 +72,12 @@ pub type Party {
     every name: Name { @outboxes.has(name) == current.is_here(name) }
   }
 
+  // A show has just the party's computers, and is never left waiting for one.
+  claim if @playing is some(current) {
+    not current.awaits_computer()
+      and every name: Name { has_computer(@guests, name) == current.is_computer(name) }
+  }
+
   // The proof of secrecy covers these three, so any other method may only empty an outbox. To add
   // one to the list, give it a case in `Event`.
   claim every pub method except [join, leave, act] {
@@ -74,7 +87,12 @@ pub type Party {
   }
 
   // Nothing but a move tells a secret, and `act` says which moves. `apply` only passes them on.
-  claim every method except [act, apply] { keeps_secrets(old @playing, @playing) }
+  // Leaving may pass the turn to a computer, and `leave` says that only its slides tell any.
+  claim every method except [act, apply, leave] { keeps_secrets(old @playing, @playing) }
+
+spec fn has_computer(guests: [Guest], name: Str) -> Bool {
+  any guest in guests { guest.name == name and guest.kind is :computer(_) }
+}
 
 spec fn keeps_secrets(before: Game?, after: Game?) -> Bool {
   if before is some(was) and after is some(current) { game.keeps_secrets(was, current) }
@@ -99,6 +117,8 @@ pub fn Party.new() -> Party { Party {} }
 
 pub fn Party.is_empty(self) -> Bool { @outboxes.is_empty() }
 
+fn Party.has_guest(self, name: Name) -> Bool { @guests.any(guest => guest.name == name) }
+
 fn Party.is_code_of(self, name: Name, given: Text?) -> Bool {
   @codes.get(name) is some(code) and given == code
 }
@@ -106,14 +126,14 @@ fn Party.is_code_of(self, name: Name, given: Text?) -> Bool {
 // Returns the code to tell a guest who arrives or comes back, or none if they take over their seat.
 pub fn Party.join(edit self, name: Name, given: Text?, fresh: Code) -> Code? {
   spec has_code = (old @codes).get(name) is some(code) and given == code
-  spec is_occupied = (old @outboxes).has(name)
+  spec is_occupied = any guest in old @guests { guest.name == name }
   claim succeeds
     == if is_occupied {
       has_code
     } else if old @playing is some(current) {
       has_code and current.find_kept_seat(name) is not none
     } else {
-      (old @outboxes).size < 5
+      (old @guests).size < 5
     }
 
   claim if fails { identical(self, old self) }
@@ -121,11 +141,12 @@ pub fn Party.join(edit self, name: Name, given: Text?, fresh: Code) -> Code? {
   // Taking over a seat changes nothing but that guest's outbox, which begins again.
   claim if succeeds and is_occupied {
     identical(@playing, old @playing)
+      and @guests == old @guests
       and @outboxes.keys() == (old @outboxes).keys()
       and every other, outbox in old @outboxes {
         @outboxes[other]
           == if other == name {
-            Outbox {}.plus(status(@playing, @outboxes.size, name))
+            Outbox {}.plus(status(@playing, @guests.size, name))
           } else {
             outbox
           }
@@ -139,7 +160,11 @@ pub fn Party.join(edit self, name: Name, given: Text?, fresh: Code) -> Code? {
 
   claim if succeeds { has_code or @codes[name] == fresh }
 
-  claim if succeeds and not is_occupied { @outboxes.keys() == (old @outboxes).keys() + [name] }
+  claim if succeeds and not is_occupied {
+    @guests == old @guests + [Guest { name }]
+      and @outboxes.keys() == (old @outboxes).keys() + [name]
+  }
+
   claim if succeeds and not is_occupied {
     playing = if old @playing is some(current) {
       some(current.with_return(seat_of(current, name)))
@@ -147,11 +172,11 @@ pub fn Party.join(edit self, name: Name, given: Text?, fresh: Code) -> Code? {
       none
     }
 
-    @has_announced(old @outboxes, playing, screen.arrival(name, @outboxes.keys()))
+    @has_announced(old @outboxes, playing, screen.arrival(name, @guests))
   }
 
   has_given_code = @is_code_of(name, given)
-  if @outboxes.has(name) {
+  if @has_guest(name) {
     if not has_given_code { fail Refusal.name_taken }
     @outboxes[name] = Outbox {}
     @send_status(name)
@@ -159,8 +184,11 @@ pub fn Party.join(edit self, name: Name, given: Text?, fresh: Code) -> Code? {
   }
 
   // There's always room for a guest who has a seat.
-  proof if @playing is some(current) { current.has_room_for(@outboxes.keys(), name) }
-  if @outboxes.size >= max_guests { fail Refusal.full }
+  proof if @playing is some(current) {
+    current.has_room_for(@guests.map(guest => guest.name), name)
+  }
+
+  if @guests.size >= max_guests { fail Refusal.full }
   if edit @playing is some(current) {
     seat = current.find_kept_seat(name) else fail Refusal.show_is_on
     if not has_given_code { fail Refusal.needs_code }
@@ -169,37 +197,41 @@ pub fn Party.join(edit self, name: Name, given: Text?, fresh: Code) -> Code? {
     @codes[name] = fresh
   }
 
+  @guests.push(Guest { name })
   @outboxes[name] = Outbox {}
-  @announce(screen.arrival(name, @outboxes.keys()))
+  @announce(screen.arrival(name, @guests))
   @codes[name]
 }
 
 pub fn Party.leave(edit self, name: Name, now: MonotonicTime) {
+  require not @guests.any(guest => guest.name == name and guest.kind is :computer(_))
+  claim @guests == (old @guests).filter(guest => guest.name != name)
   claim @outboxes.keys() == (old @outboxes).keys().filter(other => other != name)
-  claim @has_announced(
-    old @outboxes,
-    if old @playing is some(current) {
-      some(current.without(seat_of(current, name), now))
-    } else {
-      none
-    },
-    screen.departure(name, @outboxes.keys()),
-  )
+  claim if old @playing is some(current) {
+    left = current.without(seat_of(current, name), now)
+    keeps_secrets(current, left)
+      and @has_played_on(old @outboxes, left, screen.departure(name, @guests), now)
+  } else {
+    @has_announced(old @outboxes, none, screen.departure(name, @guests))
+  }
 
+  var slides = List<Slide>()
   if edit @playing is some(current) {
     current.leave(seat_of(current, name), now)
+    slides = current.play_computers(now)
   } else {
     @codes.retain((other, _) => other != name)
   }
 
+  @guests.retain(guest => guest.name != name)
   @outboxes.retain((other, _) => other != name)
-  @announce(screen.departure(name, @outboxes.keys()))
+  @announce(screen.followed_by(screen.departure(name, @guests), slides))
 }
 
 // `seed` decides the deal, if the move starts a show.
 pub fn Party.act(edit self, name: Name, move: Move, seed: u64, now: MonotonicTime) {
   claim if move is :start(_) {
-    succeeds == (old @playing is none and (old @outboxes).size >= 2)
+    succeeds == (old @playing is none and (old @guests).size >= 2)
   }
 
   claim if move is :show(_) {
@@ -210,7 +242,21 @@ pub fn Party.act(edit self, name: Name, move: Move, seed: u64, now: MonotonicTim
   claim if fails { identical(self, old self) }
   claim @outboxes.keys() == (old @outboxes).keys()
 
-  claim move is :show(_) | :hint(_) | :release(_) or keeps_secrets(old @playing, @playing)
+  claim move is :invite(_) or @guests == old @guests
+
+  // A skip may pass the turn to a computer, and then only its slides tell a secret.
+  claim move is :show(_) | :hint(_) | :release(_) | :skip or keeps_secrets(old @playing, @playing)
+
+  claim if move is :invite(invited) {
+    succeeds
+        == (old @playing is none
+          and (old @guests).size < 5
+          and every guest in old @guests { guest.name != invited })
+      and if succeeds {
+        @guests == old @guests + [Guest { name: invited, kind: :computer(now) }]
+          and @has_announced(old @outboxes, none, screen.invitation(name, invited, @guests))
+      }
+  }
 
   // Looking changes nothing for anyone else, and sends the guest just their board or the lobby.
   claim if move is :look {
@@ -220,27 +266,22 @@ pub fn Party.act(edit self, name: Name, move: Move, seed: u64, now: MonotonicTim
       } else if @playing is some(current) {
         @outboxes[name] == outbox.plus(screen.board(current.view(seat_of(current, name))))
       } else {
-        @outboxes[name]
-          == outbox.plus(screen.guest_list(@outboxes.keys())).plus(screen.lobby(@outboxes.size))
+        @outboxes[name] == outbox.plus(screen.guest_list(@guests)).plus(screen.lobby(@guests.size))
       }
     }
   }
 
   // The game is given the move as it was asked for, from the guest's own seat.
   claim if succeeds and move is :start(level) {
-    dealt = deal.draw(seed, @outboxes.size, level)
-    @has_announced(
-      old @outboxes,
-      game.new(people(@outboxes.keys()), dealt, now),
-      screen.opening(name),
-    )
+    dealt = deal.draw(seed, @guests.size, level)
+    @has_announced(old @outboxes, game.new(@guests, dealt, now), screen.opening(name))
   }
 
   claim if move is :show(picture) and old @playing is some(current) {
     played = current.with_slide(seat_of(current, name), picture, now)
     succeeds == (played.refusal is none)
       and if succeeds {
-        @has_announced(old @outboxes, played.game, screen.slide(name, picture, played.reply))
+        @has_played_on(old @outboxes, played.game, screen.slide(name, picture, played.reply), now)
       }
   }
 
@@ -256,7 +297,13 @@ pub fn Party.act(edit self, name: Name, move: Move, seed: u64, now: MonotonicTim
     played = current.with_skip(seat_of(current, name), now)
     succeeds == (played.refusal is none)
       and if succeeds {
-        @has_announced(old @outboxes, played.game, screen.skip(name, current.whose_turn()))
+        keeps_secrets(current, played.game)
+          and @has_played_on(
+            old @outboxes,
+            played.game,
+            screen.skip(name, current.whose_turn()),
+            now,
+          )
       }
   }
 
@@ -273,7 +320,8 @@ pub fn Party.act(edit self, name: Name, move: Move, seed: u64, now: MonotonicTim
     :show(picture) => {
       edit current = @playing else fail Refusal.no_show
       served = current.show(seat_of(current, name), picture, now)
-      @announce(screen.slide(name, picture, served))
+      slides = current.play_computers(now)
+      @announce(screen.followed_by(screen.slide(name, picture, served), slides))
     }
     :hint(first) => {
       edit current = @playing else fail Refusal.no_show
@@ -284,15 +332,17 @@ pub fn Party.act(edit self, name: Name, move: Move, seed: u64, now: MonotonicTim
       edit current = @playing else fail Refusal.no_show
       skipped = current.whose_turn()
       current.skip(seat_of(current, name), now)
-      @announce(screen.skip(name, skipped))
+      slides = current.play_computers(now)
+      @announce(screen.followed_by(screen.skip(name, skipped), slides))
     }
     :release(absent) => {
       edit current = @playing else fail Refusal.no_show
       current.release(absent, now)
       @announce(screen.release(name, absent))
     }
+    :invite(invited) => @invite(name, invited, now)
     :look => {
-      if @playing is none { @outboxes[name].add(screen.guest_list(@outboxes.keys())) }
+      if @playing is none { @outboxes[name].add(screen.guest_list(@guests)) }
       @send_status(name)
     }
   }
@@ -300,12 +350,18 @@ pub fn Party.act(edit self, name: Name, move: Move, seed: u64, now: MonotonicTim
 
 fn Party.start(edit self, name: Name, level: Level, seed: u64, now: MonotonicTime) {
   if @playing is not none { fail Refusal.show_is_on }
-  guests = GuestCount.of(@outboxes.size) else fail Refusal.alone
-  @playing = game.new(people(@outboxes.keys()), deal.draw(seed, guests, level), now)
+  guests = GuestCount.of(@guests.size) else fail Refusal.alone
+  @playing = game.new(@guests, deal.draw(seed, guests, level), now)
   @announce(screen.opening(name))
 }
 
-fn people(names: [Name]) -> List<Guest> { names.map(name => Guest { name }) }
+fn Party.invite(edit self, name: Name, invited: Name, now: MonotonicTime) {
+  if @playing is not none { fail Refusal.show_is_on }
+  if @has_guest(invited) { fail Refusal.name_taken }
+  if @guests.size >= max_guests { fail Refusal.full }
+  @guests.push(Guest { name: invited, kind: :computer(now) })
+  @announce(screen.invitation(name, invited, @guests))
+}
 
 fn seat_of(current: Game, name: Name) -> Size {
   current.find_guest(name) else panic("only a guest with a seat can be in the party during a show")
@@ -323,19 +379,31 @@ spec fn Party.has_announced(self, before: Map<Name, Outbox>, playing: Game?, new
       outbox == (before.get(name) else Outbox {})
         .plus(news)
         .plus(screen.finale(ending))
-        .plus(screen.lobby(@outboxes.size))
+        .plus(screen.lobby(@guests.size))
     }
   }
 
   identical(@playing, playing) and every name, outbox in @outboxes {
-    outbox
-      == (before.get(name) else Outbox {}).plus(news).plus(status(playing, @outboxes.size, name))
+    outbox == (before.get(name) else Outbox {}).plus(news).plus(status(playing, @guests.size, name))
   }
+}
+
+// The same, for news that passed the turn on. Any computers have played, and their slides follow
+// it.
+spec fn Party.has_played_on(
+  self,
+  before: Map<Name, Outbox>,
+  passed: Game,
+  news: Str,
+  now: MonotonicTime,
+) -> Bool {
+  played = passed.with_computers(now)
+  @has_announced(before, played.game, screen.followed_by(news, played.reply))
 }
 
 // Tells everyone what happened, and then how things stand. A show that's over is put away.
 fn Party.announce(edit self, news: Str) {
-  claim @outboxes.keys() == (old @outboxes).keys()
+  claim @guests == old @guests and @outboxes.keys() == (old @outboxes).keys()
   claim @has_announced(old @outboxes, old @playing, news)
 
   @tell_everyone(news)
@@ -351,7 +419,7 @@ fn Party.announce(edit self, news: Str) {
 fn Party.send_everyone_status(edit self) {
   claim identical(@playing, old @playing) and @outboxes.keys() == (old @outboxes).keys()
   claim every name, outbox in old @outboxes {
-    @outboxes[name] == outbox.plus(status(@playing, @outboxes.size, name))
+    @outboxes[name] == outbox.plus(status(@playing, @guests.size, name))
   }
 
   names = @outboxes.keys()
@@ -359,7 +427,11 @@ fn Party.send_everyone_status(edit self) {
     invariant every at, other in names {
       before = (old @outboxes)[other]
       @outboxes[other]
-        == if at < done { before.plus(status(old @playing, names.size, other)) } else { before }
+        == if at < done {
+          before.plus(status(old @playing, (old @guests).size, other))
+        } else {
+          before
+        }
     }
 
     @send_status(name)
@@ -367,7 +439,7 @@ fn Party.send_everyone_status(edit self) {
 }
 
 fn Party.send_status(edit self, name: Name) {
-  text = status(@playing, @outboxes.size, name)
+  text = status(@playing, @guests.size, name)
   @outboxes[name].add(text)
 }
 

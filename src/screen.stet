@@ -2,7 +2,7 @@
 import unicode
 import ./command { Name }
 import ./deal
-import ./game { Card, Ending, Row, View }
+import ./game { Card, Ending, Guest, Row, Slide, View }
 import ./seat_code { Code }
 import ./story { Picture }
 
@@ -12,6 +12,7 @@ pub fn help() -> Text {
     A slide moves on everyone whose NEXT memory it is, so try to make each one serve several.
 
       join PARTY NAME  join a party of {deal.min_guests} to {deal.max_guests} guests, or begin one
+      invite NAME      between shows, add a computer guest, who plays fair and at once
       start [LEVEL]    deal the stories: easy, normal or hard
       show PICTURE     on your turn, fill the next slot
       hint [PICTURE]   at any time, spend a shared hint to reveal {game.hint_size} of your memories in a
@@ -35,18 +36,29 @@ const legend =
 
 fn picture_list() -> Text { "Pictures: {story.names(Picture.all).join(", ")}." }
 
-pub fn guest_list(names: [Name]) -> Text { "Here now: {names.join(", ")}.\n" }
+pub fn guest_list(guests: [Guest]) -> Text {
+  names =
+    guests.map(guest => "{guest.name}{if guest.kind is :person { "" } else { " (computer)" }}")
+  "Here now: {names.join(", ")}.\n"
+}
 
 pub fn way_back(party: Name, name: Name, code: Code) -> Text {
   "To get this seat back, type: join {party} {name} {code}\n"
 }
 
-pub fn arrival(name: Name, names: [Name]) -> Text { "{name} has arrived. {guest_list(names)}" }
+pub fn arrival(name: Name, guests: [Guest]) -> Text { "{name} has arrived. {guest_list(guests)}" }
 
-pub fn departure(name: Name, names: [Name]) -> Text { "{name} has left. {guest_list(names)}" }
+pub fn departure(name: Name, guests: [Guest]) -> Text { "{name} has left. {guest_list(guests)}" }
+
+pub fn invitation(name: Name, invited: Name, guests: [Guest]) -> Text {
+  "{name} invites {invited}. {guest_list(guests)}"
+}
 
 pub fn lobby(guests: Size) -> Text {
-  if guests < deal.min_guests { return "Waiting for more guests. Type help for the rules.\n" }
+  if guests < deal.min_guests {
+    return "Waiting for more guests. Type invite NAME for a computer guest, or help for the rules.\n"
+  }
+
   "Type start (or start easy, or start hard) when everyone is here.\n"
 }
 
@@ -64,6 +76,11 @@ pub fn slide(name: Name, picture: Picture, served: [Name]) -> Text {
   }
 
   "\n{name} shows {picture.name}: {picture.caption}. {reaction}\n"
+}
+
+// The news that passed the turn on, and then each slide that a computer showed.
+pub fn followed_by(news: Str, played: [Slide]) -> Text {
+  news + played.map(each => slide(each.shown_by, each.picture, each.served)).join("")
 }
 
 pub fn hint(name: Name, memories: [Picture]) -> Text {

@@ -62,6 +62,12 @@ pub fn Game.with_slide(self, guest: Size, slide: Picture, now: MonotonicTime) ->
   Played { game, reply }
 }
 
+pub fn Game.with_computers(self, now: MonotonicTime) -> Played<Slide> {
+  var game = self
+  reply = game.play_computers(now)
+  Played { game, reply }
+}
+
 pub fn Game.with_hint(self, guest: Size, first: Picture?) -> Played<Picture> {
   var game = self
   reply = game.hint(guest, first) catch refusal { return Played { game, refusal } }

@@ -24,7 +24,7 @@ spec fn games_look_alike(a: Game?, b: Game?, viewer: Name) -> Bool {
 
 // The others' outboxes may differ, since they hold their owners' secrets, and so may all the codes.
 spec fn look_alike(a: Party, b: Party, viewer: Name) -> Bool {
-  a.outboxes.keys() == b.outboxes.keys()
+  a.guests == b.guests
     and a.outboxes.get(viewer) == b.outboxes.get(viewer)
     and games_look_alike(a.playing, b.playing, viewer)
 }
@@ -84,43 +84,43 @@ pub fn announcements_keep_secrets(
 
 // What an event should lead to. This asks the game itself, whose claims say what each event may
 // tell or turn face up, so a party that revealed more would not be let off.
-data Outcome { names: List<Name>, playing: Game?, news: Text = "", refusal: game.Refusal? = none }
+data Outcome { guests: List<Guest>, playing: Game?, news: Text = "", refusal: game.Refusal? = none }
 
 fn Party.foresee(self, name: Name, event: Event, now: MonotonicTime, unseen: Unseen) -> Outcome {
-  names = @outboxes.keys()
-  unchanged = Outcome { names, playing: @playing }
+  guests = @guests
+  unchanged = Outcome { guests, playing: @playing }
   match event {
     :arrive => {
-      if @outboxes.has(name) { return unchanged }
-      after = names + [name]
+      if @has_guest(name) { return unchanged }
+      after = guests + [Guest { name }]
       playing = if @playing is some(current) and current.find_guest(name) is some(seat) {
         some(current.with_return(seat))
       } else {
         @playing
       }
 
-      Outcome { names: after, playing, news: screen.arrival(name, after) }
+      Outcome { guests: after, playing, news: screen.arrival(name, after) }
     }
     :depart => {
-      after = names.filter(other => other != name)
+      after = guests.filter(guest => guest.name != name)
       playing = if @playing is some(current) {
         some(current.without(seat_of(current, name), now))
       } else {
         none
       }
 
-      Outcome { names: after, playing, news: screen.departure(name, after) }
+      Outcome { guests: after, playing, news: screen.departure(name, after) }
     }
     :act(:start(level)) => {
       if @playing is not none { return unchanged }
-      dealt = deal.draw(unseen.seed, GuestCount.of(names.size) else return unchanged, level)
-      Outcome { names, playing: game.new(people(names), dealt, now), news: screen.opening(name) }
+      dealt = deal.draw(unseen.seed, GuestCount.of(guests.size) else return unchanged, level)
+      Outcome { guests, playing: game.new(guests, dealt, now), news: screen.opening(name) }
     }
     :act(:show(picture)) => {
       current = @playing else return unchanged
       played = current.with_slide(seat_of(current, name), picture, now)
       Outcome {
-        names,
+        guests,
         playing: played.game,
         news: screen.slide(name, picture, played.reply),
         refusal: played.refusal,
@@ -130,7 +130,7 @@ fn Party.foresee(self, name: Name, event: Event, now: MonotonicTime, unseen: Uns
       current = @playing else return unchanged
       played = current.with_hint(seat_of(current, name), first)
       Outcome {
-        names,
+        guests,
         playing: played.game,
         news: screen.hint(name, played.reply),
         refusal: played.refusal,
@@ -140,7 +140,7 @@ fn Party.foresee(self, name: Name, event: Event, now: MonotonicTime, unseen: Uns
       current = @playing else return unchanged
       played = current.with_skip(seat_of(current, name), now)
       Outcome {
-        names,
+        guests,
         playing: played.game,
         news: screen.skip(name, current.whose_turn()),
         refusal: played.refusal,
@@ -149,11 +149,15 @@ fn Party.foresee(self, name: Name, event: Event, now: MonotonicTime, unseen: Uns
     :act(:release(absent)) => {
       played = (@playing else return unchanged).with_release(absent, now)
       Outcome {
-        names,
+        guests,
         playing: played.game,
         news: screen.release(name, absent),
         refusal: played.refusal,
       }
+    }
+    :act(:invite(invited)) => {
+      after = guests + [Guest { name: invited, kind: :computer(now) }]
+      Outcome { guests: after, playing: @playing, news: screen.invitation(name, invited, after) }
     }
     :act(:look) => unchanged
   }
@@ -161,24 +165,24 @@ fn Party.foresee(self, name: Name, event: Event, now: MonotonicTime, unseen: Uns
 
 // Looking and taking over a seat send something only to the guest who asked.
 spec fn Party.is_announced(self, name: Name, event: Event) -> Bool {
-  not (event is :act(:look) or (event is :arrive and @outboxes.has(name)))
+  not (event is :act(:look) or (event is :arrive and @has_guest(name)))
 }
 
 // Whether that guest has been sent how things stand, and nothing else has changed.
 spec fn Party.has_replied(self, before: Party, name: Name, event: Event) -> Bool {
   identical(@playing, before.playing)
+    and @guests == before.guests
     and @outboxes.keys() == before.outboxes.keys()
     and every other, outbox in before.outboxes {
       if other != name {
         @outboxes.get(other) == outbox
       } else if event is :arrive {
-        @outboxes.get(other) == Outbox {}.plus(status(@playing, @outboxes.size, name))
+        @outboxes.get(other) == Outbox {}.plus(status(@playing, @guests.size, name))
       } else if @playing is none {
-        @outboxes.get(other) == outbox
-          .plus(screen.guest_list(@outboxes.keys()))
-          .plus(status(@playing, @outboxes.size, name))
+        @outboxes.get(other)
+          == outbox.plus(screen.guest_list(@guests)).plus(status(@playing, @guests.size, name))
       } else {
-        @outboxes.get(other) == outbox.plus(status(@playing, @outboxes.size, name))
+        @outboxes.get(other) == outbox.plus(status(@playing, @guests.size, name))
       }
     }
 }
@@ -189,8 +193,7 @@ fn Party.apply(edit self, name: Name, event: Event, now: MonotonicTime, unseen: 
   claim if result is none
       and (old self).is_announced(name, event)
       and (old self).foresee(name, event, now, unseen) returns outcome {
-    @outboxes.keys() == outcome.names
-      and @has_announced(old @outboxes, outcome.playing, outcome.news)
+    @guests == outcome.guests and @has_announced(old @outboxes, outcome.playing, outcome.news)
   }
 
   claim if result is none and not (old self).is_announced(name, event) {
@@ -224,7 +227,7 @@ fn compare_outcomes(
   )
   claim if name == viewer { result.0.refusal == result.1.refusal }
   claim if games_look_alike(result.0.playing, result.1.playing, viewer) {
-    result.0.names == result.1.names
+    result.0.guests == result.1.guests
       and result.0.news == result.1.news
       and (result.0.refusal is none) == (result.1.refusal is none)
   }
@@ -252,7 +255,7 @@ proof fn announcements_agree(
   theirs: Outcome,
   viewer: Name,
 ) {
-  require before_a.get(viewer) == before_b.get(viewer) and a.outboxes.keys() == b.outboxes.keys()
+  require before_a.get(viewer) == before_b.get(viewer) and a.guests == b.guests
   require a.has_announced(before_a, ours.playing, ours.news)
     and b.has_announced(before_b, theirs.playing, theirs.news)
   require ours.news == theirs.news
