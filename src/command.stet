@@ -22,6 +22,7 @@ pub type Move =
   | skip
   | release(Text)
   | invite(Name)
+  | dismiss(Text)
   | look
 
 pub type Mistake =
@@ -61,7 +62,8 @@ pub fn parse(line: [u8]) -> Command fails Mistake {
     ["release", guest] => :move(:release(guest))
     ["invite", guest] if is_confusing(guest) => fail Mistake.confusing_name
     ["invite", guest] if is_name(guest) => :move(:invite(guest))
-    [command, ..] if command is "release" | "invite" => fail Mistake.needs_name(command)
+    ["dismiss", guest] => :move(:dismiss(guest))
+    [command, ..] if command is "release" | "invite" | "dismiss" => fail Mistake.needs_name(command)
     ["look"] => :move(:look)
     ["help"] => :help
     ["quit"] => :quit
@@ -95,6 +97,8 @@ expect parse("release") fails :needs_name("release")
 expect parse("invite Gran") == :move(:invite("gran"))
 expect parse("invite g-ma") fails :needs_name("invite")
 expect parse("invite abcdefghijklm") fails :needs_name("invite")
+expect parse("dismiss Gran") == :move(:dismiss("gran"))
+expect parse("dismiss gran pop") fails :needs_name("dismiss")
 expect parse("  JOIN Smith  Ann2 ") == :join("smith", "ann2", none)
 expect parse("join smith ann ABCD1234") == :join("smith", "ann", "abcd1234")
 expect parse("join smith you abcd1234") fails :confusing_name

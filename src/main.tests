@@ -101,9 +101,14 @@ test "a move is refused until it makes sense" with scenarios {
   with_server(() => {
     expect send("ann", "start\n").ends_with("Join a party first: join PARTY NAME\n")
     help = send("ann", "help\n")
-    expect ["show PICTURE", "  skip  ", "release NAME", "invite NAME", "join PARTY NAME CODE"].all(
-      entry => help.contains(entry)
-    )
+    expect [
+      "show PICTURE",
+      "  skip  ",
+      "release NAME",
+      "invite NAME",
+      "dismiss NAME",
+      "join PARTY NAME CODE",
+    ].all(entry => help.contains(entry))
     gather(["ann"])
     expect send("ann", "start\n") == "You need at least one more guest to share pictures with.\n"
     expect send("ann", each("show dog\n", "hint\n", "skip\n", "release bob\n"))
@@ -801,7 +806,7 @@ fn gather_with_gran(others: [Str]) -> ignorable Text {
   expect send("ann", "invite gran\n")
     == "ann invites gran. Here now: ann, gran (computer).\n{lobby}"
   gather(others)
-  _ = receive("ann")
+  if not others.is_empty() { _ = receive("ann") }
   code
 }
 
@@ -822,6 +827,52 @@ test "an invitation is refused as joining would be" with scenarios {
     _ = send("ann", "invite pop\ninvite bob\ninvite cy\n")
     expect send("ann", "invite di\n") == "That party is full.\n"
     expect send("di", "join smith di\n") == "That party is full.\n"
+
+    wait(1s)
+    expect send("ann", "dismiss gran\n").starts_with("ann sends gran home.")
+    expect code_in(send("di", "join smith gran\n"), "gran") is not none
+    expect receive("ann")
+      == "gran has arrived. Here now: ann, pop (computer), bob (computer), cy (computer), gran.\n{lobby}"
+  })
+}
+
+test "any person may dismiss a computer, once it has been there for a second" with scenarios {
+  with_server(() => {
+    gather_with_gran([])
+    expect send("ann", "dismiss gran\n") == "Give gran 1 more second.\n"
+    expect send("ann", "dismiss\n") == "Type dismiss NAME.\n"
+    for name in ["ann", "zed", "g-ma"] {
+      expect send("ann", "dismiss {name}\n") == "No computer guest has that name.\n"
+    }
+
+    wait(1s)
+    expect send("ann", "dismiss Gran\n") == "ann sends gran home. Here now: ann.\n{lone_lobby}"
+    expect send("ann", "start\n") == "You need at least one more guest to share pictures with.\n"
+
+    _ = send("ann", "invite gran\n")
+    gather(["bob"])
+    wait(1s)
+    _ = receive("ann")
+    news = "bob sends gran home. Here now: ann, bob.\n{lobby}"
+    expect send("bob", "dismiss gran\n") == news and receive("ann") == news
+  })
+}
+
+test "a link of 8 KB a second keeps up with a guest who invites and dismisses without a pause"
+    with scenarios {
+  with_server(() => {
+    gather(["ann456789012", "bob456789012"])
+    burst = ["cy3456789012", "di3456789012", "ed3456789012"]
+      .map(name => "dismiss {name}\ninvite {name}\n")
+      .join("")
+      .repeat(5)
+    end = Clock.monotonic() + 3s
+    (size, _) = tasks.all(
+      () => keep_reading("ann456789012", 3),
+      () => while Clock.monotonic() < end { _ = send("bob456789012", burst) },
+    )
+
+    expect 0 < size < 3 * 8000
   })
 }
 
@@ -836,7 +887,10 @@ test "a computer's seat is nobody's to take, and the party ends with its last pe
     expect cards(board, "gran (computer)") == List.filled(6, "?")
     expect cards(board, "bob (you)").all(card => not card.starts_with("["))
     expect not board.contains(" shows ") and board.ends_with("Your turn: show PICTURE\n")
-    expect send("bob", "invite pop\n") == "That party is in the middle of a show.\n"
+    for line in ["invite pop\n", "invite bob\n", "dismiss gran\n", "dismiss zed\n"] {
+      expect send("bob", line) == "That party is in the middle of a show.\n"
+    }
+
     expect send("bob", "release gran\n") == "Nobody by that name is waiting to come back.\n"
 
     _ = receive("new")

@@ -10,6 +10,10 @@ import ./seat_code { Code }
 // A player who falls further behind than this is disconnected.
 pub const max_outbox_size = 32 << 10
 
+// How long a seat stays taken, however soon its guest goes. Each arrival and departure sends
+// everyone a board, so without this a visitor could flood the others until they were cut off.
+pub const min_stay = 1s
+
 // If `is_last` is set, the connection ends once the text has been sent.
 pub type Outbox { pub readonly text: Text = "", pub readonly is_last: Bool = false }
   claim @text.size <= max_outbox_size + if @is_last { farewell.size } else { 0 }
@@ -98,7 +102,7 @@ spec fn keeps_secrets(before: Game?, after: Game?) -> Bool {
   if before is some(was) and after is some(current) { game.keeps_secrets(was, current) }
 }
 
-pub type Refusal = name_taken | needs_code | full | show_is_on | no_show | alone
+pub type Refusal = name_taken | needs_code | full | show_is_on | no_show | alone | no_computer
 
 pub Refusal is Shown {
   fn text(self) -> Text {
@@ -109,6 +113,7 @@ pub Refusal is Shown {
       :show_is_on => "That party is in the middle of a show."
       :no_show => "No show is on. Type start when everyone is here."
       :alone => "You need at least one more guest to share pictures with."
+      :no_computer => "No computer guest has that name."
     }
   }
 }
@@ -242,7 +247,7 @@ pub fn Party.act(edit self, name: Name, move: Move, seed: u64, now: MonotonicTim
   claim if fails { identical(self, old self) }
   claim @outboxes.keys() == (old @outboxes).keys()
 
-  claim move is :invite(_) or @guests == old @guests
+  claim move is :invite(_) | :dismiss(_) or @guests == old @guests
 
   // A skip may pass the turn to a computer, and then only its slides tell a secret.
   claim move is :show(_) | :hint(_) | :release(_) | :skip or keeps_secrets(old @playing, @playing)
@@ -255,6 +260,17 @@ pub fn Party.act(edit self, name: Name, move: Move, seed: u64, now: MonotonicTim
       and if succeeds {
         @guests == old @guests + [Guest { name: invited, kind: :computer(now) }]
           and @has_announced(old @outboxes, none, screen.invitation(name, invited, @guests))
+      }
+  }
+
+  claim if move is :dismiss(dismissed) {
+    succeeds
+        == (old @playing is none and any guest in old @guests {
+          guest.name == dismissed and guest.kind is :computer(invited) and now - invited >= 1s
+        })
+      and if succeeds {
+        @guests == (old @guests).filter(guest => guest.name != dismissed)
+          and @has_announced(old @outboxes, none, screen.dismissal(name, dismissed, @guests))
       }
   }
 
@@ -341,6 +357,7 @@ pub fn Party.act(edit self, name: Name, move: Move, seed: u64, now: MonotonicTim
       @announce(screen.release(name, absent))
     }
     :invite(invited) => @invite(name, invited, now)
+    :dismiss(dismissed) => @dismiss(name, dismissed, now)
     :look => {
       if @playing is none { @outboxes[name].add(screen.guest_list(@guests)) }
       @send_status(name)
@@ -361,6 +378,15 @@ fn Party.invite(edit self, name: Name, invited: Name, now: MonotonicTime) {
   if @guests.size >= max_guests { fail Refusal.full }
   @guests.push(Guest { name: invited, kind: :computer(now) })
   @announce(screen.invitation(name, invited, @guests))
+}
+
+fn Party.dismiss(edit self, name: Name, dismissed: Str, now: MonotonicTime) {
+  if @playing is not none { fail Refusal.show_is_on }
+  found = @guests.first_where(guest => guest.name == dismissed) else fail Refusal.no_computer
+  :computer(invited) = found.kind else fail Refusal.no_computer
+  if now - invited < min_stay { fail game.Refusal.too_soon(found.name, min_stay.seconds()) }
+  @guests.retain(guest => guest.name != dismissed)
+  @announce(screen.dismissal(name, dismissed, @guests))
 }
 
 fn seat_of(current: Game, name: Name) -> Size {

@@ -102,3 +102,9 @@ test "the turn passes by a computer whose story is complete, even if only guesse
   expect guess.contains("nobody needed that next") and guess.ends_with("Your turn: show PICTURE\n")
   expect party.enter("ann", "show job").contains("YOU WIN!")
 }
+
+test "a computer can be dismissed from exactly a second after its invitation" {
+  var party = ann_and_gran()
+  expect party.act("ann", :dismiss("gran"), 0, now + 1s - 1us) fails :too_soon("gran", 1)
+  expect party.act("ann", :dismiss("gran"), 0, now + 1s) succeeds
+}

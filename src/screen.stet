@@ -13,6 +13,7 @@ pub fn help() -> Text {
 
       join PARTY NAME  join a party of {deal.min_guests} to {deal.max_guests} guests, or begin one
       invite NAME      between shows, add a computer guest, who plays fair and at once
+      dismiss NAME     between shows, send a computer guest home
       start [LEVEL]    deal the stories: easy, normal or hard
       show PICTURE     on your turn, fill the next slot
       hint [PICTURE]   at any time, spend a shared hint to reveal {game.hint_size} of your memories in a
@@ -52,6 +53,10 @@ pub fn departure(name: Name, guests: [Guest]) -> Text { "{name} has left. {guest
 
 pub fn invitation(name: Name, invited: Name, guests: [Guest]) -> Text {
   "{name} invites {invited}. {guest_list(guests)}"
+}
+
+pub fn dismissal(name: Name, dismissed: Str, guests: [Guest]) -> Text {
+  "{name} sends {dismissed} home. {guest_list(guests)}"
 }
 
 pub fn lobby(guests: Size) -> Text {

@@ -9,10 +9,6 @@ import ./screen
 
 const max_line_size = 256
 
-// How long a seat stays taken, however soon its guest goes. Each arrival and departure sends
-// everyone a board, so without this a visitor could flood the others until they were cut off.
-const min_stay = 1s
-
 pub const options: listener.Options = listener.Options {
   idle_timeout: 30m,  // People think, and wait for each other.
   shutdown_timeout: 4s,
@@ -27,7 +23,7 @@ const welcome = "Welcome to One Wedding Slideshow!\nType join PARTY NAME, as in:
 pub fn handle_connection(edit connection: listener.Connection) {
   connection.send(welcome)
   member = admit(edit connection) else return
-  free_at = Clock.monotonic() + min_stay
+  free_at = Clock.monotonic() + party.min_stay
   play(edit connection, member) catch reason {
     leave_at(free_at, member)
     fail reason

@@ -159,6 +159,10 @@ fn Party.foresee(self, name: Name, event: Event, now: MonotonicTime, unseen: Uns
       after = guests + [Guest { name: invited, kind: :computer(now) }]
       Outcome { guests: after, playing: @playing, news: screen.invitation(name, invited, after) }
     }
+    :act(:dismiss(dismissed)) => {
+      after = guests.filter(guest => guest.name != dismissed)
+      Outcome { guests: after, playing: @playing, news: screen.dismissal(name, dismissed, after) }
+    }
     :act(:look) => unchanged
   }
 }
