@@ -23,6 +23,7 @@ pub type Move =
   | release(Text)
   | invite(Name)
   | dismiss(Text)
+  | ask(Text)
   | look
 
 pub type Mistake =
@@ -63,7 +64,9 @@ pub fn parse(line: [u8]) -> Command fails Mistake {
     ["invite", guest] if is_confusing(guest) => fail Mistake.confusing_name
     ["invite", guest] if is_name(guest) => :move(:invite(guest))
     ["dismiss", guest] => :move(:dismiss(guest))
-    [command, ..] if command is "release" | "invite" | "dismiss" => fail Mistake.needs_name(command)
+    ["ask", guest] => :move(:ask(guest))
+    [command, ..] if command is "release" | "invite" | "dismiss" | "ask" =>
+      fail Mistake.needs_name(command)
     ["look"] => :move(:look)
     ["help"] => :help
     ["quit"] => :quit
@@ -99,6 +102,8 @@ expect parse("invite g-ma") fails :needs_name("invite")
 expect parse("invite abcdefghijklm") fails :needs_name("invite")
 expect parse("dismiss Gran") == :move(:dismiss("gran"))
 expect parse("dismiss gran pop") fails :needs_name("dismiss")
+expect parse("ask Gran") == :move(:ask("gran"))
+expect parse("ask gran dog") fails :needs_name("ask")
 expect parse("  JOIN Smith  Ann2 ") == :join("smith", "ann2", none)
 expect parse("join smith ann ABCD1234") == :join("smith", "ann", "abcd1234")
 expect parse("join smith you abcd1234") fails :confusing_name

@@ -117,6 +117,10 @@ pub spec fn Game.is_computer(self, name: Str) -> Bool {
   any seat in @seats { seat.name == name and seat.is_computer() }
 }
 
+pub fn Game.find_computer(self, name: Str) -> Size? {
+  @seats.find_where(seat => seat.name == name and seat.is_computer())
+}
+
 // The seat that a person may come back to, which is theirs until it's released.
 pub fn Game.find_kept_seat(self, name: Str) -> Size? {
   claim (result is not none)
@@ -135,6 +139,8 @@ pub proof fn Game.has_room_for(self, present: [Name], name: Name) {
     pigeonhole(present + [name], each => each, @seats.map(seat => seat.name))
   }
 }
+
+pub fn Game.name_of(self, guest: Size) -> Name { @seats[guest].name }
 
 pub fn Game.whose_turn(self) -> Name { @seats[@turn].name }
 

@@ -107,6 +107,7 @@ test "a move is refused until it makes sense" with scenarios {
       "release NAME",
       "invite NAME",
       "dismiss NAME",
+      "ask NAME",
       "join PARTY NAME CODE",
     ].all(entry => help.contains(entry))
     gather(["ann"])
@@ -902,6 +903,27 @@ test "a computer's seat is nobody's to take, and the party ends with its last pe
     _ = send("bob", "quit\n")
     expect after_code(send("new", "join smith gran\n"))
       == "gran has arrived. Here now: gran.\n{lone_lobby}"
+  })
+}
+
+test "any person may ask a computer for its hint, whoever's turn it is" with scenarios {
+  with_server(() => {
+    gather_with_gran(["bob"])
+    for name in ["gran", "zed"] {
+      expect send("ann", "ask {name}\n") == "No show is on. Type start when everyone is here.\n"
+    }
+
+    _ = send("ann", "start\n") + receive("bob")
+    expect send("bob", "ask\n") == "Type ask NAME.\n"
+    for name in ["ann", "bob", "zed", "g-ma"] {
+      expect send("bob", "ask {name}\n") == "No computer guest has that name.\n"
+    }
+
+    expect send("bob", "ask gran\nask gran\n").count("\ngran hints: \"I'll need ") == 2
+    seen = receive("ann")
+    expect not cards(seen, "gran (computer)").has("?") and cards(seen, "bob") == List.filled(6, "?")
+    expect seen.ends_with("Hints left: 1. Your turn: show PICTURE\n")
+    expect send("bob", "ask gran\n") == "That hint would tell the others nothing new.\n"
   })
 }
 

@@ -243,14 +243,15 @@ pub fn Party.act(edit self, name: Name, move: Move, seed: u64, now: MonotonicTim
     succeeds == (old @playing is some(current) and current.awaits_slide_from(name))
   }
 
-  claim if move is :hint(_) | :skip | :release(_) and old @playing is none { fails }
+  claim if move is :hint(_) | :ask(_) | :skip | :release(_) and old @playing is none { fails }
   claim if fails { identical(self, old self) }
   claim @outboxes.keys() == (old @outboxes).keys()
 
   claim move is :invite(_) | :dismiss(_) or @guests == old @guests
 
   // A skip may pass the turn to a computer, and then only its slides tell a secret.
-  claim move is :show(_) | :hint(_) | :release(_) | :skip or keeps_secrets(old @playing, @playing)
+  claim move is :show(_) | :hint(_) | :ask(_) | :release(_) | :skip
+    or keeps_secrets(old @playing, @playing)
 
   claim if move is :invite(invited) {
     succeeds
@@ -309,6 +310,23 @@ pub fn Party.act(edit self, name: Name, move: Move, seed: u64, now: MonotonicTim
       }
   }
 
+  // Asking a computer is its own plain hint. Nobody can ask for a person's.
+  claim if move is :ask(asked) and old @playing is some(current) {
+    if current.is_computer(asked) and current.find_guest(asked) is some(seat) {
+      played = current.with_hint(seat, none)
+      succeeds == (played.refusal is none)
+        and if succeeds {
+          @has_announced(
+            old @outboxes,
+            played.game,
+            screen.hint(current.name_of(seat), played.reply),
+          )
+        }
+    } else {
+      fails
+    }
+  }
+
   claim if move is :skip and old @playing is some(current) {
     played = current.with_skip(seat_of(current, name), now)
     succeeds == (played.refusal is none)
@@ -343,6 +361,12 @@ pub fn Party.act(edit self, name: Name, move: Move, seed: u64, now: MonotonicTim
       edit current = @playing else fail Refusal.no_show
       memories = current.hint(seat_of(current, name), first)
       @announce(screen.hint(name, memories))
+    }
+    :ask(asked) => {
+      edit current = @playing else fail Refusal.no_show
+      seat = current.find_computer(asked) else fail Refusal.no_computer
+      memories = current.hint(seat, none)
+      @announce(screen.hint(current.name_of(seat), memories))
     }
     :skip => {
       edit current = @playing else fail Refusal.no_show

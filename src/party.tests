@@ -85,6 +85,25 @@ test "on a tie, a computer shows another guest's memory before its own" {
   expect outline(party.enter("ann", "show school")).starts_with("ann shows school; gran shows job;")
 }
 
+test "computers go by each other's hints, which come from the party's own" {
+  var party = ann_and_gran()
+  party.enter("ann", "invite pop")
+  expect party.deal_out([ann, gran, "seaside baby dance train school job"])
+    .contains("Slots left: 12 of 12. Hints left: 3.")
+  expect party.enter("ann", "ask pop")
+    .starts_with("\npop hints: \"I'll need seaside, then baby, then dance.\"\n")
+
+  party.enter("ann", "hint")
+  seen = party.enter("ann", "show school")
+  expect outline(seen)
+    == "ann shows school; gran shows seaside; pop shows baby; Slots left: 9 of 12"
+  expect seen.contains("Hints left: 1.")
+
+  expect party.enter("ann", "ask ann") == "No computer guest has that name.\n"
+  expect party.enter("ann", "ask gran").starts_with("\ngran hints: ")
+  expect party.enter("ann", "ask pop") == "There are no hints left.\n"
+}
+
 test "the turn passes by a computer whose story is complete, even if only guesses are left" {
   var party = ann_and_gran()
   _ = party.join("bob", none, seat_code.draw())

@@ -18,6 +18,7 @@ pub fn help() -> Text {
       show PICTURE     on your turn, fill the next slot
       hint [PICTURE]   at any time, spend a shared hint to reveal {game.hint_size} of your memories in a
                        row, from that picture or else from your first secret one
+      ask NAME         at any time, spend a shared hint on a computer guest, who never hints unasked
       skip             pass the turn on from a guest who has had it for {game.patience / 1m} minutes
       release NAME     give up on a guest who has been away for {game.patience / 1m} minutes: their story is
                        turned face up, and they can't come back to this show

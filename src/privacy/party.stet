@@ -136,6 +136,17 @@ fn Party.foresee(self, name: Name, event: Event, now: MonotonicTime, unseen: Uns
         refusal: played.refusal,
       }
     }
+    :act(:ask(asked)) => {
+      current = @playing else return unchanged
+      seat = current.find_computer(asked) else return unchanged
+      played = current.with_hint(seat, none)
+      Outcome {
+        guests,
+        playing: played.game,
+        news: screen.hint(current.name_of(seat), played.reply),
+        refusal: played.refusal,
+      }
+    }
     :act(:skip) => {
       current = @playing else return unchanged
       played = current.with_skip(seat_of(current, name), now)
