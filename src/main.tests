@@ -2,6 +2,7 @@
 import random { Rng }
 import tasks
 import server/scenarios { checkpoint, close, send_sigterm, wait, write_bytes, write_bytes_until }
+import ./deal
 import ./model { Answer, Guest, Model }
 import ./screen
 import ./story { Picture }
@@ -984,29 +985,44 @@ fn wait_for_step(step: Int) {
   wait(1us * (5000 * step - micros).floor_mod(1_000_000))
 }
 
-// Starts a show, and learns each story from its own guest's board.
-fn start_model(names: [Str]) -> Model {
-  codes = gather(names)
+// Starts a show, and learns each person's story from their own board. Nobody sees a computer's, so
+// it's drawn again from the server's seed.
+fn start_model(names: [Str], computers: [Str]) -> Model {
+  var guests = List<Guest>()
+  for name in names {
+    is_computer = computers.has(name)
+    if is_computer { _ = send("ann", "invite {name}\n") }
+    code = if is_computer { "" } else { gather([name])[name] }
+    guests.push(Guest { name, code, memories: [], is_computer })
+  }
+
+  people = names.filter(name => not computers.has(name))
+  for name in people { _ = receive(name) }
   wait_for_step(0)
   turn_began = Clock.monotonic()
-  boards = names.map(name => send(name, if name == names[0] { "start\n" } else { "" }))
-  guests = List.filled_by(names.size, seat => Guest {
-    name: names[seat],
-    code: codes[names[seat]],
-    memories: cards(boards[seat], "{names[seat]} (you)")
-      .filter_map(word => Picture.from_name(word)),
-  })
+  boards =
+    Map.of(people, name => ("{name}", send(name, if name == "ann" { "start\n" } else { "" })))
+  seed = Random.bytes.calls.last()?.result?.le64(0) else panic("no seed")
+  for seat, edit guest in guests {
+    guest.memories = if boards.get(guest.name) is some(board) {
+      cards(board, "{guest.name} (you)").filter_map(word => Picture.from_name(word))
+    } else {
+      deal.draw(seed, names.size, :normal).stories[seat]
+    }
+  }
 
-  slots = boards[0].cut_text("Slots left: ").1?.cut(' ').0.to_int() else panic("no slots")
-  model = Model { guests, present: names.map(name => "{name}"), slots, turn_began }
-  for seat, board in boards {
-    expect squeezed(board) == squeezed(screen.opening("ann") + model.board(seat))
+  slots = boards["ann"].cut_text("Slots left: ").1?.cut(' ').0.to_int() else panic("no slots")
+  model = Model { guests, present: guests.map(guest => guest.label()), slots, turn_began }
+  for seat, name in names {
+    if boards.get(name) is some(board) {
+      expect squeezed(board) == squeezed(screen.opening("ann") + model.board(seat))
+    }
   }
 
   model
 }
 
-// Chooses a line for a guest to type, and plays it on the model. One guest always stays.
+// Chooses a line for a guest to type, and plays it on the model. One person always stays.
 fn choose_line(edit model: Model, edit rng: Rng, seat: Int) -> (Text, Answer) {
   guest = copy model.guests[seat]
   way_back = "join smith {guest.name} {guest.code}"
@@ -1015,8 +1031,9 @@ fn choose_line(edit model: Model, edit rng: Rng, seat: Int) -> (Text, Answer) {
   picture = Picture.all[rng.below(8)]
   needed = guest.memories.get(guest.told) else picture
   other = rng.below(model.guests.size)
-  match rng.below(32) {
-    0 if model.present.size > 1 => ("quit", model.leave(seat))
+  match rng.below(35) {
+    0 if model.guests.count(each => each.is_here and not each.is_computer) > 1 =>
+      ("quit", model.leave(seat))
     1 => ("hint", model.hint(seat, none))
     2 | 3 | 4 => ("hint {picture.name}", model.hint(seat, picture))
     5 => ("show {picture.name}", model.show(seat, picture))
@@ -1031,16 +1048,14 @@ fn choose_line(edit model: Model, edit rng: Rng, seat: Int) -> (Text, Answer) {
       absent = model.guests.find_where(each => not each.is_here and not each.is_released) else other
       ("release {model.guests[absent].name}", model.release(seat, absent))
     }
+    19..=21 => ("ask {model.guests[other].name}", model.ask(other))
     else => ("show {needed.name}", model.show(seat, needed))
   }
 }
 
-test "all through a show, each guest is sent just what a plain model says" (seed: u32)
-    with scenarios {
-  all_names: List<Str> = ["ann", "bob", "cy", "di", "ed"]
-  names = all_names[..each(2..=5)]
+fn follow_model(names: [Str], computers: [Str], seed: u32) {
   with_server(() => {
-    var rng = random.new(seed), model = start_model(names)
+    var rng = random.new(seed), model = start_model(names, computers)
     var connections = names.map(name => "{name}"), step = 0
     while not model.is_over() {
       if rng.chance(0.15) {
@@ -1048,11 +1063,13 @@ test "all through a show, each guest is sent just what a plain model says" (seed
 
         // The model has no limit on silence, so everyone types a blank line.
         for seat, guest in model.guests {
-          if guest.is_here { expect send(connections[seat], "\n") == "" }
+          if guest.is_here and not guest.is_computer { expect send(connections[seat], "\n") == "" }
         }
       }
 
       actor = if rng.chance(0.4) { model.turn } else { rng.below(names.size) }
+      if model.guests[actor].is_computer { continue }
+
       was_here = model.guests[actor].is_here
       spare = "{connections[actor]}2"
       _ = receive(spare)  // the welcome
@@ -1076,17 +1093,33 @@ test "all through a show, each guest is sent just what a plain model says" (seed
 
       if line == "quit" { expect reply == "" }
       for seat, guest in model.guests {
+        if guest.is_computer { continue }
         if not guest.is_here and (seat != actor or line == "quit") { continue }
         seen = squeezed(if seat == actor { reply } else { receive(connections[seat]) })
         match answer {
           :reply(text) => expect seen == if seat == actor { squeezed(text) } else { [] }
           :news(text) if model.is_over() => {
-            expect seen[0] == text
-            expect seen[1].starts_with(if model.is_won() { "YOU WIN!" } else { "OUT OF SLOTS." })
+            news = squeezed(text)
+            expect seen[..news.size] == news
+            expect seen[news.size].starts_with(
+              if model.is_won() { "YOU WIN!" } else { "OUT OF SLOTS." }
+            )
           }
           :news(text) => expect seen == squeezed("{text}\n{model.board(seat)}")
         }
       }
     }
   })
+}
+
+test "all through a show, each guest is sent just what a plain model says" (seed: u32)
+    with scenarios {
+  all_names: List<Str> = ["ann", "bob", "cy", "di", "ed"]
+  follow_model(all_names[..each(2..=5)], [], seed)
+}
+
+test "with computers too, each person is sent just what the plain model says" (seed: u32)
+    with scenarios {
+  names = each("ann gran", "ann gran bob", "ann bob gran pop cy", "ann gran pop nan bob")
+  follow_model(names.words().list(), ["gran", "pop", "nan"], seed)
 }

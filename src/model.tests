@@ -8,12 +8,17 @@ pub data Guest {
   memories: List<Picture>,
   told: Int = 0,
   revealed: Set<Int> = Set(),
+  is_computer: Bool = false,
   is_here: Bool = true,
   is_released: Bool = false,
   since: MonotonicTime = MonotonicTime.distant_past(),  // when they last sat down, or left
 }
 
-// `present` has the names of those who are here, in the order that they last arrived.
+pub fn Guest.label(self) -> Text {
+  if @is_computer { "{@name} (computer)" } else { @name }
+}
+
+// `present` has the labels of those who are here, in the order that they last arrived.
 pub data Model {
   guests: List<Guest>,
   present: List<Text>,
@@ -34,6 +39,12 @@ pub fn Model.is_over(self) -> Bool { @is_won() or @slides == @slots }
 pub fn Model.show(edit self, seat: Int, picture: Picture) -> Answer {
   if seat != @turn { return :reply("It's {@guests[@turn].name}'s turn.") }
 
+  news = @fill_slot(picture, Clock.monotonic())
+  @play_on(news)
+}
+
+fn Model.fill_slot(edit self, picture: Picture, now: MonotonicTime) -> Text {
+  seat = @turn
   var moved = List<Text>()
   for edit guest in @guests {
     if guest.memories.get(guest.told) == picture {
@@ -43,14 +54,64 @@ pub fn Model.show(edit self, seat: Int, picture: Picture) -> Answer {
   }
 
   @slides += 1
-  @pass_turn(Clock.monotonic(), may_stay: true)
+  @pass_turn(now, may_stay: true)
   reaction = match moved.pop() {
     none => "Polite silence: nobody needed that next."
     some(only) if moved.is_empty() => "It moves {only} on."
     some(last) => "A cheer! It moves {moved.join(", ")} and {last} on."
   }
 
-  :news("{@guests[seat].name} shows {picture.name}: {picture.caption}. {reaction}")
+  "{@guests[seat].name} shows {picture.name}: {picture.caption}. {reaction}"
+}
+
+fn Model.play_on(edit self, take news: Text) -> Answer {
+  while @guests[@turn].is_computer and not @is_over() {
+    news.add("\n{@fill_slot(@computer_choice(), @turn_began)}")
+  }
+
+  :news(news)
+}
+
+fn Model.computer_choice(self) -> Picture {
+  var runs = List<List<Picture>>()
+  for seat, guest in @guests {
+    var end = guest.told
+    while end < 6 and (seat == @turn or guest.revealed.has(end)) { end += 1 }
+    runs.push(copy guest.memories[guest.told..end])
+  }
+
+  // Of equals, the first to be tried is kept.
+  own = runs[@turn][0]
+  var best = own, fewest = 100, known = Map<List<List<Picture>>, Int>()
+  for picture in Picture.all.filter(other => other != own) + [own] {
+    if runs.any(run => run.first() == picture) {
+      needed = slides_needed(struck_out(runs, picture), edit known)
+      if needed < fewest {
+        best = picture
+        fewest = needed
+      }
+    }
+  }
+
+  best
+}
+
+fn struck_out(runs: [List<Picture>], picture: Picture) -> List<List<Picture>> {
+  runs.map(run => copy run[if run.first() == picture { 1 } else { 0 }..])
+}
+
+fn slides_needed(runs: List<List<Picture>>, edit known: Map<List<List<Picture>>, Int>) -> Int {
+  if known.get(runs) is some(needed) { return needed }
+
+  var options = List<Int>()
+  for run in runs {
+    if run.first() is some(picture) {
+      options.push(1 + slides_needed(struck_out(runs, picture), edit known))
+    }
+  }
+
+  known[runs] = options.min() else 0
+  known[runs]
 }
 
 fn Model.pass_turn(edit self, now: MonotonicTime, may_stay: Bool) {
@@ -59,6 +120,7 @@ fn Model.pass_turn(edit self, now: MonotonicTime, may_stay: Bool) {
     for places in 1..=@guests.size {
       seat = (@turn + places) % @guests.size
       if seat == @turn and not may_stay { continue }
+      if @guests[seat].is_computer and @guests[seat].told == 6 { continue }
       if @guests[seat].is_here and (may_be_finished or @guests[seat].told < 6) {
         @turn = seat
         return
@@ -91,13 +153,18 @@ pub fn Model.hint(edit self, seat: Int, first: Picture?) -> Answer {
   )
 }
 
+pub fn Model.ask(edit self, asked: Int) -> Answer {
+  if not @guests[asked].is_computer { return :reply("No computer guest has that name.") }
+  @hint(asked, none)
+}
+
 pub fn Model.leave(edit self, seat: Int) -> Answer {
   name = @guests[seat].name
   @guests[seat].is_here = false
   @guests[seat].since = max(Clock.monotonic(), @guests[seat].since + 1s)
   @present.retain(other => other != name)
   if @turn == seat { @pass_turn(@guests[seat].since, may_stay: false) }
-  :news("{name} has left. Here now: {@present.join(", ")}.")
+  @play_on("{name} has left. Here now: {@present.join(", ")}.")
 }
 
 pub fn Model.come_back(edit self, seat: Int) -> Answer {
@@ -131,7 +198,7 @@ pub fn Model.skip(edit self, seat: Int) -> Answer {
   name = @guests[@turn].name
   if too_soon(name, @turn_began) is some(answer) { return answer }
   @pass_turn(Clock.monotonic(), may_stay: false)
-  :news("{@guests[seat].name} skips {name}'s turn.")
+  @play_on("{@guests[seat].name} skips {name}'s turn.")
 }
 
 pub fn Model.release(edit self, seat: Int, absent: Int) -> Answer {
@@ -150,7 +217,7 @@ pub fn Model.board(self, viewer: Int) -> Text {
   var text = ""
   for seat, guest in @guests {
     text.add(
-      guest.name + if seat == viewer { " (you)" } else if guest.is_here { "" } else { " (away)" }
+      guest.label() + if seat == viewer { " (you)" } else if guest.is_here { "" } else { " (away)" }
     )
     for at, memory in guest.memories {
       text.add(
