@@ -190,15 +190,7 @@ pub fn Game.show(edit self, guest: Size, slide: Picture, now: MonotonicTime) -> 
   }
 
   // It names just the guests whose stories have got further, in the order of their seats.
-  claim if succeeds {
-    result
-      == range_list(0, @seats.size)
-        .filter(
-          other => progress(@deal.stories[other], @slides)
-            > progress(@deal.stories[other], old @slides)
-        )
-        .map(other => @seats[other].name)
-  }
+  claim if succeeds { result == moved(@seats, @deal, old @slides, @slides) }
 
   if @is_over() { fail Refusal.show_is_over }
   if guest != @turn { fail Refusal.not_your_turn(@seats[@turn].name) }
@@ -214,6 +206,12 @@ pub fn Game.show(edit self, guest: Size, slide: Picture, now: MonotonicTime) -> 
   served
 }
 
+spec fn moved(seats: [Seat], dealt: Deal, before: [Picture], after: [Picture]) -> [Name] {
+  range_list(0, min(seats.size, dealt.stories.size))
+    .filter(guest => progress(dealt.stories[guest], after) > progress(dealt.stories[guest], before))
+    .map(guest => seats[guest].name)
+}
+
 pub data Slide { shown_by: Name, picture: Picture, served: List<Name> }
 
 // Computers don't play to an empty room.
@@ -223,8 +221,33 @@ pub fn Game.awaits_computer(self) -> Bool {
 
 // Plays each computer that the turn reaches, until it's a person's turn or the show is over.
 pub fn Game.play_computers(edit self, now: MonotonicTime) -> List<Slide> {
+  claim not @awaits_computer()
+  claim self == Game { ..old self, slides: @slides, turn: @turn, turn_began: @turn_began }
+  claim if (old self).awaits_computer() {
+    @turn_began == now
+  } else {
+    self == old self and result.is_empty()
+  }
+
+  claim (old self).leads_to(result, @slides, @turn)
+
+  // Each slide is chosen from what that computer can see just then.
+  claim before Game.show(game, guest, picture, _) {
+    last computer.choose(seen) returned chosen and chosen == picture and seen == game.view(guest)
+  }
+
+  spec before = self
   var played = List<Slide>()
   while @awaits_computer() {
+    invariant self == Game { ..before, slides: @slides, turn: @turn, turn_began: @turn_began }
+    invariant if played.is_empty() {
+      self == before
+    } else {
+      before.awaits_computer() and @turn_began == now
+    }
+
+    invariant before.leads_to(played, @slides, @turn)
+
     shown_by = @whose_turn()
     picture = computer.choose(@view(@turn)) else panic("it can see its own next memory")
     served = @show(@turn, picture, now) catch _ { panic("it's the computer's turn") }
@@ -232,6 +255,22 @@ pub fn Game.play_computers(edit self, now: MonotonicTime) -> List<Slide> {
   }
 
   played
+}
+
+// Whether these are slides that computers showed, each on its own turn and with the guests that it
+// moved, and they bring the show to `slides` and `turn`.
+spec fn Game.leads_to(self, played: [Slide], slides: [Picture], turn: Int) -> Bool {
+  claim if result { slides.size == @slides.size + played.size }
+
+  latest = played.last() else return slides == @slides and turn == @turn
+  guest = @find_guest(latest.shown_by) else return false
+  if slides.last() != latest.picture { return false }
+  earlier = slides[..slides.size - 1]
+  @seats[guest].is_computer()
+    and latest.served == moved(@seats, @deal, earlier, slides)
+    and may_have_turn(@seats, @deal, slides, turn)
+    and is_next_turn(@seats, @deal, slides, guest, turn, none)
+    and @leads_to(played[..played.size - 1], earlier, guest)
 }
 
 // Passes the turn on from a guest who has had it for too long.

@@ -467,7 +467,8 @@ fn Party.announce(edit self, news: Str) {
 }
 
 fn Party.send_everyone_status(edit self) {
-  claim identical(@playing, old @playing) and @outboxes.keys() == (old @outboxes).keys()
+  claim identical(self, Party { ..old self, outboxes: @outboxes })
+    and @outboxes.keys() == (old @outboxes).keys()
   claim every name, outbox in old @outboxes {
     @outboxes[name] == outbox.plus(status(@playing, @guests.size, name))
   }
@@ -501,7 +502,8 @@ fn status(playing: Game?, guests: Size, name: Name) -> Text {
 }
 
 fn Party.tell_everyone(edit self, text: Str) {
-  claim identical(@playing, old @playing) and @outboxes.keys() == (old @outboxes).keys()
+  claim identical(self, Party { ..old self, outboxes: @outboxes })
+    and @outboxes.keys() == (old @outboxes).keys()
   claim every name, outbox in old @outboxes { @outboxes[name] == outbox.plus(text) }
 
   names = @outboxes.keys()

@@ -70,6 +70,14 @@ pub proof fn finishes_if_contained(story: [Picture], show: [Picture]) {
   tells_what_it_contains(story, show, story.size)
 }
 
+// Stories that begin alike are told alike, until one of them is told further than that.
+pub proof fn begin_alike(a: [Picture], b: [Picture], show: [Picture], count: Int) {
+  require 0 <= count <= a.size and count <= b.size and every at in 0..count { a[at] == b[at] }
+  claim min(progress(a, show), count) == min(progress(b, show), count)
+
+  if show.size > 0 { begin_alike(a, b, show[..show.size - 1], count) }
+}
+
 expect told_count([:school, :dog], [:school, :job, :dog]) == 2
 expect told_count([:school, :dog], [:dog, :school]) == 1
 expect told_count([:dog, :dog], [:dog]) == 1

@@ -118,26 +118,19 @@ pub proof fn slide_keeps_secrets(
   if ours.refusal is none and look_alike(ours.game, theirs.game, viewer) {
     prove theirs.refusal is none
     prove ours.game.deal == a.deal and theirs.game.deal == b.deal
-
-    prove range_list(0, a.seats.size).filter(
-      other => progress(a.deal.stories[other], ours.game.slides)
-        > progress(a.deal.stories[other], a.slides)
-    )
-      == range_list(0, a.seats.size).filter(
-        other => progress(b.deal.stories[other], theirs.game.slides)
-          > progress(b.deal.stories[other], b.slides)
-      )
+    moved_alike(a, b, a.slides, ours.game.slides)
   }
 }
 
-// A hint's refusal tells its own guest no secret, and a hint says no more than the new board.
+// A hint's refusal tells its own guest no secret, a plain one's tells nobody any, and a hint says
+// no more than the new board.
 pub proof fn hint_keeps_secrets(a: Game, b: Game, viewer: Str, guest: Size, first: Picture?) {
   require look_alike(a, b, viewer) and guest < a.seats.size
   require a.with_hint(guest, first) returns _ and b.with_hint(guest, first) returns _
 
   spec ours = a.with_hint(guest, first)
   spec theirs = b.with_hint(guest, first)
-  claim if a.seats[guest].name == viewer { ours.refusal == theirs.refusal }
+  claim if a.seats[guest].name == viewer or first is none { ours.refusal == theirs.refusal }
   claim if look_alike(ours.game, theirs.game, viewer) {
     ours.reply == theirs.reply and (ours.refusal is none) == (theirs.refusal is none)
   }
@@ -164,4 +157,97 @@ pub proof fn hint_keeps_secrets(a: Game, b: Game, viewer: Str, guest: Size, firs
       }
     }
   }
+}
+
+// A computer never peeks: it chooses the same slide whatever the other guests' secrets are.
+pub proof fn computer_never_peeks(a: Game, b: Game) {
+  require look_alike(a, b, a.whose_turn())
+  claim a.awaits_computer() == b.awaits_computer()
+  claim computer.choose(a.view(a.turn)) == computer.choose(b.view(b.turn))
+
+  view_keeps_secrets(a, b, a.whose_turn())
+  end_keeps_secrets(a, b, a.whose_turn())
+}
+
+// The news of the computers' slides says no more than the slides themselves and the new board.
+pub proof fn computers_keep_secrets(a: Game, b: Game, viewer: Str, now: MonotonicTime) {
+  require look_alike(a, b, viewer)
+  require a.with_computers(now) returns _ and b.with_computers(now) returns _
+
+  spec ours = a.with_computers(now)
+  spec theirs = b.with_computers(now)
+  claim if look_alike(ours.game, theirs.game, viewer) { ours.reply == theirs.reply }
+
+  if look_alike(ours.game, theirs.game, viewer) {
+    spec turn = ours.game.turn
+    lead_alike(a, b, ours.reply, theirs.reply, ours.game.slides, turn, turn)
+  }
+}
+
+// Whether the slides tell just the same memories of each guest in both games.
+spec fn are_told_alike(a: Game, b: Game, slides: [Picture]) -> Bool {
+  a.seats.size == b.seats.size and every guest in 0..a.seats.size {
+    ours = a.deal.stories[guest]
+    theirs = b.deal.stories[guest]
+    ours.size == theirs.size
+      and progress(ours, slides) == progress(theirs, slides)
+      and every at in 0..progress(ours, slides) { ours[at] == theirs[at] }
+  }
+}
+
+proof fn lead_alike(
+  a: Game,
+  b: Game,
+  ours: [Slide],
+  theirs: [Slide],
+  slides: [Picture],
+  our_turn: Int,
+  their_turn: Int,
+) {
+  require identical(a.seats, b.seats) and a.slides == b.slides and a.turn == b.turn
+  require are_told_alike(a, b, slides)
+  require a.leads_to(ours, slides, our_turn) and b.leads_to(theirs, slides, their_turn)
+  claim ours == theirs and our_turn == their_turn
+
+  if ours.last() is some(our_last)
+      and theirs.last() is some(their_last)
+      and a.find_guest(our_last.shown_by) is some(our_guest)
+      and b.find_guest(their_last.shown_by) is some(their_guest) {
+    spec earlier = slides[..slides.size - 1]
+    told_alike_before(a, b, slides)
+    lead_alike(
+      a,
+      b,
+      ours[..ours.size - 1],
+      theirs[..theirs.size - 1],
+      earlier,
+      our_guest,
+      their_guest,
+    )
+    moved_alike(a, b, earlier, slides)
+  }
+}
+
+proof fn told_alike_before(a: Game, b: Game, slides: [Picture]) {
+  require are_told_alike(a, b, slides) and slides.size > 0
+  claim are_told_alike(a, b, slides[..slides.size - 1])
+
+  spec earlier = slides[..slides.size - 1]
+  prove every guest in 0..a.seats.size {
+    progress(a.deal.stories[guest], earlier) == progress(b.deal.stories[guest], earlier)
+  } by {
+    story.begin_alike(
+      a.deal.stories[guest],
+      b.deal.stories[guest],
+      earlier,
+      progress(a.deal.stories[guest], slides),
+    )
+  }
+}
+
+proof fn moved_alike(a: Game, b: Game, before: [Picture], after: [Picture]) {
+  require identical(a.seats, b.seats)
+    and are_told_alike(a, b, before)
+    and are_told_alike(a, b, after)
+  claim moved(a.seats, a.deal, before, after) == moved(b.seats, b.deal, before, after)
 }

@@ -61,9 +61,11 @@ pub fn announcements_keep_secrets(
   proved require look_alike(a, b, viewer) and open_alike(a, b, name, unseen)
   claim result
 
-  (ours, theirs) = compare_outcomes(a, b, viewer, name, event, now, unseen)
-  spec reveals_the_same =
-    games_look_alike(ours.playing, theirs.playing, viewer) and not is_over(ours.playing)
+  moved = compare_outcomes(a, b, viewer, name, event, now, unseen)
+  (ours, theirs) = compare_computers(moved.0, moved.1, viewer, event, now)
+  spec reveals_the_same = games_look_alike(moved.0.playing, moved.1.playing, viewer)
+    and games_look_alike(ours.playing, theirs.playing, viewer)
+    and not is_over(ours.playing)
   spec a0 = a
   spec b0 = b
   proof status_agrees(ours.playing, theirs.playing, viewer)
@@ -178,6 +180,13 @@ fn Party.foresee(self, name: Name, event: Event, now: MonotonicTime, unseen: Uns
   }
 }
 
+// The outcome once any computers have played, if the event is one that passes the turn on.
+fn Outcome.played_on(self, event: Event, now: MonotonicTime) -> Outcome {
+  if event is not :depart | :act(:show(_) | :skip) { return self }
+  played = (@playing else return self).with_computers(now)
+  Outcome { ..self, playing: played.game, news: screen.followed_by(@news, played.reply) }
+}
+
 // Looking and taking over a seat send something only to the guest who asked.
 spec fn Party.is_announced(self, name: Name, event: Event) -> Bool {
   not (event is :act(:look) or (event is :arrive and @has_guest(name)))
@@ -207,7 +216,8 @@ fn Party.apply(edit self, name: Name, event: Event, now: MonotonicTime, unseen: 
   claim if result is not none { identical(self, old self) }
   claim if result is none
       and (old self).is_announced(name, event)
-      and (old self).foresee(name, event, now, unseen) returns outcome {
+      and (old self).foresee(name, event, now, unseen) returns moved
+      and moved.played_on(event, now) returns outcome {
     @guests == outcome.guests and @has_announced(old @outboxes, outcome.playing, outcome.news)
   }
 
@@ -256,6 +266,39 @@ fn compare_outcomes(
     }
 
     if event is :act(:hint(first)) { game.hint_keeps_secrets(ours, theirs, viewer, seat, first) }
+  }
+
+  proof if a.playing is some(ours)
+      and b.playing is some(theirs)
+      and event is :act(:ask(asked))
+      and ours.find_computer(asked) is some(seat) {
+    game.hint_keeps_secrets(ours, theirs, viewer, seat, none)
+  }
+
+  outcomes
+}
+
+fn compare_computers(
+  a: Outcome,
+  b: Outcome,
+  viewer: Name,
+  event: Event,
+  now: MonotonicTime,
+) -> (Outcome, Outcome) {
+  claim identical(result, (a.played_on(event, now), b.played_on(event, now)))
+  claim result.0.guests == a.guests and result.1.guests == b.guests
+  claim if a.news == b.news
+      and games_look_alike(a.playing, b.playing, viewer)
+      and games_look_alike(result.0.playing, result.1.playing, viewer) {
+    result.0.news == result.1.news
+  }
+
+  outcomes = (a.played_on(event, now), b.played_on(event, now))
+  proof if event is :depart | :act(:show(_) | :skip)
+      and a.playing is some(ours)
+      and b.playing is some(theirs)
+      and game.look_alike(ours, theirs, viewer) {
+    game.computers_keep_secrets(ours, theirs, viewer, now)
   }
 
   outcomes
