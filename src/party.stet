@@ -82,6 +82,9 @@ pub type Party {
       and every name: Name { has_computer(@guests, name) == current.is_computer(name) }
   }
 
+  // Nor is it kept once it's over, when the turn may have stopped at a computer.
+  claim every pub method { is_over(old @playing) or not is_over(@playing) }
+
   // The proof of secrecy covers these three, so any other method may only empty an outbox. To add
   // one to the list, give it a case in `Event`.
   claim every pub method except [join, leave, act] {
@@ -498,6 +501,15 @@ fn status(playing: Game?, guests: Size, name: Name) -> Text {
   match playing {
     some(current) => screen.board(current.view(seat_of(current, name)))
     none => screen.lobby(guests)
+  }
+}
+
+// Whenever a member gets a board, it's the turn of a person who is here.
+pub proof fn nobody_waits_for_a_computer(party: Party, name: Name) {
+  require party.outboxes.has(name) and not is_over(party.playing)
+  claim if party.playing is some(current) {
+    view = current.view(seat_of(current, name))
+    view.rows[view.turn].is_here and not view.rows[view.turn].is_computer
   }
 }
 
