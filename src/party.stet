@@ -212,7 +212,7 @@ pub fn Party.join(edit self, name: Name, given: Text?, fresh: Code) -> Code? {
 }
 
 pub fn Party.leave(edit self, name: Name, now: MonotonicTime) {
-  require not @guests.any(guest => guest.name == name and guest.kind is :computer(_))
+  require @outboxes.has(name)  // A computer never leaves.
   claim @guests == (old @guests).filter(guest => guest.name != name)
   claim @outboxes.keys() == (old @outboxes).keys().filter(other => other != name)
   claim if old @playing is some(current) {
