@@ -10,6 +10,7 @@ import time
 from concurrent.futures import ThreadPoolExecutor
 
 PORT = int(os.environ["PORT"])
+PICTURES = ["school", "seaside", "job", "dog", "house", "baby", "dance", "train"]
 NAMES = ["ann", "bob", "cy", "di", "abcdefghijkl"]
 
 
@@ -102,6 +103,55 @@ def run_party(number):
     return [play(guests, level, is_perfect) for level in levels for is_perfect in [True, False]]
 
 
+def computer_choice(stories, rest, hinted, seat):
+    """Each hint was given before the first slide, so it revealed the start of a story."""
+    runs = tuple(
+        left if other == seat else story[len(story) - len(left) : hinted[other]]
+        for other, (story, left) in enumerate(zip(stories, rest))
+    )
+    choices = [picture for picture in PICTURES if any(run[:1] == (picture,) for run in runs)]
+    return min(choices, key=lambda picture: (len(shortest(after(runs, picture))), picture == rest[seat][0]))
+
+
+def play_alone(ann, guests, asked):
+    """ann shows her own memories. The finale then has the stories to check the computers by."""
+    ann.send("start easy")
+    ann.read_until("Slots left")
+    for seat in asked:
+        ann.send(f"ask {NAMES[seat]}" if seat else "hint")
+    ann.send("look")
+    for _ in range(len(asked) + 1):
+        text = ann.read_until("Slots left")
+
+    shown = []
+    while "Type start" not in text:
+        assert text.endswith("Your turn: show PICTURE\n") and text.count("(computer)") == guests - 1, text
+        cards = re.search(r"\(you\)(.*)", text)[1].split()
+        ann.send(f"show {next(card for card in cards if card[0] != '[')}")
+        text = ann.read_until("Slots left", "Type start")
+        shown += re.findall(r"^(\w+) shows (\w+):", text, re.M)
+
+    columns = list(zip(*table_rows(text.split("The shortest show")[1])))[1:]
+    stories = tuple(tuple(cell for cell in column if cell != ".") for column in columns)
+    check_played(text, stories, [slide for _, slide in shown])
+    hinted = [3 * asked.count(seat) for seat in range(guests)]
+    rest, turn = stories, -1
+    for name, slide in shown:
+        turn = next(seat % guests for seat in range(turn + 1, turn + 1 + guests) if rest[seat % guests])
+        assert name == NAMES[turn], text
+        assert turn == 0 or slide == computer_choice(stories, rest, hinted, turn), text
+        rest = after(rest, slide)
+
+
+def run_lone_guest(guests):
+    ann = Guest(f"alone{guests}", "ann")
+    for name in NAMES[1:guests]:
+        ann.send(f"invite {name}")
+        ann.read_until("Type start")
+    for asked in [[], list(range(guests)), [0, 0, 1, 1, 2][:guests]] * 5:
+        play_alone(ann, guests, asked)
+
+
 @contextlib.contextmanager
 def new_server():
     server = subprocess.Popen([os.environ["PROGRAM"], "--listen", f"127.0.0.1:{PORT}"], stdout=subprocess.PIPE)
@@ -123,6 +173,8 @@ with new_server():
     with ThreadPoolExecutor(40) as pool:
         deals += sum(pool.map(run_party, range(4, 44)), [])
     print(f"40 parties played 240 shows in {time.monotonic() - began:.1f} s")
+    for guests in range(2, 6):
+        run_lone_guest(guests)
 
 # Two guests have few enough deals that one could, very rarely, come up twice by chance.
 larger = [stories for stories in deals if len(stories) > 2]
