@@ -1,6 +1,6 @@
 # One Wedding Slideshow
 
-A cooperative game for two to five players, on a TCP server. Each guest holds a private story of six memories, and the slideshow has too few slots to show them separately. But one picture moves on everyone whose next memory it is. Take turns choosing slides, spend your few hints well, and then see your show lined up against the shortest that would have worked.
+A cooperative game for two to five guests, people or computers, on a TCP server. Each guest holds a private story of six memories, and the slideshow has too few slots to show them separately. But one picture moves on everyone whose next memory it is. Take turns choosing slides, spend your few hints well, and then see your show lined up against the shortest that would have worked.
 
 ## Running it
 
@@ -13,9 +13,11 @@ Each player connects with a line-by-line client, such as `nc 127.0.0.1 9000`. Ga
 |-|-|
 | `join smith ann` | Join the party "smith" as ann, or begin it. |
 | `join smith ann CODE` | Get your seat back, with the code that you were told on joining. It works even if your old connection still looks open. |
+| `invite gran`, `dismiss gran` | Add a computer guest, or send one home, between shows. |
 | `start`, `start easy`, `start hard` | Deal a story to everyone in the party. |
 | `show dog` | Fill the next slot, on your turn. The pictures are school, seaside, job, dog, house, baby, dance and train. |
 | `hint`, `hint dog` | Reveal three of your memories in a row, from your first secret one or from that picture. The party shares one hint for each guest, to spend at any time. |
+| `ask gran` | Spend a hint on a computer guest's memories, as its own `hint` would. |
 | `skip` | Pass the turn on from another guest who has had it for two minutes. |
 | `release bob` | Give up on a guest who has been away for two minutes. Their story is turned face up, and they can't come back to that show. |
 | `look`, `help`, `quit` | See the board again, read the rules, or leave. |
@@ -29,6 +31,15 @@ After each move, everyone gets their own view of the board:
 
 `[house]` has been told, `SCHOOL` is known to all, `train` is ann's secret and `?` is someone else's. If ann hints now, bob will see that she needs school just after train. If he saves his school until then, one slide serves them both.
 
+## Playing alone
+Connect, and invite a computer relative, or up to four of them:
+
+    join smith ann
+    invite gran
+    start
+
+You go first. Type `show` and a picture, such as the first in your own row. gran plays at once, and then it's your turn again. She plays fair, going only by her own story and what everyone's board shows. So type `hint` to let her see what you'll need, and `ask gran` to see what she will. She stays for the next show, until you `dismiss gran` or the last person leaves.
+
 ## What's proved
 **Stories and deals**
 - A slide advances a story by one memory if it's that story's next, and otherwise not at all.
@@ -39,13 +50,21 @@ After each move, everyone gets their own view of the board:
 **Playing**
 - A show is won exactly when it contains every story, and ends only then or when its slots run out. Each guest who is there, and hasn't been cut off, then gets its last slide and its finale.
 - A slide is accepted exactly when it's that guest's turn and the show isn't over. It's announced with just the guests whose stories it moved.
-- The turn goes to the next guest who is here and has a story to finish, or else to the next who is here. It's never with a guest who has left the party, while anyone is still there.
-- A skip is accepted exactly when it's another guest's turn and has been for two minutes. It passes the turn to someone else by the same rule, and changes nothing more. Each slide, skip or departure that begins a turn restarts that time, and nothing else does.
+- The first turn goes to the earliest person. After that it goes to the next guest who is here and has a story to finish, or else to the next person who is here. While any person is there, it's never with a guest who has left, or a computer whose story is complete.
+- A skip is accepted exactly when it's another guest's turn and has been for two minutes. It passes the turn to someone else by the same rule, and changes nothing more, though a computer may then play. Each slide, skip or departure that begins a turn restarts that time, and nothing else does.
 - A release is accepted exactly when that guest has been away for two minutes in a row, and hasn't been released yet. It turns up their whole story, and nobody else's.
 - A hint is accepted exactly when the show is on, one is left, and it would tell a secret. It turns up three of that guest's real memories from where they asked, or as many as remain.
 - A show never uses more slides than it has slots, or more hints than it has guests. A refused move changes nothing.
 - A party loses none of a guest's news, and doesn't cut them off, unless over 32 KB would be waiting for them or they take over their seat.
 - A guest's board has the game's own stories, names, turn, slots and hints. A card is marked as their secret exactly when it's hidden from the others.
+
+**Computers**
+- Whenever anyone gets a board, it's a person's turn. Computers play only on their own turns, and everyone gets their slides before the one board or the finale.
+- A computer never peeks. Each of its slides is chosen from its own view of the board, and is the same whatever the other guests' secrets are.
+- Of the pictures that begin a story's known run, it shows the one that leaves those runs the shortest show. A tie goes to one that isn't its own next memory, and then to the earliest in the list. A known run is a story's untold memories, up to the first that the computer can't see.
+- `ask` is accepted exactly when it names a computer whose own plain hint would be, and it gives that hint.
+- An invitation is accepted exactly when no show is on, the name is free and there's room. A dismissal is accepted exactly when no show is on and that computer was invited at least a second ago. No other move changes who is in a party.
+- A computer has no code, so its seat can't be taken over, and it's never away.
 
 **Seats**
 - Between shows, a free name gets in exactly when there's room. During a show, an empty seat is given back exactly when it's asked for with its code and hasn't been released.
@@ -53,18 +72,19 @@ After each move, everyone gets their own view of the board:
 - A new code is drawn fresh from the system, out of 36^8. It lasts, unchanged, just while its guest is in the party or has a seat in its show.
 
 **Secrets**
-- A show begins with no memory face up, and only a guest's own hint or their release turns theirs. Leaving, coming back, skipping and taking over a seat tell no secret.
+- A show begins with no memory face up, and only a guest's own hint or their release turns theirs. Leaving, coming back, skipping and taking over a seat tell no secret, apart from any slides that computers then show.
 - A party tells a code only to someone who has just given it, or for whom it was just drawn. No board, announcement or refusal depends on a code, beyond whether the one that was given is right.
-- Until the show ends, no board, announcement or refusal that a party has for a guest depends on another guest's secrets. The proof, in src/privacy/, compares the text for two parties that differ only in those. It takes as public the number of slots, which comes from the shortest show, and whether each slide moved each story.
+- Until the show ends, no board, announcement or refusal that a party has for a guest depends on another guest's secrets. The proof, in src/privacy/, compares the text for two parties that differ only in those. It takes as public the number of slots, which comes from the shortest show, each slide's picture, and whether it moved each story. It covers a computer's secrets like anyone's, though the pictures that a computer chooses depend on its own story, as a person's do.
 
 ## Where the proofs stop
-- They end at the text that a party holds for each guest. A member joins, moves, reads and leaves under their own name, and changes no party but their own. That a party lasts until its last guest leaves, and that talk.stet sends that text, in order and with nothing secret besides, is only tested.
+- They end at the text that a party holds for each guest. A member joins, moves, reads and leaves under their own name, and changes no party but their own. That a party lasts just until its last person leaves, and that talk.stet sends that text, in order and with nothing secret besides, is only tested.
 - The proof of secrecy covers joining, taking over a seat, leaving and every move. A new move doesn't compile until the proof has a case for it, and any other public method of `Party` that does more than empty an outbox fails a claim. Only a function in party.stet that isn't a method, or code that replaces a whole party, could go around that. The proof says nothing of timing.
-- They say what goes into a board or an announcement, and what the game hands over at its end. The wording and layout in screen.stet are only tested, including the finale's tables.
-- They cover calls that return. That dealing and the search finish, and that nothing panics, is only tested. Indexes and sums that the compiler can't prove safe are checked at run time.
+- They say what goes into a board or an announcement, and what the game hands over at its end. The wording and layout in screen.stet are only tested, including the finale's tables and the order in which the computers' slides are written.
+- They cover calls that return. That dealing, the search and the computers' turns finish, and that nothing panics, is only tested. Indexes and sums that the compiler can't prove safe are checked at run time.
 
 ## What's only tested
 Besides those, the parsing of commands, which names are refused, the limit on silence, closing a connection, and how fast visitors can fill a guest's screen.
-- src/main.tests runs the server on a simulated network, with guests acting at once. It also plays whole shows for two to five guests, and compares every word that each is sent before the finale with a plain model, src/model.tests.
-- test/play.py plays some 250 shows over real sockets. It checks each finale against a separate solver, and that deals don't repeat, even after a restart.
+- src/main.tests runs the server on a simulated network, with guests acting at once. It also plays whole shows for two to five guests, with and without computers, and compares every word that each is sent before the finale with a plain model, src/model.tests.
+- src/party.tests plays shows with computers on deals that are chosen by hand.
+- test/play.py plays some 300 shows over real sockets. It checks each finale and each computer's slide against a separate solver, and that deals don't repeat, even after a restart.
 - test/crowd.py checks that a crowd who all ask for one seat, with its code, can't get another guest cut off.
