@@ -64,6 +64,7 @@ You go first. Type `show` and a picture, such as the first in your own row. gran
 - Of the pictures that begin a story's known run, it shows the one that leaves those runs the shortest show. A tie goes to one that isn't its own next memory, and then to the earliest in the list. A known run is a story's untold memories, up to the first that the computer can't see.
 - `ask` is accepted exactly when it names a computer whose own plain hint would be, and it gives that hint.
 - An invitation is accepted exactly when no show is on, the name is free and there's room. A dismissal is accepted exactly when no show is on and that computer was invited at least a second ago. No other move changes who is in a party.
+- `invite`, `dismiss` and `ask` are refused for whether a show is on before they're refused for whose name it is.
 - A computer has no code, so its seat can't be taken over, and it's never away.
 
 **Seats**

@@ -43,6 +43,15 @@ pub fn refusals_keep_secrets(
   claim result
 
   _ = compare_outcomes(a, b, viewer, viewer, event, now, unseen)
+  _ = compare_objections(
+    a,
+    b,
+    viewer,
+    viewer,
+    event,
+    now,
+    a.is_code_of(viewer, unseen.0.given_code),
+  )
   a.apply(viewer, event, now, unseen.0) == b.apply(viewer, event, now, unseen.1)
 }
 
@@ -62,6 +71,7 @@ pub fn announcements_keep_secrets(
   claim result
 
   moved = compare_outcomes(a, b, viewer, name, event, now, unseen)
+  _ = compare_objections(a, b, viewer, name, event, now, a.is_code_of(name, unseen.0.given_code))
   (ours, theirs) = compare_computers(moved.0, moved.1, viewer, event, now)
   spec reveals_the_same = games_look_alike(moved.0.playing, moved.1.playing, viewer)
     and games_look_alike(ours.playing, theirs.playing, viewer)
@@ -211,9 +221,43 @@ spec fn Party.has_replied(self, before: Party, name: Name, event: Event) -> Bool
     }
 }
 
+// What the party itself should say against an event, before the game is asked.
+fn Party.objection(self, name: Name, event: Event, now: MonotonicTime, has_code: Bool) -> Text? {
+  refusal: Refusal = match (event, @playing) {
+    (:arrive, _) if @has_guest(name) => if has_code { return none } else { :name_taken }
+    (:arrive, _) if @guests.size >= 5 => :full
+    (:arrive, some(current)) if current.find_kept_seat(name) is none => :show_is_on
+    (:arrive, some(_)) if not has_code => :needs_code
+    (:act(:start(_) | :invite(_) | :dismiss(_)), some(_)) => :show_is_on
+    (:act(:show(_) | :hint(_) | :ask(_) | :skip | :release(_)), none) => :no_show
+    (:act(:start(_)), _) if @guests.size < 2 => :alone
+    (:act(:invite(invited)), _) if @has_guest(invited) => :name_taken
+    (:act(:invite(_)), _) if @guests.size >= 5 => :full
+    (:act(:ask(asked)), some(current)) if current.find_computer(asked) is none => :no_computer
+    (:act(:dismiss(dismissed)), _) => match @guests.first_where(guest => guest.name == dismissed) {
+      some(Guest { name: found, kind: :computer(invited) }) => return if now - invited < 1s {
+        "{game.Refusal.too_soon(found, 1)}"
+      } else {
+        none
+      }
+      else => :no_computer
+    }
+    else => return none
+  }
+
+  "{refusal}"
+}
+
 // Runs the real code, and returns the text of its refusal if there is one.
 fn Party.apply(edit self, name: Name, event: Event, now: MonotonicTime, unseen: Unseen) -> Text? {
   claim if result is not none { identical(self, old self) }
+  claim if (old self).foresee(name, event, now, unseen) returns outcome {
+    has_code = (old self).is_code_of(name, unseen.given_code)
+    result
+      == ((old self).objection(name, event, now, has_code)
+        else outcome.refusal.map(refusal => "{refusal}"))
+  }
+
   claim if result is none
       and (old self).is_announced(name, event)
       and (old self).foresee(name, event, now, unseen) returns moved
@@ -276,6 +320,21 @@ fn compare_outcomes(
   }
 
   outcomes
+}
+
+fn compare_objections(
+  a: Party,
+  b: Party,
+  viewer: Name,
+  name: Name,
+  event: Event,
+  now: MonotonicTime,
+  has_code: Bool,
+) -> (Text?, Text?) {
+  proved require look_alike(a, b, viewer)
+  claim result.0 == result.1
+
+  (a.objection(name, event, now, has_code), b.objection(name, event, now, has_code))
 }
 
 fn compare_computers(
