@@ -239,7 +239,6 @@ pub fn Game.play_computers(edit self, now: MonotonicTime) -> List<Slide> {
   spec before = self
   var played = List<Slide>()
   while @awaits_computer() {
-    invariant self == Game { ..before, slides: @slides, turn: @turn, turn_began: @turn_began }
     invariant if played.is_empty() {
       self == before
     } else {

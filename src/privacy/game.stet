@@ -116,8 +116,6 @@ pub proof fn slide_keeps_secrets(
 
   end_keeps_secrets(a, b, viewer)
   if ours.refusal is none and look_alike(ours.game, theirs.game, viewer) {
-    prove theirs.refusal is none
-    prove ours.game.deal == a.deal and theirs.game.deal == b.deal
     moved_alike(a, b, a.slides, ours.game.slides)
   }
 }
