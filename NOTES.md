@@ -1,7 +1,8 @@
 # Notes
 
 ## Open questions about the spec
-None.
+1. **May the warning give away secrets, so as to come sooner?** The ticket wants it "as early as it can", but whether a show is lost usually turns on hidden memories. A warning at that very slide, or the lack of one, would be a free hint, against rules 4 and 14. Those rules are kept, so it goes only by what everyone knows, and a lost show can go on for a while without it. In simulated play it came with 2 or 3 slots left, in shows that were lost with 4 to 10 left.
+2. **May it go by the level?** Only whoever types `start` knows the level, and so the length of the shortest show, which the proof of secrecy treats as hidden. So the warning allows for `easy`'s spare slots at every level. With the real level, it came up to a slide and a half sooner on average at `normal`, and up to three sooner at `hard`.
 
 ## Rules that must always hold
 1. My story advances only in its own order, by at most one memory per slide, and it always advances when the slide is my next memory.
@@ -19,6 +20,9 @@ None.
 13. A computer never peeks. What it does depends only on its own story and what everyone's board shows.
 14. Until the show ends, all that I learn of a computer's secrets comes from the slides and hints, and from the number of slots. This stands in for rule 4, since a computer chooses its slides by its own story, and any person may ask for its hint.
 15. Nobody ever waits for a computer: whenever I get a board, it's a person's turn.
+16. The warning that a show can't be won is never wrong. If I see it, no choice of slides can still win.
+17. The warning changes nothing else: we get the same turns, slots, hints and finale as we would without it.
+18. Either everyone's board has the warning or nobody's does, and once it has come, it stays until the show ends.
 
 ## Other rules
 - A story has six different pictures, drawn at random.
@@ -26,6 +30,8 @@ None.
 - Turns go in the order that guests arrived or were invited, beginning with the earliest person. They pass by a guest whose story is complete. But if the only unfinished stories belong to guests who have left, they go round the people who are here.
 - Once a guest has had the turn for two minutes, any other guest may `skip` them. No slot is used. The turn goes to the next other guest here with a story to finish, or else to the next other person here. Each new turn has its own two minutes, even if it's the same guest's, and looking, hinting or taking over a seat doesn't restart them.
 - Any picture may be shown, and one that nobody needs still uses a slot. Play goes on even when the show can no longer be won.
+- The warning comes once the untold memories of all the stories can't fit into the slots left, whatever each secret is. A secret is taken to be any picture that everyone can't see elsewhere in its story, and if it's next, that hasn't been shown since that story last moved. Each secret is taken by itself, so two in one story may be taken for the same picture. A hint or a release can bring the warning, as a slide can.
+- It also comes once more slides have been wasted than `easy` has spare. The waste is how many fewer slides could have told all that has been told.
 - A hint near the end of a story reveals fewer than three memories. One that names a picture the guest doesn't still need, or tells nothing new, is refused and costs nothing.
 - There's no chat, since it would make hints free.
 - Names of guests and parties are 1 to 12 letters (a to z) or digits. Case is ignored everywhere. No guest, person or computer, can be called `nobody`, `you`, `everyone`, `all`, `both` or `none`.
