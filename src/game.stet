@@ -5,6 +5,7 @@ part privacy/game
 import ./command { Name }
 import ./computer
 import ./deal { Deal }
+import ./outlook { Known }
 import ./story { Picture, contains_all, progress }
 
 // How many memories in a row one hint reveals.
@@ -35,6 +36,7 @@ pub type Game {
   turn: Size = 0,
   turn_began: MonotonicTime,
   hints_used: Size = 0,
+  is_hopeless: Bool,  // This is kept so that a board doesn't need a search.
 }
   claim @seats.size == @deal.stories.size and @turn < @seats.size <= 5
   claim @slides.size <= @deal.slots
@@ -103,7 +105,26 @@ pub fn new(guests: [Guest], take dealt: Deal, now: MonotonicTime) -> Game {
   })
 
   turn = guests.find_where(guest => guest.kind is :person) else panic("a person starts each show")
-  Game { deal: dealt, seats, turn, turn_began: now }
+  is_hopeless = looks_hopeless(seats, dealt, [])
+  Game { deal: dealt, seats, turn, turn_began: now, is_hopeless }
+}
+
+fn looks_hopeless(seats: [Seat], dealt: Deal, slides: [Picture]) -> Bool {
+  stories =
+    List.filled_by(seats.size, guest => known(dealt.stories[guest], seats[guest].face_up, slides))
+  outlook.is_hopeless(stories, slides, dealt.slots)
+}
+
+fn known(memories: [Picture], face_up: Set<Int>, slides: [Picture]) -> Known {
+  told = story.told_count(memories, slides)
+  Known {
+    told: copy memories[..told],
+    untold: List.filled_by(memories.size - told, at => if face_up.has(told + at) {
+      some(memories[told + at])
+    } else {
+      none
+    }),
+  }
 }
 
 pub fn Game.find_guest(self, name: Str) -> Size? { @seats.find_where(seat => seat.name == name) }
@@ -177,8 +198,13 @@ pub fn Game.show(edit self, guest: Size, slide: Picture, now: MonotonicTime) -> 
   }
 
   claim if succeeds {
-    self == Game { ..old self, slides: old @slides + [slide], turn: @turn, turn_began: now }
-      and is_next_turn(@seats, @deal, @slides, guest, @turn, none)
+    self == Game {
+      ..old self,
+      slides: old @slides + [slide],
+      turn: @turn,
+      turn_began: now,
+      is_hopeless: @is_hopeless,
+    } and is_next_turn(@seats, @deal, @slides, guest, @turn, none)
   }
 
   // A story advances by one memory if that memory is the slide, and otherwise stays where it is.
@@ -203,6 +229,7 @@ pub fn Game.show(edit self, guest: Size, slide: Picture, now: MonotonicTime) -> 
   @slides.push(slide)
   @turn = next_turn(@seats, @deal, @slides, @turn)
   @turn_began = now
+  @is_hopeless = looks_hopeless(@seats, @deal, @slides)
   served
 }
 
@@ -222,7 +249,14 @@ pub fn Game.awaits_computer(self) -> Bool {
 // Plays each computer that the turn reaches, until it's a person's turn or the show is over.
 pub fn Game.play_computers(edit self, now: MonotonicTime) -> List<Slide> {
   claim not @awaits_computer()
-  claim self == Game { ..old self, slides: @slides, turn: @turn, turn_began: @turn_began }
+  claim self == Game {
+    ..old self,
+    slides: @slides,
+    turn: @turn,
+    turn_began: @turn_began,
+    is_hopeless: @is_hopeless,
+  }
+
   claim if (old self).awaits_computer() {
     @turn_began == now
   } else {
@@ -416,7 +450,7 @@ pub fn Game.release(edit self, name: Str, now: MonotonicTime) {
   }
 
   claim if fails { self == old self }
-  claim self == Game { ..old self, seats: @seats }
+  claim self == Game { ..old self, seats: @seats, is_hopeless: @is_hopeless }
   claim every guest, seat in old @seats {
     if succeeds and seat.name == name {
       @seats[guest] == Seat { name: seat.name, presence: :released, face_up: @seats[guest].face_up }
@@ -432,6 +466,7 @@ pub fn Game.release(edit self, name: Str, now: MonotonicTime) {
 
   @seats[guest].presence = :released
   turn_face_up(edit @seats[guest].face_up, 0, @deal.stories[guest].size)
+  @is_hopeless = looks_hopeless(@seats, @deal, @slides)
 }
 
 // Returns a refusal until the others have waited long enough for this guest.
@@ -456,8 +491,12 @@ fn too_soon(name: Name, waited: Duration) -> Refusal? {
 pub fn Game.hint(edit self, guest: Size, first: Picture?) -> List<Picture> {
   claim if fails { self == old self }
   claim if succeeds {
-    self == Game { ..old self, seats: @seats, hints_used: old @hints_used + 1 }
-      and @seats[guest] == Seat { ..(old @seats)[guest], face_up: @seats[guest].face_up }
+    self == Game {
+      ..old self,
+      seats: @seats,
+      hints_used: old @hints_used + 1,
+      is_hopeless: @is_hopeless,
+    } and @seats[guest] == Seat { ..(old @seats)[guest], face_up: @seats[guest].face_up }
   }
 
   claim every other, seat in @seats {
@@ -511,6 +550,7 @@ pub fn Game.hint(edit self, guest: Size, first: Picture?) -> List<Picture> {
 
   turn_face_up(edit @seats[guest].face_up, start, end)
   @hints_used += 1
+  @is_hopeless = looks_hopeless(@seats, @deal, @slides)
   copy @deal.stories[guest][start..end]
 }
 
@@ -572,6 +612,7 @@ pub data View {
   slots: Size,
   slots_used: Size,
   hints_left: Size,
+  is_hopeless: Bool = false,
 }
 
 pub fn Game.view(self, viewer: Size) -> View {
@@ -618,6 +659,7 @@ pub fn Game.view(self, viewer: Size) -> View {
     slots: @deal.slots,
     slots_used: @slides.size,
     hints_left: @seats.size - @hints_used,
+    is_hopeless: @is_hopeless,
   }
 }
 

@@ -110,6 +110,7 @@ test "a move is refused until it makes sense" with scenarios {
       "dismiss NAME",
       "ask NAME",
       "join PARTY NAME CODE",
+      "a warning once the show can't be won",
     ].all(entry => help.contains(entry))
     gather(["ann"])
     expect send("ann", "start\n") == "You need at least one more guest to share pictures with.\n"

@@ -8,6 +8,7 @@ pub data Guest {
   memories: List<Picture>,
   told: Int = 0,
   revealed: Set<Int> = Set(),
+  passed_over: List<Picture> = [],  // the slides since their story last moved
   is_computer: Bool = false,
   is_here: Bool = true,
   is_released: Bool = false,
@@ -49,7 +50,10 @@ fn Model.fill_slot(edit self, picture: Picture, now: MonotonicTime) -> Text {
   for edit guest in @guests {
     if guest.memories.get(guest.told) == picture {
       guest.told += 1
+      guest.passed_over = []
       moved.push(guest.name)
+    } else {
+      guest.passed_over.push(picture)
     }
   }
 
@@ -213,6 +217,47 @@ pub fn Model.release(edit self, seat: Int, absent: Int) -> Answer {
   :news("{@guests[seat].name} releases {@guests[absent].name}'s seat.")
 }
 
+// The pictures that the others could take each untold memory for.
+fn Guest.guesses(self) -> List<List<Picture>> {
+  var unseen = List<Picture>(), guesses = List<List<Picture>>()
+  for picture in Picture.all {
+    is_seen = @memories.find(picture) is some(at) and (at < @told or @revealed.has(at))
+    if not is_seen { unseen.push(picture) }
+  }
+
+  for at in @told..6 {
+    guesses.push(
+      if @revealed.has(at) {
+        [@memories[at]]
+      } else {
+        unseen.filter(picture => at > @told or not @passed_over.has(picture))
+      }
+    )
+  }
+
+  guesses
+}
+
+// Follows every way of filling the slots that are left, and sees whether any could tell everything.
+fn Model.has_warning(self) -> Bool {
+  guesses = @guests.map(guest => guest.guesses())
+  var reached = Set<List<Int>>(), latest: List<List<Int>> = [@guests.map(_ => 0)]
+  for _ in @slides..@slots {
+    for told in replace(edit latest, []) {
+      for picture in Picture.all {
+        var next = told
+        for seat, edit count in next {
+          if guesses[seat].get(count)?.has(picture) == true { count += 1 }
+        }
+
+        if reached.add(next) { latest.push(next) }
+      }
+    }
+  }
+
+  not reached.has(guesses.map(each => each.size))
+}
+
 pub fn Model.board(self, viewer: Int) -> Text {
   var text = ""
   for seat, guest in @guests {
@@ -234,6 +279,10 @@ pub fn Model.board(self, viewer: Int) -> Text {
     }
 
     text.add("\n")
+  }
+
+  if @has_warning() {
+    text.add("This show can't be won now, but you can play it out.\n")
   }
 
   turn = if @turn == viewer {

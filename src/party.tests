@@ -1,4 +1,4 @@
-// Shows with computer guests, on deals that are chosen by hand.
+// Shows on deals that are chosen by hand.
 import ./command
 import ./story { Picture }
 
@@ -21,10 +21,11 @@ fn ann_and_gran() -> Party {
   party
 }
 
-// Starts a show of two or three guests at the normal level, and returns ann's board.
-fn Party.deal_out(edit self, stories: [Str]) -> ignorable Text {
+// Starts a show, and returns ann's board. For two or three guests, one spare slot is the normal
+// level.
+fn Party.deal_out(edit self, stories: [Str], spare: Size = 1) -> ignorable Text {
   pictures = stories.map(each => each.words().filter_map(word => Picture.from_name(word)))
-  @playing = game.new(@guests, deal.of(pictures, 1) else panic("the deal fits"), now)
+  @playing = game.new(@guests, deal.of(pictures, spare) else panic("the deal fits"), now)
   @enter("ann", "look")
 }
 
@@ -126,4 +127,146 @@ test "a computer can be dismissed from exactly a second after its invitation" {
   var party = ann_and_gran()
   expect party.act("ann", :dismiss("gran"), 0, now + 1s - 1us) fails :too_soon("gran", 1)
   expect party.act("ann", :dismiss("gran"), 0, now + 1s) succeeds
+}
+
+const warning = "This show can't be won now, but you can play it out.\n"
+
+// In the tests of the warning, this is always ann's story.
+const usual = "dog house baby dance train school"
+
+fn ann_and_bob(bob: Str, spare: Size = 1) -> Party {
+  var party = Party.new()
+  for name in ["ann", "bob"] { _ = party.join(name, none, seat_code.draw()) }
+  expect not party.deal_out([usual, bob], spare).contains(warning)
+  party
+}
+
+// Shows the slides in turn, and returns how many of the boards that follow them have the warning.
+fn Party.warnings_after(edit self, slides: Str) -> Int {
+  var count = 0
+  for slide in slides.words() {
+    for name in @outboxes.keys() { _ = @take_outbox(name) }
+    @act(
+      @playing?.whose_turn() else panic("no show"),
+      :show(Picture.from_name(slide) else panic("no picture")),
+      0,
+      now,
+    )
+    count += @outboxes.values().sum(outbox => outbox.text.count(warning))
+  }
+
+  count
+}
+
+test "the warning comes when a story has more memories untold than there are slots left" {
+  var party = ann_and_bob(usual)
+  expect party.warnings_after("job") == 0
+  expect party.warnings_after("job") == 2
+  expect party.take_outbox("ann").text == """
+
+    bob shows job: a new job, in a borrowed suit. Polite silence: nobody needed that next.
+      ann (you)  dog  house  baby  dance  train  school
+      bob        ?    ?      ?     ?      ?      ?
+    This show can't be won now, but you can play it out.
+    Slots left: 5 of 7. Hints left: 2. Your turn: show PICTURE
+
+    """
+}
+
+test "the warning is on every later board, but not in the finale or the next show" {
+  var party = ann_and_bob(usual)
+  _ = party.warnings_after("job job")
+  expect party.enter("ann", "look").count(warning) == 1
+  hinted = party.enter("ann", "hint")
+  expect hinted.starts_with("\nann hints: ") and hinted.count(warning) == 1
+
+  code = copy party.codes["bob"]
+  party.leave("bob", now)
+  expect party.take_outbox("ann").text.count(warning) == 1
+  for _ in ["coming back", "taking over"] {
+    _ = party.join("bob", code, seat_code.draw())
+    expect party.take_outbox("bob").text.count(warning) == 1
+  }
+
+  expect party.take_outbox("ann").text.count(warning) == 1
+  for slide in "dog house baby dance".words() { expect party.warnings_after(slide) == 2 }
+  expect party.warnings_after("train") == 0
+  expect party.take_outbox("ann").text.contains("OUT OF SLOTS")
+
+  for board in [party.enter("ann", "start"), party.take_outbox("bob").text] {
+    expect board.contains("Slots left") and not board.contains(warning)
+  }
+}
+
+// Three slides and two hints, after which ann has no secrets and bob has none.
+fn all_face_up(bob: Str, spare: Size = 1) -> Party {
+  var party = ann_and_bob(bob, spare)
+  expect party.warnings_after("dog house baby") == 0
+  for name in ["ann", "bob"] { expect not party.enter(name, "hint").contains(warning) }
+  party
+}
+
+const swapped = "dog house baby dance school train"
+
+test "the warning comes when two stories each fit, but not together" {
+  var party = all_face_up(swapped)
+  expect party.warnings_after("dance job") == 0
+  expect party.warnings_after("job") == 2
+  expect party.take_outbox("bob").text.contains("{warning}Slots left: 2 of 8.")
+}
+
+test "a show that is won with its last slot never has the warning" {
+  var party = all_face_up(swapped)
+  expect party.warnings_after("dance job train school train") == 0
+  expect party.take_outbox("ann").text.contains("YOU WIN!")
+}
+
+test "a slide that moves someone on can bring the warning" {
+  (slide, warnings) = each(("dance", 2), ("job", 0))
+  var party = all_face_up("dog house baby job dance train", spare: 0)
+  expect party.warnings_after(slide) == warnings
+  expect party.take_outbox("ann").text.contains("Slots left: 3 of 7.")
+}
+
+test "the story of a guest who is away counts for the warning" {
+  var party = ann_and_bob("job house baby dance train school")
+  party.leave("bob", now)
+  expect party.warnings_after("dog house") == 0
+  expect party.enter("ann", "show baby").contains("{warning}Slots left: 5 of 8.")
+}
+
+test "a computer plays on in a lost show, and the one board that follows has the warning" {
+  var party = ann_and_gran()
+  expect not party.deal_out([usual, usual], spare: 0).contains(warning)
+  seen = party.enter("ann", "show job")
+  expect outline(seen) == "ann shows job; gran shows dog; Slots left: 4 of 6"
+  expect seen.count(warning) == 1
+}
+
+// Both deals have seven slots, and dance loses only the first. A warning would tell ann which it
+// is.
+test "the warning waits while it would tell a secret, and comes with a hint or release that does" {
+  (bob, is_lost) = each(
+    ("dog house baby school dance train", true),
+    ("dog house baby seaside train school", false),
+  )
+  var party = ann_and_bob(bob, spare: 0)
+  expect party.warnings_after("dog house baby dance") == 0
+  expect party.enter("ann", "hint") == """
+
+    ann hints: "I'll need train, then school."
+      ann (you)  [dog]  [house]  [baby]  [dance]  TRAIN  SCHOOL
+      bob        [dog]  [house]  [baby]  ?        ?      ?
+    Slots left: 3 of 7. Hints left: 1. Your turn: show PICTURE
+
+    """
+
+  if each(true, false) {
+    party.enter("bob", "hint")
+  } else {
+    party.leave("bob", now)
+    party.act("ann", :release("bob"), 0, now + 2m)
+  }
+
+  expect party.take_outbox("ann").text.count(warning) == if is_lost { 1 } else { 0 }
 }

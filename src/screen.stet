@@ -10,6 +10,7 @@ pub fn help() -> Text {
   """
     Each guest has a private story. Fit them all, in order, into one short slideshow.
     A slide moves on everyone whose NEXT memory it is, so try to make each one serve several.
+    The board has a warning once the show can't be won, going only by what everyone knows.
 
       join PARTY NAME  join a party of {deal.min_guests} to {deal.max_guests} guests, or begin one
       invite NAME      between shows, add a computer guest, who plays fair and at once
@@ -112,6 +113,7 @@ pub fn board(view: View) -> Text {
   }
 
   unicode.format_table(rows, [])
+    + (if view.is_hopeless { "This show can't be won now, but you can play it out.\n" } else { "" })
     + "Slots left: {view.slots - view.slots_used} of {view.slots}. Hints left: {view.hints_left}. {turn}\n"
 }
 
