@@ -19,6 +19,9 @@ pub table Level | leeway: Int {
 // How many slots there are beyond the shortest show. More guests means more that's hidden.
 fn spare_slots(level: Level, guests: GuestCount) -> Size { guests / 2 + level.leeway }
 
+// No level has more spare slots than this.
+pub fn most_spare_slots(guests: Size) -> Size { guests / 2 + Level.easy.leeway }
+
 pub type Deal {
   pub readonly stories: List<Story>,
   pub readonly shortest: List<Picture>,

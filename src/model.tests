@@ -238,8 +238,14 @@ fn Guest.guesses(self) -> List<List<Picture>> {
   guesses
 }
 
-// Follows every way of filling the slots that are left, and sees whether any could tell everything.
 fn Model.has_warning(self) -> Bool {
+  var known = Map<List<List<Picture>>, Int>()
+  needed = slides_needed(@guests.map(guest => copy guest.memories[..guest.told]), edit known)
+  @slides - needed > (if @guests.size <= 3 { 2 } else { 3 }) or not @might_fit()
+}
+
+// Follows every way of filling the slots that are left, and sees whether any could tell everything.
+fn Model.might_fit(self) -> Bool {
   guesses = @guests.map(guest => guest.guesses())
   var reached = Set<List<Int>>(), latest: List<List<Int>> = [@guests.map(_ => 0)]
   for _ in @slides..@slots {
@@ -255,7 +261,7 @@ fn Model.has_warning(self) -> Bool {
     }
   }
 
-  not reached.has(guesses.map(each => each.size))
+  reached.has(guesses.map(each => each.size))
 }
 
 pub fn Model.board(self, viewer: Int) -> Text {

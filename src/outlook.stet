@@ -1,5 +1,7 @@
 // When to warn that a show can't be won. This is given only what every guest knows, and never the
 // deal itself, since a warning that went by anyone's secrets would be a free hint.
+import ./deal
+import ./shortest
 import ./sketch { Sketch }
 import ./story { Picture, Story }
 
@@ -10,7 +12,15 @@ pub data Known { told: Story, untold: List<Picture?> }
 pub fn is_hopeless(stories: [Known], slides: [Picture], slots: Size) -> Bool {
   require slides.size <= slots
 
-  not sketch.can_fit(stories.map(known => known.sketch(slides)), slots - slides.size)
+  // The deal's own spare slots would tell how long its shortest show is, so this allows the most.
+  wasted(stories, slides) > deal.most_spare_slots(stories.size)
+    or not sketch.can_fit(stories.map(known => known.sketch(slides)), slots - slides.size)
+}
+
+// How many fewer slides could have told all that has been told. However a show goes on, it will be
+// at least this much longer than the shortest.
+fn wasted(stories: [Known], slides: [Picture]) -> Int {
+  slides.size - shortest.show_for(stories.map(known => known.told)).size
 }
 
 fn Known.sketch(self, slides: [Picture]) -> Sketch {

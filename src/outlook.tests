@@ -1,7 +1,7 @@
 fn picture(word: Str) -> Picture? { Picture.from_name(word.lower_ascii()) }
 
 // Each row is written as the other guests' boards show it.
-fn fewest_slots_left(rows: [Str], shown: Str) -> Size {
+fn looks_lost(rows: [Str], shown: Str, slots_left: Size) -> Bool {
   stories = rows.map(row => Known {
     told: row.words()
       .filter(word => word.starts_with("["))
@@ -10,8 +10,12 @@ fn fewest_slots_left(rows: [Str], shown: Str) -> Size {
   })
 
   slides = shown.words().filter_map(picture)
+  is_hopeless(stories, slides, slides.size + slots_left)
+}
+
+fn fewest_slots_left(rows: [Str], shown: Str) -> Int {
   var left: Size = 0
-  while is_hopeless(stories, slides, slides.size + left) { left += 1 }
+  while looks_lost(rows, shown, left) { left += 1 }
   left
 }
 
@@ -41,4 +45,17 @@ test "a next secret isn't a picture that has been shown since its story last mov
 test "secrets can't share a slide if there's no picture that both could be" {
   rows: List<Str> = ["[school] [seaside] [job] [dog] ?", "[house] [baby] [dance] [train] ?"]
   expect fewest_slots_left(rows, "house baby dance school seaside job dog train") == 2
+}
+
+test "a show is lost once more slides have moved nobody than any level has spare" {
+  (guests, spare) = each((2, 2), (3, 2), (4, 3), (5, 3))
+  rows: List<Str> = List.filled(guests, "? ? ? ? ? ?")
+  expect not looks_lost(rows, "dog ".repeat(spare), 9)
+  expect looks_lost(rows, "dog ".repeat(spare + 1), 9)
+}
+
+test "a slide that could have been shared is wasted too" {
+  rows: List<Str> = ["[dog] [house] [baby] ? ? ?", "[job] [dog] [house] [baby] ? ?"]
+  expect not looks_lost(rows, "dog house job dog house baby", 9)
+  expect looks_lost(rows, "dog house baby job dog house baby", 9)
 }

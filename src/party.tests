@@ -270,3 +270,10 @@ test "the warning waits while it would tell a secret, and comes with a hint or r
 
   expect party.take_outbox("ann").text.count(warning) == if is_lost { 1 } else { 0 }
 }
+
+test "wasted slides bring the warning while there are still slots for every memory" {
+  var party = ann_and_bob("seaside job dog house school train", spare: 2)
+  expect party.warnings_after("baby baby") == 0
+  expect party.warnings_after("baby") == 2
+  expect party.take_outbox("ann").text.contains("{warning}Slots left: 8 of 11.")
+}
