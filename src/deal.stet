@@ -32,8 +32,20 @@ pub type Deal {
   // The deal can be won, but not without sharing pictures.
   claim @shortest.size <= @slots < @stories.sum(each => each.size)
 
+  // Everyone knows these two, so the warning may go by them.
+  claim @slots - @shortest.size <= most_spare_slots(@stories.size)
+  claim every memories in @stories { has_no_repeat(memories) }
+
+pub spec fn has_no_repeat(memories: [Picture]) -> Bool {
+  every j in 0..memories.size {
+    every i in 0..j { memories[i] != memories[j] }
+  }
+}
+
 // Returns none if so many slots would let the stories be shown separately.
 pub fn of(take stories: List<Story>, spare: Size) -> Deal? {
+  require spare <= most_spare_slots(stories.size)
+  proved require every memories in stories { has_no_repeat(memories) }
   claim if result is some(deal) {
     deal.stories == stories and deal.slots == deal.shortest.size + spare
   }

@@ -1,12 +1,12 @@
 // The rules of one show. The deal is private to this module, so all that a guest can learn of it
 // comes from `view`, from what a move returns, and from `ending`.
-part privacy/game
+part privacy/game, outlook/game
 
 import ./command { Name }
 import ./computer
 import ./deal { Deal }
 import ./outlook { Known }
-import ./story { Picture, contains_all, progress }
+import ./story { Picture, Story, contains_all, progress }
 
 // How many memories in a row one hint reveals.
 pub const hint_size = 3
@@ -46,6 +46,9 @@ pub type Game {
   claim may_have_turn(@seats, @deal, @slides, @turn) or every seat in @seats { not seat.is_here() }
 
   claim are_different(@seats.map(seat => seat.name))
+
+  // The warning is up to date, and goes only by what everyone knows.
+  claim @is_hopeless == is_evidently_lost(@seats, @deal, @slides)
 
   // Whatever else happens to a game, now or in a later version, it turns no memory face up.
   claim every method except [hint, release] {
@@ -110,12 +113,16 @@ pub fn new(guests: [Guest], take dealt: Deal, now: MonotonicTime) -> Game {
 }
 
 fn looks_hopeless(seats: [Seat], dealt: Deal, slides: [Picture]) -> Bool {
+  claim result == is_evidently_lost(seats, dealt, slides)
+
   stories =
     List.filled_by(seats.size, guest => known(dealt.stories[guest], seats[guest].face_up, slides))
   outlook.is_hopeless(stories, slides, dealt.slots)
 }
 
-fn known(memories: [Picture], face_up: Set<Int>, slides: [Picture]) -> Known {
+fn known(memories: Story, face_up: Set<Int>, slides: [Picture]) -> Known {
+  claim result == known_to_all(memories, face_up, slides)
+
   told = story.told_count(memories, slides)
   Known {
     told: copy memories[..told],
@@ -619,6 +626,7 @@ pub fn Game.view(self, viewer: Size) -> View {
   claim result.viewer == viewer and result.turn == @turn
   claim result.slots == @deal.slots and result.slots_used == @slides.size
   claim result.hints_left == @seats.size - @hints_used
+  claim result.is_hopeless == @is_hopeless
   claim result.rows.size == @seats.size
   claim every guest, row in result.rows {
     row.name == @seats[guest].name

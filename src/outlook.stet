@@ -1,9 +1,11 @@
 // When to warn that a show can't be won. This is given only what every guest knows, and never the
 // deal itself, since a warning that went by anyone's secrets would be a free hint.
-import ./deal
+part outlook/proofs
+
+import ./deal { Deal }
 import ./shortest
-import ./sketch { Sketch }
-import ./story { Picture, Story }
+import ./sketch { Show, Sketch, could_tell }
+import ./story { Picture, Story, contains_all, progress }
 
 // A story as everyone knows it. An untold memory is none while it's a secret.
 pub data Known { told: Story, untold: List<Picture?> }
@@ -11,6 +13,7 @@ pub data Known { told: Story, untold: List<Picture?> }
 // Whether the show is lost, whatever the secrets are.
 pub fn is_hopeless(stories: [Known], slides: [Picture], slots: Size) -> Bool {
   require slides.size <= slots
+  claim result == is_evidently_lost(stories, slides, slots)
 
   // The deal's own spare slots would tell how long its shortest show is, so this allows the most.
   wasted(stories, slides) > deal.most_spare_slots(stories.size)
@@ -24,6 +27,8 @@ fn wasted(stories: [Known], slides: [Picture]) -> Int {
 }
 
 fn Known.sketch(self, slides: [Picture]) -> Sketch {
+  claim result == @sketched(slides)
+
   List.filled_by(@untold.size, at => Picture.all.filter(picture => @could_be(at, picture, slides)))
 }
 

@@ -35,6 +35,18 @@ pub proof fn view_keeps_secrets(a: Game, b: Game, viewer: Str) {
   require look_alike(a, b, viewer)
   claim a.find_guest(viewer) == b.find_guest(viewer)
   claim if a.find_guest(viewer) is some(seat) { identical(a.view(seat), b.view(seat)) }
+
+  warning_keeps_secrets(a, b, viewer)
+}
+
+proof fn warning_keeps_secrets(a: Game, b: Game, viewer: Str) {
+  require look_alike(a, b, viewer)
+  claim a.is_hopeless == b.is_hopeless
+
+  prove every guest, seat in a.seats {
+    known_to_all(a.deal.stories[guest], seat.face_up, a.slides)
+      == known_to_all(b.deal.stories[guest], seat.face_up, b.slides)
+  }
 }
 
 pub proof fn end_keeps_secrets(a: Game, b: Game, viewer: Str) {

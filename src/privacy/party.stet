@@ -274,7 +274,18 @@ fn Party.apply(edit self, name: Name, event: Event, now: MonotonicTime, unseen: 
       return "{refusal}"
     }
     :depart => @leave(name, now)
-    :act(move) => @act(name, move, unseen.seed, now) catch refusal { return "{refusal}" }
+    :act(move) => @act(name, move, unseen.seed, now) catch refusal {
+      // Taking one move at a time keeps the proof quick.
+      prove if (old self).foresee(name, event, now, unseen) returns outcome {
+        some("{refusal}")
+          == ((old self).objection(name, event, now, false)
+            else outcome.refusal.map(each => "{each}"))
+      } by {
+        cases move
+      }
+
+      return "{refusal}"
+    }
   }
 
   none

@@ -1,0 +1,46 @@
+// What the warning on a game's boards promises.
+part of game
+
+spec fn is_evidently_lost(seats: [Seat], dealt: Deal, slides: [Picture]) -> Bool {
+  opaque
+  outlook.is_evidently_lost(common_knowledge(seats, dealt, slides), slides, dealt.slots)
+}
+
+spec fn common_knowledge(seats: [Seat], dealt: Deal, slides: [Picture]) -> [Known] {
+  range_list(0, min(seats.size, dealt.stories.size))
+    .map(guest => known_to_all(dealt.stories[guest], seats[guest].face_up, slides))
+}
+
+spec fn known_to_all(memories: Story, face_up: Set<Int>, slides: [Picture]) -> Known {
+  told = progress(memories, slides)
+  Known {
+    told: memories[..told],
+    untold: range_list(told, memories.size)
+      .map(at => if face_up.has(at) { some(memories[at]) } else { none }),
+  }
+}
+
+// If anyone's board has the warning, no choice of slides can still win.
+pub proof fn warning_is_never_wrong(game: Game, viewer: Size, more: [Picture]) {
+  require game.view(viewer).is_hopeless and game.slides.size + more.size <= game.deal.slots
+  claim not contains_all(game.slides + more, game.deal.stories)
+
+  if contains_all(game.slides + more, game.deal.stories) {
+    outlook.is_never_wrong(
+      common_knowledge(game.seats, game.deal, game.slides),
+      game.deal,
+      game.slides,
+      more,
+    )
+  }
+}
+
+// At the latest, it's there when a story has more memories untold than there are slots left.
+pub proof fn warning_counts_every_story(game: Game, viewer: Size, guest: Size) {
+  require guest < game.seats.size
+
+  spec memories = game.deal.stories[guest]
+  claim if memories.size - progress(memories, game.slides) > game.deal.slots - game.slides.size {
+    game.view(viewer).is_hopeless
+  }
+}

@@ -1,0 +1,158 @@
+// The rule for the warning, and proofs that it's never wrong and is never taken back.
+part of outlook
+
+pub spec fn is_evidently_lost(stories: [Known], slides: [Picture], slots: Int) -> Bool {
+  has_wasted_too_many(stories, slides) or not might_fit(stories, slides, slots - slides.size)
+}
+
+spec fn has_wasted_too_many(stories: [Known], slides: [Picture]) -> Bool {
+  any shorter: [Picture] {
+    contains_all(shorter, stories.map(known => known.told))
+      and slides.size - shorter.size > stories.size / 2 + 1
+  }
+}
+
+spec fn might_fit(stories: [Known], slides: [Picture], slots_left: Int) -> Bool {
+  any more: Show {
+    more.slides.size <= slots_left
+      and every known in stories { could_tell(more.slides, known.sketched(slides), 0) }
+  }
+}
+
+spec fn Known.sketched(self, slides: [Picture]) -> Sketch {
+  range_list(0, @untold.size).map(at => Picture.all.filter(picture => @allows(at, picture, slides)))
+}
+
+spec fn Known.allows(self, at: Int, picture: Picture, slides: [Picture]) -> Bool {
+  if @untold.get(at) is some(some(memory)) { return picture == memory }
+  not @told.has(picture)
+    and not @untold.has(picture)
+    and if at == 0 { progress(@told + [picture], slides) <= @told.size }
+}
+
+// Whether all that's known of a story is true of these memories.
+spec fn Known.is_true_of(self, memories: [Picture], slides: [Picture]) -> Bool {
+  deal.has_no_repeat(memories)
+    and @told.size + @untold.size == memories.size
+    and @told.size == progress(memories, slides)
+    and @told == memories[..@told.size]
+    and every at, memory in @untold { memory is none or memory == memories[@told.size + at] }
+}
+
+pub spec fn describes(stories: [Known], dealt: Deal, slides: [Picture]) -> Bool {
+  stories.size == dealt.stories.size
+    and every guest, known in stories { known.is_true_of(dealt.stories[guest], slides) }
+}
+
+pub proof fn is_never_wrong(stories: [Known], dealt: Deal, slides: [Picture], more: [Picture]) {
+  require describes(stories, dealt, slides)
+  require slides.size + more.size <= dealt.slots and contains_all(slides + more, dealt.stories)
+  claim not is_evidently_lost(stories, slides, dealt.slots)
+
+  // The winning show could begin with the shorter one instead, and would beat the shortest.
+  prove every shorter: [Picture] {
+    if contains_all(shorter, stories.map(known => known.told)) {
+      shorter.size + more.size >= dealt.shortest.size
+    }
+  } by {
+    prove every guest in 0..stories.size {
+      story.contains(shorter + more, dealt.stories[guest])
+    } by {
+      story.finishes_if_contained(dealt.stories[guest], slides + more)
+      tells_as_much(stories[guest], dealt.stories[guest], slides, shorter, more)
+    }
+  }
+
+  spec winning = Show { slides: more }
+  prove every guest in 0..stories.size {
+    could_tell(winning.slides, stories[guest].sketched(slides), 0)
+  } by {
+    story.finishes_if_contained(dealt.stories[guest], slides + more)
+    allows_the_truth(stories[guest], dealt.stories[guest], slides)
+    keeps_up(stories[guest].sketched(slides), dealt.stories[guest], slides, more, [])
+  }
+}
+
+// A show that tells what the slides told can stand in for them, whatever follows.
+proof fn tells_as_much(
+  known: Known,
+  memories: [Picture],
+  slides: [Picture],
+  other: [Picture],
+  more: [Picture],
+) {
+  require known.is_true_of(memories, slides) and story.contains(other, known.told)
+  claim story.contains(other + more, memories[..progress(memories, slides + more)])
+
+  story.tells_what_it_contains(memories, other, known.told.size)
+  stays_ahead(memories, other, slides, more)
+  story.tells_what_it_contains(memories, other + more, progress(memories, slides + more))
+}
+
+proof fn stays_ahead(memories: [Picture], ahead: [Picture], behind: [Picture], more: [Picture]) {
+  require progress(memories, ahead) >= progress(memories, behind)
+  claim progress(memories, ahead + more) >= progress(memories, behind + more)
+
+  if more.size > 0 { stays_ahead(memories, ahead, behind, more[..more.size - 1]) }
+}
+
+// Whether a sketch allows each of the last memories of a story.
+spec fn ends_within(memories: [Picture], sketch: Sketch) -> Bool {
+  sketch.size <= memories.size
+    and every at, choices in sketch { choices.has(memories[memories.size - sketch.size + at]) }
+}
+
+proof fn allows_the_truth(known: Known, memories: [Picture], slides: [Picture]) {
+  require known.is_true_of(memories, slides)
+  claim ends_within(memories, known.sketched(slides))
+
+  if memories.get(known.told.size) is some(next) {
+    story.begin_alike(known.told + [next], memories, slides, known.told.size + 1)
+  }
+}
+
+// Slides take a sketch at least as far as they take the story itself.
+proof fn keeps_up(
+  sketch: Sketch,
+  memories: [Picture],
+  slides: [Picture],
+  added: [Picture],
+  more: [Picture],
+) {
+  spec skipped = memories.size - sketch.size
+
+  require ends_within(memories, sketch) and progress(memories, slides) >= skipped
+
+  claim if could_tell(more, sketch, progress(memories, slides + added) - skipped) {
+    could_tell(added + more, sketch, progress(memories, slides) - skipped)
+  }
+
+  if added.first() is some(slide) {
+    keeps_up(sketch, memories, slides + [slide], added[1..], more)
+    prove slides + [slide] + added[1..] == slides + added
+    spec told = progress(memories, slides) - skipped
+    is_no_harder(added[1..] + more, sketch, told, sketch, told + 1)
+  }
+}
+
+// A sketch is no harder to tell for being further on, or for allowing more pictures.
+proof fn is_no_harder(show: [Picture], narrow: Sketch, behind: Int, wide: Sketch, ahead: Int) {
+  spec skipped = wide.size - narrow.size
+
+  require skipped >= 0 and behind >= 0 and ahead >= behind + skipped
+  require every at, choices in narrow {
+    every picture in choices { wide[at + skipped].has(picture) }
+  }
+
+  claim if could_tell(show, narrow, behind) { could_tell(show, wide, ahead) }
+
+  if show.first() is some(slide) and behind < narrow.size and ahead < wide.size {
+    is_no_harder(
+      show[1..],
+      narrow,
+      if narrow[behind].has(slide) { behind + 1 } else { behind },
+      wide,
+      if wide[ahead].has(slide) { ahead + 1 } else { ahead },
+    )
+  }
+}
