@@ -50,6 +50,9 @@ pub type Game {
   // The warning is up to date, and goes only by what everyone knows.
   claim @is_hopeless == is_evidently_lost(@seats, @deal, @slides)
 
+  // Once it has come, it stays.
+  claim every method { @is_hopeless or not old @is_hopeless }
+
   // Whatever else happens to a game, now or in a later version, it turns no memory face up.
   claim every method except [hint, release] {
     @deal == old @deal
@@ -237,6 +240,7 @@ pub fn Game.show(edit self, guest: Size, slide: Picture, now: MonotonicTime) -> 
   @turn = next_turn(@seats, @deal, @slides, @turn)
   @turn_began = now
   @is_hopeless = looks_hopeless(@seats, @deal, @slides)
+  proof warning_stays(@seats, @seats, @deal, old @slides, [slide])
   served
 }
 
@@ -474,6 +478,7 @@ pub fn Game.release(edit self, name: Str, now: MonotonicTime) {
   @seats[guest].presence = :released
   turn_face_up(edit @seats[guest].face_up, 0, @deal.stories[guest].size)
   @is_hopeless = looks_hopeless(@seats, @deal, @slides)
+  proof warning_stays(old @seats, @seats, @deal, @slides, [])
 }
 
 // Returns a refusal until the others have waited long enough for this guest.
@@ -558,6 +563,7 @@ pub fn Game.hint(edit self, guest: Size, first: Picture?) -> List<Picture> {
   turn_face_up(edit @seats[guest].face_up, start, end)
   @hints_used += 1
   @is_hopeless = looks_hopeless(@seats, @deal, @slides)
+  proof warning_stays(old @seats, @seats, @deal, @slides, [])
   copy @deal.stories[guest][start..end]
 }
 

@@ -44,3 +44,37 @@ pub proof fn warning_counts_every_story(game: Game, viewer: Size, guest: Size) {
     game.view(viewer).is_hopeless
   }
 }
+
+// Neither more slides nor more memories face up can take the warning back.
+proof fn warning_stays(
+  before: [Seat],
+  after: [Seat],
+  dealt: Deal,
+  slides: [Picture],
+  added: [Picture],
+) {
+  require before.size == dealt.stories.size and after.size == before.size
+  require every guest, seat in before {
+    every at: Size {
+      if seat.face_up.has(at) { after[guest].face_up.has(at) }
+    }
+  }
+
+  claim if is_evidently_lost(before, dealt, slides) {
+    is_evidently_lost(after, dealt, slides + added)
+  }
+
+  prove every memories in dealt.stories {
+    progress(memories, slides) <= progress(memories, slides + added)
+  } by {
+    outlook.never_goes_back(memories, slides, added)
+  }
+
+  outlook.stays_lost(
+    common_knowledge(before, dealt, slides),
+    common_knowledge(after, dealt, slides + added),
+    dealt,
+    slides,
+    added,
+  )
+}

@@ -73,6 +73,93 @@ pub proof fn is_never_wrong(stories: [Known], dealt: Deal, slides: [Picture], mo
   }
 }
 
+// Whether every untold memory that was face up still is, or has been told since.
+spec fn Known.keeps(self, earlier: Known) -> Bool {
+  every at, memory in @untold {
+    if memory is none {
+      earlier.untold.get(at + @told.size - earlier.told.size) is some(none)
+    }
+  }
+}
+
+pub proof fn stays_lost(
+  before: [Known],
+  after: [Known],
+  dealt: Deal,
+  slides: [Picture],
+  added: [Picture],
+) {
+  require describes(before, dealt, slides) and describes(after, dealt, slides + added)
+  require every guest, known in after { known.keeps(before[guest]) }
+  claim if is_evidently_lost(before, slides, dealt.slots) {
+    is_evidently_lost(after, slides + added, dealt.slots)
+  }
+
+  prove every shorter: [Picture] {
+    if contains_all(shorter, before.map(known => known.told)) {
+      contains_all(shorter + added, after.map(known => known.told))
+    }
+  } by {
+    prove every guest in 0..after.size { story.contains(shorter + added, after[guest].told) } by {
+      tells_as_much(before[guest], dealt.stories[guest], slides, shorter, added)
+    }
+  }
+
+  prove every more: Show {
+    if slides.size + added.size + more.slides.size <= dealt.slots
+        and every known in after { could_tell(more.slides, known.sketched(slides + added), 0) } {
+      might_fit(before, slides, dealt.slots - slides.size)
+    }
+  } by {
+    spec longer = Show { slides: added + more.slides }
+    prove every guest in 0..before.size {
+      could_tell(longer.slides, before[guest].sketched(slides), 0)
+    } by {
+      spec memories = dealt.stories[guest]
+      spec wide = before[guest].sketched(slides)
+      spec narrow = after[guest].sketched(slides + added)
+      allows_the_truth(before[guest], memories, slides)
+      allows_no_more(before[guest], after[guest], memories, slides, added)
+      is_no_harder(more.slides, narrow, 0, wide, wide.size - narrow.size)
+      keeps_up(wide, memories, slides, added, more.slides)
+    }
+  }
+}
+
+proof fn allows_no_more(
+  before: Known,
+  after: Known,
+  memories: [Picture],
+  slides: [Picture],
+  added: [Picture],
+) {
+  require before.is_true_of(memories, slides)
+    and after.is_true_of(memories, slides + added)
+    and after.keeps(before)
+
+  spec moved = after.told.size - before.told.size
+  claim moved >= 0
+  claim every at in 0..after.untold.size {
+    every picture: Picture {
+      if after.allows(at, picture, slides + added) { before.allows(at + moved, picture, slides) }
+    }
+  }
+
+  never_goes_back(memories, slides, added)
+  allows_the_truth(before, memories, slides)
+  prove every picture: Picture {
+    progress(before.told + [picture], slides) <= progress(before.told + [picture], slides + added)
+  } by {
+    never_goes_back(before.told + [picture], slides, added)
+  }
+}
+
+pub proof fn never_goes_back(memories: [Picture], slides: [Picture], added: [Picture]) {
+  claim progress(memories, slides) <= progress(memories, slides + added)
+
+  if added.size > 0 { never_goes_back(memories, slides, added[..added.size - 1]) }
+}
+
 // A show that tells what the slides told can stand in for them, whatever follows.
 proof fn tells_as_much(
   known: Known,
