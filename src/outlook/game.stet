@@ -45,6 +45,23 @@ pub proof fn warning_counts_every_story(game: Game, viewer: Size, guest: Size) {
   }
 }
 
+// It only ever waits for the sake of a secret. If there are none, a show without it can be won.
+pub proof fn warning_is_exact_without_secrets(game: Game, viewer: Size) {
+  require every guest, memories in game.deal.stories {
+    every at in 0..memories.size { not game.is_secret(guest, at) }
+  }
+
+  claim game.view(viewer).is_hopeless or outlook.can_be_won(game.deal, game.slides)
+
+  if not game.is_hopeless {
+    outlook.is_exact_without_secrets(
+      common_knowledge(game.seats, game.deal, game.slides),
+      game.deal,
+      game.slides,
+    )
+  }
+}
+
 // Neither more slides nor more memories face up can take the warning back.
 proof fn warning_stays(
   before: [Seat],

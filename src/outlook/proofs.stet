@@ -44,6 +44,13 @@ pub spec fn describes(stories: [Known], dealt: Deal, slides: [Picture]) -> Bool 
     and every guest, known in stories { known.is_true_of(dealt.stories[guest], slides) }
 }
 
+pub spec fn can_be_won(dealt: Deal, slides: [Picture]) -> Bool {
+  any more: Show {
+    slides.size + more.slides.size <= dealt.slots
+      and contains_all(slides + more.slides, dealt.stories)
+  }
+}
+
 pub proof fn is_never_wrong(stories: [Known], dealt: Deal, slides: [Picture], more: [Picture]) {
   require describes(stories, dealt, slides)
   require slides.size + more.size <= dealt.slots and contains_all(slides + more, dealt.stories)
@@ -158,6 +165,47 @@ pub proof fn never_goes_back(memories: [Picture], slides: [Picture], added: [Pic
   claim progress(memories, slides) <= progress(memories, slides + added)
 
   if added.size > 0 { never_goes_back(memories, slides, added[..added.size - 1]) }
+}
+
+// With no secrets left, any show that's lost is evidently so.
+pub proof fn is_exact_without_secrets(stories: [Known], dealt: Deal, slides: [Picture]) {
+  require describes(stories, dealt, slides) and not is_evidently_lost(stories, slides, dealt.slots)
+  require every known in stories {
+    every memory in known.untold { memory is not none }
+  }
+
+  claim can_be_won(dealt, slides)
+
+  prove every more: Show {
+    if every known in stories { could_tell(more.slides, known.sketched(slides), 0) } {
+      contains_all(slides + more.slides, dealt.stories)
+    }
+  } by {
+    prove every guest in 0..stories.size {
+      story.contains(slides + more.slides, dealt.stories[guest])
+    } by {
+      really_tells(stories[guest].sketched(slides), dealt.stories[guest], slides, more.slides)
+      story.finishes_if_contained(dealt.stories[guest], slides + more.slides)
+    }
+  }
+}
+
+proof fn really_tells(sketch: Sketch, memories: [Picture], slides: [Picture], more: [Picture]) {
+  spec skipped = memories.size - sketch.size
+
+  require 0 <= skipped <= progress(memories, slides)
+  require every at, choices in sketch {
+    every picture: Picture { choices.has(picture) == (picture == memories[skipped + at]) }
+  }
+
+  claim if could_tell(more, sketch, progress(memories, slides) - skipped) {
+    progress(memories, slides + more) == memories.size
+  }
+
+  if more.first() is some(slide) {
+    really_tells(sketch, memories, slides + [slide], more[1..])
+    prove slides + [slide] + more[1..] == slides + more
+  }
 }
 
 // A show that tells what the slides told can stand in for them, whatever follows.
