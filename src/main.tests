@@ -762,11 +762,15 @@ test "whatever visitors do, a link of 8 KB a second keeps up with it" (seed: u32
 test "a link of 8 KB a second keeps up with guests who come back as soon as they've left"
     with scenarios {
   seats: List<Str> = ["bob456789012", "cy3456789012", "di3456789012", "ed3456789012"]
+  has_warning = each(false, true)
   with_server(() => {
     codes = gather(["ann456789012"] + seats)
     _ = send(seats[0], "start\n")
     for name in seats { close(name) }
     _ = keep_reading("ann456789012", 1)
+    if has_warning {
+      expect send("ann456789012", "show dog\n".repeat(5)).contains("This show can't be won now")
+    }
 
     end = Clock.monotonic() + 3s
     (size, _) = tasks.all(

@@ -12,6 +12,7 @@ from concurrent.futures import ThreadPoolExecutor
 PORT = int(os.environ["PORT"])
 PICTURES = ["school", "seaside", "job", "dog", "house", "baby", "dance", "train"]
 NAMES = ["ann", "bob", "cy", "di", "abcdefghijkl"]
+WARNING = "\nThis show can't be won now, but you can play it out.\nSlots left"
 
 
 @functools.cache
@@ -69,6 +70,15 @@ def check_comparison(finale, stories):
         assert tuple(row[column] for row in rows if row[column] != ".") == story, finale
 
 
+def check_warning(boards, rest, slots, was_warned):
+    [is_warned] = {WARNING in board for board in boards}
+    if is_warned:
+        assert len(shortest(rest)) > slots, boards
+    else:
+        assert not was_warned and max(map(len, rest)) <= slots, boards
+    return is_warned
+
+
 def play(guests, level, is_perfect):
     """Plays the shortest show, or else has each guest show their own next memory."""
     guests[0].send(f"start {level}")
@@ -77,8 +87,9 @@ def play(guests, level, is_perfect):
     slots = int(re.search(r"Slots left: (\d+)", boards[0])[1])
     assert len(shortest(stories)) <= slots < sum(map(len, stories))
 
-    rest, slides = stories, []
+    rest, slides, is_warned = stories, [], False
     while slots > 0 and any(rest):
+        is_warned = check_warning(boards, rest, slots, is_warned)
         [turn] = [i for i, board in enumerate(boards) if "Your turn" in board]
         slide = shortest(rest)[0] if is_perfect else rest[turn][0]
         guests[turn].send(f"show {slide}")
@@ -92,6 +103,7 @@ def play(guests, level, is_perfect):
     for finale in boards:
         assert ("OUT OF SLOTS" if any(rest) else "YOU WIN") in finale, finale
         check_played(finale, stories, slides)
+        assert "can't be won" not in finale, finale
         check_comparison(finale, stories)
     assert not (is_perfect and any(rest))
     return stories
