@@ -31,6 +31,18 @@ After each move, everyone gets their own view of the board:
 
 `[house]` has been told, `SCHOOL` is known to all, `train` is ann's secret and `?` is someone else's. If ann hints now, bob will see that she needs school just after train. If he saves his school until then, one slide serves them both.
 
+## When a show can't be won
+Everyone's board gets one more line, which stays until the show ends:
+
+    This show can't be won now, but you can play it out.
+
+It's never wrong, and play goes on as before. It comes when what everyone knows is enough to tell:
+- A story has more memories untold than there are slots left.
+- The stories can't fit into those slots together, going by the memories that are face up and what each `?` could still be.
+- More slides have been wasted than even `easy` has spare: two, or three for four or five guests. A slide is wasted if what's been told didn't need it.
+
+Every story counts, including a computer's and that of a guest who is away or released. But the warning never goes by anyone's secrets, since it would give them away. So a board without it may be lost already, and a hint or a release can bring it. Once no secrets are left, it's there exactly when the show is lost.
+
 ## Playing alone
 Connect, and invite a computer relative, or up to four of them:
 
@@ -58,6 +70,12 @@ You go first. Type `show` and a picture, such as the first in your own row. gran
 - A party loses none of a guest's news, and doesn't cut them off, unless over 32 KB would be waiting for them or they take over their seat.
 - A guest's board has the game's own stories, names, turn, slots and hints. A card is marked as their secret exactly when it's hidden from the others.
 
+**The warning**
+- If a board has the warning, no choice of slides can still win.
+- It's there whenever a story has more memories untold than there are slots left. With no secrets left, it's there exactly when the show can't be won. With secrets, it's there exactly when NOTES.md's two rules for it say.
+- Every guest's board has it or none does, and once it has come, it stays for the rest of that show.
+- The rules above and below for turns, slots, hints, computers and the ending hold with or without it.
+
 **Computers**
 - Whenever anyone gets a board, it's a person's turn. Computers play only on their own turns, and everyone gets their slides before the one board or the finale.
 - A computer never peeks. Each of its slides is chosen from its own view of the board, and is the same whatever the other guests' secrets are.
@@ -75,17 +93,17 @@ You go first. Type `show` and a picture, such as the first in your own row. gran
 **Secrets**
 - A show begins with no memory face up, and only a guest's own hint or their release turns theirs. Leaving, coming back, skipping and taking over a seat tell no secret, apart from any slides that computers then show.
 - A party tells a code only to someone who has just given it, or for whom it was just drawn. No board, announcement or refusal depends on a code, beyond whether the one that was given is right.
-- Until the show ends, no board, announcement or refusal that a party has for a guest depends on another guest's secrets. The proof, in src/privacy/, compares the text for two parties that differ only in those. It takes as public the number of slots, which comes from the shortest show, each slide's picture, and whether it moved each story. It covers a computer's secrets like anyone's, though the pictures that a computer chooses depend on its own story, as a person's do.
+- Until the show ends, no board, announcement or refusal that a party has for a guest depends on another guest's secrets, and that includes the warning. The proof, in src/privacy/, compares the text for two parties that differ only in those. It takes as public the number of slots, which comes from the shortest show, each slide's picture, and whether it moved each story. It covers a computer's secrets like anyone's, though the pictures that a computer chooses depend on its own story, as a person's do.
 
 ## Where the proofs stop
 - They end at the text that a party holds for each guest. A member joins, moves, reads and leaves under their own name, and changes no party but their own. That a party lasts just until its last person leaves, and that talk.stet sends that text, in order and with nothing secret besides, is only tested.
 - The proof of secrecy covers joining, taking over a seat, leaving and every move. A new move doesn't compile until the proof has a case for it, and any other public method of `Party` that does more than empty an outbox fails a claim. Only a function in party.stet that isn't a method, or code that replaces a whole party, could go around that. The proof says nothing of timing.
-- They say what goes into a board or an announcement, and what the game hands over at its end. The wording and layout in screen.stet are only tested, including the finale's tables and the order in which the computers' slides are written.
-- They cover calls that return. That dealing, the search and the computers' turns finish, and that nothing panics, is only tested. Indexes and sums that the compiler can't prove safe are checked at run time.
+- They say what goes into a board or an announcement, and what the game hands over at its end. The wording and layout in screen.stet are only tested, including the warning's line, the finale's tables and the order in which the computers' slides are written.
+- They cover calls that return. That dealing, the search for a shortest show and the computers' turns finish, and that nothing panics, is only tested. Indexes and sums that the compiler can't prove safe are checked at run time.
 
 ## What's only tested
 Besides those, the parsing of commands, which names are refused, the limit on silence, closing a connection, and how fast visitors can fill a guest's screen.
 - src/main.tests runs the server on a simulated network, with guests acting at once. It also plays whole shows for two to five guests, with and without computers, and compares every word that each is sent before the finale with a plain model, src/model.tests.
-- src/party.tests plays shows with computers on deals that are chosen by hand.
-- test/play.py plays some 300 shows over real sockets. It checks each finale and each computer's slide against a separate solver, and that deals don't repeat, even after a restart.
+- src/party.tests plays shows with computers, and shows that get the warning, on deals that are chosen by hand.
+- test/play.py plays some 300 shows over real sockets. It checks each finale, each computer's slide and the warnings in shows between people against a separate solver, and that deals don't repeat, even after a restart.
 - test/crowd.py checks that a crowd who all ask for one seat, with its code, can't get another guest cut off.
