@@ -74,7 +74,6 @@ pub proof fn is_never_wrong(stories: [Known], dealt: Deal, slides: [Picture], mo
   prove every guest in 0..stories.size {
     could_tell(winning.slides, stories[guest].sketched(slides), 0)
   } by {
-    story.finishes_if_contained(dealt.stories[guest], slides + more)
     allows_the_truth(stories[guest], dealt.stories[guest], slides)
     keeps_up(stories[guest].sketched(slides), dealt.stories[guest], slides, more, [])
   }
@@ -154,11 +153,6 @@ proof fn allows_no_more(
 
   never_goes_back(memories, slides, added)
   allows_the_truth(before, memories, slides)
-  prove every picture: Picture {
-    progress(before.told + [picture], slides) <= progress(before.told + [picture], slides + added)
-  } by {
-    never_goes_back(before.told + [picture], slides, added)
-  }
 }
 
 pub proof fn never_goes_back(memories: [Picture], slides: [Picture], added: [Picture]) {
@@ -202,10 +196,7 @@ proof fn really_tells(sketch: Sketch, memories: [Picture], slides: [Picture], mo
     progress(memories, slides + more) == memories.size
   }
 
-  if more.first() is some(slide) {
-    really_tells(sketch, memories, slides + [slide], more[1..])
-    prove slides + [slide] + more[1..] == slides + more
-  }
+  if more.first() is some(slide) { really_tells(sketch, memories, slides + [slide], more[1..]) }
 }
 
 // A show that tells what the slides told can stand in for them, whatever follows.
@@ -221,7 +212,6 @@ proof fn tells_as_much(
 
   story.tells_what_it_contains(memories, other, known.told.size)
   stays_ahead(memories, other, slides, more)
-  story.tells_what_it_contains(memories, other + more, progress(memories, slides + more))
 }
 
 proof fn stays_ahead(memories: [Picture], ahead: [Picture], behind: [Picture], more: [Picture]) {
@@ -264,7 +254,6 @@ proof fn keeps_up(
 
   if added.first() is some(slide) {
     keeps_up(sketch, memories, slides + [slide], added[1..], more)
-    prove slides + [slide] + added[1..] == slides + added
     spec told = progress(memories, slides) - skipped
     is_no_harder(added[1..] + more, sketch, told, sketch, told + 1)
   }
