@@ -1,7 +1,7 @@
 # Notes
 
 ## Open questions about the spec
-1. **May the warning give away secrets, so as to come sooner?** The ticket wants it "as early as it can", but whether a show is lost usually turns on hidden memories. A warning at that very slide, or the lack of one, would be a free hint, against rules 4 and 14. Those rules are kept, so it goes only by what everyone knows, and a lost show can go on for a while without it. In simulated play it came with 2 or 3 slots left, in shows that were lost with 4 to 10 left.
+1. **May the warning give away secrets, so as to come sooner?** The ticket wants it "as early as it can", but whether a show is lost usually turns on hidden memories. A warning at that very slide, or the lack of one, would be a free hint, against rules 4 and 14. Those rules are kept, so it goes only by what everyone knows, and a lost show can go on for a while without it. In simulated play it came with 2 or 3 slots left on average, where one that saw the secrets came with 4 to 10, depending on the party and the level.
 2. **May it go by the level?** Only whoever types `start` knows the level, and so the length of the shortest show, which the proof of secrecy treats as hidden. So the warning allows for `easy`'s spare slots at every level. With the real level, it came up to a slide and a half sooner on average at `normal`, and up to three sooner at `hard`.
 
 ## Rules that must always hold
