@@ -36,12 +36,12 @@ Everyone's board gets one more line, which stays until the show ends:
 
     This show can't be won now, but you can play it out.
 
-It's never wrong, and play goes on as before. It comes when what everyone knows is enough to tell:
+It's never wrong, and play goes on as before. It comes in any of three cases:
 - A story has more memories untold than there are slots left.
-- The stories can't fit into those slots together, going by the memories that are face up and what each `?` could still be.
+- The stories can't fit into those slots together, going by the memories that are face up and what each `?`, taken by itself, could still be.
 - More slides have been wasted than even `easy` has spare: two, or three for four or five guests. A slide is wasted if what's been told didn't need it.
 
-Every story counts, including a computer's and that of a guest who is away or released. But the warning never goes by anyone's secrets, since it would give them away. So a board without it may be lost already, and a hint or a release can bring it. Once no secrets are left, it's there exactly when the show is lost.
+Every story counts, including a computer's and that of a guest who is away or released. But the warning never goes by anyone's secrets, since it would give them away. Nor does it work out everything that a player could. So a board without it may be lost already, and a hint or a release can bring it. Once no secrets are left, it's there exactly when the show is lost.
 
 ## Playing alone
 Connect, and invite a computer relative, or up to four of them:
@@ -55,7 +55,8 @@ You go first. Type `show` and a picture, such as the first in your own row. gran
 ## What's proved
 **Stories and deals**
 - A slide advances a story by one memory if it's that story's next, and otherwise not at all.
-- Every deal can be won within its slots, which are fewer than its stories need separately. Each story has six different pictures, and the level sets the spare slots.
+- Every deal should be winnable, and it's proved that some run of slides wins within its slots. But computers choose their own slides, and with them a few `hard` deals are lost whatever you do (see REVIEWS.md).
+- There are always too few slots to show the stories separately. Each story has six different pictures, and the level sets the spare slots.
 - Each deal is given a seed of 64 bits, fresh from the system. That the draw makes good use of it, and is fair, is only tested.
 - The comparison show contains every story, and no show that does is shorter.
 
@@ -67,38 +68,39 @@ You go first. Type `show` and a picture, such as the first in your own row. gran
 - A release is accepted exactly when that guest has been away for two minutes in a row, and hasn't been released yet. It turns up their whole story, and nobody else's.
 - A hint is accepted exactly when the show is on, one is left, and it would tell a secret. It turns up three of that guest's real memories from where they asked, or as many as remain.
 - A show never uses more slides than it has slots, or more hints than it has guests. A refused move changes nothing.
-- A party loses none of a guest's news, and doesn't cut them off, unless over 32 KB would be waiting for them or they take over their seat.
+- None of a guest's news is dropped, unless they take over their seat or fall over 32 KB behind, which disconnects them.
 - A guest's board has the game's own stories, names, turn, slots and hints. A card is marked as their secret exactly when it's hidden from the others.
 
 **The warning**
 - If a board has the warning, no choice of slides can still win.
-- It's there whenever a story has more memories untold than there are slots left. With no secrets left, it's there exactly when the show can't be won. With secrets, it's there exactly when NOTES.md's two rules for it say.
+- It's there whenever a story has more memories untold than there are slots left. With no secrets left, it's there exactly when the show can't be won. With secrets, it's there in just the three cases under "When a show can't be won".
 - Every guest's board has it or none does, and once it has come, it stays for the rest of that show.
-- The rules above and below for turns, slots, hints, computers and the ending hold with or without it.
+- It makes no difference to the rules for turns, slots, hints, computers and the ending.
 
 **Computers**
 - Whenever anyone gets a board, it's a person's turn. Computers play only on their own turns, and everyone gets their slides before the one board or the finale.
 - A computer never peeks. Each of its slides is chosen from its own view of the board, and is the same whatever the other guests' secrets are.
-- Of the pictures that begin a story's known run, it shows the one that leaves those runs the shortest show. A tie goes to one that isn't its own next memory, and then to the earliest in the list. A known run is a story's untold memories, up to the first that the computer can't see.
+- A computer looks at each story's untold memories, up to the first that it can't see. It shows someone's next memory, picking the one after which the rest of those fit into the fewest slides. On a tie, it prefers one that isn't its own next memory, and then the earliest in `help`'s list.
 - `ask` is accepted exactly when it names a computer whose own plain hint would be, and it gives that hint.
 - An invitation is accepted exactly when no show is on, the name is free and there's room. A dismissal is accepted exactly when no show is on and that computer was invited at least a second ago. No other move changes who is in a party.
-- `invite`, `dismiss` and `ask` are refused for whether a show is on before they're refused for whose name it is.
+- If `invite`, `dismiss` or `ask` comes at the wrong time and also names the wrong guest, the refusal is about the time.
 - A computer has no code, so its seat can't be taken over, and it's never away.
 
 **Seats**
 - Between shows, a free name gets in exactly when there's room. During a show, an empty seat is given back exactly when it's asked for with its code and hasn't been released.
-- An occupied seat is taken over exactly when it's asked for with its code. That changes nothing in the game, and sends the others nothing. The connection that had it can then change nothing.
+- An occupied seat is taken over exactly when it's asked for with its code. That changes nothing in the game, and sends the others nothing. The connection that had it can then change nothing, but the check that tells it from the new one is only tested.
 - A new code is drawn fresh from the system, out of 36^8. It lasts, unchanged, just while its guest is in the party or has a seat in its show.
 
 **Secrets**
 - A show begins with no memory face up, and only a guest's own hint or their release turns theirs. Leaving, coming back, skipping and taking over a seat tell no secret, apart from any slides that computers then show.
 - A party tells a code only to someone who has just given it, or for whom it was just drawn. No board, announcement or refusal depends on a code, beyond whether the one that was given is right.
-- Until the show ends, no board, announcement or refusal that a party has for a guest depends on another guest's secrets, and that includes the warning. The proof, in src/privacy/, compares the text for two parties that differ only in those. It takes as public the number of slots, which comes from the shortest show, each slide's picture, and whether it moved each story. It covers a computer's secrets like anyone's, though the pictures that a computer chooses depend on its own story, as a person's do.
+- Until the show ends, no board, announcement or refusal that a party has for a guest depends on another guest's secrets. That includes the warning, and a computer's secrets. But three things count as public, and do give clues: the number of slots, which comes from the shortest show; the pictures that people and computers choose; and whose stories each slide moves.
 
 ## Where the proofs stop
-- They end at the text that a party holds for each guest. A member joins, moves, reads and leaves under their own name, and changes no party but their own. That a party lasts just until its last person leaves, and that talk.stet sends that text, in order and with nothing secret besides, is only tested.
-- The proof of secrecy covers joining, taking over a seat, leaving and every move. A new move doesn't compile until the proof has a case for it, and any other public method of `Party` that does more than empty an outbox fails a claim. Only a function in party.stet that isn't a method, or code that replaces a whole party, could go around that. The proof says nothing of timing.
-- They say what goes into a board or an announcement, and what the game hands over at its end. The wording and layout in screen.stet are only tested, including the warning's line, the finale's tables and the order in which the computers' slides are written.
+- They end at the text that's waiting to be sent to each guest. It's proved that a connection acts only under its own name, and in its own party. It's only tested that the text is sent, in order and with nothing secret besides, and that a party lasts just until its last person leaves.
+- A guest counts as being there until the server notices that their connection has closed, or closes it, as it does after 30 minutes of silence.
+- The proof of secrecy, in src/privacy/, covers joining, taking over a seat, leaving and every move. A new move doesn't compile until the proof has a case for it, and any other public method of `Party` that does more than empty an outbox fails a claim. Only a function in party.stet that isn't a method, or code that replaces a whole party, could go around that. The proof says nothing of timing.
+- The proofs say what goes into a board or an announcement, and what the game hands over at its end. That screen.stet writes all of it out correctly is only tested. This includes the warning's line, the computers' slides, and the finale's verdict and tables.
 - They cover calls that return. That dealing, the search for a shortest show and the computers' turns finish, and that nothing panics, is only tested. Indexes and sums that the compiler can't prove safe are checked at run time.
 
 ## What's only tested
