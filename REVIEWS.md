@@ -41,3 +41,34 @@ Each is deliberate, or follows from NOTES.md.
 README.md now says less in two places:
 - "Every deal can be won" is proved only for a free choice of every slide, as the bug shows.
 - That a connection can change nothing once its seat is taken over rests on `Hall.is_holder`, which the claims share with the code. In a scratch copy where it accepted the old connection too, the claims of `join`, `leave`, `Member.act` and `Member.take_outbox` still proved. Three tests failed.
+
+## 2027-01-09, at 2abafa8
+The code hasn't changed since the review above, so its bug is still there. This review looked where that one didn't. It found the same rule broken in parties of two people, no other bug, and two more gaps for the owner.
+
+### Bug: two people and a computer also get `hard` deals that no slides or hints can win
+**Input.** `join smith ann`, `invite gran`, then bob's `join smith bob`, and `start hard`. The built server dealt this, with 11 slots:
+
+    ann   baby    job  dog      train  seaside  dance
+    gran  school  dog  seaside  dance  baby     job
+    bob   dance   dog  baby     job    school   train
+
+To get it again in src/party.tests, seat them in that order, and give those stories to `deal_out` with 0 spare.
+
+**Right answer.** Some choice of slides and hints wins, since NOTES.md's rule 2 says "Every deal can be won in the slots that we're given".
+
+**What it did.** Every choice ends in OUT OF SLOTS, even if ann and bob know all three stories. I tried each `show`, `hint`, `hint PICTURE` and `ask` by both of them, from each of the 70,047 boards that can be reached, through the program's own `Party`. None wins, and the first board has no warning. It can be won only if someone gives up a turn, as by sitting still for two minutes to be skipped. With one spare slot, the same search finds wins with no skip.
+
+**How often.** By a separate solver, 7 of the server's 10,000 `hard` deals are like this when the computer sits between the two people, and 1 of 10,000 when it sits last. `Party` confirmed all eight, and that skips can win each. So a cure for just one person and two computers isn't enough. The solver found none in 30,000 `normal` deals for three guests, or in 32,000 `hard` deals for four or five, with each possible number of computers.
+
+### For the owner to decide
+1. **A guest who has walked off, with their connection still open, holds up every round.** README.md counts them as there for 30 minutes. After bob had been silent for two minutes, `release bob` got "Nobody by that name is waiting to come back." ann skipped him and showed a slide, and her next `skip` got "Give bob 120 more seconds." The new two minutes were asked for, but there's also no way to release him, or to end the show.
+2. **A full server refuses a guest's code,** though rule 11 says that it always gets their seat. With 1,024 file descriptors there's room for 704 connections, and one that has sent a line keeps its place without joining a party. Once such connections had filled it, bob's code for taking over his seat got "The server is full. Try again later." This is the listener's way of holding off callers, but README.md and NOTES.md mention no limit.
+
+### Tried, with no bug found
+- **Long sittings.** Three parties played 164,000, 16,000 and 13,000 shows in a row on the same connections. Nobody was cut off, memory stayed under 9 MB, and the slowest move took 52 ms.
+- **Many parties.** With 7,000 shows on at once, half of the 14,000 people dropped together. The others had the turn in about a second, and every code got its seat back. A sample of the parties had all ended once everyone had left. Memory peaked at 270 MB.
+- **A busy server.** While 500 connections kept its core full with deals and computers' turns, another party's `look`, departure and return each took under half a second.
+- **Little memory.** Over 50,000 shows with `STET_MEMORY` from 16M to 128M, many with drops that passed the turn to computers. Nobody was cut off. My checker tripped on the answer to `help` overtaking news of an arrival, as a typo's does above, with nothing lost.
+- **Silence, for a real 30 minutes.** News from others doesn't put off the goodbye, even with half a line typed. Blank lines and typos do. A guest who held the turn and had stopped reading was dropped after a minute, and could come back.
+- **Fair deals.** None of 82,000 repeated, and pairs of memories from the first three seats were spread evenly.
+- **Odd clients and options.** A key at a time while news arrives, telnet's opening bytes, first lines that look like HTTP or TLS, names such as `slide` and `1` in the finale, `quit` straight after a slide, IPv6, and a port that's bad or in use.
