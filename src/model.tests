@@ -217,6 +217,55 @@ pub fn Model.release(edit self, seat: Int, absent: Int) -> Answer {
   :news("{@guests[seat].name} releases {@guests[absent].name}'s seat.")
 }
 
+// Whether some choice of the people's slides, hints and asks wins. It tries them all, apart from
+// going on once the stories can't fit.
+pub fn Model.can_be_won(self) -> Bool {
+  var tried = Set<List<Int>>(), known = Map<List<List<Picture>>, Int>()
+  @has_win(edit tried, edit known)
+}
+
+fn Model.has_win(
+  self,
+  edit tried: Set<List<Int>>,
+  edit known: Map<List<List<Picture>>, Int>,
+) -> Bool {
+  if @is_over() { return @is_won() }
+
+  untold = @guests.map(guest => copy guest.memories[guest.told..])
+  if slides_needed(untold, edit known) > @slots - @slides { return false }
+
+  var state: List<Int> = [@slides, @hints, @turn]
+  for guest in @guests {
+    state.push(guest.told)
+    for at in guest.told..6 {
+      state.push(if guest.revealed.has(at) { 1 } else { 0 })
+    }
+  }
+
+  if not tried.add(state) { return false }
+
+  for picture in Picture.all {
+    var next = self
+    _ = next.show(@turn, picture)
+    if next.has_win(edit tried, edit known) { return true }
+  }
+
+  for seat, guest in @guests {
+    firsts: List<Picture?> = if guest.is_computer {
+      [none]
+    } else {
+      untold[seat].map(each => some(each))
+    }
+
+    for first in firsts {
+      var next = self
+      if next.hint(seat, first) is :news(_) and next.has_win(edit tried, edit known) { return true }
+    }
+  }
+
+  false
+}
+
 // The pictures that the others could take each untold memory for.
 fn Guest.guesses(self) -> List<List<Picture>> {
   var unseen = List<Picture>(), guesses = List<List<Picture>>()

@@ -1,5 +1,6 @@
-// Shows on deals that are chosen by hand.
+// Shows on deals that are chosen by hand, or by their seeds.
 import ./command
+import ./model { Model }
 import ./story { Picture }
 
 const now = MonotonicTime.distant_past()
@@ -276,4 +277,47 @@ test "wasted slides bring the warning while there are still slots for every memo
   expect party.warnings_after("baby baby") == 0
   expect party.warnings_after("baby") == 2
   expect party.take_outbox("ann").text.contains("{warning}Slots left: 8 of 11.")
+}
+
+// Seats the guests in this order. Those with a grandparent's name are computers.
+fn party_of(names: Str) -> Party {
+  var party = Party.new()
+  _ = party.join("host", none, seat_code.draw())
+  for name in names.words() {
+    if name is "gran" | "pop" | "nan" | "papa" {
+      party.enter("host", "invite {name}")
+    } else {
+      _ = party.join(name, none, seat_code.draw())
+    }
+  }
+
+  party.leave("host", now)
+  party
+}
+
+// The plain model of a show that has just begun. Each story is read from its own guest's view.
+fn Party.as_model(self) -> Model {
+  current = @playing else panic("no show")
+  guests = List.filled_by(@guests.size, seat => model.Guest {
+    name: @guests[seat].name,
+    code: "",
+    is_computer: @guests[seat].kind is :computer(_),
+    memories: current.view(seat).rows[seat].cards
+      .filter_map(card => if card is :own(memory) { some(memory) } else { none }),
+  })
+
+  view = current.view(0)
+  Model { guests, present: [], slots: view.slots, turn: view.turn, turn_began: now }
+}
+
+fn started(names: Str, level: Level, seed: u64) -> Party {
+  var party = party_of(names)
+  party.act("ann", :start(level), seed, now)
+  party
+}
+
+// The first stories that these seeds draw fit their slots, but the computers' slides lose the show.
+test "a party with computers isn't given a deal that they would lose whatever the people do" {
+  (names, seed) = each(("ann gran pop", 33), ("ann gran bob", 1069))
+  expect started(names, :hard, u64(seed)).as_model().can_be_won()
 }
