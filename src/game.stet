@@ -1,6 +1,6 @@
 // The rules of one show. The deal is private to this module, so all that a guest can learn of it
 // comes from `view`, from what a move returns, and from `ending`.
-part privacy/game, outlook/game
+part privacy/game, outlook/game, winnable
 
 import ./command { Name }
 import ./computer

@@ -85,6 +85,11 @@ pub type Party {
   // Nor is it kept once it's over, when the turn may have stopped at a computer.
   claim every pub method { is_over(old @playing) or not is_over(@playing) }
 
+  // However a show begins, the people can win it.
+  claim every pub method {
+    if old @playing is none and @playing is some(current) { current.is_winnable() }
+  }
+
   // The proof of secrecy covers these three, so any other method may only empty an outbox. To add
   // one to the list, give it a case in `Event`.
   claim every pub method except [join, leave, act] {

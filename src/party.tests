@@ -1,4 +1,5 @@
 // Shows on deals that are chosen by hand, or by their seeds.
+import random
 import ./command
 import ./model { Model }
 import ./story { Picture }
@@ -282,16 +283,14 @@ test "wasted slides bring the warning while there are still slots for every memo
 // Seats the guests in this order. Those with a grandparent's name are computers.
 fn party_of(names: Str) -> Party {
   var party = Party.new()
-  _ = party.join("host", none, seat_code.draw())
   for name in names.words() {
     if name is "gran" | "pop" | "nan" | "papa" {
-      party.enter("host", "invite {name}")
+      party.invite("ann", name, now)
     } else {
       _ = party.join(name, none, seat_code.draw())
     }
   }
 
-  party.leave("host", now)
   party
 }
 
@@ -320,4 +319,27 @@ fn started(names: Str, level: Level, seed: u64) -> Party {
 test "a party with computers isn't given a deal that they would lose whatever the people do" {
   (names, seed) = each(("ann gran pop", 33), ("ann gran bob", 1069))
   expect started(names, :hard, u64(seed)).as_model().can_be_won()
+}
+
+test "three guests can win each of thousands of hard deals, wherever the computers sit" {
+  set_time_limit(120s)
+  names = each(
+    "ann gran pop",
+    "gran ann pop",
+    "gran pop ann",
+    "ann bob gran",
+    "ann gran bob",
+    "gran ann bob",
+  )
+  for seed in 0..2000 {
+    expect started(names, :hard, u64(seed)).as_model().can_be_won()
+  }
+}
+
+test "a party of any size and seating can win its deal, at any level" (seed: u64, level: Level) {
+  var rng = random.new(seed)
+  others: List<Str> = ["bob", "cy", "di", "ed", "gran", "pop", "nan", "papa"]
+  var names = rng.sample(others, 1 + rng.below(4))
+  names.insert(rng.below(names.size + 1), "ann")
+  expect started(names.join(" "), level, seed).as_model().can_be_won()
 }
