@@ -6,9 +6,9 @@
 
 ## Rules that must always hold
 1. My story advances only in its own order, by at most one memory per slide, and it always advances when the slide is my next memory.
-2. Every deal can be won in the slots that we're given, and there are always too few slots to show our stories separately.
+2. We can win every deal that we're given, with our computers playing as they really do and nobody leaving or being skipped. There are always too few slots to show our stories separately.
 3. The comparison show contains every story, and no shorter show does.
-4. Until the show ends, nobody else sees a memory of mine that hasn't been shown, unless I hint at it or my seat is released. Nothing that they're sent, even a refusal, depends on it, apart from the number of slots and whether a slide moved me on.
+4. Until the show ends, nobody else sees a memory of mine that hasn't been shown, unless I hint at it or my seat is released. Nothing that they're sent, even a refusal, depends on it, apart from the number of slots, that the deal can be won, and whether a slide moved me on.
 5. Only the guest whose turn it is chooses a slide. We never wait more than a second for a guest who has left, and never have to wait more than two minutes for one who holds the turn.
 6. We never get more slides or hints than the deal allows.
 7. We win exactly when our show contains every story.
@@ -18,7 +18,7 @@
 11. During a show only my code gets my seat, and it always does until I'm released. Nobody can foresee it, and nobody else is ever sent it.
 12. Nobody is skipped or released before their two minutes are up.
 13. A computer never peeks. What it does depends only on its own story and what everyone's board shows.
-14. Until the show ends, all that I learn of a computer's secrets comes from the slides and hints, and from the number of slots. This stands in for rule 4, since a computer chooses its slides by its own story, and any person may ask for its hint.
+14. Until the show ends, all that I learn of a computer's secrets comes from the slides and hints, the number of slots, and that the deal can be won. This stands in for rule 4, since a computer chooses its slides by its own story, and any person may ask for its hint.
 15. Nobody ever waits for a computer: whenever I get a board, it's a person's turn.
 16. The warning that a show can't be won is never wrong. If I see it, no choice of slides can still win.
 17. The warning changes nothing else: we get the same turns, slots, hints and finale as we would without it.

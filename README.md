@@ -52,10 +52,16 @@ Connect, and invite a computer relative, or up to four of them:
 
 You go first. Type `show` and a picture, such as the first in your own row. gran plays at once, and then it's your turn again. She plays fair, going only by her own story and what everyone's board shows. So type `hint` to let her see what you'll need, and `ask gran` to see what she will. She stays for the next show, until you `dismiss gran` or the last person leaves.
 
+Computers choose their own slides, so stories that fit the slots aren't enough. Before a party with a computer gets a deal, the server looks for slides, hints and asks that win it, and draws again if it finds none. So it also passes over a deal that could be won:
+- only if someone types `hint PICTURE`, or a person shows a slide that moves nobody
+- or in a way that the search hasn't found after 500 positions, which keeps `start` quick
+
+In all, it passes over about 2 deals in 100 for one person and two computers at `hard`, and fewer than 1 in 100 for other parties and levels. A party with no computer gets every deal.
+
 ## What's proved
 **Stories and deals**
 - A slide advances a story by one memory if it's that story's next, and otherwise not at all.
-- Every deal should be winnable, and it's proved that some run of slides wins within its slots. But computers choose their own slides, and with them a few `hard` deals are lost whatever you do (see REVIEWS.md).
+- Every show that begins can be won. People who are alone can play the shortest show, which always fits. With computers, the rule is checked on every call: the deal is given only after some slides, hints and asks have won a copy of the real game, with nobody leaving or being skipped. That the search finds those, and seldom passes a deal over, is only tested.
 - There are always too few slots to show the stories separately. Each story has six different pictures, and the level sets the spare slots.
 - Each deal is given a seed of 64 bits, fresh from the system. That the draw makes good use of it, and is fair, is only tested.
 - The comparison show contains every story, and no show that does is shorter.
@@ -94,7 +100,7 @@ You go first. Type `show` and a picture, such as the first in your own row. gran
 **Secrets**
 - A show begins with no memory face up, and only a guest's own hint or their release turns theirs. Leaving, coming back, skipping and taking over a seat tell no secret, apart from any slides that computers then show.
 - A party tells a code only to someone who has just given it, or for whom it was just drawn. No board, announcement or refusal depends on a code, beyond whether the one that was given is right.
-- Until the show ends, no board, announcement or refusal that a party has for a guest depends on another guest's secrets. That includes the warning, and a computer's secrets. But three things count as public, and do give clues: the number of slots, which comes from the shortest show; the pictures that people and computers choose; and whose stories each slide moves.
+- Until the show ends, no board, announcement or refusal that a party has for a guest depends on another guest's secrets. That includes the warning, and a computer's secrets. But some things count as public, and do give clues: the number of slots, which comes from the shortest show; that the deal wasn't passed over; the pictures that people and computers choose; and whose stories each slide moves.
 
 ## Where the proofs stop
 - They end at the text that's waiting to be sent to each guest. It's proved that a connection acts only under its own name, and in its own party. It's only tested that the text is sent, in order and with nothing secret besides, and that a party lasts just until its last person leaves.
@@ -106,6 +112,6 @@ You go first. Type `show` and a picture, such as the first in your own row. gran
 ## What's only tested
 Besides those, the parsing of commands, which names are refused, the limit on silence, closing a connection, and how fast visitors can fill a guest's screen.
 - src/main.tests runs the server on a simulated network, with guests acting at once. It also plays whole shows for two to five guests, with and without computers, and compares every word that each is sent before the finale with a plain model, src/model.tests.
-- src/party.tests plays shows with computers, and shows that get the warning, on deals that are chosen by hand.
+- src/party.tests plays shows with computers, and shows that get the warning, on deals that are chosen by hand. It also has the plain model find its own way to win 2,000 `hard` deals for each seating of three guests with a computer, and some deals for other parties and levels.
 - test/play.py plays some 300 shows over real sockets. It checks each finale, each computer's slide and the warnings in shows between people against a separate solver, and that deals don't repeat, even after a restart.
 - test/crowd.py checks that a crowd who all ask for one seat, with its code, can't get another guest cut off.

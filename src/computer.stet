@@ -15,8 +15,12 @@ pub fn choose(view: View) -> Picture? {
     }
   }
 
-  runs = view.rows.map(row => known_run(row.cards))
-  own_next = runs[view.viewer].first()
+  choose_from(view.rows.map(row => known_run(row.cards)), view.viewer)
+}
+
+// The choice of the computer in seat `own`, given what it can see of each story's next memories.
+pub fn choose_from(runs: [Story], own: Size) -> Picture? {
+  own_next = runs[own].first()
   choices = Picture.all.filter(picture => runs.any(run => run.first() == picture))
   choices.min_by(picture => (slides_after(runs, picture), own_next == picture, Int(picture)))
 }

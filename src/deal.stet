@@ -1,5 +1,5 @@
 // Deals the stories, and decides how many slots they get.
-import random
+import random { Rng }
 import ./shortest { is_shortest }
 import ./story { Picture, Story }
 
@@ -62,20 +62,19 @@ spec fn is_six_different(memories: [Picture]) -> Bool {
   }
 }
 
-pub fn draw(seed: u64, guests: GuestCount, level: Level) -> Deal {
-  claim result.stories.size == guests
-  claim every memories in result.stories { is_six_different(memories) }
-  claim result.slots - result.shortest.size
-    == (if guests <= 3 { 1 } else { 2 }) + match level {
-      :easy => 1
-      :normal => 0
-      :hard => -1
-    }
+pub spec fn is_drawn_for(dealt: Deal, guests: Int, level: Level) -> Bool {
+  dealt.stories.size == guests
+    and every memories in dealt.stories { is_six_different(memories) }
+    and dealt.slots - dealt.shortest.size
+      == (if guests <= 3 { 1 } else { 2 }) + match level {
+        :easy => 1
+        :normal => 0
+        :hard => -1
+      }
+}
 
-  // With fewer bits of seed, a guest could work out the other stories from their own.
-  claim before random.new(used) { used == seed }
-
-  var rng = random.new(seed)
+pub fn draw(edit rng: Rng, guests: GuestCount, level: Level) -> Deal {
+  claim is_drawn_for(result, guests, level)
 
   // Only two guests often need another try, and at worst about every other one succeeds.
   loop {
@@ -95,36 +94,9 @@ test "each guest gets six different memories, and the level sets the spare slots
   guests = each(2..=5)
   (level, spare) =
     each((Level.easy, [2, 2, 3, 3]), (Level.normal, [1, 1, 2, 2]), (Level.hard, [0, 0, 1, 1]))
-  deal = draw(u64(each(0..5)), guests, level)
+  var rng = random.new(u64(each(0..5)))
+  deal = draw(edit rng, guests, level)
   expect deal.stories.all(memories => memories.size == 6 and Set.of(memories).size == 6)
   expect deal.slots == deal.shortest.size + spare[guests - 2]
   expect deal.slots < 6 * guests
-}
-
-test "every bit of the seed changes every guest's story" {
-  usual = draw(0, 3, :normal).stories
-  for bit in 0..64 {
-    stories = draw(u64(1) << bit, 3, :normal).stories
-    expect [0, 1, 2].all(guest => stories[guest] != usual[guest])
-  }
-}
-
-// Three guests have 8 trillion deals. If the draw could make only a million, about 18 would repeat.
-test "six thousand seeds give six thousand deals" {
-  deals = List.filled_by(6000, seed => draw(u64(seed), 3, :normal).stories)
-  expect Set.of(deals).size == 6000
-}
-
-// Each count should be near 100, with a standard deviation of 9.
-test "no memory can be guessed from its place, or from another guest's" {
-  deals = List.filled_by(800, seed => draw(u64(seed), 2, :hard).stories)
-  for at in 0..6 {
-    for picture in Picture.all {
-      for guest in 0..2 {
-        expect 60 < deals.count(stories => stories[guest][at] == picture) < 140
-      }
-    }
-
-    expect 60 < deals.count(stories => stories[0][at] == stories[1][at]) < 140
-  }
 }

@@ -2,10 +2,12 @@
 // comes from `view`, from what a move returns, and from `ending`.
 part privacy/game, outlook/game, winnable
 
+import random
 import ./command { Name }
 import ./computer
-import ./deal { Deal }
+import ./deal { Deal, Level }
 import ./outlook { Known }
+import ./solver
 import ./story { Picture, Story, contains_all, progress }
 
 // How many memories in a row one hint reveals.

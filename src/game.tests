@@ -1,4 +1,4 @@
-import ./deal { GuestCount, Level }
+import ./deal { GuestCount }
 
 const names: List<Name> = ["ann", "bob", "cy", "di", "ed"]
 const now = MonotonicTime.distant_past()
@@ -144,7 +144,7 @@ test "the last guest here finishes the others' stories, even once their own is c
 }
 
 test "playing the shortest show wins any deal" (seed: u32, guests: GuestCount, level: Level) {
-  var game = new(seated(guests), deal.draw(seed, guests, level), now)
+  var game = begin(seated(guests), level, seed, now)
   for slide in copy game.deal.shortest { _ = game.show(game.turn, slide, now) }
   expect game.ending()?.is_won == true
 }
@@ -194,4 +194,107 @@ test "a computer's seat can't be come back to or released" {
   var game = sample(computers: ["bob"])
   expect game.find_kept_seat("bob") is none
   expect game.release("bob", now + 1h) fails :not_away
+}
+
+fn stories_for(guests: [Guest], level: Level, seed: u64) -> List<Story> {
+  begin(guests, level, seed, now).deal.stories
+}
+
+fn first_drawn(guests: GuestCount, level: Level, seed: u64) -> List<Story> {
+  var rng = random.new(seed)
+  deal.draw(edit rng, guests, level).stories
+}
+
+test "every bit of the seed changes every guest's story" {
+  guests = seated(3, each(List<Str>(), ["bob", "cy"]))
+  usual = stories_for(guests, :normal, 0)
+  for bit in 0..64 {
+    stories = stories_for(guests, :normal, u64(1) << bit)
+    expect [0, 1, 2].all(guest => stories[guest] != usual[guest])
+  }
+}
+
+// Three guests have 8 trillion deals. If the draw could make only a million, about 18 would repeat.
+test "six thousand seeds give six thousand deals" {
+  deals = List.filled_by(6000, seed => stories_for(seated(3), :normal, u64(seed)))
+  expect Set.of(deals).size == 6000
+}
+
+// Each count should be near 100, with a standard deviation of 9.
+test "no memory can be guessed from its place, or from another guest's" {
+  guests = each(seated(2), seated(3, ["bob", "cy"]))
+  deals = List.filled_by(800, seed => stories_for(guests, :hard, u64(seed)))
+  for at in 0..6 {
+    for picture in Picture.all {
+      for guest in 0..guests.size {
+        expect 60 < deals.count(stories => stories[guest][at] == picture) < 140
+      }
+    }
+
+    expect 60 < deals.count(stories => stories[0][at] == stories[1][at]) < 140
+  }
+}
+
+test "people who are alone get the first deal that's drawn" (
+  seed: u64,
+  count: GuestCount,
+  level: Level,
+) {
+  expect stories_for(seated(count), level, seed) == first_drawn(count, level, seed)
+}
+
+// The more that are passed over, the more a guest could guess from having been given the deal.
+test "few deals are passed over, even for one person at the hard level" {
+  set_time_limit(120s)
+  count = each(2..=5)
+  guests = seated(count, ["bob", "cy", "di", "ed"])
+  var passed_over = 0
+  for seed in 0..200 {
+    if stories_for(guests, :hard, u64(seed)) != first_drawn(count, :hard, u64(seed)) {
+      passed_over += 1
+    }
+  }
+
+  expect passed_over <= 8
+}
+
+fn pictures(words: Str) -> List<Picture> {
+  words.words().filter_map(word => Picture.from_name(word))
+}
+
+fn hard_deal(stories: [Str]) -> Deal {
+  deal.of(stories.map(pictures), 0) else panic("the deal fits")
+}
+
+test "a deal that two computers would lose is passed over, though three people can win it" {
+  dealt = hard_deal([
+    "school train dog dance seaside baby",
+    "house job baby school dog dance",
+    "job dance seaside train baby dog",
+  ])
+  expect dealt.slots == 11 and accept(seated(3, ["bob", "cy"]), dealt, now) is none
+
+  var game = accept(seated(3), dealt, now) else panic("people get every deal")
+  for slide in pictures("house job baby school train dog dance seaside train baby dog") {
+    _ = game.show(game.turn, slide, now)
+  }
+
+  expect game.ending()?.is_won == true
+}
+
+test "a deal that one computer between two people would lose is passed over" {
+  dealt = hard_deal([
+    "baby job dog train seaside dance",
+    "school dog seaside dance baby job",
+    "dance dog baby job school train",
+  ])
+  expect dealt.slots == 11 and accept(seated(3, ["bob"]), dealt, now) is none
+}
+
+test "steps count as a win only if each is accepted, and the computers' slides go with them" {
+  game = new(seated(2, ["bob"]), hard_deal(["school job dog", "dog house"]), now)
+  expect game.plays_to_a_win([:hint(0), :show(:school), :show(:dog)])
+  expect not game.plays_to_a_win([:show(:school), :show(:job), :show(:dog)])
+  expect not game.plays_to_a_win([:hint(0), :show(:school)])
+  expect not game.plays_to_a_win([:hint(0), :hint(0), :show(:school), :show(:dog)])
 }

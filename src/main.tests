@@ -2,7 +2,7 @@
 import random { Rng }
 import tasks
 import server/scenarios { checkpoint, close, send_sigterm, wait, write_bytes, write_bytes_until }
-import ./deal
+import ./game
 import ./model { Answer, Guest, Model }
 import ./screen
 import ./story { Picture }
@@ -1008,11 +1008,18 @@ fn start_model(names: [Str], computers: [Str]) -> Model {
   boards =
     Map.of(people, name => ("{name}", send(name, if name == "ann" { "start\n" } else { "" })))
   seed = Random.bytes.calls.last()?.result?.le64(0) else panic("no seed")
+  seated = guests.map(guest => game.Guest {
+    name: guest.name,
+    kind: if guest.is_computer { :computer(turn_began) } else { :person },
+  })
+
+  again = game.begin(seated, :normal, seed, turn_began)
   for seat, edit guest in guests {
     guest.memories = if boards.get(guest.name) is some(board) {
       cards(board, "{guest.name} (you)").filter_map(word => Picture.from_name(word))
     } else {
-      deal.draw(seed, names.size, :normal).stories[seat]
+      again.view(seat).rows[seat].cards
+        .filter_map(card => if card is :own(memory) { some(memory) } else { none })
     }
   }
 

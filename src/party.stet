@@ -2,7 +2,7 @@
 part privacy/party
 
 import ./command { Move, Name }
-import ./deal { GuestCount, Level, max_guests }
+import ./deal { Level, max_guests, min_guests }
 import ./game { Game, Guest, Slide }
 import ./screen
 import ./seat_code { Code }
@@ -298,8 +298,7 @@ pub fn Party.act(edit self, name: Name, move: Move, seed: u64, now: MonotonicTim
 
   // The game is given the move as it was asked for, from the guest's own seat.
   claim if succeeds and move is :start(level) {
-    dealt = deal.draw(seed, @guests.size, level)
-    @has_announced(old @outboxes, game.new(@guests, dealt, now), screen.opening(name))
+    @has_announced(old @outboxes, game.begin(@guests, level, seed, now), screen.opening(name))
   }
 
   claim if move is :show(picture) and old @playing is some(current) {
@@ -399,8 +398,8 @@ pub fn Party.act(edit self, name: Name, move: Move, seed: u64, now: MonotonicTim
 
 fn Party.start(edit self, name: Name, level: Level, seed: u64, now: MonotonicTime) {
   if @playing is not none { fail Refusal.show_is_on }
-  guests = GuestCount.of(@guests.size) else fail Refusal.alone
-  @playing = game.new(@guests, deal.draw(seed, guests, level), now)
+  if @guests.size < min_guests { fail Refusal.alone }
+  @playing = game.begin(@guests, level, seed, now)
   @announce(screen.opening(name))
 }
 

@@ -124,9 +124,12 @@ fn Party.foresee(self, name: Name, event: Event, now: MonotonicTime, unseen: Uns
       Outcome { guests: after, playing, news: screen.departure(name, after) }
     }
     :act(:start(level)) => {
-      if @playing is not none { return unchanged }
-      dealt = deal.draw(unseen.seed, GuestCount.of(guests.size) else return unchanged, level)
-      Outcome { guests, playing: game.new(guests, dealt, now), news: screen.opening(name) }
+      if @playing is not none or guests.size < 2 { return unchanged }
+      Outcome {
+        guests,
+        playing: game.begin(guests, level, unseen.seed, now),
+        news: screen.opening(name),
+      }
     }
     :act(:show(picture)) => {
       current = @playing else return unchanged
