@@ -14,7 +14,7 @@ Each player connects with a line-by-line client, such as `nc 127.0.0.1 9000`. Ga
 | `join smith ann` | Join the party "smith" as ann, or begin it. |
 | `join smith ann CODE` | Get your seat back, with the code that you were told on joining. It works even if your old connection still looks open. |
 | `invite gran`, `dismiss gran` | Add a computer guest, or send one home, between shows. |
-| `start`, `start easy`, `start hard` | Deal a story to everyone in the party. |
+| `start`, `start easy`, `start hard` | Deal a story to everyone in the party, and tell them the level. |
 | `show dog` | Fill the next slot, on your turn. The pictures are school, seaside, job, dog, house, baby, dance and train. |
 | `hint`, `hint dog` | Reveal three of your memories in a row, from your first secret one or from that picture. The party shares one hint for each guest, to spend at any time. |
 | `ask gran` | Spend a hint on a computer guest's memories, as its own `hint` would. |

@@ -127,6 +127,15 @@ test "a move is refused until it makes sense" with scenarios {
   })
 }
 
+test "everyone is told the level" with scenarios {
+  (line, level) = each(("start", "normal"), ("start easy", "easy"), ("start hard", "hard"))
+  with_server(() => {
+    gather(["ann", "bob"])
+    opening = "\nann dims the lights. The level is {level}. Each story reads from left to right, "
+    expect send("ann", "{line}\n").starts_with(opening) and receive("bob").starts_with(opening)
+  })
+}
+
 test "a guest sees another's memories only by a slide or a hint" with scenarios {
   with_server(() => {
     gather(["ann", "bob"])
@@ -1027,7 +1036,7 @@ fn start_model(names: [Str], computers: [Str]) -> Model {
   model = Model { guests, present: guests.map(guest => guest.label()), slots, turn_began }
   for seat, name in names {
     if boards.get(name) is some(board) {
-      expect squeezed(board) == squeezed(screen.opening("ann") + model.board(seat))
+      expect squeezed(board) == squeezed(screen.opening("ann", :normal) + model.board(seat))
     }
   }
 

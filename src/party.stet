@@ -298,7 +298,11 @@ pub fn Party.act(edit self, name: Name, move: Move, seed: u64, now: MonotonicTim
 
   // The game is given the move as it was asked for, from the guest's own seat.
   claim if succeeds and move is :start(level) {
-    @has_announced(old @outboxes, game.begin(@guests, level, seed, now), screen.opening(name))
+    @has_announced(
+      old @outboxes,
+      game.begin(@guests, level, seed, now),
+      screen.opening(name, level),
+    )
   }
 
   claim if move is :show(picture) and old @playing is some(current) {
@@ -400,7 +404,7 @@ fn Party.start(edit self, name: Name, level: Level, seed: u64, now: MonotonicTim
   if @playing is not none { fail Refusal.show_is_on }
   if @guests.size < min_guests { fail Refusal.alone }
   @playing = game.begin(@guests, level, seed, now)
-  @announce(screen.opening(name))
+  @announce(screen.opening(name, level))
 }
 
 fn Party.invite(edit self, name: Name, invited: Name, now: MonotonicTime) {

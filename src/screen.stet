@@ -1,7 +1,7 @@
 // The text that players read. It's made from a guest's View, and never from the game itself.
 import unicode
 import ./command { Name }
-import ./deal
+import ./deal { Level }
 import ./game { Card, Ending, Guest, Row, Slide, View }
 import ./seat_code { Code }
 import ./story { Picture }
@@ -69,8 +69,9 @@ pub fn lobby(guests: Size) -> Text {
   "Type start (or start easy, or start hard) when everyone is here.\n"
 }
 
-pub fn opening(name: Name) -> Text {
-  "\n{name} dims the lights. Each story reads from left to right, and has no picture twice.\n"
+pub fn opening(name: Name, level: Level) -> Text {
+  "\n{name} dims the lights. The level is {level.name}. "
+    + "Each story reads from left to right, and has no picture twice.\n"
     + "{picture_list()}\n{legend}\n"
 }
 

@@ -128,7 +128,7 @@ fn Party.foresee(self, name: Name, event: Event, now: MonotonicTime, unseen: Uns
       Outcome {
         guests,
         playing: game.begin(guests, level, unseen.seed, now),
-        news: screen.opening(name),
+        news: screen.opening(name, level),
       }
     }
     :act(:show(picture)) => {
