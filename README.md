@@ -39,7 +39,7 @@ Everyone's board gets one more line, which stays until the show ends:
 It's never wrong, and play goes on as before. It comes in any of three cases:
 - A story has more memories untold than there are slots left.
 - The stories can't fit into those slots together, going by the memories that are face up and what each `?`, taken by itself, could still be.
-- More slides have been wasted than even `easy` has spare: two, or three for four or five guests. A slide is wasted if what's been told didn't need it.
+- More slides have been wasted than this show has spare. At `normal` that's one, or two for four or five guests. `easy` has one more, and `hard` one fewer. A slide is wasted if what's been told didn't need it.
 
 Every story counts, including a computer's and that of a guest who is away or released. But the warning never goes by anyone's secrets, since it would give them away. Nor does it work out everything that a player could. So a board without it may be lost already, and a hint or a release can bring it. Once no secrets are left, it's there exactly when the show is lost.
 
@@ -100,7 +100,7 @@ In all, it passes over about 2 deals in 100 for one person and two computers at 
 **Secrets**
 - A show begins with no memory face up, and only a guest's own hint or their release turns theirs. Leaving, coming back, skipping and taking over a seat tell no secret, apart from any slides that computers then show.
 - A party tells a code only to someone who has just given it, or for whom it was just drawn. No board, announcement or refusal depends on a code, beyond whether the one that was given is right.
-- Until the show ends, no board, announcement or refusal that a party has for a guest depends on another guest's secrets. That includes the warning, and a computer's secrets. But some things count as public, and do give clues: the number of slots, which comes from the shortest show; that the deal wasn't passed over; the pictures that people and computers choose; and whose stories each slide moves.
+- Until the show ends, no board, announcement or refusal that a party has for a guest depends on another guest's secrets. That includes the warning, and a computer's secrets. But some things count as public, and do give clues: the number of slots and the level, which together give the shortest show's length; that the deal wasn't passed over; the pictures that people and computers choose; and whose stories each slide moves.
 
 ## Where the proofs stop
 - They end at the text that's waiting to be sent to each guest. It's proved that a connection acts only under its own name, and in its own party. It's only tested that the text is sent, in order and with nothing secret besides, and that a party lasts just until its last person leaves.

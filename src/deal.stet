@@ -19,9 +19,6 @@ pub table Level | leeway: Int {
 // How many slots there are beyond the shortest show. More guests means more that's hidden.
 fn spare_slots(level: Level, guests: GuestCount) -> Size { guests / 2 + level.leeway }
 
-// No level has more spare slots than this.
-pub fn most_spare_slots(guests: Size) -> Size { guests / 2 + Level.easy.leeway }
-
 pub type Deal {
   pub readonly stories: List<Story>,
   pub readonly shortest: List<Picture>,
@@ -32,9 +29,11 @@ pub type Deal {
   // The deal can be won, but not without sharing pictures.
   claim @shortest.size <= @slots < @stories.sum(each => each.size)
 
-  // Everyone knows these two, so the warning may go by them.
-  claim @slots - @shortest.size <= most_spare_slots(@stories.size)
+  // Everyone knows this, so the warning may go by it.
   claim every memories in @stories { has_no_repeat(memories) }
+
+// This is no secret, since it follows from the level and the number of guests.
+pub fn Deal.spare(self) -> Size { @slots - @shortest.size }
 
 pub spec fn has_no_repeat(memories: [Picture]) -> Bool {
   every j in 0..memories.size {
@@ -44,7 +43,6 @@ pub spec fn has_no_repeat(memories: [Picture]) -> Bool {
 
 // Returns none if so many slots would let the stories be shown separately.
 pub fn of(take stories: List<Story>, spare: Size) -> Deal? {
-  require spare <= most_spare_slots(stories.size)
   proved require every memories in stories { has_no_repeat(memories) }
   claim if result is some(deal) {
     deal.stories == stories and deal.slots == deal.shortest.size + spare

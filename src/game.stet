@@ -122,7 +122,7 @@ fn looks_hopeless(seats: [Seat], dealt: Deal, slides: [Picture]) -> Bool {
 
   stories =
     List.filled_by(seats.size, guest => known(dealt.stories[guest], seats[guest].face_up, slides))
-  outlook.is_hopeless(stories, slides, dealt.slots)
+  outlook.is_hopeless(stories, slides, dealt.slots, dealt.spare())
 }
 
 fn known(memories: Story, face_up: Set<Int>, slides: [Picture]) -> Known {

@@ -2,8 +2,9 @@
 import random { Rng }
 import tasks
 import server/scenarios { checkpoint, close, send_sigterm, wait, write_bytes, write_bytes_until }
+import ./deal { Level }
 import ./game
-import ./model { Answer, Guest, Model }
+import ./model { Answer, Guest, Model, spare_slots }
 import ./screen
 import ./story { Picture }
 
@@ -1001,7 +1002,7 @@ fn wait_for_step(step: Int) {
 
 // Starts a show, and learns each person's story from their own board. Nobody sees a computer's, so
 // it's drawn again from the server's seed.
-fn start_model(names: [Str], computers: [Str]) -> Model {
+fn start_model(names: [Str], computers: [Str], level: Level) -> Model {
   var guests = List<Guest>()
   for name in names {
     is_computer = computers.has(name)
@@ -1014,15 +1015,17 @@ fn start_model(names: [Str], computers: [Str]) -> Model {
   for name in people { _ = receive(name) }
   wait_for_step(0)
   turn_began = Clock.monotonic()
-  boards =
-    Map.of(people, name => ("{name}", send(name, if name == "ann" { "start\n" } else { "" })))
+  boards = Map.of(
+    people,
+    name => ("{name}", send(name, if name == "ann" { "start {level.name}\n" } else { "" })),
+  )
   seed = Random.bytes.calls.last()?.result?.le64(0) else panic("no seed")
   seated = guests.map(guest => game.Guest {
     name: guest.name,
     kind: if guest.is_computer { :computer(turn_began) } else { :person },
   })
 
-  again = game.begin(seated, :normal, seed, turn_began)
+  again = game.begin(seated, level, seed, turn_began)
   for seat, edit guest in guests {
     guest.memories = if boards.get(guest.name) is some(board) {
       cards(board, "{guest.name} (you)").filter_map(word => Picture.from_name(word))
@@ -1033,10 +1036,17 @@ fn start_model(names: [Str], computers: [Str]) -> Model {
   }
 
   slots = boards["ann"].cut_text("Slots left: ").1?.cut(' ').0.to_int() else panic("no slots")
-  model = Model { guests, present: guests.map(guest => guest.label()), slots, turn_began }
+  model = Model {
+    guests,
+    present: guests.map(guest => guest.label()),
+    slots,
+    spare: spare_slots(names.size, level.name),
+    turn_began,
+  }
+
   for seat, name in names {
     if boards.get(name) is some(board) {
-      expect squeezed(board) == squeezed(screen.opening("ann", :normal) + model.board(seat))
+      expect squeezed(board) == squeezed(screen.opening("ann", level) + model.board(seat))
     }
   }
 
@@ -1076,7 +1086,8 @@ fn choose_line(edit model: Model, edit rng: Rng, seat: Int) -> (Text, Answer) {
 
 fn follow_model(names: [Str], computers: [Str], seed: u32) {
   with_server(() => {
-    var rng = random.new(seed), model = start_model(names, computers)
+    var rng = random.new(seed)
+    var model = start_model(names, computers, Level.all[rng.below(3)])
     var connections = names.map(name => "{name}"), step = 0
     while not model.is_over() {
       if rng.chance(0.15) {

@@ -24,10 +24,20 @@ pub data Model {
   guests: List<Guest>,
   present: List<Text>,
   slots: Int,
+  spare: Int,
   slides: Int = 0,
   hints: Int = 0,
   turn: Int = 0,
   turn_began: MonotonicTime,
+}
+
+pub fn spare_slots(guests: Int, level: Str) -> Int {
+  usual = if guests <= 3 { 1 } else { 2 }
+  match level {
+    "easy" => usual + 1
+    "hard" => usual - 1
+    else => usual
+  }
 }
 
 // A reply goes only to the guest who asked. News goes to everyone, followed by their board.
@@ -290,7 +300,7 @@ fn Guest.guesses(self) -> List<List<Picture>> {
 fn Model.has_warning(self) -> Bool {
   var known = Map<List<List<Picture>>, Int>()
   needed = slides_needed(@guests.map(guest => copy guest.memories[..guest.told]), edit known)
-  @slides - needed > (if @guests.size <= 3 { 2 } else { 3 }) or not @might_fit()
+  @slides - needed > @spare or not @might_fit()
 }
 
 // Follows every way of filling the slots that are left, and sees whether any could tell everything.

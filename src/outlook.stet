@@ -11,12 +11,11 @@ import ./story { Picture, Story, contains_all, progress }
 pub data Known { told: Story, untold: List<Picture?> }
 
 // Whether the show is lost, whatever the secrets are.
-pub fn is_hopeless(stories: [Known], slides: [Picture], slots: Size) -> Bool {
+pub fn is_hopeless(stories: [Known], slides: [Picture], slots: Size, spare: Size) -> Bool {
   require slides.size <= slots
-  claim result == is_evidently_lost(stories, slides, slots)
+  claim result == is_evidently_lost(stories, slides, slots, spare)
 
-  // The deal's own spare slots would tell how long its shortest show is, so this allows the most.
-  wasted(stories, slides) > deal.most_spare_slots(stories.size)
+  wasted(stories, slides) > spare
     or not sketch.can_fit(stories.map(known => known.sketch(slides)), slots - slides.size)
 }
 

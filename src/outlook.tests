@@ -1,7 +1,7 @@
 fn picture(word: Str) -> Picture? { Picture.from_name(word.lower_ascii()) }
 
 // Each row is written as the other guests' boards show it.
-fn looks_lost(rows: [Str], shown: Str, slots_left: Size) -> Bool {
+fn looks_lost(rows: [Str], shown: Str, slots_left: Size, spare: Size = 2) -> Bool {
   stories = rows.map(row => Known {
     told: row.words()
       .filter(word => word.starts_with("["))
@@ -10,7 +10,7 @@ fn looks_lost(rows: [Str], shown: Str, slots_left: Size) -> Bool {
   })
 
   slides = shown.words().filter_map(picture)
-  is_hopeless(stories, slides, slides.size + slots_left)
+  is_hopeless(stories, slides, slides.size + slots_left, spare)
 }
 
 fn fewest_slots_left(rows: [Str], shown: Str) -> Int {
@@ -47,11 +47,12 @@ test "secrets can't share a slide if there's no picture that both could be" {
   expect fewest_slots_left(rows, "house baby dance school seaside job dog train") == 2
 }
 
-test "a show is lost once more slides have moved nobody than any level has spare" {
-  (guests, spare) = each((2, 2), (3, 2), (4, 3), (5, 3))
+test "a show is lost once more slides have moved nobody than it has spare" {
+  guests = each(2..=5)
+  spare = each(0..=3)
   rows: List<Str> = List.filled(guests, "? ? ? ? ? ?")
-  expect not looks_lost(rows, "dog ".repeat(spare), 9)
-  expect looks_lost(rows, "dog ".repeat(spare + 1), 9)
+  expect not looks_lost(rows, "dog ".repeat(spare), 9, spare)
+  expect looks_lost(rows, "dog ".repeat(spare + 1), 9, spare)
 }
 
 test "a slide that could have been shared is wasted too" {

@@ -280,6 +280,15 @@ test "wasted slides bring the warning while there are still slots for every memo
   expect party.take_outbox("ann").text.contains("{warning}Slots left: 8 of 11.")
 }
 
+test "the warning comes with the first slide that's wasted beyond this show's spare slots" {
+  (spare, slots) = each((0, 7), (1, 8), (2, 9))
+  var party = ann_and_bob("dog house baby job dance train", spare)
+  expect not party.enter("bob", "look").contains(warning)
+  expect party.warnings_after("seaside ".repeat(spare)) == 0
+  expect party.warnings_after("seaside") == 2
+  expect party.take_outbox("bob").text.contains("{warning}Slots left: 6 of {slots}.")
+}
+
 // Seats the guests in this order. Those with a grandparent's name are computers.
 fn party_of(names: Str) -> Party {
   var party = Party.new()
@@ -294,31 +303,28 @@ fn party_of(names: Str) -> Party {
   party
 }
 
-// The plain model of a show that has just begun. Each story is read from its own guest's view.
-fn Party.as_model(self) -> Model {
-  current = @playing else panic("no show")
-  guests = List.filled_by(@guests.size, seat => model.Guest {
-    name: @guests[seat].name,
+// Starts a show, and returns its plain model. Each story is read from its own guest's view.
+fn started(names: Str, level: Level, seed: u64) -> Model {
+  var party = party_of(names)
+  party.act("ann", :start(level), seed, now)
+  current = party.playing else panic("no show")
+  guests = List.filled_by(party.guests.size, seat => model.Guest {
+    name: party.guests[seat].name,
     code: "",
-    is_computer: @guests[seat].kind is :computer(_),
+    is_computer: party.guests[seat].kind is :computer(_),
     memories: current.view(seat).rows[seat].cards
       .filter_map(card => if card is :own(memory) { some(memory) } else { none }),
   })
 
   view = current.view(0)
-  Model { guests, present: [], slots: view.slots, turn: view.turn, turn_began: now }
-}
-
-fn started(names: Str, level: Level, seed: u64) -> Party {
-  var party = party_of(names)
-  party.act("ann", :start(level), seed, now)
-  party
+  spare = model.spare_slots(guests.size, level.name)
+  Model { guests, present: [], slots: view.slots, spare, turn: view.turn, turn_began: now }
 }
 
 // The first stories that these seeds draw fit their slots, but the computers' slides lose the show.
 test "a party with computers isn't given a deal that they would lose whatever the people do" {
   (names, seed) = each(("ann gran pop", 33), ("ann gran bob", 1069))
-  expect started(names, :hard, u64(seed)).as_model().can_be_won()
+  expect started(names, :hard, u64(seed)).can_be_won()
 }
 
 test "three guests can win each of thousands of hard deals, wherever the computers sit" {
@@ -331,9 +337,7 @@ test "three guests can win each of thousands of hard deals, wherever the compute
     "ann gran bob",
     "gran ann bob",
   )
-  for seed in 0..2000 {
-    expect started(names, :hard, u64(seed)).as_model().can_be_won()
-  }
+  for seed in 0..2000 { expect started(names, :hard, u64(seed)).can_be_won() }
 }
 
 test "a party of any size and seating can win its deal, at any level" (seed: u64, level: Level) {
@@ -341,5 +345,5 @@ test "a party of any size and seating can win its deal, at any level" (seed: u64
   others: List<Str> = ["bob", "cy", "di", "ed", "gran", "pop", "nan", "papa"]
   var names = rng.sample(others, 1 + rng.below(4))
   names.insert(rng.below(names.size + 1), "ann")
-  expect started(names.join(" "), level, seed).as_model().can_be_won()
+  expect started(names.join(" "), level, seed).can_be_won()
 }

@@ -70,12 +70,15 @@ def check_comparison(finale, stories):
         assert tuple(row[column] for row in rows if row[column] != ".") == story, finale
 
 
-def check_warning(boards, rest, slots, was_warned):
+def check_warning(boards, stories, rest, slots, shown, was_warned):
+    told = tuple(story[: len(story) - len(left)] for story, left in zip(stories, rest))
+    spare = shown + slots - len(shortest(stories))
     [is_warned] = {WARNING in board for board in boards}
     if is_warned:
         assert len(shortest(rest)) > slots, boards
     else:
         assert not was_warned and max(map(len, rest)) <= slots, boards
+        assert shown - len(shortest(told)) <= spare, boards
     return is_warned
 
 
@@ -89,7 +92,7 @@ def play(guests, level, is_perfect):
 
     rest, slides, is_warned = stories, [], False
     while slots > 0 and any(rest):
-        is_warned = check_warning(boards, rest, slots, is_warned)
+        is_warned = check_warning(boards, stories, rest, slots, len(slides), is_warned)
         [turn] = [i for i, board in enumerate(boards) if "Your turn" in board]
         slide = shortest(rest)[0] if is_perfect else rest[turn][0]
         guests[turn].send(f"show {slide}")

@@ -3,7 +3,12 @@ part of game
 
 spec fn is_evidently_lost(seats: [Seat], dealt: Deal, slides: [Picture]) -> Bool {
   opaque
-  outlook.is_evidently_lost(common_knowledge(seats, dealt, slides), slides, dealt.slots)
+  outlook.is_evidently_lost(
+    common_knowledge(seats, dealt, slides),
+    slides,
+    dealt.slots,
+    dealt.spare(),
+  )
 }
 
 spec fn common_knowledge(seats: [Seat], dealt: Deal, slides: [Picture]) -> [Known] {

@@ -1,14 +1,13 @@
 // The rule for the warning, and proofs that it's never wrong and is never taken back.
 part of outlook
 
-pub spec fn is_evidently_lost(stories: [Known], slides: [Picture], slots: Int) -> Bool {
-  has_wasted_too_many(stories, slides) or not might_fit(stories, slides, slots - slides.size)
+pub spec fn is_evidently_lost(stories: [Known], slides: [Picture], slots: Int, spare: Int) -> Bool {
+  has_wasted_too_many(stories, slides, spare) or not might_fit(stories, slides, slots - slides.size)
 }
 
-spec fn has_wasted_too_many(stories: [Known], slides: [Picture]) -> Bool {
+spec fn has_wasted_too_many(stories: [Known], slides: [Picture], spare: Int) -> Bool {
   any shorter: [Picture] {
-    contains_all(shorter, stories.map(known => known.told))
-      and slides.size - shorter.size > stories.size / 2 + 1
+    contains_all(shorter, stories.map(known => known.told)) and slides.size - shorter.size > spare
   }
 }
 
@@ -54,7 +53,7 @@ pub spec fn can_be_won(dealt: Deal, slides: [Picture]) -> Bool {
 pub proof fn is_never_wrong(stories: [Known], dealt: Deal, slides: [Picture], more: [Picture]) {
   require describes(stories, dealt, slides)
   require slides.size + more.size <= dealt.slots and contains_all(slides + more, dealt.stories)
-  claim not is_evidently_lost(stories, slides, dealt.slots)
+  claim not is_evidently_lost(stories, slides, dealt.slots, dealt.spare())
 
   // The winning show could begin with the shorter one instead, and would beat the shortest.
   prove every shorter: [Picture] {
@@ -97,8 +96,8 @@ pub proof fn stays_lost(
 ) {
   require describes(before, dealt, slides) and describes(after, dealt, slides + added)
   require every guest, known in after { known.keeps(before[guest]) }
-  claim if is_evidently_lost(before, slides, dealt.slots) {
-    is_evidently_lost(after, slides + added, dealt.slots)
+  claim if is_evidently_lost(before, slides, dealt.slots, dealt.spare()) {
+    is_evidently_lost(after, slides + added, dealt.slots, dealt.spare())
   }
 
   prove every shorter: [Picture] {
@@ -163,7 +162,8 @@ pub proof fn never_goes_back(memories: [Picture], slides: [Picture], added: [Pic
 
 // With no secrets left, any show that's lost is evidently so.
 pub proof fn is_exact_without_secrets(stories: [Known], dealt: Deal, slides: [Picture]) {
-  require describes(stories, dealt, slides) and not is_evidently_lost(stories, slides, dealt.slots)
+  require describes(stories, dealt, slides)
+    and not is_evidently_lost(stories, slides, dealt.slots, dealt.spare())
   require every known in stories {
     every memory in known.untold { memory is not none }
   }

@@ -3,7 +3,8 @@
 part of game
 
 // Whether two games agree on all that the viewer may know. They may differ in the other guests'
-// secrets, and so in the shortest show. The number of slots is public.
+// secrets, and so in the shortest show. The number of slots is public, and the level says how many
+// are spare.
 pub spec fn look_alike(a: Game, b: Game, viewer: Str) -> Bool {
   identical(a.seats, b.seats)
     and a.slides == b.slides
@@ -11,6 +12,7 @@ pub spec fn look_alike(a: Game, b: Game, viewer: Str) -> Bool {
     and a.turn_began == b.turn_began
     and a.hints_used == b.hints_used
     and a.deal.slots == b.deal.slots
+    and a.deal.spare() == b.deal.spare()
     and every guest, seat in a.seats {
       ours = a.deal.stories[guest]
       theirs = b.deal.stories[guest]
