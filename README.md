@@ -19,7 +19,7 @@ Each player connects with a line-by-line client, such as `nc 127.0.0.1 9000`. Ga
 | `hint`, `hint dog` | Reveal three of your memories in a row, from your first secret one or from that picture. The party shares one hint for each guest, to spend at any time. |
 | `ask gran` | Spend a hint on a computer guest's memories, as its own `hint` would. |
 | `skip` | Pass the turn on from another guest who has had it for two minutes. |
-| `release bob` | Give up on a guest who has been away for two minutes. Their story is turned face up, and they can't come back to that show. |
+| `release bob` | Give up on a guest who has been away for two minutes. It also works on one who was skipped in this show, has shown no slide since, and has had the turn for two minutes again, and it closes their connection. Their story is turned face up, and they can't come back to that show. |
 | `look`, `help`, `quit` | See the board again, read the rules, or leave. |
 
 After each move, everyone gets their own view of the board:

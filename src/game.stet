@@ -37,6 +37,7 @@ pub type Game {
   slides: List<Picture> = [],
   turn: Size = 0,
   turn_began: MonotonicTime,
+  skipped: Set<Int> = Set(),  // the guests who have been skipped, and have shown no slide since
   hints_used: Size = 0,
   is_hopeless: Bool,  // This is kept so that a board doesn't need a search.
 }
@@ -54,6 +55,9 @@ pub type Game {
 
   // Once it has come, it stays.
   claim every method { @is_hopeless or not old @is_hopeless }
+
+  // Only a skip counts against a guest, and only a slide makes up for it.
+  claim every method except [skip, show, play_computers] { @skipped == old @skipped }
 
   // Whatever else happens to a game, now or in a later version, it turns no memory face up.
   claim every method except [hint, release] {
@@ -96,7 +100,7 @@ pub fn new(guests: [Guest], take dealt: Deal, now: MonotonicTime) -> Game {
   require guests.size == dealt.stories.size and guests.size <= deal.max_guests
   proved require are_different(guests.map(guest => guest.name))
   claim result.slides.is_empty() and result.deal == dealt
-  claim result.turn_began == now and result.hints_used == 0
+  claim result.turn_began == now and result.hints_used == 0 and result.skipped.is_empty()
   claim every at, seat in result.seats {
     seat.name == guests[at].name
       and seat.face_up.is_empty()
@@ -215,8 +219,15 @@ pub fn Game.show(edit self, guest: Size, slide: Picture, now: MonotonicTime) -> 
       slides: old @slides + [slide],
       turn: @turn,
       turn_began: now,
+      skipped: @skipped,
       is_hopeless: @is_hopeless,
     } and is_next_turn(@seats, @deal, @slides, guest, @turn, none)
+  }
+
+  claim if succeeds {
+    every other: Int {
+      @skipped.has(other) == ((old @skipped).has(other) and other != guest)
+    }
   }
 
   // A story advances by one memory if that memory is the slide, and otherwise stays where it is.
@@ -239,6 +250,7 @@ pub fn Game.show(edit self, guest: Size, slide: Picture, now: MonotonicTime) -> 
   }
 
   @slides.push(slide)
+  @skipped.swap_remove(guest)
   @turn = next_turn(@seats, @deal, @slides, @turn)
   @turn_began = now
   @is_hopeless = looks_hopeless(@seats, @deal, @slides)
@@ -267,7 +279,12 @@ pub fn Game.play_computers(edit self, now: MonotonicTime) -> List<Slide> {
     slides: @slides,
     turn: @turn,
     turn_began: @turn_began,
+    skipped: @skipped,
     is_hopeless: @is_hopeless,
+  }
+
+  claim every guest, seat in @seats {
+    seat.is_computer() or @skipped.has(guest) == (old @skipped).has(guest)
   }
 
   claim if (old self).awaits_computer() {
@@ -333,8 +350,11 @@ pub fn Game.skip(edit self, guest: Size, now: MonotonicTime) {
   }
 
   claim if succeeds {
-    self == Game { ..old self, turn: @turn, turn_began: now }
+    self == Game { ..old self, turn: @turn, turn_began: now, skipped: @skipped }
       and is_next_turn(@seats, @deal, @slides, old @turn, @turn, old @turn)
+      and every other: Int {
+        @skipped.has(other) == ((old @skipped).has(other) or other == old @turn)
+      }
   }
 
   // So nobody can keep the turn from those who are here.
@@ -343,6 +363,7 @@ pub fn Game.skip(edit self, guest: Size, now: MonotonicTime) {
   if guest == @turn { fail Refusal.own_turn }
   if too_soon(@whose_turn(), now - @turn_began) is some(refusal) { fail refusal }
 
+  @skipped.add(@turn)
   @turn = next_turn(@seats, @deal, @slides, @turn, skipped: @turn)
   @turn_began = now
 }
@@ -456,14 +477,39 @@ pub fn Game.come_back(edit self, guest: Size) {
   @seats[guest].presence = :here
 }
 
-// Gives up on a guest who is away, and turns their story face up so that the others can finish it.
-pub fn Game.release(edit self, name: Str, now: MonotonicTime) {
-  claim succeeds == any seat in old @seats {
-    seat.name == name and seat.presence is :away(since) and now - since >= 120s
-  }
+// Gives up on the named guest, and turns their story face up so that the others can finish it. They
+// have to be away, or else to be holding the turn again after a skip.
+pub fn Game.release(edit self, asker: Size, name: Str, now: MonotonicTime) {
+  spec holder = (old @seats)[old @turn]
+  spec is_holding_up = holder.name == name
+    and holder.is_here()
+    and (old @skipped).has(old @turn)
+    and asker != old @turn
+  claim succeeds
+    == if is_holding_up {
+      now - old @turn_began >= 120s
+    } else {
+      any seat in old @seats {
+        seat.name == name and seat.presence is :away(since) and now - since >= 120s
+      }
+    }
 
   claim if fails { self == old self }
-  claim self == Game { ..old self, seats: @seats, is_hopeless: @is_hopeless }
+  claim self == Game {
+    ..old self,
+    seats: @seats,
+    turn: @turn,
+    turn_began: @turn_began,
+    is_hopeless: @is_hopeless,
+  }
+
+  // The turn passes as if they had left.
+  claim if succeeds and holder.name == name {
+    is_next_turn(@seats, @deal, @slides, old @turn, @turn, none) and @turn_began == now
+  } else {
+    @turn == old @turn and @turn_began == old @turn_began
+  }
+
   claim every guest, seat in old @seats {
     if succeeds and seat.name == name {
       @seats[guest] == Seat { name: seat.name, presence: :released, face_up: @seats[guest].face_up }
@@ -474,9 +520,15 @@ pub fn Game.release(edit self, name: Str, now: MonotonicTime) {
   }
 
   guest = @find_guest(name) else fail Refusal.not_away
-  :away(since) = @seats[guest].presence else fail Refusal.not_away
+  since = match @seats[guest].presence {
+    :away(left) => left
+    :here if guest == @turn and guest != asker and @skipped.has(guest) => @turn_began
+    :here | :released | :computer => fail Refusal.not_away
+  }
+
   if too_soon(@seats[guest].name, now - since) is some(refusal) { fail refusal }
 
+  @leave(guest, now)
   @seats[guest].presence = :released
   turn_face_up(edit @seats[guest].face_up, 0, @deal.stories[guest].size)
   @is_hopeless = looks_hopeless(@seats, @deal, @slides)

@@ -95,12 +95,12 @@ test "a guest who leaves loses their turn until they come back, and keeps their 
 test "a seat can be released from exactly two minutes after its guest left" {
   var game = sample()
   game.leave(2, now)
-  expect game.release("cy", now) fails :too_soon("cy", 120)
-  expect game.release("cy", now + 119s - 1us) fails :too_soon("cy", 2)
-  expect game.release("cy", now + 119s) fails :too_soon("cy", 1)
-  expect game.release("cy", now + 120s - 1us) fails :too_soon("cy", 1)
+  expect game.release(0, "cy", now) fails :too_soon("cy", 120)
+  expect game.release(0, "cy", now + 119s - 1us) fails :too_soon("cy", 2)
+  expect game.release(0, "cy", now + 119s) fails :too_soon("cy", 1)
+  expect game.release(0, "cy", now + 120s - 1us) fails :too_soon("cy", 1)
 
-  game.release("cy", now + 120s)
+  game.release(0, "cy", now + 120s)
   expect game.view(1).rows.map(row => row.cards) == [
     List.filled(4, Card.hidden),
     [:own(:seaside)],
@@ -193,7 +193,7 @@ test "computers don't play on once every person has left" {
 test "a computer's seat can't be come back to or released" {
   var game = sample(computers: ["bob"])
   expect game.find_kept_seat("bob") is none
-  expect game.release("bob", now + 1h) fails :not_away
+  expect game.release(0, "bob", now + 1h) fails :not_away
 }
 
 fn stories_for(guests: [Guest], level: Level, seed: u64) -> List<Story> {

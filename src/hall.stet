@@ -3,7 +3,7 @@
 import shared_state { SharedState, Table, Visitor }
 import tasks
 import ./command { Move, Name }
-import ./party { Outbox, Party }
+import ./party { Outbox, Parting, Party }
 import ./screen
 import ./seat_code { Code }
 
@@ -15,35 +15,38 @@ pub shared port Shared = SharedState<Hall>
 pub type Hall {
   parties: Table<Name, Party> = Table(),
   holders: Table<(Name, Name), Int> = Table(),  // a Member's id, by its party and name
+  partings: Table<Int, Outbox> = Table(),       // the last text for a released Member, by its id
   last_id: Int = 0,
 }
 
 fn Hall.visit_tables(edit self, edit visitor: Visitor) {
   @parties.visit(edit visitor)
   @holders.visit(edit visitor)
+  @partings.visit(edit visitor)
 }
 
-// This is false once the seat has been taken over. No id is used twice, so it stays false even if
-// the old connection outlives the party.
+// This is false once the seat has been taken over or released. No id is used twice, so it stays
+// false even if the old connection outlives the party.
 fn Hall.is_holder(self, party_name: Name, name: Name, id: Int) -> Bool {
   @holders.get((party_name, name)) == id
 }
 
 // Whether every other party is as it was, and every other seat is held by the same member.
-spec fn changes_only(party_name: Name, name: Name, before: Hall, after: Hall) -> Bool {
+spec fn changes_only(party_name: Name, name: Str, before: Hall, after: Hall) -> Bool {
   after.last_id >= before.last_id
     and every other: Name {
       other == party_name or identical(after.parties.get(other), before.parties.get(other))
     }
     and every seat: (Name, Name) {
-      seat == (party_name, name) or after.holders.get(seat) == before.holders.get(seat)
+      (seat.0 == party_name and seat.1 == name)
+        or after.holders.get(seat) == before.holders.get(seat)
     }
 }
 
 pub fn new() -> SharedState<Hall> { shared_state.new(Hall {}, Hall.visit_tables) }
 
 // A connection's place in a party. However the connection ends, dropping this gives the place up,
-// unless another connection has taken it over.
+// unless it has been taken over or released.
 pub unique type Member {
   party_name: Name,
   name: Name,
@@ -93,8 +96,10 @@ fn leave(party_name: Name, name: Name, id: Int) {
 
   shared_state.change(Shared, (hall, tx) => {
     claim changes_only(party_name, name, old hall, hall)
-    claim (old hall).is_holder(party_name, name, id) or identical(hall, old hall)
+    claim (old hall).is_holder(party_name, name, id)
+      or identical(hall, Hall { ..old hall, partings: hall.partings })
 
+    hall.partings.remove(id)
     if not hall.is_holder(party_name, name, id) { return }
     hall.holders.remove((party_name, name))
     edit found = hall.parties.at_to_edit(party_name)
@@ -120,12 +125,22 @@ pub fn Member.act(self, move: Move) {
 
   seed = Random.bytes(8).le64(0) else panic("eight bytes hold a u64")
   shared_state.change(Shared, (hall, tx) => {
-    claim changes_only(@party_name, @name, old hall, hall)
+    claim if move is :release(released) {
+      changes_only(@party_name, released, old hall, hall)
+    } else {
+      changes_only(@party_name, @name, old hall, hall)
+        and identical(hall.holders, (old hall).holders)
+    }
+
     claim (old hall).is_holder(@party_name, @name, @id) or identical(hall, old hall)
-    claim identical(hall.holders, (old hall).holders)
 
     if not hall.is_holder(@party_name, @name, @id) { return }
-    hall.parties.at_to_edit(@party_name).act(@name, move, seed, Clock.monotonic())
+    parting = hall.parties.at_to_edit(@party_name).act(@name, move, seed, Clock.monotonic())
+    if parting is some(Parting { name, outbox }) {
+      hall.partings.put(hall.holders.at((@party_name, name)), outbox)
+      hall.holders.remove((@party_name, name))
+    }
+
     tx.wake_all(party_changed.derive_from_text(@party_name))
   })
 }
@@ -151,9 +166,12 @@ pub fn Member.take_outbox(self) -> Outbox {
   shared_state.change(Shared, (hall, _) => {
     claim changes_only(@party_name, @name, old hall, hall)
     claim (old hall).is_holder(@party_name, @name, @id)
-      or (identical(hall, old hall) and result == Outbox.taken_over())
+      or (identical(hall, old hall) and result == (hall.partings.get(@id) else Outbox.taken_over()))
 
-    if not hall.is_holder(@party_name, @name, @id) { return Outbox.taken_over() }
+    if not hall.is_holder(@party_name, @name, @id) {
+      return hall.partings.get(@id) else Outbox.taken_over()
+    }
+
     hall.parties.at_to_edit(@party_name).take_outbox(@name)
   })
 }

@@ -107,6 +107,7 @@ test "a move is refused until it makes sense" with scenarios {
       "show PICTURE",
       "  skip  ",
       "release NAME",
+      "or who was skipped",
       "invite NAME",
       "dismiss NAME",
       "ask NAME",
@@ -382,6 +383,13 @@ test "a guest who returns just as two others release them gets their seat and se
     expect replies[0].count("releases bob's seat.") == if is_back { 0 } else { 1 }
     expect send("ann", "look\n").count("  ?") == if is_back { 12 } else { 6 }
   })
+}
+
+const released = "Your seat was released. Goodbye.\n"
+
+fn expect_release(connection: Str) {
+  last = write_bytes_until(connection, "", 1s, reply => reply.is_closed())
+  expect last.bytes() == released and last.is_closed()
 }
 
 const taken_over = "Your seat was taken back from another connection. Goodbye.\n"
@@ -1062,6 +1070,14 @@ fn choose_line(edit model: Model, edit rng: Rng, seat: Int) -> (Text, Answer) {
   picture = Picture.all[rng.below(8)]
   needed = guest.memories.get(guest.told) else picture
   other = rng.below(model.guests.size)
+
+  // Releasing a guest who is here takes a skip and two long waits, which chance would seldom bring.
+  if seat != model.turn and Clock.monotonic() - model.turn_began > 1m and rng.chance(0.5) {
+    holder = model.turn
+    if rng.chance(0.5) { return ("skip", model.skip(seat)) }
+    return ("release {model.guests[holder].name}", model.release(seat, holder))
+  }
+
   match rng.below(35) {
     0 if model.guests.count(each => each.is_here and not each.is_computer) > 1 =>
       ("quit", model.leave(seat))
@@ -1102,7 +1118,7 @@ fn follow_model(names: [Str], computers: [Str], seed: u32) {
       actor = if rng.chance(0.4) { model.turn } else { rng.below(names.size) }
       if model.guests[actor].is_computer { continue }
 
-      was_here = model.guests[actor].is_here
+      were_here = model.guests.map(guest => guest.is_here)
       spare = "{connections[actor]}2"
       _ = receive(spare)  // the welcome
       step += 1
@@ -1111,7 +1127,7 @@ fn follow_model(names: [Str], computers: [Str], seed: u32) {
       is_new_connection = line.ends_with(model.guests[actor].code)
       var reply = send(if is_new_connection { spare } else { connections[actor] }, "{line}\n")
       if is_new_connection {
-        if was_here {
+        if were_here[actor] {
           expect receive(connections[actor]) == taken_over
         } else if answer is :news(_) {
           expect reply.starts_with("To get this seat back, type: {line}\n")
@@ -1126,6 +1142,7 @@ fn follow_model(names: [Str], computers: [Str], seed: u32) {
       if line == "quit" { expect reply == "" }
       for seat, guest in model.guests {
         if guest.is_computer { continue }
+        if guest.is_released and were_here[seat] { expect_release(connections[seat]) }
         if not guest.is_here and (seat != actor or line == "quit") { continue }
         seen = squeezed(if seat == actor { reply } else { receive(connections[seat]) })
         match answer {

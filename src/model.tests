@@ -12,6 +12,7 @@ pub data Guest {
   is_computer: Bool = false,
   is_here: Bool = true,
   is_released: Bool = false,
+  is_skipped: Bool = false,                             // since their last slide
   since: MonotonicTime = MonotonicTime.distant_past(),  // when they last sat down, or left
 }
 
@@ -50,6 +51,7 @@ pub fn Model.is_over(self) -> Bool { @is_won() or @slides == @slots }
 pub fn Model.show(edit self, seat: Int, picture: Picture) -> Answer {
   if seat != @turn { return :reply("It's {@guests[@turn].name}'s turn.") }
 
+  @guests[seat].is_skipped = false
   news = @fill_slot(picture, Clock.monotonic())
   @play_on(news)
 }
@@ -211,20 +213,29 @@ pub fn Model.skip(edit self, seat: Int) -> Answer {
 
   name = @guests[@turn].name
   if too_soon(name, @turn_began) is some(answer) { return answer }
+  @guests[@turn].is_skipped = true
   @pass_turn(Clock.monotonic(), may_stay: false)
   @play_on("{@guests[seat].name} skips {name}'s turn.")
 }
 
-pub fn Model.release(edit self, seat: Int, absent: Int) -> Answer {
-  edit guest = @guests[absent]
-  if guest.is_here or guest.is_released {
+pub fn Model.release(edit self, seat: Int, released: Int) -> Answer {
+  edit guest = @guests[released]
+  has_walked_off = guest.is_skipped and released == @turn and released != seat
+  if guest.is_released or (guest.is_here and not has_walked_off) {
     return :reply("Nobody by that name is waiting to come back.")
   }
 
-  if too_soon(guest.name, guest.since) is some(answer) { return answer }
+  name = copy guest.name
+  if too_soon(name, if guest.is_here { @turn_began } else { guest.since }) is some(answer) {
+    return answer
+  }
+
+  guest.is_here = false
   guest.is_released = true
   guest.revealed.extend([0, 1, 2, 3, 4, 5])
-  :news("{@guests[seat].name} releases {@guests[absent].name}'s seat.")
+  @present.retain(other => other != name)
+  if released == @turn { @pass_turn(Clock.monotonic(), may_stay: false) }
+  @play_on("{@guests[seat].name} releases {name}'s seat.")
 }
 
 // Whether some choice of the people's slides, hints and asks wins. It tries them all, apart from

@@ -25,6 +25,15 @@ pub fn Outbox.taken_over() -> Outbox {
   Outbox { text: "Your seat was taken back from another connection. Goodbye.\n", is_last: true }
 }
 
+// What's left for a guest who is released while they're here. Their unsent news still comes first.
+fn Outbox.released(self) -> Outbox {
+  if @is_last { return self }
+  Outbox { text: @text + "Your seat was released. Goodbye.\n", is_last: true }
+}
+
+// A guest whom someone else's move has put out of the party, and all that they have yet to be sent.
+pub data Parting { name: Name, outbox: Outbox }
+
 fn Outbox.add(edit self, text: Str) {
   // Nothing is lost, and nobody is cut off, until they're 32 KB behind.
   claim @is_last == (old @is_last or (old @text).size + text.size > 32 * 1024)
@@ -242,7 +251,13 @@ pub fn Party.leave(edit self, name: Name, now: MonotonicTime) {
 }
 
 // `seed` decides the deal, if the move starts a show.
-pub fn Party.act(edit self, name: Name, move: Move, seed: u64, now: MonotonicTime) {
+pub fn Party.act(
+  edit self,
+  name: Name,
+  move: Move,
+  seed: u64,
+  now: MonotonicTime,
+) -> ignorable Parting? {
   claim if move is :start(_) {
     succeeds == (old @playing is none and (old @guests).size >= 2)
   }
@@ -253,9 +268,9 @@ pub fn Party.act(edit self, name: Name, move: Move, seed: u64, now: MonotonicTim
 
   claim if move is :hint(_) | :ask(_) | :skip | :release(_) and old @playing is none { fails }
   claim if fails { identical(self, old self) }
-  claim @outboxes.keys() == (old @outboxes).keys()
-
-  claim move is :invite(_) | :dismiss(_) or @guests == old @guests
+  claim move is :release(_) or @outboxes.keys() == (old @outboxes).keys()
+  claim move is :invite(_) | :dismiss(_) | :release(_) or @guests == old @guests
+  claim if succeeds { move is :release(_) or result is none }
 
   // A skip may pass the turn to a computer, and then only its slides tell a secret.
   claim move is :show(_) | :hint(_) | :ask(_) | :release(_) | :skip
@@ -352,11 +367,22 @@ pub fn Party.act(edit self, name: Name, move: Move, seed: u64, now: MonotonicTim
       }
   }
 
-  claim if move is :release(absent) and old @playing is some(current) {
-    played = current.with_release(absent, now)
+  claim if move is :release(released) and old @playing is some(current) {
+    played = current.with_release(seat_of(current, name), released, now)
     succeeds == (played.refusal is none)
       and if succeeds {
-        @has_announced(old @outboxes, played.game, screen.release(name, absent))
+        @has_played_on(old @outboxes, played.game, screen.release(name, released), now)
+      }
+  }
+
+  // If the released guest was here, they alone are put out, with just their news and the goodbye.
+  claim if succeeds and move is :release(released) {
+    @guests == (old @guests).filter(guest => guest.name != released)
+      and @outboxes.keys() == (old @outboxes).keys().filter(other => other != released)
+      and match result {
+        some(parting) =>
+          parting.name == released and parting.outbox == (old @outboxes)[parting.name].released()
+        none => every other, _ in old @outboxes { other != released }
       }
   }
 
@@ -386,11 +412,7 @@ pub fn Party.act(edit self, name: Name, move: Move, seed: u64, now: MonotonicTim
       slides = current.play_computers(now)
       @announce(screen.followed_by(screen.skip(name, skipped), slides))
     }
-    :release(absent) => {
-      edit current = @playing else fail Refusal.no_show
-      current.release(absent, now)
-      @announce(screen.release(name, absent))
-    }
+    :release(released) => return @release(name, released, now)
     :invite(invited) => @invite(name, invited, now)
     :dismiss(dismissed) => @dismiss(name, dismissed, now)
     :look => {
@@ -398,6 +420,8 @@ pub fn Party.act(edit self, name: Name, move: Move, seed: u64, now: MonotonicTim
       @send_status(name)
     }
   }
+
+  none
 }
 
 fn Party.start(edit self, name: Name, level: Level, seed: u64, now: MonotonicTime) {
@@ -405,6 +429,18 @@ fn Party.start(edit self, name: Name, level: Level, seed: u64, now: MonotonicTim
   if @guests.size < min_guests { fail Refusal.alone }
   @playing = game.begin(@guests, level, seed, now)
   @announce(screen.opening(name, level))
+}
+
+fn Party.release(edit self, name: Name, released: Str, now: MonotonicTime) -> Parting? {
+  edit current = @playing else fail Refusal.no_show
+  current.release(seat_of(current, name), released, now)
+  slides = current.play_computers(now)
+  parting =
+    @outboxes.get(released).map(outbox => Parting { name: released, outbox: outbox.released() })
+  @guests.retain(guest => guest.name != released)
+  @outboxes.retain((other, _) => other != released)
+  @announce(screen.followed_by(screen.release(name, released), slides))
+  parting
 }
 
 fn Party.invite(edit self, name: Name, invited: Name, now: MonotonicTime) {
@@ -592,7 +628,7 @@ test "whatever guests do, those in the party are the ones seated and here" (
       :arrive => _ = party.join(name, copy party.codes.get(name), seat_code.draw()) catch _ {}
       :depart => if is_member { party.leave(name, now) }
       :act(move) => if is_member {
-        party.act(name, move, seed, now) catch _ {}
+        _ = party.act(name, move, seed, now) catch _ {}
       }
     }
 

@@ -9,10 +9,10 @@ const gran = "dog house baby dance train school"
 const ann = "school job dog house baby seaside"
 
 // Returns all that the guest is then sent, or their refusal.
-fn Party.enter(edit self, name: Name, line: Str) -> ignorable Text {
+fn Party.enter(edit self, name: Name, line: Str, after: Duration = 0s) -> ignorable Text {
   :move(move) = command.parse(line) else panic("not a move")
   _ = @take_outbox(name)
-  @act(name, move, 0, now) catch refusal { return "{refusal}\n" }
+  _ = @act(name, move, 0, now + after) catch refusal { return "{refusal}\n" }
   @take_outbox(name).text
 }
 
@@ -346,4 +346,98 @@ test "a party of any size and seating can win its deal, at any level" (seed: u64
   var names = rng.sample(others, 1 + rng.below(4))
   names.insert(rng.below(names.size + 1), "ann")
   expect started(names.join(" "), level, seed).can_be_won()
+}
+
+const not_waiting = "Nobody by that name is waiting to come back.\n"
+const goodbye = "Your seat was released. Goodbye.\n"
+
+// ann shows dog, and two minutes later she skips bob.
+fn Party.skip_bob(edit self) {
+  @enter("ann", "show dog")
+  expect @enter("ann", "release bob", 2m) == not_waiting
+  expect @enter("ann", "skip", 2m).starts_with("\nann skips bob's turn.\n")
+}
+
+fn bob_skipped() -> Party {
+  var party = ann_and_bob("job house baby dance train school")
+  party.skip_bob()
+  expect party.enter("ann", "show job", 2m).contains("It moves bob on.")
+  party
+}
+
+test "a guest who was skipped is released once they've had the turn for two minutes again" {
+  var party = bob_skipped()
+  code = copy party.codes["bob"]
+  party.enter("bob", "look", 220s)
+  expect party.enter("ann", "release bob", 220s) == "Give bob 20 more seconds.\n"
+  expect party.enter("ann", "release bob", 4m - 1us) == "Give bob 1 more second.\n"
+  for time in [220s, 4m] {
+    expect party.enter("bob", "release bob", time) == not_waiting
+  }
+
+  expect party.act("ann", :release("bob"), 0, now + 4m)
+    == Parting { name: "bob", outbox: Outbox { text: goodbye, is_last: true } }
+  expect party.take_outbox("ann").text == """
+
+    ann releases bob's seat.
+      ann (you)   [dog]  house  baby  dance  train  school
+      bob (away)  [job]  HOUSE  BABY  DANCE  TRAIN  SCHOOL
+    Slots left: 6 of 8. Hints left: 2. Your turn: show PICTURE
+
+    """
+
+  expect party.join("bob", code, seat_code.draw()) fails :show_is_on
+  expect party.warnings_after("house baby dance train school") == 0
+  expect party.take_outbox("ann").text.contains("YOU WIN!")
+  expect party.enter("ann", "look").starts_with("Here now: ann.\n")
+}
+
+test "a skip doesn't count toward a release once the guest has shown a slide" {
+  var party = bob_skipped()
+  party.enter("bob", "show house", 2m)
+  party.enter("ann", "show baby", 2m)
+  expect party.enter("ann", "release bob", 4m) == not_waiting
+  expect party.enter("ann", "skip", 4m).starts_with("\nann skips bob's turn.\n")
+}
+
+test "a guest who was skipped can't be released on another's turn, or in the next show" {
+  var party = ann_and_bob(usual)
+  party.skip_bob()
+  expect party.enter("ann", "release bob", 10m) == not_waiting
+  for slide in "house baby dance train".words() {
+    party.enter("ann", "show {slide}")
+    party.enter("ann", "skip", 2m)
+  }
+
+  expect party.enter("ann", "show school").contains("YOU WIN!")
+  party.enter("ann", "start")
+  party.enter("ann", "show dog")
+  expect party.enter("ann", "release bob", 2m) == not_waiting
+}
+
+test "a computer goes by a released guest's story, and then there's one board" {
+  (line, news, slide) = each(
+    ("release bob", "ann releases bob's seat.", "job"),
+    ("skip", "ann skips bob's turn.", "dance"),
+  )
+  var party = party_of("ann bob gran")
+  party.deal_out([usual, "job dance train school seaside dog", usual])
+  party.skip_bob()
+  party.enter("ann", "show baby", 2m)
+  expect party.join("bob", copy party.codes["bob"], seat_code.draw()) is none
+
+  seen = party.enter("ann", line, 4m)
+  expect seen.starts_with("\n{news}\n\ngran shows {slide}: ")
+  expect outline(seen) == "gran shows {slide}; Slots left: 6 of 10"
+  expect seen.ends_with("Your turn: show PICTURE\n")
+}
+
+test "a computer's slides after a release can end the show, which frees the guest's name" {
+  var party = party_of("ann bob gran")
+  party.deal_out(["dog house baby", "job train", "dog house train"])
+  party.skip_bob()
+  party.enter("ann", "show baby", 2m)
+  seen = party.enter("ann", "release bob", 4m)
+  expect outline(seen) == "gran shows job; gran shows train" and seen.contains("YOU WIN!")
+  expect party.codes.keys() == ["ann"]
 }

@@ -21,8 +21,9 @@ pub fn help() -> Text {
                        row, from that picture or else from your first secret one
       ask NAME         at any time, spend a shared hint on a computer guest, who never hints unasked
       skip             pass the turn on from a guest who has had it for {game.patience / 1m} minutes
-      release NAME     give up on a guest who has been away for {game.patience / 1m} minutes: their story is
-                       turned face up, and they can't come back to this show
+      release NAME     give up on a guest who has been away for {game.patience / 1m} minutes, or who was skipped,
+                       has shown no slide since, and has had the turn for {game.patience / 1m} minutes again: their
+                       story is turned face up, and they can't come back to this show
       look, help, quit
 
     When you join, you alone are told a code. Type join PARTY NAME CODE to get your seat back,
@@ -97,7 +98,7 @@ pub fn hint(name: Name, memories: [Picture]) -> Text {
 
 pub fn skip(name: Name, skipped: Name) -> Text { "\n{name} skips {skipped}'s turn.\n" }
 
-pub fn release(name: Name, absent: Str) -> Text { "\n{name} releases {absent}'s seat.\n" }
+pub fn release(name: Name, released: Str) -> Text { "\n{name} releases {released}'s seat.\n" }
 
 pub fn board(view: View) -> Text {
   var rows = List<List<Text>>()

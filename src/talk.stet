@@ -75,7 +75,7 @@ fn play(edit connection: listener.Connection, member: Member) {
   }
 }
 
-// Returns false if the member has been cut off, or their seat taken over.
+// Returns false if the member has been cut off, or their seat taken over or released.
 fn send_outbox(edit connection: listener.Connection, member: Member) -> Bool {
   outbox = member.take_outbox()
   connection.send(outbox.text)

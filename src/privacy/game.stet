@@ -10,6 +10,7 @@ pub spec fn look_alike(a: Game, b: Game, viewer: Str) -> Bool {
     and a.slides == b.slides
     and a.turn == b.turn
     and a.turn_began == b.turn_began
+    and a.skipped == b.skipped
     and a.hints_used == b.hints_used
     and a.deal.slots == b.deal.slots
     and a.deal.spare() == b.deal.spare()
@@ -94,9 +95,9 @@ pub fn Game.with_skip(self, guest: Size, now: MonotonicTime) -> Played<Name> {
   Played { game }
 }
 
-pub fn Game.with_release(self, name: Str, now: MonotonicTime) -> Played<Name> {
+pub fn Game.with_release(self, asker: Size, name: Str, now: MonotonicTime) -> Played<Name> {
   var game = self
-  game.release(name, now) catch refusal { return Played { game, refusal } }
+  game.release(asker, name, now) catch refusal { return Played { game, refusal } }
   Played { game }
 }
 

@@ -172,12 +172,13 @@ fn Party.foresee(self, name: Name, event: Event, now: MonotonicTime, unseen: Uns
         refusal: played.refusal,
       }
     }
-    :act(:release(absent)) => {
-      played = (@playing else return unchanged).with_release(absent, now)
+    :act(:release(released)) => {
+      current = @playing else return unchanged
+      played = current.with_release(seat_of(current, name), released, now)
       Outcome {
-        guests,
+        guests: guests.filter(guest => guest.name != released),
         playing: played.game,
-        news: screen.release(name, absent),
+        news: screen.release(name, released),
         refusal: played.refusal,
       }
     }
@@ -195,7 +196,7 @@ fn Party.foresee(self, name: Name, event: Event, now: MonotonicTime, unseen: Uns
 
 // The outcome once any computers have played, if the event is one that passes the turn on.
 fn Outcome.played_on(self, event: Event, now: MonotonicTime) -> Outcome {
-  if event is not :depart | :act(:show(_) | :skip) { return self }
+  if event is not :depart | :act(:show(_) | :skip | :release(_)) { return self }
   played = (@playing else return self).with_computers(now)
   Outcome { ..self, playing: played.game, news: screen.followed_by(@news, played.reply) }
 }
@@ -277,7 +278,7 @@ fn Party.apply(edit self, name: Name, event: Event, now: MonotonicTime, unseen: 
       return "{refusal}"
     }
     :depart => @leave(name, now)
-    :act(move) => @act(name, move, unseen.seed, now) catch refusal {
+    :act(move) => _ = @act(name, move, unseen.seed, now) catch refusal {
       // Taking one move at a time keeps the proof quick.
       prove if (old self).foresee(name, event, now, unseen) returns outcome {
         some("{refusal}")
@@ -367,7 +368,7 @@ fn compare_computers(
   }
 
   outcomes = (a.played_on(event, now), b.played_on(event, now))
-  proof if event is :depart | :act(:show(_) | :skip)
+  proof if event is :depart | :act(:show(_) | :skip | :release(_))
       and a.playing is some(ours)
       and b.playing is some(theirs)
       and game.look_alike(ours, theirs, viewer) {
