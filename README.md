@@ -12,7 +12,7 @@ Each player connects with a line-by-line client, such as `nc 127.0.0.1 9000`. Ga
 | Type | To |
 |-|-|
 | `join smith ann` | Join the party "smith" as ann, or begin it. |
-| `join smith ann CODE` | Get your seat back, with the code that you were told on joining. It works even if your old connection still looks open. |
+| `join smith ann CODE` | Get your seat back, with the code that you were told on joining. It works even if your old connection still looks open, but not while the server is full. |
 | `invite gran`, `dismiss gran` | Add a computer guest, or send one home, between shows. |
 | `start`, `start easy`, `start hard` | Deal a story to everyone in the party, and tell them the level. |
 | `show dog` | Fill the next slot, on your turn. The pictures are school, seaside, job, dog, house, baby, dance and train. |
@@ -30,6 +30,15 @@ After each move, everyone gets their own view of the board:
     Slots left: 9 of 13. Hints left: 2. It's bob's turn.
 
 `[house]` has been told, `SCHOOL` is known to all, `train` is ann's secret and `?` is someone else's. If ann hints now, bob will see that she needs school just after train. If he saves his school until then, one slide serves them both.
+
+## How many can connect
+With 1,024 file descriptors, the server holds 704 connections, whether or not they've joined a party. Any more get "The server is full. Try again later.", even with a guest's code. The code isn't used up, and works once there's room, if the seat is still theirs.
+
+The limit is the lower of these two, and is set when the server starts:
+- Three quarters of the hard limit on file descriptors, less 64. To raise it, run `ulimit -n 8192` in the shell that starts the server, which gives 6,080 connections. Going above `ulimit -Hn` takes root, or `LimitNOFILE=8192` in a systemd unit.
+- One connection for each 192 KB of memory, which is 5,461 for 1 GB. That's the machine's or container's memory, unless you set `STET_MEMORY`, as in `STET_MEMORY=2G`.
+
+Once three quarters of the places are taken, an address on the Internet that holds half of them is refused too. And on a full server, a connection that has sent nothing yet may be closed to make room.
 
 ## When a show can't be won
 Everyone's board gets one more line, which stays until the show ends:
@@ -115,3 +124,4 @@ Besides those, the parsing of commands, which names are refused, the limit on si
 - src/party.tests plays shows with computers, and shows that get the warning, on deals that are chosen by hand. It also has the plain model find its own way to win 2,000 `hard` deals for each seating of three guests with a computer, and some deals for other parties and levels.
 - test/play.py plays some 300 shows over real sockets. It checks each finale, each computer's slide and the warnings in shows between people against a separate solver, and that deals don't repeat, even after a restart.
 - test/crowd.py checks that a crowd who all ask for one seat, with its code, can't get another guest cut off.
+- test/full.py fills the server, and checks its limit, and that a guest's code is refused just until there's room.
