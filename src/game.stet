@@ -207,7 +207,7 @@ fn Game.is_over(self) -> Bool { @is_won() or @slides.size == @deal.slots }
 // Puts a picture in the next slot, and returns the guests whose stories it advanced.
 pub fn Game.show(edit self, guest: Size, slide: Picture, now: MonotonicTime) -> List<Name> {
   claim succeeds == (guest == old @turn and not (old self).is_over())
-  claim if fails { self == old self }
+  claim if fails { identical(self, old self) }
   claim if fails refusal {
     refusal
       == if @is_over() { Refusal.show_is_over } else { Refusal.not_your_turn(@seats[@turn].name) }
@@ -339,7 +339,7 @@ spec fn Game.leads_to(self, played: [Slide], slides: [Picture], turn: Int) -> Bo
 // Passes the turn on from a guest who has had it for too long.
 pub fn Game.skip(edit self, guest: Size, now: MonotonicTime) {
   claim succeeds == (guest != old @turn and now - old @turn_began >= 120s)
-  claim if fails { self == old self }
+  claim if fails { identical(self, old self) }
   claim if fails refusal {
     refusal
       == if guest == @turn {
@@ -494,7 +494,7 @@ pub fn Game.release(edit self, asker: Size, name: Str, now: MonotonicTime) {
       }
     }
 
-  claim if fails { self == old self }
+  claim if fails { identical(self, old self) }
   claim self == Game {
     ..old self,
     seats: @seats,
@@ -555,7 +555,7 @@ fn too_soon(name: Name, waited: Duration) -> Refusal? {
 // Reveals a run of the guest's memories, and returns it. It begins at `first`, or else at the first
 // one that the others can't see. A hint doesn't need a turn, and doesn't use one.
 pub fn Game.hint(edit self, guest: Size, first: Picture?) -> List<Picture> {
-  claim if fails { self == old self }
+  claim if fails { identical(self, old self) }
   claim if succeeds {
     self == Game {
       ..old self,

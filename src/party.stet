@@ -6,6 +6,7 @@ import ./deal { Level, max_guests, min_guests }
 import ./game { Game, Guest, Slide }
 import ./screen
 import ./seat_code { Code }
+import ./story { Picture }
 
 // A player who falls further behind than this is disconnected.
 pub const max_outbox_size = 32 << 10
@@ -27,6 +28,8 @@ pub fn Outbox.taken_over() -> Outbox {
 
 // What's left for a guest who is released while they're here. Their unsent news still comes first.
 fn Outbox.released(self) -> Outbox {
+  claim result.is_last and result.text.starts_with(@text)
+
   if @is_last { return self }
   Outbox { text: @text + "Your seat was released. Goodbye.\n", is_last: true }
 }
@@ -107,9 +110,11 @@ pub type Party {
       and every name, outbox in @outboxes { outbox == (old @outboxes)[name] or outbox == Outbox {} }
   }
 
-  // Nothing but a move tells a secret, and `act` says which moves. `apply` only passes them on.
-  // Leaving may pass the turn to a computer, and `leave` says that only its slides tell any.
-  claim every method except [act, apply, leave] { keeps_secrets(old @playing, @playing) }
+  // Only five moves tell a secret, and `act` and `apply` just pass them on. Leaving may pass the
+  // turn to a computer, and `leave` says that only its slides tell any.
+  claim every method except [show, hint, ask, skip, release, act, apply, leave] {
+    keeps_secrets(old @playing, @playing)
+  }
 
 spec fn has_computer(guests: [Guest], name: Str) -> Bool {
   any guest in guests { guest.name == name and guest.kind is :computer(_) }
@@ -250,7 +255,8 @@ pub fn Party.leave(edit self, name: Name, now: MonotonicTime) {
   @announce(screen.followed_by(screen.departure(name, @guests), slides))
 }
 
-// `seed` decides the deal, if the move starts a show.
+// `seed` decides the deal, if the move starts a show. Each move's own rules are on its method, and
+// `apply` claims that this calls the right one.
 pub fn Party.act(
   edit self,
   name: Name,
@@ -258,61 +264,40 @@ pub fn Party.act(
   seed: u64,
   now: MonotonicTime,
 ) -> ignorable Parting? {
-  claim if move is :start(_) {
-    succeeds == (old @playing is none and (old @guests).size >= 2)
-  }
-
-  claim if move is :show(_) {
-    succeeds == (old @playing is some(current) and current.awaits_slide_from(name))
-  }
-
   claim if move is :hint(_) | :ask(_) | :skip | :release(_) and old @playing is none { fails }
   claim if fails { identical(self, old self) }
   claim move is :release(_) or @outboxes.keys() == (old @outboxes).keys()
   claim move is :invite(_) | :dismiss(_) | :release(_) or @guests == old @guests
-  claim if succeeds { move is :release(_) or result is none }
+  claim if succeeds {
+    if move is :release(released) {
+      (old self).is_parting(released, result)
+    } else {
+      result is none
+    }
+  }
 
   // A skip may pass the turn to a computer, and then only its slides tell a secret.
   claim move is :show(_) | :hint(_) | :ask(_) | :release(_) | :skip
     or keeps_secrets(old @playing, @playing)
 
-  claim if move is :invite(invited) {
-    succeeds
-        == (old @playing is none
-          and (old @guests).size < 5
-          and every guest in old @guests { guest.name != invited })
-      and if succeeds {
-        @guests == old @guests + [Guest { name: invited, kind: :computer(now) }]
-          and @has_announced(old @outboxes, none, screen.invitation(name, invited, @guests))
-      }
+  match move {
+    :start(level) => @start(name, level, seed, now)
+    :show(picture) => @show(name, picture, now)
+    :hint(first) => @hint(name, first)
+    :ask(asked) => @ask(asked)
+    :skip => @skip(name, now)
+    :release(released) => return @release(name, released, now)
+    :invite(invited) => @invite(name, invited, now)
+    :dismiss(dismissed) => @dismiss(name, dismissed, now)
+    :look => @look(name)
   }
 
-  claim if move is :dismiss(dismissed) {
-    succeeds
-        == (old @playing is none and any guest in old @guests {
-          guest.name == dismissed and guest.kind is :computer(invited) and now - invited >= 1s
-        })
-      and if succeeds {
-        @guests == (old @guests).filter(guest => guest.name != dismissed)
-          and @has_announced(old @outboxes, none, screen.dismissal(name, dismissed, @guests))
-      }
-  }
+  none
+}
 
-  // Looking changes nothing for anyone else, and sends the guest just their board or the lobby.
-  claim if move is :look {
-    succeeds and identical(@playing, old @playing) and every other, outbox in old @outboxes {
-      if other != name {
-        @outboxes[other] == outbox
-      } else if @playing is some(current) {
-        @outboxes[name] == outbox.plus(screen.board(current.view(seat_of(current, name))))
-      } else {
-        @outboxes[name] == outbox.plus(screen.guest_list(@guests)).plus(screen.lobby(@guests.size))
-      }
-    }
-  }
-
-  // The game is given the move as it was asked for, from the guest's own seat.
-  claim if succeeds and move is :start(level) {
+fn Party.start(edit self, name: Name, level: Level, seed: u64, now: MonotonicTime) {
+  claim succeeds == (old @playing is none and (old @guests).size >= 2)
+  claim if succeeds {
     @has_announced(
       old @outboxes,
       game.begin(@guests, level, seed, now),
@@ -320,7 +305,17 @@ pub fn Party.act(
     )
   }
 
-  claim if move is :show(picture) and old @playing is some(current) {
+  if @playing is not none { fail Refusal.show_is_on }
+  if @guests.size < min_guests { fail Refusal.alone }
+  @playing = game.begin(@guests, level, seed, now)
+  @announce(screen.opening(name, level))
+}
+
+fn Party.show(edit self, name: Name, picture: Picture, now: MonotonicTime) {
+  claim succeeds == (old @playing is some(current) and current.awaits_slide_from(name))
+
+  // The game is given the move as it was asked for, from the guest's own seat.
+  claim if old @playing is some(current) {
     played = current.with_slide(seat_of(current, name), picture, now)
     succeeds == (played.refusal is none)
       and if succeeds {
@@ -328,7 +323,14 @@ pub fn Party.act(
       }
   }
 
-  claim if move is :hint(first) and old @playing is some(current) {
+  edit current = @playing else fail Refusal.no_show
+  served = current.show(seat_of(current, name), picture, now)
+  slides = current.play_computers(now)
+  @announce(screen.followed_by(screen.slide(name, picture, served), slides))
+}
+
+fn Party.hint(edit self, name: Name, first: Picture?) {
+  claim if old @playing is some(current) {
     played = current.with_hint(seat_of(current, name), first)
     succeeds == (played.refusal is none)
       and if succeeds {
@@ -336,8 +338,14 @@ pub fn Party.act(
       }
   }
 
+  edit current = @playing else fail Refusal.no_show
+  memories = current.hint(seat_of(current, name), first)
+  @announce(screen.hint(name, memories))
+}
+
+fn Party.ask(edit self, asked: Str) {
   // Asking a computer is its own plain hint. Nobody can ask for a person's.
-  claim if move is :ask(asked) and old @playing is some(current) {
+  claim if old @playing is some(current) {
     if current.is_computer(asked) and current.find_guest(asked) is some(seat) {
       played = current.with_hint(seat, none)
       succeeds == (played.refusal is none)
@@ -353,7 +361,14 @@ pub fn Party.act(
     }
   }
 
-  claim if move is :skip and old @playing is some(current) {
+  edit current = @playing else fail Refusal.no_show
+  seat = current.find_computer(asked) else fail Refusal.no_computer
+  memories = current.hint(seat, none)
+  @announce(screen.hint(current.name_of(seat), memories))
+}
+
+fn Party.skip(edit self, name: Name, now: MonotonicTime) {
+  claim if old @playing is some(current) {
     played = current.with_skip(seat_of(current, name), now)
     succeeds == (played.refusal is none)
       and if succeeds {
@@ -367,7 +382,15 @@ pub fn Party.act(
       }
   }
 
-  claim if move is :release(released) and old @playing is some(current) {
+  edit current = @playing else fail Refusal.no_show
+  skipped = current.whose_turn()
+  current.skip(seat_of(current, name), now)
+  slides = current.play_computers(now)
+  @announce(screen.followed_by(screen.skip(name, skipped), slides))
+}
+
+fn Party.release(edit self, name: Name, released: Str, now: MonotonicTime) -> Parting? {
+  claim if old @playing is some(current) {
     played = current.with_release(seat_of(current, name), released, now)
     succeeds == (played.refusal is none)
       and if succeeds {
@@ -375,75 +398,52 @@ pub fn Party.act(
       }
   }
 
-  // If the released guest was here, they alone are put out, with just their news and the goodbye.
-  claim if succeeds and move is :release(released) {
+  // Nobody else is put out of the party.
+  claim if succeeds {
     @guests == (old @guests).filter(guest => guest.name != released)
-      and @outboxes.keys() == (old @outboxes).keys().filter(other => other != released)
-      and match result {
-        some(parting) =>
-          parting.name == released and parting.outbox == (old @outboxes)[parting.name].released()
-        none => every other, _ in old @outboxes { other != released }
+      and every other: Name {
+        @outboxes.has(other) == ((old @outboxes).has(other) and other != released)
       }
+      and (old self).is_parting(released, result)
   }
 
-  match move {
-    :start(level) => @start(name, level, seed, now)
-    :show(picture) => {
-      edit current = @playing else fail Refusal.no_show
-      served = current.show(seat_of(current, name), picture, now)
-      slides = current.play_computers(now)
-      @announce(screen.followed_by(screen.slide(name, picture, served), slides))
-    }
-    :hint(first) => {
-      edit current = @playing else fail Refusal.no_show
-      memories = current.hint(seat_of(current, name), first)
-      @announce(screen.hint(name, memories))
-    }
-    :ask(asked) => {
-      edit current = @playing else fail Refusal.no_show
-      seat = current.find_computer(asked) else fail Refusal.no_computer
-      memories = current.hint(seat, none)
-      @announce(screen.hint(current.name_of(seat), memories))
-    }
-    :skip => {
-      edit current = @playing else fail Refusal.no_show
-      skipped = current.whose_turn()
-      current.skip(seat_of(current, name), now)
-      slides = current.play_computers(now)
-      @announce(screen.followed_by(screen.skip(name, skipped), slides))
-    }
-    :release(released) => return @release(name, released, now)
-    :invite(invited) => @invite(name, invited, now)
-    :dismiss(dismissed) => @dismiss(name, dismissed, now)
-    :look => {
-      if @playing is none { @outboxes[name].add(screen.guest_list(@guests)) }
-      @send_status(name)
-    }
-  }
-
-  none
-}
-
-fn Party.start(edit self, name: Name, level: Level, seed: u64, now: MonotonicTime) {
-  if @playing is not none { fail Refusal.show_is_on }
-  if @guests.size < min_guests { fail Refusal.alone }
-  @playing = game.begin(@guests, level, seed, now)
-  @announce(screen.opening(name, level))
-}
-
-fn Party.release(edit self, name: Name, released: Str, now: MonotonicTime) -> Parting? {
   edit current = @playing else fail Refusal.no_show
+  spec before = current
   current.release(seat_of(current, name), released, now)
+  spec passed = before.with_release(seat_of(before, name), released, now).game
+  prove identical(passed, current)
   slides = current.play_computers(now)
+  prove identical(passed.with_computers(now).game, current)
+  prove passed.with_computers(now).reply == slides
   parting =
     @outboxes.get(released).map(outbox => Parting { name: released, outbox: outbox.released() })
+  proof stay_different(@guests, released)
   @guests.retain(guest => guest.name != released)
   @outboxes.retain((other, _) => other != released)
+  prove every other, outbox in @outboxes { (old @outboxes).get(other) == outbox }
   @announce(screen.followed_by(screen.release(name, released), slides))
   parting
 }
 
+// Whether this is just the guest's own news and the goodbye, or none if they aren't here.
+spec fn Party.is_parting(self, released: Str, parting: Parting?) -> Bool {
+  match parting {
+    some(Parting { name, outbox }) =>
+      name == released and @outboxes.get(name) is some(unsent) and outbox == unsent.released()
+    none => every other, _ in @outboxes { other != released }
+  }
+}
+
 fn Party.invite(edit self, name: Name, invited: Name, now: MonotonicTime) {
+  claim succeeds
+    == (old @playing is none
+      and (old @guests).size < 5
+      and every guest in old @guests { guest.name != invited })
+  claim if succeeds {
+    @guests == old @guests + [Guest { name: invited, kind: :computer(now) }]
+      and @has_announced(old @outboxes, none, screen.invitation(name, invited, @guests))
+  }
+
   if @playing is not none { fail Refusal.show_is_on }
   if @has_guest(invited) { fail Refusal.name_taken }
   if @guests.size >= max_guests { fail Refusal.full }
@@ -452,12 +452,43 @@ fn Party.invite(edit self, name: Name, invited: Name, now: MonotonicTime) {
 }
 
 fn Party.dismiss(edit self, name: Name, dismissed: Str, now: MonotonicTime) {
+  claim succeeds
+    == (old @playing is none and any guest in old @guests {
+      guest.name == dismissed and guest.kind is :computer(invited) and now - invited >= 1s
+    })
+
+  claim if succeeds {
+    @guests == (old @guests).filter(guest => guest.name != dismissed)
+      and @has_announced(old @outboxes, none, screen.dismissal(name, dismissed, @guests))
+  }
+
   if @playing is not none { fail Refusal.show_is_on }
   found = @guests.first_where(guest => guest.name == dismissed) else fail Refusal.no_computer
   :computer(invited) = found.kind else fail Refusal.no_computer
   if now - invited < min_stay { fail game.Refusal.too_soon(found.name, min_stay.seconds()) }
   @guests.retain(guest => guest.name != dismissed)
   @announce(screen.dismissal(name, dismissed, @guests))
+}
+
+fn Party.look(edit self, name: Name) {
+  // Looking changes nothing for anyone else, and sends the guest just their board or the lobby.
+  claim identical(@playing, old @playing) and every other, outbox in old @outboxes {
+    if other != name {
+      @outboxes[other] == outbox
+    } else if @playing is some(current) {
+      @outboxes[name] == outbox.plus(screen.board(current.view(seat_of(current, name))))
+    } else {
+      @outboxes[name] == outbox.plus(screen.guest_list(@guests)).plus(screen.lobby(@guests.size))
+    }
+  }
+
+  if @playing is none { @outboxes[name].add(screen.guest_list(@guests)) }
+  @send_status(name)
+}
+
+proof fn stay_different(guests: [Guest], gone: Str) {
+  require game.are_different(guests.map(guest => guest.name))
+  claim game.are_different(guests.filter(guest => guest.name != gone).map(guest => guest.name))
 }
 
 fn seat_of(current: Game, name: Name) -> Size {

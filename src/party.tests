@@ -2,7 +2,6 @@
 import random
 import ./command
 import ./model { Model }
-import ./story { Picture }
 
 const now = MonotonicTime.distant_past()
 const gran = "dog house baby dance train school"

@@ -40,7 +40,7 @@ pub fn find_win(guests: [Guest], dealt: Deal, first_turn: Size) -> List<Step>? {
   })
 }
 
-// allow(deep-input): each level uses a slot or a hint.
+// allow(may-not-terminate): each level uses a slot or a hint.
 fn Search.win_from(edit self, position: Position) -> List<Step>? {
   needed = @fewest_slides(position.told)
   if needed == 0 { return [] }
@@ -94,6 +94,7 @@ fn Search.computer_choice(self, position: Position) -> Picture {
 }
 
 // The fewest slides that could finish every story, if all of them were chosen freely.
+// allow(may-not-terminate): each level tells a memory.
 fn Search.fewest_slides(edit self, told: List<Size>) -> Size {
   if @slides_needed.get(told) is some(needed) { return needed }
 

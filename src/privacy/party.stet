@@ -42,17 +42,18 @@ pub fn refusals_keep_secrets(
   proved require look_alike(a, b, viewer) and open_alike(a, b, viewer, unseen)
   claim result
 
-  _ = compare_outcomes(a, b, viewer, viewer, event, now, unseen)
-  _ = compare_objections(
-    a,
-    b,
-    viewer,
-    viewer,
-    event,
-    now,
-    a.is_code_of(viewer, unseen.0.given_code),
-  )
-  a.apply(viewer, event, now, unseen.0) == b.apply(viewer, event, now, unseen.1)
+  outcomes = compare_outcomes(a, b, viewer, viewer, event, now, unseen)
+  objections =
+    compare_objections(a, b, viewer, viewer, event, now, a.is_code_of(viewer, unseen.0.given_code))
+  spec expected = objections.0 else outcomes.0.refusal.map(refusal => "{refusal}")
+
+  // Taking one party at a time keeps the proof quick.
+  prove expected == (objections.1 else outcomes.1.refusal.map(refusal => "{refusal}"))
+  ours = a.apply(viewer, event, now, unseen.0)
+  prove ours == expected
+  theirs = b.apply(viewer, event, now, unseen.1)
+  prove theirs == expected
+  ours == theirs
 }
 
 // Whoever does whatever, the viewer is sent the same text in both parties, unless it ends the show
