@@ -134,6 +134,15 @@ pub fn Member.act(self, move: Move) {
 
     claim (old hall).is_holder(@party_name, @name, @id) or identical(hall, old hall)
 
+    // A move gives nobody a seat, and a connection that loses one has its goodbye waiting.
+    claim every seat: (Name, Name) {
+      hall.holders.get(seat) == (old hall).holders.get(seat)
+        or (hall.holders.get(seat) is none
+          and (old hall).holders.get(seat) is some(id)
+          and hall.partings.get(id) is some(outbox)
+          and outbox.is_last)
+    }
+
     if not hall.is_holder(@party_name, @name, @id) { return }
     parting = hall.parties.at_to_edit(@party_name).act(@name, move, seed, Clock.monotonic())
     if parting is some(Parting { name, outbox }) {
