@@ -79,11 +79,13 @@ In all, it passes over about 2 deals in 100 for one person and two computers at 
 - A show is won exactly when it contains every story, and ends only then or when its slots run out. Each guest who is there, and hasn't been cut off, then gets its last slide and its finale.
 - A slide is accepted exactly when it's that guest's turn and the show isn't over. It's announced with just the guests whose stories it moved.
 - The first turn goes to the earliest person. After that it goes to the next guest who is here and has a story to finish, or else to the next person who is here. While any person is there, it's never with a guest who has left, or a computer whose story is complete.
-- A skip is accepted exactly when it's another guest's turn and has been for two minutes. It passes the turn to someone else by the same rule, and changes nothing more, though a computer may then play. Each slide, skip or departure that begins a turn restarts that time, and nothing else does.
-- A release is accepted exactly when that guest has been away for two minutes in a row, and hasn't been released yet. It turns up their whole story, and nobody else's.
+- A skip is accepted exactly when it's another guest's turn and has been for two minutes. It passes the turn to someone else by the same rule, and changes nothing more, though a computer may then play. Each slide, skip, departure or release that begins a turn restarts that time, and nothing else does.
+- A guest who is away is released exactly when someone asks after two minutes away in a row, and only once.
+- A guest who is here is released exactly when someone else asks, they've been skipped in this show since their last slide, and they've now had the turn for two minutes. Only a slide of their own makes up for a skip. They alone are put out of the party, and the turn passes as if they had left.
+- A release turns up that guest's whole story, and nobody else's. The others get just the release, any computers' slides, and one board or the finale.
 - A hint is accepted exactly when the show is on, one is left, and it would tell a secret. It turns up three of that guest's real memories from where they asked, or as many as remain.
 - A show never uses more slides than it has slots, or more hints than it has guests. A refused move changes nothing.
-- None of a guest's news is dropped, unless they take over their seat or fall over 32 KB behind, which disconnects them.
+- None of a guest's news is dropped, unless they take over their seat or fall over 32 KB behind, which disconnects them. For a guest who is released while here, the party hands over their unsent news and then the goodbye. That this reaches their connection, which then closes and can change nothing, is only tested.
 - A guest's board has the game's own stories, names, turn, slots and hints. A card is marked as their secret exactly when it's hidden from the others.
 
 **The warning**
@@ -97,7 +99,7 @@ In all, it passes over about 2 deals in 100 for one person and two computers at 
 - A computer never peeks. Each of its slides is chosen from its own view of the board, and is the same whatever the other guests' secrets are.
 - A computer looks at each story's untold memories, up to the first that it can't see. It shows someone's next memory, picking the one after which the rest of those fit into the fewest slides. On a tie, it prefers one that isn't its own next memory, and then the earliest in `help`'s list.
 - `ask` is accepted exactly when it names a computer whose own plain hint would be, and it gives that hint.
-- An invitation is accepted exactly when no show is on, the name is free and there's room. A dismissal is accepted exactly when no show is on and that computer was invited at least a second ago. No other move changes who is in a party.
+- An invitation is accepted exactly when no show is on, the name is free and there's room. A dismissal is accepted exactly when no show is on and that computer was invited at least a second ago. No other move but a release changes who is in a party.
 - If `invite`, `dismiss` or `ask` comes at the wrong time and also names the wrong guest, the refusal is about the time.
 - A computer has no code, so its seat can't be taken over, and it's never away.
 
@@ -115,13 +117,13 @@ In all, it passes over about 2 deals in 100 for one person and two computers at 
 - They end at the text that's waiting to be sent to each guest. It's proved that a connection acts only under its own name, and in its own party. It's only tested that the text is sent, in order and with nothing secret besides, and that a party lasts just until its last person leaves.
 - A guest counts as being there until the server notices that their connection has closed, or closes it, as it does after 30 minutes of silence.
 - The proof of secrecy, in src/privacy/, covers joining, taking over a seat, leaving and every move. A new move doesn't compile until the proof has a case for it, and any other public method of `Party` that does more than empty an outbox fails a claim. Only a function in party.stet that isn't a method, or code that replaces a whole party, could go around that. The proof says nothing of timing.
-- The proofs say what goes into a board or an announcement, and what the game hands over at its end. That screen.stet writes all of it out correctly is only tested. This includes the warning's line, the computers' slides, and the finale's verdict and tables.
-- They cover calls that return. That dealing, the search for a shortest show and the computers' turns finish, and that nothing panics, is only tested. Indexes and sums that the compiler can't prove safe are checked at run time.
+- The proofs say what goes into a board or an announcement, and what the game hands over at its end. That screen.stet writes all of it out correctly is only tested. This includes the level, the warning's line, the computers' slides, and the finale's verdict and tables.
+- They cover calls that return. That dealing, the searches for a shortest show and a way to win, and the computers' turns finish, and that nothing panics, is only tested. Indexes and sums that the compiler can't prove safe are checked at run time.
 
 ## What's only tested
 Besides those, the parsing of commands, which names are refused, the limit on silence, closing a connection, and how fast visitors can fill a guest's screen.
 - src/main.tests runs the server on a simulated network, with guests acting at once. It also plays whole shows for two to five guests, with and without computers, and compares every word that each is sent before the finale with a plain model, src/model.tests.
-- src/party.tests plays shows with computers, and shows that get the warning, on deals that are chosen by hand. It also has the plain model find its own way to win 2,000 `hard` deals for each seating of three guests with a computer, and some deals for other parties and levels.
+- src/party.tests plays shows with computers, releases and the warning, on deals that are chosen by hand. It also has the plain model find its own way to win 2,000 `hard` deals for each seating of three guests with a computer, and some deals for other parties and levels.
 - test/play.py plays some 300 shows over real sockets. It checks each finale, each computer's slide and the warnings in shows between people against a separate solver, and that deals don't repeat, even after a restart.
 - test/crowd.py checks that a crowd who all ask for one seat, with its code, can't get another guest cut off.
 - test/full.py fills the server, and checks its limit, and that a guest's code is refused just until there's room.
