@@ -155,7 +155,6 @@ pub proof fn hint_keeps_secrets(a: Game, b: Game, viewer: Str, guest: Size, firs
   if look_alike(ours.game, theirs.game, viewer) {
     prove (ours.refusal is none) == (theirs.refusal is none)
     if ours.refusal is none {
-      prove ours.game.deal == a.deal and theirs.game.deal == b.deal
       prove every at in 0..size {
         if ours.game.seats[guest].face_up.has(at) {
           a.deal.stories[guest][at] == b.deal.stories[guest][at]
