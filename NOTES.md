@@ -40,7 +40,7 @@
 - A full server refuses a new connection before reading from it, so even a guest's code is refused. That changes nothing in their party, and the code works once there's room.
 - Leaving, in any way, turns nothing face up. Slides still move that story, and turns pass it by.
 - Once a guest has been away for two minutes in a row, counted from when their leaving was announced, anyone here may `release` them. Their story is turned face up, and until that show ends they're refused like any newcomer, even with their code.
-- Once a guest who is here has been skipped in this show, and has shown no slide since, any other person may `release` them when they've had the turn for two minutes again. The skip still counts if they hint, leave and return, or take over their seat. Any other `release` of a guest who is here gets "Nobody by that name is waiting to come back."
+- Once a guest who is here has been skipped in this show, and has shown no slide since, any other person may `release` them when they've had the turn for two minutes again. The skip still counts if they hint, leave and return, or take over their seat. Earlier in that turn it's too soon, and any other `release` of a guest who is here gets "Nobody by that name is waiting to come back."
 - A guest who is released while here gets any news that they hadn't been sent, and then "Your seat was released. Goodbye." Their connection is closed, and they're out of the party, like any released guest. The others get the release as the only news of it. The story is turned face up before the turn passes on, so computers go by it.
 - A `skip` or `release` that comes too soon is answered with the seconds left, rounded up.
 - A party ends, with any show, its computers and all its codes, when its last person leaves.

@@ -65,7 +65,7 @@ Computers choose their own slides, so stories that fit the slots aren't enough. 
 - only if someone types `hint PICTURE`, or a person shows a slide that moves nobody
 - or in a way that the search hasn't found after 500 positions, which keeps `start` quick
 
-In all, it passes over about 2 deals in 100 for one person and two computers at `hard`, and fewer than 1 in 100 for other parties and levels. A party with no computer gets every deal.
+In all, it passes over about 2 deals in 100 for one person and two computers at `hard`, and fewer than 1 in 100 for other parties and levels. It passes over none for a party with no computer.
 
 ## What's proved
 **Stories and deals**
