@@ -1,15 +1,10 @@
 import ./game { Row }
+import ./testing/notation { row_of }
 
 // Each row is written as a board shows it, and the first is the computer's.
 fn choice(rows: [Str]) -> Picture? {
-  seen = rows.map(row => Row { name: "gran", is_here: true, cards: row.words().map(card) })
+  seen = rows.map(row => Row { name: "gran", is_here: true, cards: row_of(row) })
   choose(View { viewer: 0, rows: seen, turn: 0, slots: 10, slots_used: 1, hints_left: 1 })
-}
-
-fn card(word: Str) -> Card {
-  memory = Picture.from_name(word.trim_chars(ascii_set("[]")).lower_ascii()) else return :hidden
-  if word.starts_with("[") { return :told(memory) }
-  if word == memory.name { :own(memory) } else { :face_up(memory) }
 }
 
 const gran = "dog house baby dance train school"

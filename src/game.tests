@@ -1,4 +1,5 @@
 import ./deal { GuestCount }
+import ./testing/notation { deal_of, pictures }
 
 const names: List<Name> = ["ann", "bob", "cy", "di", "ed"]
 const now = MonotonicTime.distant_past()
@@ -12,8 +13,7 @@ fn seated(count: Size, computers: [Str] = []) -> List<Guest> {
 
 // The shortest show is school, seaside, job, dog, baby, and there's one spare slot.
 fn sample(computers: [Str] = []) -> Game {
-  stories: List<List<Picture>> = [[:school, :seaside, :job, :dog], [:seaside], [:job, :dog, :baby]]
-  new(seated(3, computers), deal.of(stories, 1) else panic("the sample fits"), now)
+  new(seated(3, computers), deal_of(["school seaside job dog", "seaside", "job dog baby"], 1), now)
 }
 
 test "one picture serves everyone who needs it next, and nobody who needs it later" {
@@ -258,20 +258,15 @@ test "few deals are passed over, even for one person at the hard level" {
   expect passed_over <= 8
 }
 
-fn pictures(words: Str) -> List<Picture> {
-  words.words().filter_map(word => Picture.from_name(word))
-}
-
-fn hard_deal(stories: [Str]) -> Deal {
-  deal.of(stories.map(pictures), 0) else panic("the deal fits")
-}
-
 test "a deal that two computers would lose is passed over, though three people can win it" {
-  dealt = hard_deal([
-    "school train dog dance seaside baby",
-    "house job baby school dog dance",
-    "job dance seaside train baby dog",
-  ])
+  dealt = deal_of(
+    [
+      "school train dog dance seaside baby",
+      "house job baby school dog dance",
+      "job dance seaside train baby dog",
+    ],
+    0,
+  )
   expect dealt.slots == 11 and accept(seated(3, ["bob", "cy"]), dealt, now) is none
 
   var game = accept(seated(3), dealt, now) else panic("people get every deal")
@@ -283,16 +278,19 @@ test "a deal that two computers would lose is passed over, though three people c
 }
 
 test "a deal that one computer between two people would lose is passed over" {
-  dealt = hard_deal([
-    "baby job dog train seaside dance",
-    "school dog seaside dance baby job",
-    "dance dog baby job school train",
-  ])
+  dealt = deal_of(
+    [
+      "baby job dog train seaside dance",
+      "school dog seaside dance baby job",
+      "dance dog baby job school train",
+    ],
+    0,
+  )
   expect dealt.slots == 11 and accept(seated(3, ["bob"]), dealt, now) is none
 }
 
 test "steps count as a win only if each is accepted, and the computers' slides go with them" {
-  game = new(seated(2, ["bob"]), hard_deal(["school job dog", "dog house"]), now)
+  game = new(seated(2, ["bob"]), deal_of(["school job dog", "dog house"], 0), now)
   expect game.plays_to_a_win([:hint(0), :show(:school), :show(:dog)])
   expect not game.plays_to_a_win([:show(:school), :show(:job), :show(:dog)])
   expect not game.plays_to_a_win([:hint(0), :show(:school)])

@@ -3,10 +3,12 @@ import random { Rng }
 import tasks
 import server/scenarios { checkpoint, close, send_sigterm, wait, write_bytes, write_bytes_until }
 import ./deal { Level }
-import ./game
-import ./model { Answer, Guest, Model, spare_slots }
+import ./game { Guest }
+import ./model { Answer, Model }
 import ./screen
 import ./story { Picture }
+import ./testing/setup { model_of }
+import ./testing/texts { fell_behind, lobby, lone_lobby, not_waiting, released, taken_over }
 
 fn with_server(scenario: fn()) {
   scenarios.run(main, settings: ["--listen", "127.0.0.1:8090"], scenario)
@@ -42,9 +44,6 @@ fn after_code(text: Str) -> Text {
   expect line.starts_with("To get this seat back, type: join ")
   "{rest else ""}"
 }
-
-const lone_lobby =
-  "Waiting for more guests. Type invite NAME for a computer guest, or help for the rules.\n"
 
 test "guests hear who comes and goes, in their own party alone" with scenarios {
   with_server(() => {
@@ -351,7 +350,7 @@ test "a guest who is away for two minutes in a row can be released, for the rest
     expect seen.starts_with("\nann releases bob's seat.\n")
     expect cards(seen, "bob (away)") == memories.map(memory => memory.upper_ascii())
     for name in ["bob", "ann", "zed", "b-o-b"] {
-      expect send("ann", "release {name}\n") == "Nobody by that name is waiting to come back.\n"
+      expect send("ann", "release {name}\n") == not_waiting
     }
 
     _ = receive("bob")
@@ -385,14 +384,10 @@ test "a guest who returns just as two others release them gets their seat and se
   })
 }
 
-const released = "Your seat was released. Goodbye.\n"
-
 fn expect_release(connection: Str) {
   last = write_bytes_until(connection, "", 1s, reply => reply.is_closed())
   expect last.bytes() == released and last.is_closed()
 }
-
-const taken_over = "Your seat was taken back from another connection. Goodbye.\n"
 
 test "the right code takes over an occupied seat, and the others notice nothing" with scenarios {
   all_names: List<Str> = ["ann", "bob", "cy", "di", "ed"]
@@ -413,7 +408,7 @@ test "the right code takes over an occupied seat, and the others notice nothing"
       expect seen.starts_with("  ann (you)") and own.ends_with(seen)
       expect seen.ends_with("Your turn: show PICTURE\n")
     } else {
-      expect seen == "Type start (or start easy, or start hard) when everyone is here.\n"
+      expect seen == lobby
     }
 
     last = write_bytes("ann", "", 1s)
@@ -648,8 +643,6 @@ fn skip_bob(names: [Str]) -> Map<Text, Text> {
   codes
 }
 
-const not_waiting = "Nobody by that name is waiting to come back.\n"
-
 type Dodge = looks | hints | skips | releases_himself | takes_over | leaves_and_returns
 type Dodges = List<Dodge> where it.size <= 4  // Each may use a slot.
 
@@ -800,7 +793,7 @@ test "a guest who stops reading holds nobody up, and is cut off" with scenarios 
     }
 
     last = write_bytes("ann", "", 1s)
-    expect last.bytes().ends_with("You fell too far behind. Goodbye.\n") and last.is_closed()
+    expect last.bytes().ends_with(fell_behind) and last.is_closed()
     expect receive("bob").ends_with("Your turn: show PICTURE\n")
   })
 }
@@ -926,8 +919,6 @@ test "a shutdown doesn't wait for an idle guest" with scenarios {
   })
 }
 
-const lobby = "Type start (or start easy, or start hard) when everyone is here.\n"
-
 // ann joins and invites gran, and then the others join. Returns ann's code.
 fn gather_with_gran(others: [Str]) -> ignorable Text {
   code = gather(["ann"])["ann"]
@@ -1019,7 +1010,7 @@ test "a computer's seat is nobody's to take, and the party ends with its last pe
       expect send("bob", line) == "That party is in the middle of a show.\n"
     }
 
-    expect send("bob", "release gran\n") == "Nobody by that name is waiting to come back.\n"
+    expect send("bob", "release gran\n") == not_waiting
 
     _ = receive("new")
     for given in ["", code] {
@@ -1111,48 +1102,35 @@ fn wait_for_step(step: Int) {
   wait(1us * (5000 * step - micros).floor_mod(1_000_000))
 }
 
-// Starts a show, and learns each person's story from their own board. Nobody sees a computer's, so
-// it's drawn again from the server's seed.
+// Starts a show, and expects each person's opening board. Nobody sees a computer's story, so the
+// model's deal is drawn again from the server's seed.
 fn start_model(names: [Str], computers: [Str], level: Level) -> Model {
-  var guests = List<Guest>()
+  var codes = Map<Text, Text>()
   for name in names {
-    is_computer = computers.has(name)
-    if is_computer { _ = send("ann", "invite {name}\n") }
-    code = if is_computer { "" } else { gather([name])[name] }
-    guests.push(Guest { name, code, memories: [], is_computer })
-  }
-
-  people = names.filter(name => not computers.has(name))
-  for name in people { _ = receive(name) }
-  wait_for_step(0)
-  turn_began = Clock.monotonic()
-  boards = Map.of(
-    people,
-    name => ("{name}", send(name, if name == "ann" { "start {level.name}\n" } else { "" })),
-  )
-  seed = Random.bytes.calls.last()?.result?.le64(0) else panic("no seed")
-  seated = guests.map(guest => game.Guest {
-    name: guest.name,
-    kind: if guest.is_computer { :computer(turn_began) } else { :person },
-  })
-
-  again = game.begin(seated, level, seed, turn_began)
-  for seat, edit guest in guests {
-    guest.memories = if boards.get(guest.name) is some(board) {
-      cards(board, "{guest.name} (you)").filter_map(word => Picture.from_name(word))
+    if computers.has(name) {
+      _ = send("ann", "invite {name}\n")
     } else {
-      again.view(seat).rows[seat].cards
-        .filter_map(card => if card is :own(memory) { some(memory) } else { none })
+      codes[name] = gather([name])[name]
     }
   }
 
-  slots = boards["ann"].cut_text("Slots left: ").1?.cut(' ').0.to_int() else panic("no slots")
-  model = Model {
-    guests,
-    present: guests.map(guest => guest.label()),
-    slots,
-    spare: spare_slots(names.size, level.name),
-    turn_began,
+  people = codes.keys()
+  for name in people { _ = receive(name) }
+  wait_for_step(0)
+  now = Clock.monotonic()
+  boards = Map.of(
+    people,
+    name => (name, send(name, if name == "ann" { "start {level.name}\n" } else { "" })),
+  )
+  seed = Random.bytes.calls.last()?.result?.le64(0) else panic("no seed")
+  seated = names.map(name => Guest {
+    name,
+    kind: if computers.has(name) { :computer(now) } else { :person },
+  })
+
+  var model = model_of(game.begin(seated, level, seed, now), seated, level, now)
+  for edit guest in model.guests {
+    if not guest.is_computer { guest.code = codes[guest.name] }
   }
 
   for seat, name in names {

@@ -4,7 +4,7 @@ import ./story { Picture }
 
 pub data Guest {
   name: Text,
-  code: Text,
+  code: Text = "",
   memories: List<Picture>,
   told: Int = 0,
   revealed: Set<Int> = Set(),

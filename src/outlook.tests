@@ -1,15 +1,15 @@
-fn picture(word: Str) -> Picture? { Picture.from_name(word.lower_ascii()) }
+import ./testing/notation { pictures, row_of }
 
 // Each row is written as the other guests' boards show it.
 fn looks_lost(rows: [Str], shown: Str, slots_left: Size, spare: Size = 2) -> Bool {
-  stories = rows.map(row => Known {
-    told: row.words()
-      .filter(word => word.starts_with("["))
-      .filter_map(word => { picture(word.trim_chars(ascii_set("[]"))) }),
-    untold: row.words().filter(word => not word.starts_with("[")).map(picture),
+  stories = rows.map(row_of).map(cards => Known {
+    told: cards.filter_map(card => if card is :told(memory) { some(memory) } else { none }),
+    untold: cards
+      .filter(card => card is not :told(_))
+      .map(card => if card is :face_up(memory) { some(memory) } else { none }),
   })
 
-  slides = shown.words().filter_map(picture)
+  slides = pictures(shown)
   is_hopeless(stories, slides, slides.size + slots_left, spare)
 }
 

@@ -2,6 +2,9 @@
 import random
 import ./command
 import ./model { Model }
+import ./testing/notation { deal_of, pictures }
+import ./testing/setup { model_of }
+import ./testing/texts { not_waiting, released, warning }
 
 const now = MonotonicTime.distant_past()
 const gran = "dog house baby dance train school"
@@ -22,11 +25,9 @@ fn ann_and_gran() -> Party {
   party
 }
 
-// Starts a show, and returns ann's board. For two or three guests, one spare slot is the normal
-// level.
+// Starts a show, and returns ann's board.
 fn Party.deal_out(edit self, stories: [Str], spare: Size = 1) -> ignorable Text {
-  pictures = stories.map(each => each.words().filter_map(word => Picture.from_name(word)))
-  @playing = game.new(@guests, deal.of(pictures, spare) else panic("the deal fits"), now)
+  @playing = game.new(@guests, deal_of(stories, spare), now)
   @enter("ann", "look")
 }
 
@@ -130,8 +131,6 @@ test "a computer can be dismissed from exactly a second after its invitation" {
   expect party.act("ann", :dismiss("gran"), 0, now + 1s) succeeds
 }
 
-const warning = "This show can't be won now, but you can play it out.\n"
-
 // In the tests of the warning, this is always ann's story.
 const usual = "dog house baby dance train school"
 
@@ -145,14 +144,9 @@ fn ann_and_bob(bob: Str, spare: Size = 1) -> Party {
 // Shows the slides in turn, and returns how many of the boards that follow them have the warning.
 fn Party.warnings_after(edit self, slides: Str) -> Int {
   var count = 0
-  for slide in slides.words() {
+  for slide in pictures(slides) {
     for name in @outboxes.keys() { _ = @take_outbox(name) }
-    @act(
-      @playing?.whose_turn() else panic("no show"),
-      :show(Picture.from_name(slide) else panic("no picture")),
-      0,
-      now,
-    )
+    @act(@playing?.whose_turn() else panic("no show"), :show(slide), 0, now)
     count += @outboxes.values().sum(outbox => outbox.text.count(warning))
   }
 
@@ -302,22 +296,11 @@ fn party_of(names: Str) -> Party {
   party
 }
 
-// Starts a show, and returns its plain model. Each story is read from its own guest's view.
+// Starts a show, and returns its plain model.
 fn started(names: Str, level: Level, seed: u64) -> Model {
   var party = party_of(names)
   party.act("ann", :start(level), seed, now)
-  current = party.playing else panic("no show")
-  guests = List.filled_by(party.guests.size, seat => model.Guest {
-    name: party.guests[seat].name,
-    code: "",
-    is_computer: party.guests[seat].kind is :computer(_),
-    memories: current.view(seat).rows[seat].cards
-      .filter_map(card => if card is :own(memory) { some(memory) } else { none }),
-  })
-
-  view = current.view(0)
-  spare = model.spare_slots(guests.size, level.name)
-  Model { guests, present: [], slots: view.slots, spare, turn: view.turn, turn_began: now }
+  model_of(party.playing else panic("no show"), party.guests, level, now)
 }
 
 // The first stories that these seeds draw fit their slots, but the computers' slides lose the show.
@@ -347,9 +330,6 @@ test "a party of any size and seating can win its deal, at any level" (seed: u64
   expect started(names.join(" "), level, seed).can_be_won()
 }
 
-const not_waiting = "Nobody by that name is waiting to come back.\n"
-const goodbye = "Your seat was released. Goodbye.\n"
-
 // ann shows dog, and two minutes later she skips bob.
 fn Party.skip_bob(edit self) {
   @enter("ann", "show dog")
@@ -375,7 +355,7 @@ test "a guest who was skipped is released once they've had the turn for two minu
   }
 
   expect party.act("ann", :release("bob"), 0, now + 4m)
-    == Parting { name: "bob", outbox: Outbox { text: goodbye, is_last: true } }
+    == Parting { name: "bob", outbox: Outbox { text: released, is_last: true } }
   expect party.take_outbox("ann").text == """
 
     ann releases bob's seat.

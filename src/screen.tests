@@ -1,3 +1,5 @@
+import ./testing/notation { deal_of }
+
 test "a board shows each kind of card, and whose turn it is" {
   rows: List<game.Row> = [
     game.Row { name: "ann", is_here: true, cards: [:told(:dog), :face_up(:job), :own(:baby)] },
@@ -18,7 +20,7 @@ test "a board shows each kind of card, and whose turn it is" {
 expect slide("ann", :dog, ["ann", "bob", "cy"]).ends_with("It moves ann, bob and cy on.\n")
 
 fn ending_after(slides: [Picture], is_won: Bool) -> Ending {
-  dealt = deal.of([[:school, :job, :dog], [:job, :dog, :baby]], 1) else panic("the sample fits")
+  dealt = deal_of(["school job dog", "job dog baby"], 1)
   Ending { is_won, names: ["ann", "bob"], deal: dealt, slides }
 }
 
