@@ -122,7 +122,7 @@ In all, it passes over about 2 deals in 100 for one person and two computers at 
 
 ## What's only tested
 Besides those, the parsing of commands, which names are refused, the limit on silence, closing a connection, and how fast visitors can fill a guest's screen.
-- src/main.tests runs the server on a simulated network, with guests acting at once. It also plays whole shows for two to five guests, with and without computers, and compares every word that each is sent before the finale with a plain model, src/model.tests.
+- src/scenes/ runs the server on a simulated network, with guests acting at once. It also plays whole shows for two to five guests, with and without computers, and compares every word that each is sent before the finale with a plain model, src/model.tests.
 - src/party.tests plays shows with computers, releases and the warning, on deals that are chosen by hand. It also has the plain model find its own way to win 2,000 `hard` deals for each seating of three guests with a computer, and some deals for other parties and levels.
 - test/play.py plays some 300 shows over real sockets. It checks each finale, each computer's slide and the warnings in shows between people against a separate solver, and that deals don't repeat, even after a restart.
 - test/crowd.py checks that a crowd who all ask for one seat, with its code, can't get another guest cut off.
