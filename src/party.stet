@@ -614,58 +614,3 @@ pub fn Party.take_outbox(edit self, name: Name) -> Outbox {
 
   replace(edit @outboxes[name], Outbox {})
 }
-
-test "a guest who doesn't read is cut off, and the others aren't" {
-  var party = Party.new()
-  for name in ["ann", "bob"] { _ = party.join(name, none, seat_code.draw()) }
-  for _ in 0..1000 {
-    _ = party.join("cy", none, seat_code.draw())
-    party.leave("cy", Clock.monotonic())
-    expect not party.take_outbox("bob").is_last
-  }
-
-  outbox = party.take_outbox("ann")
-  expect outbox.is_last and outbox.text.ends_with("You fell too far behind. Goodbye.\n")
-  expect outbox.text.size < max_outbox_size + 100
-}
-
-test "a guest who was too far behind starts afresh on taking over their seat" {
-  var party = Party.new()
-  code = party.join("ann", none, seat_code.draw())
-  for _ in 0..1000 { party.act("ann", :look, 0, Clock.monotonic()) }
-  expect party.outboxes["ann"].is_last
-
-  _ = party.join("ann", code, seat_code.draw())
-  expect party.take_outbox("ann") == Outbox { text: screen.lobby(1) }
-}
-
-type Visitor = ann | bob | cy
-type Step = arrive | depart | act(Move)
-
-test "whatever guests do, those in the party are the ones seated and here" (
-  steps: [(Visitor, Step)],
-  seed: u64,
-) {
-  var party = Party.new()
-  for visitor in Visitor.all { _ = party.join("{visitor.name}", none, seat_code.draw()) }
-  party.act("ann", :start(:hard), seed, Clock.monotonic())
-
-  var now = Clock.monotonic()
-  for (visitor, step) in steps {
-    now += 1m
-    name: Name = "{visitor.name}"
-    is_member = party.outboxes.has(name)
-    match step {
-      :arrive => _ = party.join(name, copy party.codes.get(name), seat_code.draw()) catch _ {}
-      :depart => if is_member { party.leave(name, now) }
-      :act(move) => if is_member {
-        _ = party.act(name, move, seed, now) catch _ {}
-      }
-    }
-
-    if party.playing is some(current) {
-      here = current.view(0).rows.filter(row => row.is_here).map(row => row.name)
-      expect here.sorted() == party.outboxes.keys().sorted()
-    }
-  }
-}

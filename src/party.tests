@@ -4,11 +4,27 @@ import ./command
 import ./model { Model }
 import ./testing/notation { deal_of, pictures }
 import ./testing/setup { model_of }
-import ./testing/texts { not_waiting, released, warning }
+import ./testing/texts { fell_behind, not_waiting, released, warning }
 
 const now = MonotonicTime.distant_past()
-const gran = "dog house baby dance train school"
-const ann = "school job dog house baby seaside"
+
+// Two stories that several tests deal out.
+const usual = "dog house baby dance train school"
+const school_first = "school job dog house baby seaside"
+
+// Seats the guests in this order. Those with a grandparent's name are computers.
+fn party_of(names: Str) -> Party {
+  var party = Party.new()
+  for name in names.words() {
+    if name is "gran" | "pop" | "nan" | "papa" {
+      party.act("ann", :invite(name), 0, now)
+    } else {
+      _ = party.join(name, none, seat_code.draw())
+    }
+  }
+
+  party
+}
 
 // Returns all that the guest is then sent, or their refusal.
 fn Party.enter(edit self, name: Name, line: Str, after: Duration = 0s) -> ignorable Text {
@@ -18,17 +34,19 @@ fn Party.enter(edit self, name: Name, line: Str, after: Duration = 0s) -> ignora
   @take_outbox(name).text
 }
 
-fn ann_and_gran() -> Party {
-  var party = Party.new()
-  _ = party.join("ann", none, seat_code.draw())
-  party.enter("ann", "invite gran")
-  party
-}
-
-// Starts a show, and returns ann's board.
+// Starts a show, and returns ann's board, which never has the warning yet.
 fn Party.deal_out(edit self, stories: [Str], spare: Size = 1) -> ignorable Text {
   @playing = game.new(@guests, deal_of(stories, spare), now)
-  @enter("ann", "look")
+  board = @enter("ann", "look")
+  expect not board.contains(warning)
+  board
+}
+
+// Each slide is shown by whoever has the turn.
+fn Party.play(edit self, slides: Str) {
+  for slide in pictures(slides) {
+    @act(@playing?.whose_turn() else panic("no show"), :show(slide), 0, now)
+  }
 }
 
 // The slides and the boards' last lines, in order, as in "ann shows dog; Slots left: 9 of 10...".
@@ -39,9 +57,65 @@ fn outline(text: Str) -> Text {
     .join("; ")
 }
 
+// Seats and outboxes
+
+test "a guest who doesn't read is cut off, and the others aren't" {
+  var party = party_of("ann bob")
+  for _ in 0..1000 {
+    _ = party.join("cy", none, seat_code.draw())
+    party.leave("cy", now)
+    expect not party.take_outbox("bob").is_last
+  }
+
+  outbox = party.take_outbox("ann")
+  expect outbox.is_last and outbox.text.ends_with(fell_behind)
+  expect outbox.text.size < max_outbox_size + 100
+}
+
+test "a guest who was too far behind starts afresh on taking over their seat" {
+  var party = Party.new()
+  code = party.join("ann", none, seat_code.draw())
+  for _ in 0..1000 { party.act("ann", :look, 0, now) }
+  expect party.outboxes["ann"].is_last
+
+  _ = party.join("ann", code, seat_code.draw())
+  expect party.take_outbox("ann") == Outbox { text: screen.lobby(1) }
+}
+
+type Visitor = ann | bob | cy
+
+test "whatever guests do, those in the party are the ones seated and here" (
+  events: [(Visitor, Event)],
+  seed: u64,
+) {
+  var party = party_of("ann bob cy")
+  party.act("ann", :start(:hard), seed, now)
+
+  var time = now
+  for (visitor, event) in events {
+    time += 1m
+    name: Name = "{visitor.name}"
+    is_member = party.outboxes.has(name)
+    match event {
+      :arrive => _ = party.join(name, copy party.codes.get(name), seat_code.draw()) catch _ {}
+      :depart => if is_member { party.leave(name, time) }
+      :act(move) => if is_member {
+        _ = party.act(name, move, seed, time) catch _ {}
+      }
+    }
+
+    if party.playing is some(current) {
+      here = current.view(0).rows.filter(row => row.is_here).map(row => row.name)
+      expect here.sorted() == party.outboxes.keys().sorted()
+    }
+  }
+}
+
+// Computers
+
 test "someone who is alone plays a whole show with a computer, and then another" {
-  var party = ann_and_gran()
-  expect party.deal_out([ann, gran]) == """
+  var party = party_of("ann gran")
+  expect party.deal_out([school_first, usual]) == """
       ann (you)        school  job  dog  house  baby  seaside
       gran (computer)  ?       ?    ?    ?      ?     ?
     Slots left: 10 of 10. Hints left: 2. Your turn: show PICTURE
@@ -72,26 +146,28 @@ test "someone who is alone plays a whole show with a computer, and then another"
 }
 
 test "a computer goes by what it can see, though a peek would have served better" {
-  (own, line) =
-    each((ann, "look"), ("school dog house baby seaside job", "look"), (ann, "hint dog"))
-  var party = ann_and_gran()
-  party.deal_out([own, gran])
+  (own, line) = each(
+    (school_first, "look"),
+    ("school dog house baby seaside job", "look"),
+    (school_first, "hint dog"),
+  )
+  var party = party_of("ann gran")
+  party.deal_out([own, usual])
   party.enter("ann", line)
   expect outline(party.enter("ann", "show school"))
     == "ann shows school; gran shows dog; Slots left: 8 of 10"
 }
 
 test "on a tie, a computer shows another guest's memory before its own" {
-  var party = ann_and_gran()
-  party.deal_out(["school job seaside dog house baby", gran])
+  var party = party_of("ann gran")
+  party.deal_out(["school job seaside dog house baby", usual])
   party.enter("ann", "hint")
   expect outline(party.enter("ann", "show school")).starts_with("ann shows school; gran shows job;")
 }
 
 test "computers go by each other's hints, which come from the party's own" {
-  var party = ann_and_gran()
-  party.enter("ann", "invite pop")
-  expect party.deal_out([ann, gran, "seaside baby dance train school job"])
+  var party = party_of("ann gran pop")
+  expect party.deal_out([school_first, usual, "seaside baby dance train school job"])
     .contains("Slots left: 12 of 12. Hints left: 3.")
   expect party.enter("ann", "ask pop")
     .starts_with("\npop hints: \"I'll need seaside, then baby, then dance.\"\n")
@@ -108,9 +184,8 @@ test "computers go by each other's hints, which come from the party's own" {
 }
 
 test "the turn passes by a computer whose story is complete, even if only guesses are left" {
-  var party = ann_and_gran()
-  _ = party.join("bob", none, seat_code.draw())
-  party.deal_out([gran, gran, "dog house baby dance train job"])
+  var party = party_of("ann gran bob")
+  party.deal_out([usual, usual, "dog house baby dance train job"])
   party.leave("bob", now)
   expect outline(party.enter("ann", "show dog"))
     == "ann shows dog; gran shows house; Slots left: 6 of 8"
@@ -126,175 +201,12 @@ test "the turn passes by a computer whose story is complete, even if only guesse
 }
 
 test "a computer can be dismissed from exactly a second after its invitation" {
-  var party = ann_and_gran()
+  var party = party_of("ann gran")
   expect party.act("ann", :dismiss("gran"), 0, now + 1s - 1us) fails :too_soon("gran", 1)
   expect party.act("ann", :dismiss("gran"), 0, now + 1s) succeeds
 }
 
-// In the tests of the warning, this is always ann's story.
-const usual = "dog house baby dance train school"
-
-fn ann_and_bob(bob: Str, spare: Size = 1) -> Party {
-  var party = Party.new()
-  for name in ["ann", "bob"] { _ = party.join(name, none, seat_code.draw()) }
-  expect not party.deal_out([usual, bob], spare).contains(warning)
-  party
-}
-
-// Shows the slides in turn, and returns how many of the boards that follow them have the warning.
-fn Party.warnings_after(edit self, slides: Str) -> Int {
-  var count = 0
-  for slide in pictures(slides) {
-    for name in @outboxes.keys() { _ = @take_outbox(name) }
-    @act(@playing?.whose_turn() else panic("no show"), :show(slide), 0, now)
-    count += @outboxes.values().sum(outbox => outbox.text.count(warning))
-  }
-
-  count
-}
-
-test "the warning comes when a story has more memories untold than there are slots left" {
-  var party = ann_and_bob(usual)
-  expect party.warnings_after("job") == 0
-  expect party.warnings_after("job") == 2
-  expect party.take_outbox("ann").text == """
-
-    bob shows job: a new job, in a borrowed suit. Polite silence: nobody needed that next.
-      ann (you)  dog  house  baby  dance  train  school
-      bob        ?    ?      ?     ?      ?      ?
-    This show can't be won now, but you can play it out.
-    Slots left: 5 of 7. Hints left: 2. Your turn: show PICTURE
-
-    """
-}
-
-test "the warning is on every later board, but not in the finale or the next show" {
-  var party = ann_and_bob(usual)
-  _ = party.warnings_after("job job")
-  expect party.enter("ann", "look").count(warning) == 1
-  hinted = party.enter("ann", "hint")
-  expect hinted.starts_with("\nann hints: ") and hinted.count(warning) == 1
-
-  code = copy party.codes["bob"]
-  party.leave("bob", now)
-  expect party.take_outbox("ann").text.count(warning) == 1
-  for _ in ["coming back", "taking over"] {
-    _ = party.join("bob", code, seat_code.draw())
-    expect party.take_outbox("bob").text.count(warning) == 1
-  }
-
-  expect party.take_outbox("ann").text.count(warning) == 1
-  for slide in "dog house baby dance".words() { expect party.warnings_after(slide) == 2 }
-  expect party.warnings_after("train") == 0
-  expect party.take_outbox("ann").text.contains("OUT OF SLOTS")
-
-  for board in [party.enter("ann", "start"), party.take_outbox("bob").text] {
-    expect board.contains("Slots left") and not board.contains(warning)
-  }
-}
-
-// Three slides and two hints, after which ann has no secrets and bob has none.
-fn all_face_up(bob: Str, spare: Size = 1) -> Party {
-  var party = ann_and_bob(bob, spare)
-  expect party.warnings_after("dog house baby") == 0
-  for name in ["ann", "bob"] { expect not party.enter(name, "hint").contains(warning) }
-  party
-}
-
-const swapped = "dog house baby dance school train"
-
-test "the warning comes when two stories each fit, but not together" {
-  var party = all_face_up(swapped)
-  expect party.warnings_after("dance job") == 0
-  expect party.warnings_after("job") == 2
-  expect party.take_outbox("bob").text.contains("{warning}Slots left: 2 of 8.")
-}
-
-test "a show that is won with its last slot never has the warning" {
-  var party = all_face_up(swapped)
-  expect party.warnings_after("dance job train school train") == 0
-  expect party.take_outbox("ann").text.contains("YOU WIN!")
-}
-
-test "a slide that moves someone on can bring the warning" {
-  (slide, warnings) = each(("dance", 2), ("job", 0))
-  var party = all_face_up("dog house baby job dance train", spare: 0)
-  expect party.warnings_after(slide) == warnings
-  expect party.take_outbox("ann").text.contains("Slots left: 3 of 7.")
-}
-
-test "the story of a guest who is away counts for the warning" {
-  var party = ann_and_bob("job house baby dance train school")
-  party.leave("bob", now)
-  expect party.warnings_after("dog house") == 0
-  expect party.enter("ann", "show baby").contains("{warning}Slots left: 5 of 8.")
-}
-
-test "a computer plays on in a lost show, and the one board that follows has the warning" {
-  var party = ann_and_gran()
-  expect not party.deal_out([usual, usual], spare: 0).contains(warning)
-  seen = party.enter("ann", "show job")
-  expect outline(seen) == "ann shows job; gran shows dog; Slots left: 4 of 6"
-  expect seen.count(warning) == 1
-}
-
-// Both deals have seven slots, and dance loses only the first. A warning would tell ann which it
-// is.
-test "the warning waits while it would tell a secret, and comes with a hint or release that does" {
-  (bob, is_lost) = each(
-    ("dog house baby school dance train", true),
-    ("dog house baby seaside train school", false),
-  )
-  var party = ann_and_bob(bob, spare: 0)
-  expect party.warnings_after("dog house baby dance") == 0
-  expect party.enter("ann", "hint") == """
-
-    ann hints: "I'll need train, then school."
-      ann (you)  [dog]  [house]  [baby]  [dance]  TRAIN  SCHOOL
-      bob        [dog]  [house]  [baby]  ?        ?      ?
-    Slots left: 3 of 7. Hints left: 1. Your turn: show PICTURE
-
-    """
-
-  if each(true, false) {
-    party.enter("bob", "hint")
-  } else {
-    party.leave("bob", now)
-    party.act("ann", :release("bob"), 0, now + 2m)
-  }
-
-  expect party.take_outbox("ann").text.count(warning) == if is_lost { 1 } else { 0 }
-}
-
-test "wasted slides bring the warning while there are still slots for every memory" {
-  var party = ann_and_bob("seaside job dog house school train", spare: 2)
-  expect party.warnings_after("baby baby") == 0
-  expect party.warnings_after("baby") == 2
-  expect party.take_outbox("ann").text.contains("{warning}Slots left: 8 of 11.")
-}
-
-test "the warning comes with the first slide that's wasted beyond this show's spare slots" {
-  (spare, slots) = each((0, 7), (1, 8), (2, 9))
-  var party = ann_and_bob("dog house baby job dance train", spare)
-  expect not party.enter("bob", "look").contains(warning)
-  expect party.warnings_after("seaside ".repeat(spare)) == 0
-  expect party.warnings_after("seaside") == 2
-  expect party.take_outbox("bob").text.contains("{warning}Slots left: 6 of {slots}.")
-}
-
-// Seats the guests in this order. Those with a grandparent's name are computers.
-fn party_of(names: Str) -> Party {
-  var party = Party.new()
-  for name in names.words() {
-    if name is "gran" | "pop" | "nan" | "papa" {
-      party.invite("ann", name, now)
-    } else {
-      _ = party.join(name, none, seat_code.draw())
-    }
-  }
-
-  party
-}
+// Deals that can be won
 
 // Starts a show, and returns its plain model.
 fn started(names: Str, level: Level, seed: u64) -> Model {
@@ -330,6 +242,153 @@ test "a party of any size and seating can win its deal, at any level" (seed: u64
   expect started(names.join(" "), level, seed).can_be_won()
 }
 
+// The warning
+
+// Plays the slides, and returns how many of the boards that follow them have the warning.
+fn Party.warnings_after(edit self, slides: Str) -> Int {
+  for name in @outboxes.keys() { _ = @take_outbox(name) }
+  @play(slides)
+  @outboxes.values().sum(outbox => outbox.text.count(warning))
+}
+
+// Three slides and two hints, after which ann has no secrets and bob has none.
+fn all_face_up(bob: Str, spare: Size = 1) -> Party {
+  var party = party_of("ann bob")
+  party.deal_out([usual, bob], spare)
+  expect party.warnings_after("dog house baby") == 0
+  for name in ["ann", "bob"] { expect not party.enter(name, "hint").contains(warning) }
+  party
+}
+
+const swapped = "dog house baby dance school train"
+
+test "the warning comes when a story has more memories untold than there are slots left" {
+  var party = party_of("ann bob")
+  party.deal_out([usual, usual])
+  expect party.warnings_after("job") == 0
+  expect party.warnings_after("job") == 2
+  expect party.take_outbox("ann").text == """
+
+    bob shows job: a new job, in a borrowed suit. Polite silence: nobody needed that next.
+      ann (you)  dog  house  baby  dance  train  school
+      bob        ?    ?      ?     ?      ?      ?
+    This show can't be won now, but you can play it out.
+    Slots left: 5 of 7. Hints left: 2. Your turn: show PICTURE
+
+    """
+}
+
+test "the warning is on every later board, but not in the finale or the next show" {
+  var party = party_of("ann bob")
+  party.deal_out([usual, usual])
+  party.play("job job")
+  expect party.enter("ann", "look").count(warning) == 1
+  hinted = party.enter("ann", "hint")
+  expect hinted.starts_with("\nann hints: ") and hinted.count(warning) == 1
+
+  code = copy party.codes["bob"]
+  party.leave("bob", now)
+  expect party.take_outbox("ann").text.count(warning) == 1
+  for _ in ["coming back", "taking over"] {
+    _ = party.join("bob", code, seat_code.draw())
+    expect party.take_outbox("bob").text.count(warning) == 1
+  }
+
+  expect party.take_outbox("ann").text.count(warning) == 1
+  for slide in "dog house baby dance".words() { expect party.warnings_after(slide) == 2 }
+  expect party.warnings_after("train") == 0
+  expect party.take_outbox("ann").text.contains("OUT OF SLOTS")
+
+  for board in [party.enter("ann", "start"), party.take_outbox("bob").text] {
+    expect board.contains("Slots left") and not board.contains(warning)
+  }
+}
+
+test "the warning comes when two stories each fit, but not together" {
+  var party = all_face_up(swapped)
+  expect party.warnings_after("dance job") == 0
+  expect party.warnings_after("job") == 2
+  expect party.take_outbox("bob").text.contains("{warning}Slots left: 2 of 8.")
+}
+
+test "a show that is won with its last slot never has the warning" {
+  var party = all_face_up(swapped)
+  expect party.warnings_after("dance job train school train") == 0
+  expect party.take_outbox("ann").text.contains("YOU WIN!")
+}
+
+test "a slide that moves someone on can bring the warning" {
+  (slide, warnings) = each(("dance", 2), ("job", 0))
+  var party = all_face_up("dog house baby job dance train", spare: 0)
+  expect party.warnings_after(slide) == warnings
+  expect party.take_outbox("ann").text.contains("Slots left: 3 of 7.")
+}
+
+test "the story of a guest who is away counts for the warning" {
+  var party = party_of("ann bob")
+  party.deal_out([usual, "job house baby dance train school"])
+  party.leave("bob", now)
+  expect party.warnings_after("dog house") == 0
+  expect party.enter("ann", "show baby").contains("{warning}Slots left: 5 of 8.")
+}
+
+test "a computer plays on in a lost show, and the one board that follows has the warning" {
+  var party = party_of("ann gran")
+  party.deal_out([usual, usual], spare: 0)
+  seen = party.enter("ann", "show job")
+  expect outline(seen) == "ann shows job; gran shows dog; Slots left: 4 of 6"
+  expect seen.count(warning) == 1
+}
+
+// Both deals have seven slots, and dance loses only the first. A warning would tell ann which it
+// is.
+test "the warning waits while it would tell a secret, and comes with a hint or release that does" {
+  (bob, is_lost) = each(
+    ("dog house baby school dance train", true),
+    ("dog house baby seaside train school", false),
+  )
+  var party = party_of("ann bob")
+  party.deal_out([usual, bob], spare: 0)
+  expect party.warnings_after("dog house baby dance") == 0
+  expect party.enter("ann", "hint") == """
+
+    ann hints: "I'll need train, then school."
+      ann (you)  [dog]  [house]  [baby]  [dance]  TRAIN  SCHOOL
+      bob        [dog]  [house]  [baby]  ?        ?      ?
+    Slots left: 3 of 7. Hints left: 1. Your turn: show PICTURE
+
+    """
+
+  if each(true, false) {
+    party.enter("bob", "hint")
+  } else {
+    party.leave("bob", now)
+    party.act("ann", :release("bob"), 0, now + 2m)
+  }
+
+  expect party.take_outbox("ann").text.count(warning) == if is_lost { 1 } else { 0 }
+}
+
+test "wasted slides bring the warning while there are still slots for every memory" {
+  var party = party_of("ann bob")
+  party.deal_out([usual, "seaside job dog house school train"], spare: 2)
+  expect party.warnings_after("baby baby") == 0
+  expect party.warnings_after("baby") == 2
+  expect party.take_outbox("ann").text.contains("{warning}Slots left: 8 of 11.")
+}
+
+test "the warning comes with the first slide that's wasted beyond this show's spare slots" {
+  (spare, slots) = each((0, 7), (1, 8), (2, 9))
+  var party = party_of("ann bob")
+  party.deal_out([usual, "dog house baby job dance train"], spare)
+  expect not party.enter("bob", "look").contains(warning)
+  expect party.warnings_after("seaside ".repeat(spare)) == 0
+  expect party.warnings_after("seaside") == 2
+  expect party.take_outbox("bob").text.contains("{warning}Slots left: 6 of {slots}.")
+}
+
+// Releasing a guest who is here
+
 // ann shows dog, and two minutes later she skips bob.
 fn Party.skip_bob(edit self) {
   @enter("ann", "show dog")
@@ -338,7 +397,8 @@ fn Party.skip_bob(edit self) {
 }
 
 fn bob_skipped() -> Party {
-  var party = ann_and_bob("job house baby dance train school")
+  var party = party_of("ann bob")
+  party.deal_out([usual, "job house baby dance train school"])
   party.skip_bob()
   expect party.enter("ann", "show job", 2m).contains("It moves bob on.")
   party
@@ -366,8 +426,9 @@ test "a guest who was skipped is released once they've had the turn for two minu
     """
 
   expect party.join("bob", code, seat_code.draw()) fails :show_is_on
-  expect party.warnings_after("house baby dance train school") == 0
-  expect party.take_outbox("ann").text.contains("YOU WIN!")
+  party.play("house baby dance train school")
+  rest = party.take_outbox("ann").text
+  expect rest.contains("YOU WIN!") and not rest.contains(warning)
   expect party.enter("ann", "look").starts_with("Here now: ann.\n")
 }
 
@@ -380,7 +441,8 @@ test "a skip doesn't count toward a release once the guest has shown a slide" {
 }
 
 test "a guest who was skipped can't be released on another's turn, or in the next show" {
-  var party = ann_and_bob(usual)
+  var party = party_of("ann bob")
+  party.deal_out([usual, usual])
   party.skip_bob()
   expect party.enter("ann", "release bob", 10m) == not_waiting
   for slide in "house baby dance train".words() {
