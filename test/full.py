@@ -1,58 +1,29 @@
 #!/usr/bin/env python3
 """Fills the built server, to check the limit that README.md gives and what a guest's code does then."""
-import os
 import resource
-import socket
-import subprocess
 import time
 
-PORT = int(os.environ["PORT"])
+from client import Client, new_server
+
 FULL = "The server is full. Try again later.\n"
 
 
-class Player:
-    def __init__(self, line):
-        self.socket = socket.create_connection(("127.0.0.1", PORT), timeout=60)
-        self.lines = self.socket.makefile()
-        self.send(line)
-
-    def send(self, line):
-        self.socket.sendall(f"{line}\n".encode())
-
-    def read_until(self, *starts):
-        text = ""
-        for line in self.lines:
-            text += line
-            if line.startswith(starts):
-                return text
-        raise AssertionError(f"disconnected after: {text[-400:]}")
-
-    def close(self):
-        self.lines.close()
-        self.socket.close()
-
-
 def check(descriptors, connections):
-    server = subprocess.Popen(
-        [os.environ["PROGRAM"], "--listen", f"127.0.0.1:{PORT}"],
-        stdout=subprocess.PIPE,
-        preexec_fn=lambda: resource.setrlimit(resource.RLIMIT_NOFILE, (descriptors, descriptors)),
-    )
-    try:
-        assert server.stdout.readline().startswith(b"listening")
-        ann = Player("join smith ann")
+    limit = (descriptors, descriptors)
+    with new_server(preexec_fn=lambda: resource.setrlimit(resource.RLIMIT_NOFILE, limit)):
+        ann = Client("join smith ann")
         ann.read_until("Waiting for more guests")
-        bob = Player("join smith bob")
-        way_back = bob.read_until("To get this seat back").split("type: ")[1].strip()
+        bob = Client("join smith bob")
+        way_back = bob.read_way_back()
         ann.send("start")
         ann.read_until("Slots left")
 
         others = []
         for _ in range(connections - 2):
-            others.append(Player("look"))
+            others.append(Client("look"))
             others[-1].read_until("Join a party first")
 
-        phone = Player(way_back)
+        phone = Client(way_back)
         assert phone.lines.read() == FULL
         phone.close()
 
@@ -61,7 +32,7 @@ def check(descriptors, connections):
         assert others[0].lines.read() == ""
         others[0].close()
         for _ in range(100):
-            phone = Player(way_back)
+            phone = Client(way_back)
             seen = phone.read_until("Slots left", FULL)
             if seen != FULL:
                 break
@@ -72,9 +43,6 @@ def check(descriptors, connections):
         assert bob.lines.read().endswith("Your seat was taken back from another connection. Goodbye.\n")
         ann.send("oops")
         assert ann.lines.readline().startswith("That isn't a command."), "ann was sent something"
-    finally:
-        server.kill()
-        server.wait()
 
 
 _, most = resource.getrlimit(resource.RLIMIT_NOFILE)

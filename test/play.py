@@ -1,15 +1,12 @@
 #!/usr/bin/env python3
 """Plays the built server over real sockets, and checks it against a solver written separately."""
-import contextlib
 import functools
-import os
 import re
-import socket
-import subprocess
 import time
 from concurrent.futures import ThreadPoolExecutor
 
-PORT = int(os.environ["PORT"])
+from client import Client, new_server
+
 PICTURES = ["school", "seaside", "job", "dog", "house", "baby", "dance", "train"]
 NAMES = ["ann", "bob", "cy", "di", "abcdefghijkl"]
 WARNING = "\nThis show can't be won now, but you can play it out.\nSlots left"
@@ -26,24 +23,10 @@ def after(stories, slide):
     return tuple(story[1:] if story[:1] == (slide,) else story for story in stories)
 
 
-class Guest:
-    def __init__(self, party, name):
-        self.name = name
-        self.socket = socket.create_connection(("127.0.0.1", PORT), timeout=60)
-        self.lines = self.socket.makefile()
-        self.send(f"join {party} {name}")
-        self.read_until(f"{name} has arrived")
-
-    def send(self, line):
-        self.socket.sendall(f"{line}\r\n".encode())
-
-    def read_until(self, *starts):
-        text = ""
-        for line in self.lines:
-            text += line
-            if line.startswith(starts):
-                return text
-        raise AssertionError(f"{self.name} was disconnected after: {text}")
+def join(party, name):
+    guest = Client(f"join {party} {name}", line_end="\r\n")
+    guest.read_until(f"{name} has arrived")
+    return guest
 
 
 def table_rows(table):
@@ -113,7 +96,7 @@ def play(guests, level, is_perfect):
 
 
 def run_party(number):
-    guests = [Guest(f"party{number}", name) for name in NAMES[: 2 + number % 4]]
+    guests = [join(f"party{number}", name) for name in NAMES[: 2 + number % 4]]
     levels = ["easy", "normal", "hard"]
     return [play(guests, level, is_perfect) for level in levels for is_perfect in [True, False]]
 
@@ -159,7 +142,7 @@ def play_alone(ann, guests, asked):
 
 
 def run_lone_guest(guests):
-    ann = Guest(f"alone{guests}", "ann")
+    ann = join(f"alone{guests}", "ann")
     for name in NAMES[1:guests]:
         ann.send(f"invite {name}")
         ann.read_until("Type start")
@@ -167,22 +150,16 @@ def run_lone_guest(guests):
         play_alone(ann, guests, asked)
 
 
-@contextlib.contextmanager
-def new_server():
-    server = subprocess.Popen([os.environ["PROGRAM"], "--listen", f"127.0.0.1:{PORT}"], stdout=subprocess.PIPE)
-    try:
-        assert server.stdout.readline().startswith(b"listening")
-        yield
-        server.terminate()
-        assert server.wait(10) == 0
-    finally:
-        server.kill()
+def shut_down(server):
+    server.terminate()
+    assert server.wait(10) == 0
 
 
 # A party of five has the server to itself each time, so the same seeds would give the same deals.
-with new_server():
+with new_server() as server:
     deals = run_party(3)
-with new_server():
+    shut_down(server)
+with new_server() as server:
     deals += run_party(3)
     began = time.monotonic()
     with ThreadPoolExecutor(40) as pool:
@@ -190,6 +167,7 @@ with new_server():
     print(f"40 parties played 240 shows in {time.monotonic() - began:.1f} s")
     for guests in range(2, 6):
         run_lone_guest(guests)
+    shut_down(server)
 
 # Two guests have few enough deals that one could, very rarely, come up twice by chance.
 larger = [stories for stories in deals if len(stories) > 2]
