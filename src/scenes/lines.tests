@@ -1,9 +1,63 @@
 // Lines that are mistyped, too long, or too long in coming.
 import server/scenarios { wait, write_bytes }
 import ../main { with_server }
-import ../testing/client { gather, receive, send }
+import ../testing/client { cards, gather, receive, send }
 
 with scenarios
+
+// ann and bob join, ann starts a show, and both read their boards. Returns ann's code.
+fn start_show() -> ignorable Text {
+  code = gather(["ann", "bob"])["ann"]
+  _ = send("ann", "start\n") + receive("bob")
+  code
+}
+
+test "a mistyped command is explained to its guest alone, and changes nothing" {
+  bad_picture = "Name one picture: school, seaside, job, dog, house, baby, dance, train."
+  bad_join = "Type join PARTY NAME. Each is one word of up to 12 letters (a to z) or digits."
+  unknown = "That isn't a command. Type help for the list."
+  mistakes: List<(Str, Str)> = [
+    ("start soon", "The levels are easy, normal, hard."),
+    ("show", bad_picture),
+    ("hint cat", bad_picture),
+    ("join smith", bad_join),
+    ("skip bob", unknown),
+    ("look around", unknown),
+    ("quit now", unknown),
+  ]
+  with_server(() => {
+    start_show()
+    board = send("ann", "look\n")
+    expect board.ends_with("Your turn: show PICTURE\n")
+    for (line, reply) in mistakes {
+      expect send("ann", "{line}\n") == "{reply}\n"
+      expect receive("bob") == "" and send("ann", "look\n") == board
+    }
+  })
+}
+
+test "during a show, a bad name is refused first for invite, but not for dismiss" {
+  with_server(() => {
+    start_show()
+    expect send("ann", "invite you\n") == "That name would be confusing. Pick another.\n"
+    expect send("ann", "invite g-ma\n") == "Type invite NAME.\n"
+    expect send("ann", "dismiss g-ma\n") == "That party is in the middle of a show.\n"
+  })
+}
+
+test "a line may have 256 bytes, and a longer one ends the connection but keeps the seat" {
+  with_server(() => {
+    code = start_show()
+    board = send("ann", "look\n")
+    expect send("ann", "{"look".pad_end(256)}\n") == board
+
+    last = write_bytes("ann", "{"look".pad_end(257)}\n", 2s)
+    expect last.bytes() == "That line is too long. Goodbye.\n" and last.is_closed()
+    expect receive("bob").starts_with("ann has left.")
+    back = send("phone", "join smith ann {code}\n")
+    expect cards(back, "ann (you)") == cards(board, "ann (you)")
+  })
+}
 
 test "a typo is forgiven, but an endless line or a browser isn't" {
   with_server(() => {

@@ -3,7 +3,10 @@ import random
 import tasks
 import server/scenarios { close }
 import ../main { with_server }
+import ../shortest
+import ../story { Picture }
 import ../testing/client { cards, gather, receive, send }
+import ../testing/notation { picture }
 
 with scenarios
 
@@ -97,6 +100,30 @@ test "a show ends with the comparison, and then another can start" {
 
     gather(["cy"])
     expect cards(send("ann", "start\n"), "cy") == List.filled(6, "?")
+  })
+}
+
+test "an easy show can waste two slides, and be won with its last slot" {
+  with_server(() => {
+    gather(["ann", "bob"])
+    var seen = send("ann", "start easy\n")
+    stories = [cards(seen, "ann (you)"), cards(receive("bob"), "bob (you)")].map(
+      row => row.map(word => picture(word))
+    )
+    useless = Picture.all.filter(slide => stories.all(memories => memories[0] != slide))
+    slides = useless[..2] + shortest.show_for(stories)
+    for shown, slide in slides {
+      expect seen.contains("Slots left: {slides.size - shown} of {slides.size}.")
+      seen = if seen.ends_with("Your turn: show PICTURE\n") {
+        send("ann", "show {slide.name}\n")
+      } else {
+        _ = send("bob", "show {slide.name}\n")
+        receive("ann")
+      }
+    }
+
+    expect seen.contains("YOU WIN!")
+      and seen.contains("\nIt took 2 slides more than the shortest.\n")
   })
 }
 

@@ -8,9 +8,9 @@ import ../testing/texts { lobby, not_waiting, released }
 with scenarios
 
 // ann begins a show, and skips bob. Then it's his turn again. Returns everyone's codes.
-fn skip_bob(names: [Str]) -> Map<Text, Text> {
+fn skip_bob(names: [Str], start: Str = "start") -> Map<Text, Text> {
   codes = gather(names)
-  _ = send("ann", "start\nshow dog\n")
+  _ = send("ann", "{start}\nshow dog\n")
   wait(2m)
   _ = send("ann", "skip\n")
   for name in names[2..] { _ = send(name, "show dog\n") }
@@ -122,6 +122,23 @@ test "whatever a skipped guest does short of playing, he can be released after t
     expect receive("ann") == ""
     expect send(bob, "join smith bob {code}\n")
       .ends_with("\nThat party is in the middle of a show.\n")
+  })
+}
+
+test "a skip still counts after leaving and returning, but the next turn has its own two minutes" {
+  with_server(() => {
+    code = skip_bob(["ann", "bob"], "start easy")["bob"]
+    wait(100s)
+    _ = send("bob", "quit\n") + send("phone", "join smith bob {code}\n") + receive("ann")
+    expect send("ann", "release bob\n") == not_waiting
+
+    expect send("ann", "show dog\n").ends_with("It's bob's turn.\n")
+    wait(100s)
+    _ = receive("phone")
+    expect send("ann", "release bob\n") == "Give bob 20 more seconds.\n"
+    wait(20s)
+    expect send("ann", "release bob\n").starts_with("\nann releases bob's seat.\n")
+    expect_release("phone")
   })
 }
 

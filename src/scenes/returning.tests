@@ -4,7 +4,7 @@ import tasks
 import server/scenarios { close, wait, write_bytes, write_bytes_until }
 import ../main { with_server }
 import ../testing/client { cards, code_in, gather, receive, send }
-import ../testing/texts { lobby, taken_over }
+import ../testing/texts { lobby, lone_lobby, taken_over }
 
 with scenarios
 
@@ -188,6 +188,21 @@ test "the right code takes over an occupied seat, and the others notice nothing"
 
     _ = send("phone", "quit\n")
     expect receive("bob").starts_with("ann has left.")
+  })
+}
+
+test "a code takes over a seat only in its own party, though another has the same name" {
+  with_server(() => {
+    code = gather(["ann", "bob"])["ann"]
+    board = send("ann", "start\n")
+    _ = send("other", "join jones ann\n") + receive("phone")
+    expect send("phone", "join jones ann {code}\n")
+      == "Someone in that party already has that name.\n"
+
+    seen = send("phone", "join smith ann {code}\n")
+    expect seen.starts_with("  ann (you)") and board.ends_with(seen)
+    expect receive("ann") == taken_over
+    expect receive("other") == "" and send("other", "look\n") == "Here now: ann.\n{lone_lobby}"
   })
 }
 
