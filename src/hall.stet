@@ -3,7 +3,8 @@
 import shared_state { SharedState, Table, Visitor }
 import tasks
 import ./command { Move, Name }
-import ./party { Outbox, Parting, Party }
+import ./outbox { Outbox }
+import ./party { Parting, Party }
 import ./screen
 import ./seat_code { Code }
 
@@ -140,7 +141,7 @@ pub fn Member.act(self, move: Move) {
         or (hall.holders.get(seat) is none
           and (old hall).holders.get(seat) is some(id)
           and hall.partings.get(id) is some(outbox)
-          and outbox.is_last)
+          and outbox.goodbye is not none)
     }
 
     if not hall.is_holder(@party_name, @name, @id) { return }
@@ -175,10 +176,11 @@ pub fn Member.take_outbox(self) -> Outbox {
   shared_state.change(Shared, (hall, _) => {
     claim changes_only(@party_name, @name, old hall, hall)
     claim (old hall).is_holder(@party_name, @name, @id)
-      or (identical(hall, old hall) and result == (hall.partings.get(@id) else Outbox.taken_over()))
+      or (identical(hall, old hall)
+        and result == (hall.partings.get(@id) else Outbox().ending_with(:taken_over)))
 
     if not hall.is_holder(@party_name, @name, @id) {
-      return hall.partings.get(@id) else Outbox.taken_over()
+      return hall.partings.get(@id) else Outbox().ending_with(:taken_over)
     }
 
     hall.parties.at_to_edit(@party_name).take_outbox(@name)

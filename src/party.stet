@@ -4,57 +4,17 @@ part privacy/party
 import ./command { Move, Name }
 import ./deal { Level, max_guests, min_guests }
 import ./game { Game, Guest, Slide }
+import ./outbox { Outbox }
 import ./screen
 import ./seat_code { Code }
 import ./story { Picture }
-
-// A player who falls further behind than this is disconnected.
-pub const max_outbox_size = 32 << 10
 
 // How long a seat stays taken, however soon its guest goes. Each arrival and departure sends
 // everyone a board, so without this a visitor could flood the others until they were cut off.
 pub const min_stay = 1s
 
-// If `is_last` is set, the connection ends once the text has been sent.
-pub type Outbox { pub readonly text: Text = "", pub readonly is_last: Bool = false }
-  claim @text.size <= max_outbox_size + if @is_last { farewell.size } else { 0 }
-
-const farewell = "You fell too far behind. Goodbye.\n"
-
-// What's left for a connection once another has taken its seat.
-pub fn Outbox.taken_over() -> Outbox {
-  Outbox { text: "Your seat was taken back from another connection. Goodbye.\n", is_last: true }
-}
-
-// What's left for a guest who is released while they're here. Their unsent news still comes first.
-fn Outbox.released(self) -> Outbox {
-  claim result.is_last and result.text.starts_with(@text)
-
-  if @is_last { return self }
-  Outbox { text: @text + "Your seat was released. Goodbye.\n", is_last: true }
-}
-
 // A guest whom someone else's move has put out of the party, and all that they have yet to be sent.
 pub data Parting { name: Name, outbox: Outbox }
-
-fn Outbox.add(edit self, text: Str) {
-  // Nothing is lost, and nobody is cut off, until they're 32 KB behind.
-  claim @is_last == (old @is_last or (old @text).size + text.size > 32 * 1024)
-  claim if not @is_last { @text == old @text + text }
-
-  if @is_last { return }
-  @is_last = @text.size + text.size > max_outbox_size
-  @text.add(if @is_last { farewell } else { text })
-}
-
-// `add`, for claims, which can't call a method that edits.
-fn Outbox.plus(self, text: Str) -> Outbox {
-  claim never panics
-
-  var outbox = self
-  outbox.add(text)
-  outbox
-}
 
 // The guests are in the order that they arrived or were invited. During a show, each has a seat in
 // it.
@@ -107,7 +67,7 @@ pub type Party {
   claim every pub method except [join, leave, act] {
     identical(self, Party { ..old self, outboxes: @outboxes })
       and @outboxes.keys() == (old @outboxes).keys()
-      and every name, outbox in @outboxes { outbox == (old @outboxes)[name] or outbox == Outbox {} }
+      and every name, outbox in @outboxes { outbox == (old @outboxes)[name] or outbox == Outbox() }
   }
 
   // Only five moves tell a secret, and `act` and `apply` just pass them on. Leaving may pass the
@@ -173,7 +133,7 @@ pub fn Party.join(edit self, name: Name, given: Text?, fresh: Code) -> Code? {
       and every other, outbox in old @outboxes {
         @outboxes[other]
           == if other == name {
-            Outbox {}.plus(status(@playing, @guests.size, name))
+            Outbox().plus(status(@playing, @guests.size, name))
           } else {
             outbox
           }
@@ -205,7 +165,7 @@ pub fn Party.join(edit self, name: Name, given: Text?, fresh: Code) -> Code? {
   has_given_code = @is_code_of(name, given)
   if @has_guest(name) {
     if not has_given_code { fail Refusal.name_taken }
-    @outboxes[name] = Outbox {}
+    @outboxes[name] = Outbox()
     @send_status(name)
     return none
   }
@@ -225,7 +185,7 @@ pub fn Party.join(edit self, name: Name, given: Text?, fresh: Code) -> Code? {
   }
 
   @guests.push(Guest { name })
-  @outboxes[name] = Outbox {}
+  @outboxes[name] = Outbox()
   @announce(screen.arrival(name, @guests))
   @codes[name]
 }
@@ -415,8 +375,8 @@ fn Party.release(edit self, name: Name, released: Str, now: MonotonicTime) -> Pa
   slides = current.play_computers(now)
   prove identical(passed.with_computers(now).game, current)
   prove passed.with_computers(now).reply == slides
-  parting =
-    @outboxes.get(released).map(outbox => Parting { name: released, outbox: outbox.released() })
+  parting = @outboxes.get(released)
+    .map(outbox => Parting { name: released, outbox: outbox.ending_with(:released) })
   proof stay_different(@guests, released)
   @guests.retain(guest => guest.name != released)
   @outboxes.retain((other, _) => other != released)
@@ -428,8 +388,9 @@ fn Party.release(edit self, name: Name, released: Str, now: MonotonicTime) -> Pa
 // Whether this is just the guest's own news and the goodbye, or none if they aren't here.
 spec fn Party.is_parting(self, released: Str, parting: Parting?) -> Bool {
   match parting {
-    some(Parting { name, outbox }) =>
-      name == released and @outboxes.get(name) is some(unsent) and outbox == unsent.released()
+    some(Parting { name, outbox }) => name == released
+      and @outboxes.get(name) is some(unsent)
+      and outbox == unsent.ending_with(:released)
     none => every other, _ in @outboxes { other != released }
   }
 }
@@ -504,7 +465,7 @@ spec fn is_over(playing: Game?) -> Bool {
 spec fn Party.has_announced(self, before: Map<Name, Outbox>, playing: Game?, news: Str) -> Bool {
   if playing is some(current) and current.ending() is some(ending) {
     return @playing is none and every name, outbox in @outboxes {
-      outbox == (before.get(name) else Outbox {})
+      outbox == (before.get(name) else Outbox())
         .plus(news)
         .plus(screen.finale(ending))
         .plus(screen.lobby(@guests.size))
@@ -512,7 +473,7 @@ spec fn Party.has_announced(self, before: Map<Name, Outbox>, playing: Game?, new
   }
 
   identical(@playing, playing) and every name, outbox in @outboxes {
-    outbox == (before.get(name) else Outbox {}).plus(news).plus(status(playing, @guests.size, name))
+    outbox == (before.get(name) else Outbox()).plus(news).plus(status(playing, @guests.size, name))
   }
 }
 
@@ -605,12 +566,12 @@ fn Party.tell_everyone(edit self, text: Str) {
   }
 }
 
-pub fn Party.has_output(self, name: Name) -> Bool { not @outboxes[name].text.is_empty() }
+pub fn Party.has_output(self, name: Name) -> Bool { not @outboxes[name].is_empty() }
 
 pub fn Party.take_outbox(edit self, name: Name) -> Outbox {
-  claim result == (old @outboxes)[name] and @outboxes[name] == Outbox {}
+  claim result == (old @outboxes)[name] and @outboxes[name] == Outbox()
   claim identical(@playing, old @playing) and @outboxes.keys() == (old @outboxes).keys()
   claim every other, outbox in @outboxes { other == name or outbox == (old @outboxes)[other] }
 
-  replace(edit @outboxes[name], Outbox {})
+  replace(edit @outboxes[name], Outbox())
 }

@@ -2,6 +2,7 @@
 import random
 import ./command
 import ./model { Model }
+import ./outbox { max_outbox_size }
 import ./testing/notation { deal_of, pictures }
 import ./testing/setup { model_of }
 import ./testing/texts { fell_behind, not_waiting, released, warning }
@@ -31,7 +32,7 @@ fn Party.enter(edit self, name: Name, line: Str, after: Duration = 0s) -> ignora
   :move(move) = command.parse(line) else panic("not a move")
   _ = @take_outbox(name)
   _ = @act(name, move, 0, now + after) catch refusal { return "{refusal}\n" }
-  @take_outbox(name).text
+  @take_outbox(name).news
 }
 
 // Starts a show, and returns ann's board, which never has the warning yet.
@@ -64,22 +65,21 @@ test "a guest who doesn't read is cut off, and the others aren't" {
   for _ in 0..1000 {
     _ = party.join("cy", none, seat_code.draw())
     party.leave("cy", now)
-    expect not party.take_outbox("bob").is_last
+    expect party.take_outbox("bob").goodbye is none
   }
 
   outbox = party.take_outbox("ann")
-  expect outbox.is_last and outbox.text.ends_with(fell_behind)
-  expect outbox.text.size < max_outbox_size + 100
+  expect outbox.goodbye?.text == fell_behind and outbox.news.size <= max_outbox_size
 }
 
 test "a guest who was too far behind starts afresh on taking over their seat" {
   var party = Party.new()
   code = party.join("ann", none, seat_code.draw())
   for _ in 0..1000 { party.act("ann", :look, 0, now) }
-  expect party.outboxes["ann"].is_last
+  expect party.outboxes["ann"].goodbye is not none
 
   _ = party.join("ann", code, seat_code.draw())
-  expect party.take_outbox("ann") == Outbox { text: screen.lobby(1) }
+  expect party.take_outbox("ann") == Outbox().plus(screen.lobby(1))
 }
 
 type Visitor = ann | bob | cy
@@ -248,7 +248,7 @@ test "a party of any size and seating can win its deal, at any level" (seed: u64
 fn Party.warnings_after(edit self, slides: Str) -> Int {
   for name in @outboxes.keys() { _ = @take_outbox(name) }
   @play(slides)
-  @outboxes.values().sum(outbox => outbox.text.count(warning))
+  @outboxes.values().sum(outbox => outbox.news.count(warning))
 }
 
 // Three slides and two hints, after which ann has no secrets and bob has none.
@@ -267,7 +267,7 @@ test "the warning comes when a story has more memories untold than there are slo
   party.deal_out([usual, usual])
   expect party.warnings_after("job") == 0
   expect party.warnings_after("job") == 2
-  expect party.take_outbox("ann").text == """
+  expect party.take_outbox("ann").news == """
 
     bob shows job: a new job, in a borrowed suit. Polite silence: nobody needed that next.
       ann (you)  dog  house  baby  dance  train  school
@@ -288,18 +288,18 @@ test "the warning is on every later board, but not in the finale or the next sho
 
   code = copy party.codes["bob"]
   party.leave("bob", now)
-  expect party.take_outbox("ann").text.count(warning) == 1
+  expect party.take_outbox("ann").news.count(warning) == 1
   for _ in ["coming back", "taking over"] {
     _ = party.join("bob", code, seat_code.draw())
-    expect party.take_outbox("bob").text.count(warning) == 1
+    expect party.take_outbox("bob").news.count(warning) == 1
   }
 
-  expect party.take_outbox("ann").text.count(warning) == 1
+  expect party.take_outbox("ann").news.count(warning) == 1
   for slide in "dog house baby dance".words() { expect party.warnings_after(slide) == 2 }
   expect party.warnings_after("train") == 0
-  expect party.take_outbox("ann").text.contains("OUT OF SLOTS")
+  expect party.take_outbox("ann").news.contains("OUT OF SLOTS")
 
-  for board in [party.enter("ann", "start"), party.take_outbox("bob").text] {
+  for board in [party.enter("ann", "start"), party.take_outbox("bob").news] {
     expect board.contains("Slots left") and not board.contains(warning)
   }
 }
@@ -308,20 +308,20 @@ test "the warning comes when two stories each fit, but not together" {
   var party = all_face_up(swapped)
   expect party.warnings_after("dance job") == 0
   expect party.warnings_after("job") == 2
-  expect party.take_outbox("bob").text.contains("{warning}Slots left: 2 of 8.")
+  expect party.take_outbox("bob").news.contains("{warning}Slots left: 2 of 8.")
 }
 
 test "a show that is won with its last slot never has the warning" {
   var party = all_face_up(swapped)
   expect party.warnings_after("dance job train school train") == 0
-  expect party.take_outbox("ann").text.contains("YOU WIN!")
+  expect party.take_outbox("ann").news.contains("YOU WIN!")
 }
 
 test "a slide that moves someone on can bring the warning" {
   (slide, warnings) = each(("dance", 2), ("job", 0))
   var party = all_face_up("dog house baby job dance train", spare: 0)
   expect party.warnings_after(slide) == warnings
-  expect party.take_outbox("ann").text.contains("Slots left: 3 of 7.")
+  expect party.take_outbox("ann").news.contains("Slots left: 3 of 7.")
 }
 
 test "the story of a guest who is away counts for the warning" {
@@ -366,7 +366,7 @@ test "the warning waits while it would tell a secret, and comes with a hint or r
     party.act("ann", :release("bob"), 0, now + 2m)
   }
 
-  expect party.take_outbox("ann").text.count(warning) == if is_lost { 1 } else { 0 }
+  expect party.take_outbox("ann").news.count(warning) == if is_lost { 1 } else { 0 }
 }
 
 test "wasted slides bring the warning while there are still slots for every memory" {
@@ -374,7 +374,7 @@ test "wasted slides bring the warning while there are still slots for every memo
   party.deal_out([usual, "seaside job dog house school train"], spare: 2)
   expect party.warnings_after("baby baby") == 0
   expect party.warnings_after("baby") == 2
-  expect party.take_outbox("ann").text.contains("{warning}Slots left: 8 of 11.")
+  expect party.take_outbox("ann").news.contains("{warning}Slots left: 8 of 11.")
 }
 
 test "the warning comes with the first slide that's wasted beyond this show's spare slots" {
@@ -384,7 +384,7 @@ test "the warning comes with the first slide that's wasted beyond this show's sp
   expect not party.enter("bob", "look").contains(warning)
   expect party.warnings_after("seaside ".repeat(spare)) == 0
   expect party.warnings_after("seaside") == 2
-  expect party.take_outbox("bob").text.contains("{warning}Slots left: 6 of {slots}.")
+  expect party.take_outbox("bob").news.contains("{warning}Slots left: 6 of {slots}.")
 }
 
 // Releasing a guest who is here
@@ -414,9 +414,10 @@ test "a guest who was skipped is released once they've had the turn for two minu
     expect party.enter("bob", "release bob", time) == not_waiting
   }
 
-  expect party.act("ann", :release("bob"), 0, now + 4m)
-    == Parting { name: "bob", outbox: Outbox { text: released, is_last: true } }
-  expect party.take_outbox("ann").text == """
+  parting = party.act("ann", :release("bob"), 0, now + 4m) else panic("bob is here")
+  expect parting.name == "bob" and parting.outbox.news == ""
+  expect parting.outbox.goodbye?.text == released
+  expect party.take_outbox("ann").news == """
 
     ann releases bob's seat.
       ann (you)   [dog]  house  baby  dance  train  school
@@ -427,7 +428,7 @@ test "a guest who was skipped is released once they've had the turn for two minu
 
   expect party.join("bob", code, seat_code.draw()) fails :show_is_on
   party.play("house baby dance train school")
-  rest = party.take_outbox("ann").text
+  rest = party.take_outbox("ann").news
   expect rest.contains("YOU WIN!") and not rest.contains(warning)
   expect party.enter("ann", "look").starts_with("Here now: ann.\n")
 }

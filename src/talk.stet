@@ -4,6 +4,7 @@ import tasks
 import server/listener
 import ./command { Command }
 import ./hall { Member }
+import ./outbox { max_outbox_size }
 import ./party
 import ./screen
 
@@ -13,7 +14,7 @@ pub const options: listener.Options = listener.Options {
   idle_timeout: 30m,  // People think, and wait for each other.
   shutdown_timeout: 4s,
   files_per_connection: 0,
-  memory_per_connection: 3 * party.max_outbox_size,
+  memory_per_connection: 3 * max_outbox_size,
   // A deal searches up to 7^5 positions.
   limits: tasks.Limits { cpu: :per_slice(10s), memory: 16 << 20 },
 }
@@ -78,8 +79,13 @@ fn play(edit connection: listener.Connection, member: Member) {
 // Returns false if the member has been cut off, or their seat taken over or released.
 fn send_outbox(edit connection: listener.Connection, member: Member) -> Bool {
   outbox = member.take_outbox()
-  connection.send(outbox.text)
-  not outbox.is_last
+  if outbox.goodbye is some(goodbye) {
+    connection.send(outbox.news + goodbye.text)
+    return false
+  }
+
+  connection.send(outbox.news)
+  true
 }
 
 // A typo doesn't end the connection, since it would cost the player their place in the party.

@@ -216,7 +216,7 @@ spec fn Party.has_replied(self, before: Party, name: Name, event: Event) -> Bool
       if other != name {
         @outboxes.get(other) == outbox
       } else if event is :arrive {
-        @outboxes.get(other) == Outbox {}.plus(status(@playing, @guests.size, name))
+        @outboxes.get(other) == Outbox().plus(status(@playing, @guests.size, name))
       } else if @playing is none {
         @outboxes.get(other)
           == outbox.plus(screen.guest_list(@guests)).plus(status(@playing, @guests.size, name))
