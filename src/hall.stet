@@ -16,7 +16,7 @@ pub shared port Shared = SharedState<Hall>
 pub type Hall {
   parties: Table<Name, Party> = Table(),
   holders: Table<(Name, Name), Int> = Table(),  // a Member's id, by its party and name
-  partings: Table<Int, Outbox> = Table(),       // the last text for a released Member, by its id
+  partings: Table<Int, Outbox> = Table(),       // what's left to send a Member that lost its seat
   last_id: Int = 0,
 }
 
@@ -30,6 +30,22 @@ fn Hall.visit_tables(edit self, edit visitor: Visitor) {
 // false even if the old connection outlives the party.
 fn Hall.is_holder(self, party_name: Name, name: Name, id: Int) -> Bool {
   @holders.get((party_name, name)) == id
+}
+
+// The one way that a connection loses its seat to someone else, by a takeover or a release. It's
+// left with just this outbox.
+fn Hall.unseat(edit self, party_name: Name, name: Name, take last: Outbox) {
+  proved require last.goodbye is not none
+
+  @partings.put(@holders.at((party_name, name)), last)
+  @holders.remove((party_name, name))
+}
+
+// Whether every goodbye that was waiting still is.
+spec fn keeps_partings(before: Hall, after: Hall) -> Bool {
+  every id: Int {
+    if before.partings.has(id) { after.partings.has(id) }
+  }
 }
 
 // Whether every other party is as it was, and every other seat is held by the same member.
@@ -67,14 +83,23 @@ pub fn join(party_name: Name, name: Name, given: Text?) -> Member {
 
   fresh = seat_code.draw()
   (id, code) = shared_state.change(Shared, (hall, tx) => {
-    claim changes_only(party_name, name, old hall, hall)
+    claim changes_only(party_name, name, old hall, hall) and keeps_partings(old hall, hall)
     claim if succeeds {
       hall.holders.get((party_name, name)) == result.0
         and result.0 == hall.last_id
         and result.0 > (old hall).last_id
     }
 
+    // A connection whose seat is taken over is told just that.
+    claim if succeeds and (old hall).holders.get((party_name, name)) is some(previous) {
+      hall.partings.get(previous) == Outbox().ending_with(:taken_over)
+    }
+
     told = hall.parties.get_or_insert(party_name, Party.new()).join(name, given, fresh)
+    if hall.holders.has((party_name, name)) {
+      hall.unseat(party_name, name, Outbox().ending_with(:taken_over))
+    }
+
     hall.last_id += 1
     hall.holders.put((party_name, name), hall.last_id)
     tx.wake_all(party_changed.derive_from_text(party_name))
@@ -99,6 +124,9 @@ fn leave(party_name: Name, name: Name, id: Int) {
     claim changes_only(party_name, name, old hall, hall)
     claim (old hall).is_holder(party_name, name, id)
       or identical(hall, Hall { ..old hall, partings: hall.partings })
+    claim every other: Int {
+      other == id or hall.partings.get(other) == (old hall).partings.get(other)
+    }
 
     hall.partings.remove(id)
     if not hall.is_holder(party_name, name, id) { return }
@@ -134,6 +162,7 @@ pub fn Member.act(self, move: Move) {
     }
 
     claim (old hall).is_holder(@party_name, @name, @id) or identical(hall, old hall)
+    claim keeps_partings(old hall, hall)
 
     // A move gives nobody a seat, and a connection that loses one has its goodbye waiting.
     claim every seat: (Name, Name) {
@@ -146,11 +175,7 @@ pub fn Member.act(self, move: Move) {
 
     if not hall.is_holder(@party_name, @name, @id) { return }
     parting = hall.parties.at_to_edit(@party_name).act(@name, move, seed, Clock.monotonic())
-    if parting is some(Parting { name, outbox }) {
-      hall.partings.put(hall.holders.at((@party_name, name)), outbox)
-      hall.holders.remove((@party_name, name))
-    }
-
+    if parting is some(Parting { name, outbox }) { hall.unseat(@party_name, name, outbox) }
     tx.wake_all(party_changed.derive_from_text(@party_name))
   })
 }
@@ -174,15 +199,11 @@ pub fn Member.take_outbox(self) -> Outbox {
     or Hall.is_holder(_, @party_name, @name, @id) returned false
 
   shared_state.change(Shared, (hall, _) => {
-    claim changes_only(@party_name, @name, old hall, hall)
+    claim changes_only(@party_name, @name, old hall, hall) and keeps_partings(old hall, hall)
     claim (old hall).is_holder(@party_name, @name, @id)
-      or (identical(hall, old hall)
-        and result == (hall.partings.get(@id) else Outbox().ending_with(:taken_over)))
+      or (identical(hall, old hall) and hall.partings.get(@id) == result)
 
-    if not hall.is_holder(@party_name, @name, @id) {
-      return hall.partings.get(@id) else Outbox().ending_with(:taken_over)
-    }
-
+    if not hall.is_holder(@party_name, @name, @id) { return hall.partings.at(@id) }
     hall.parties.at_to_edit(@party_name).take_outbox(@name)
   })
 }
