@@ -3,7 +3,7 @@ part privacy/party
 
 import ./command { Move, Name }
 import ./deal { Level, max_guests, min_guests }
-import ./game { Game, Guest, Slide }
+import ./game { Game, Guest }
 import ./outbox { Outbox }
 import ./screen
 import ./seat_code { Code }
@@ -84,7 +84,15 @@ spec fn keeps_secrets(before: Game?, after: Game?) -> Bool {
   if before is some(was) and after is some(current) { game.keeps_secrets(was, current) }
 }
 
-pub type Refusal = name_taken | needs_code | full | show_is_on | no_show | alone | no_computer
+pub type Refusal =
+  | name_taken
+  | needs_code
+  | full
+  | show_is_on
+  | no_show
+  | alone
+  | no_computer
+  | just_invited(Name, seconds: Int)
 
 pub Refusal is Shown {
   fn text(self) -> Text {
@@ -96,6 +104,7 @@ pub Refusal is Shown {
       :no_show => "No show is on. Type start when everyone is here."
       :alone => "You need at least one more guest to share pictures with."
       :no_computer => "No computer guest has that name."
+      :just_invited(name, seconds) => "Give {name} {seconds.with_noun("more second")}."
     }
   }
 }
@@ -202,17 +211,16 @@ pub fn Party.leave(edit self, name: Name, now: MonotonicTime) {
     @has_announced(old @outboxes, none, screen.departure(name, @guests))
   }
 
-  var slides = List<Slide>()
-  if edit @playing is some(current) {
-    current.leave(seat_of(current, name), now)
-    slides = current.play_computers(now)
-  } else {
-    @codes.retain((other, _) => other != name)
-  }
-
   @guests.retain(guest => guest.name != name)
   @outboxes.retain((other, _) => other != name)
-  @announce(screen.followed_by(screen.departure(name, @guests), slides))
+  news = screen.departure(name, @guests)
+  if edit @playing is some(current) {
+    current.leave(seat_of(current, name), now)
+    @announce(play_on(edit current, news, now))
+  } else {
+    @codes.retain((other, _) => other != name)
+    @announce(news)
+  }
 }
 
 // `seed` decides the deal, if the move starts a show. Each move's own rules are on its method, and
@@ -285,8 +293,7 @@ fn Party.show(edit self, name: Name, picture: Picture, now: MonotonicTime) {
 
   edit current = @playing else fail Refusal.no_show
   served = current.show(seat_of(current, name), picture, now)
-  slides = current.play_computers(now)
-  @announce(screen.followed_by(screen.slide(name, picture, served), slides))
+  @announce(play_on(edit current, screen.slide(name, picture, served), now))
 }
 
 fn Party.hint(edit self, name: Name, first: Picture?) {
@@ -321,10 +328,9 @@ fn Party.ask(edit self, asked: Str) {
     }
   }
 
-  edit current = @playing else fail Refusal.no_show
+  current = @playing else fail Refusal.no_show
   seat = current.find_computer(asked) else fail Refusal.no_computer
-  memories = current.hint(seat, none)
-  @announce(screen.hint(current.name_of(seat), memories))
+  @hint(current.name_of(seat), none)
 }
 
 fn Party.skip(edit self, name: Name, now: MonotonicTime) {
@@ -345,8 +351,7 @@ fn Party.skip(edit self, name: Name, now: MonotonicTime) {
   edit current = @playing else fail Refusal.no_show
   skipped = current.whose_turn()
   current.skip(seat_of(current, name), now)
-  slides = current.play_computers(now)
-  @announce(screen.followed_by(screen.skip(name, skipped), slides))
+  @announce(play_on(edit current, screen.skip(name, skipped), now))
 }
 
 fn Party.release(edit self, name: Name, released: Str, now: MonotonicTime) -> Parting? {
@@ -368,20 +373,12 @@ fn Party.release(edit self, name: Name, released: Str, now: MonotonicTime) -> Pa
   }
 
   edit current = @playing else fail Refusal.no_show
-  spec before = current
   current.release(seat_of(current, name), released, now)
-  spec passed = before.with_release(seat_of(before, name), released, now).game
-  prove identical(passed, current)
-  slides = current.play_computers(now)
-  prove identical(passed.with_computers(now).game, current)
-  prove passed.with_computers(now).reply == slides
   parting = @outboxes.get(released)
-    .map(outbox => Parting { name: released, outbox: outbox.ending_with(:released) })
-  proof stay_different(@guests, released)
+    .map(unsent => Parting { name: released, outbox: unsent.ending_with(:released) })
   @guests.retain(guest => guest.name != released)
   @outboxes.retain((other, _) => other != released)
-  prove every other, outbox in @outboxes { (old @outboxes).get(other) == outbox }
-  @announce(screen.followed_by(screen.release(name, released), slides))
+  @announce(play_on(edit current, screen.release(name, released), now))
   parting
 }
 
@@ -426,7 +423,7 @@ fn Party.dismiss(edit self, name: Name, dismissed: Str, now: MonotonicTime) {
   if @playing is not none { fail Refusal.show_is_on }
   found = @guests.first_where(guest => guest.name == dismissed) else fail Refusal.no_computer
   :computer(invited) = found.kind else fail Refusal.no_computer
-  if now - invited < min_stay { fail game.Refusal.too_soon(found.name, min_stay.seconds()) }
+  if now - invited < min_stay { fail Refusal.just_invited(found.name, min_stay.seconds()) }
   @guests.retain(guest => guest.name != dismissed)
   @announce(screen.dismissal(name, dismissed, @guests))
 }
@@ -445,11 +442,6 @@ fn Party.look(edit self, name: Name) {
 
   if @playing is none { @outboxes[name].add(screen.guest_list(@guests)) }
   @send_status(name)
-}
-
-proof fn stay_different(guests: [Guest], gone: Str) {
-  require game.are_different(guests.map(guest => guest.name))
-  claim game.are_different(guests.filter(guest => guest.name != gone).map(guest => guest.name))
 }
 
 fn seat_of(current: Game, name: Name) -> Size {
@@ -490,41 +482,27 @@ spec fn Party.has_played_on(
   @has_announced(before, played.game, screen.followed_by(news, played.reply))
 }
 
+// Plays any computers that the turn has reached, and returns the news followed by their slides. It
+// takes just the game, since a Party's claims don't hold while it's waiting for a computer.
+fn play_on(edit current: Game, news: Str, now: MonotonicTime) -> Text {
+  screen.followed_by(news, current.play_computers(now))
+}
+
 // Tells everyone what happened, and then how things stand. A show that's over is put away.
 fn Party.announce(edit self, news: Str) {
   claim @guests == old @guests and @outboxes.keys() == (old @outboxes).keys()
   claim @has_announced(old @outboxes, old @playing, news)
 
-  @tell_everyone(news)
-  if @playing?.ending() is some(ending) {
+  finale = @playing?.ending().map(ending => screen.finale(ending))
+  if finale is not none {
     @playing = none
     @codes.retain((name, _) => @outboxes.has(name))
-    @tell_everyone(screen.finale(ending))
   }
 
-  @send_everyone_status()
-}
-
-fn Party.send_everyone_status(edit self) {
-  claim identical(self, Party { ..old self, outboxes: @outboxes })
-    and @outboxes.keys() == (old @outboxes).keys()
-  claim every name, outbox in old @outboxes {
-    @outboxes[name] == outbox.plus(status(@playing, @guests.size, name))
-  }
-
-  names = @outboxes.keys()
-  for done, name in names {
-    invariant every at, other in names {
-      before = (old @outboxes)[other]
-      @outboxes[other]
-        == if at < done {
-          before.plus(status(old @playing, (old @guests).size, other))
-        } else {
-          before
-        }
-    }
-
-    @send_status(name)
+  for name, edit outbox in @outboxes {
+    outbox.add(news)
+    if finale is some(text) { outbox.add(text) }
+    outbox.add(status(@playing, @guests.size, name))
   }
 }
 
@@ -546,23 +524,6 @@ pub proof fn nobody_waits_for_a_computer(party: Party, name: Name) {
   claim if party.playing is some(current) {
     view = current.view(seat_of(current, name))
     view.rows[view.turn].is_here and not view.rows[view.turn].is_computer
-  }
-}
-
-fn Party.tell_everyone(edit self, text: Str) {
-  claim identical(self, Party { ..old self, outboxes: @outboxes })
-    and @outboxes.keys() == (old @outboxes).keys()
-  claim every name, outbox in old @outboxes { @outboxes[name] == outbox.plus(text) }
-
-  names = @outboxes.keys()
-  for done, name in names {
-    invariant identical(@playing, old @playing) and @outboxes.keys() == names
-    invariant every at, other in names {
-      @outboxes[other]
-        == if at < done { (old @outboxes)[other].plus(text) } else { (old @outboxes)[other] }
-    }
-
-    @outboxes[name].add(text)
   }
 }
 

@@ -202,7 +202,7 @@ test "the turn passes by a computer whose story is complete, even if only guesse
 
 test "a computer can be dismissed from exactly a second after its invitation" {
   var party = party_of("ann gran")
-  expect party.act("ann", :dismiss("gran"), 0, now + 1s - 1us) fails :too_soon("gran", 1)
+  expect party.act("ann", :dismiss("gran"), 0, now + 1s - 1us) fails :just_invited("gran", 1)
   expect party.act("ann", :dismiss("gran"), 0, now + 1s) succeeds
 }
 

@@ -240,10 +240,10 @@ fn Party.objection(self, name: Name, event: Event, now: MonotonicTime, has_code:
     (:act(:invite(_)), _) if @guests.size >= 5 => :full
     (:act(:ask(asked)), some(current)) if current.find_computer(asked) is none => :no_computer
     (:act(:dismiss(dismissed)), _) => match @guests.first_where(guest => guest.name == dismissed) {
-      some(Guest { name: found, kind: :computer(invited) }) => return if now - invited < 1s {
-        "{game.Refusal.too_soon(found, 1)}"
+      some(Guest { name: found, kind: :computer(invited) }) => if now - invited < 1s {
+        :just_invited(found, 1)
       } else {
-        none
+        return none
       }
       else => :no_computer
     }
