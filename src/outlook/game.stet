@@ -1,5 +1,27 @@
-// What the warning on a game's boards promises.
+// How a game works out the warning for its boards, and what the warning promises.
 part of game
+
+fn looks_hopeless(seats: [Seat], dealt: Deal, slides: [Picture]) -> Bool {
+  claim result == is_evidently_lost(seats, dealt, slides)
+
+  stories =
+    List.filled_by(seats.size, guest => known(dealt.stories[guest], seats[guest].face_up, slides))
+  outlook.is_hopeless(stories, slides, dealt.slots, dealt.spare())
+}
+
+fn known(memories: Story, face_up: Set<Int>, slides: [Picture]) -> Known {
+  claim result == known_to_all(memories, face_up, slides)
+
+  told = story.told_count(memories, slides)
+  Known {
+    told: copy memories[..told],
+    untold: List.filled_by(memories.size - told, at => if face_up.has(told + at) {
+      some(memories[told + at])
+    } else {
+      none
+    }),
+  }
+}
 
 spec fn is_evidently_lost(seats: [Seat], dealt: Deal, slides: [Picture]) -> Bool {
   opaque

@@ -1,0 +1,140 @@
+// Showing a slide, for a person or a computer.
+part of game
+
+pub spec fn Game.awaits_slide_from(self, name: Str) -> Bool {
+  @seats[@turn].name == name
+    and not contains_all(@slides, @deal.stories)
+    and @slides.size < @deal.slots
+}
+
+// Puts a picture in the next slot, and returns the guests whose stories it advanced.
+pub fn Game.show(edit self, guest: Size, slide: Picture, now: MonotonicTime) -> List<Name> {
+  claim succeeds == (guest == old @turn and not (old self).is_over())
+  claim if fails { identical(self, old self) }
+  claim if fails refusal {
+    refusal
+      == if @is_over() { Refusal.show_is_over } else { Refusal.not_your_turn(@seats[@turn].name) }
+  }
+
+  claim if succeeds {
+    self == Game {
+      ..old self,
+      slides: old @slides + [slide],
+      turn: @turn,
+      turn_began: now,
+      skipped: @skipped,
+      is_hopeless: @is_hopeless,
+    } and is_next_turn(@seats, @deal, @slides, guest, @turn, none)
+  }
+
+  claim if succeeds {
+    every other: Int {
+      @skipped.has(other) == ((old @skipped).has(other) and other != guest)
+    }
+  }
+
+  // A story advances by one memory if that memory is the slide, and otherwise stays where it is.
+  claim if succeeds {
+    every each in @deal.stories {
+      told = progress(each, old @slides)
+      progress(each, @slides) == if each.get(told) == slide { told + 1 } else { told }
+    }
+  }
+
+  // It names just the guests whose stories have got further, in the order of their seats.
+  claim if succeeds { result == moved(@seats, @deal, old @slides, @slides) }
+
+  if @is_over() { fail Refusal.show_is_over }
+  if guest != @turn { fail Refusal.not_your_turn(@seats[@turn].name) }
+
+  var served = List<Name>()
+  for other, seat in @seats {
+    if @deal.stories[other].get(@told(other)) == slide { served.push(seat.name) }
+  }
+
+  @slides.push(slide)
+  @skipped.swap_remove(guest)
+  @turn = next_turn(@seats, @deal, @slides, @turn)
+  @turn_began = now
+  @is_hopeless = looks_hopeless(@seats, @deal, @slides)
+  proof warning_stays(@seats, @seats, @deal, old @slides, [slide])
+  served
+}
+
+spec fn moved(seats: [Seat], dealt: Deal, before: [Picture], after: [Picture]) -> [Name] {
+  range_list(0, min(seats.size, dealt.stories.size))
+    .filter(guest => progress(dealt.stories[guest], after) > progress(dealt.stories[guest], before))
+    .map(guest => seats[guest].name)
+}
+
+pub data Slide { shown_by: Name, picture: Picture, served: List<Name> }
+
+// Computers don't play to an empty room.
+pub fn Game.awaits_computer(self) -> Bool {
+  @seats[@turn].is_computer() and not @is_over() and @seats.any(seat => seat.is_here())
+}
+
+// Plays each computer that the turn reaches, until it's a person's turn or the show is over.
+pub fn Game.play_computers(edit self, now: MonotonicTime) -> List<Slide> {
+  claim not @awaits_computer()
+  claim self == Game {
+    ..old self,
+    slides: @slides,
+    turn: @turn,
+    turn_began: @turn_began,
+    skipped: @skipped,
+    is_hopeless: @is_hopeless,
+  }
+
+  claim every guest, seat in @seats {
+    seat.is_computer() or @skipped.has(guest) == (old @skipped).has(guest)
+  }
+
+  claim if (old self).awaits_computer() {
+    @turn_began == now
+  } else {
+    self == old self and result.is_empty()
+  }
+
+  claim (old self).leads_to(result, @slides, @turn)
+
+  // Each slide is chosen from what that computer can see just then.
+  claim before Game.show(game, guest, picture, _) {
+    last computer.choose(seen) returned chosen and chosen == picture and seen == game.view(guest)
+  }
+
+  spec before = self
+  var played = List<Slide>()
+  while @awaits_computer() {
+    invariant if played.is_empty() {
+      self == before
+    } else {
+      before.awaits_computer() and @turn_began == now
+    }
+
+    invariant before.leads_to(played, @slides, @turn)
+
+    shown_by = @whose_turn()
+    picture = computer.choose(@view(@turn)) else panic("it can see its own next memory")
+    served = @show(@turn, picture, now) catch _ { panic("it's the computer's turn") }
+    played.push(Slide { shown_by, picture, served })
+  }
+
+  played
+}
+
+// Whether these are slides that computers showed, each on its own turn and with the guests that it
+// moved, and they bring the show to `slides` and `turn`.
+spec fn Game.leads_to(self, played: [Slide], slides: [Picture], turn: Int) -> Bool {
+  claim if result { slides.size == @slides.size + played.size }
+
+  latest = played.last() else return slides == @slides and turn == @turn
+  guest = @find_guest(latest.shown_by) else return false
+  if slides.last() != latest.picture { return false }
+  earlier = slides[..slides.size - 1]
+  @seats[guest].is_computer()
+    and latest.served == moved(@seats, @deal, earlier, slides)
+    and may_have_turn(@seats, @deal, slides, turn)
+    and is_next_turn(@seats, @deal, slides, guest, turn, none)
+    and @leads_to(played[..played.size - 1], earlier, guest)
+}
