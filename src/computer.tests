@@ -3,7 +3,7 @@ import ./testing/notation { row_of }
 
 // Each row is written as a board shows it, and the first is the computer's.
 fn choice(rows: [Str]) -> Picture? {
-  seen = rows.map(row => Row { name: "gran", is_here: true, cards: row_of(row) })
+  seen = rows.map(row => Row { name: "gran", cards: row_of(row) })
   choose(View { viewer: 0, rows: seen, turn: 0, slots: 10, slots_used: 1, hints_left: 1 })
 }
 

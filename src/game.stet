@@ -15,15 +15,14 @@ pub type Kind = person | computer(invited: MonotonicTime)
 
 pub data Guest { name: Name, kind: Kind = :person }
 
-// Only a person comes and goes, so the first three are for people.
-type Presence = here | away(since: MonotonicTime) | released | computer
+type Presence = here | away(since: MonotonicTime) | released
 
 // `face_up` has the indexes of the memories that have been revealed before their slides.
-data Seat { name: Name, presence: Presence = :here, face_up: Set<Int> = Set() }
+data Seat { name: Name, kind: Kind, presence: Presence = :here, face_up: Set<Int> = Set() }
 
-fn Seat.is_here(self) -> Bool { @presence is :here }
+fn Seat.is_computer(self) -> Bool { @kind is :computer(_) }
 
-fn Seat.is_computer(self) -> Bool { @presence is :computer }
+fn Seat.is_person_here(self) -> Bool { @kind is :person and @presence is :here }
 
 // A guest is known by their index, which is the same in `seats` and in the deal's stories.
 pub type Game {
@@ -40,8 +39,12 @@ pub type Game {
   claim @slides.size <= @deal.slots
   claim @hints_used <= @seats.size  // The party shares one hint for each guest.
 
+  // Only a person comes and goes.
+  claim every seat in @seats { seat.kind is :person or seat.presence is :here }
+
   // Nobody waits for a guest who has left, or for a computer whose story is complete.
-  claim may_have_turn(@seats, @deal, @slides, @turn) or every seat in @seats { not seat.is_here() }
+  claim may_have_turn(@seats, @deal, @slides, @turn)
+    or every seat in @seats { not seat.is_person_here() }
 
   claim are_different(@seats.map(seat => seat.name))
 
@@ -98,19 +101,16 @@ pub fn new(guests: [Guest], take dealt: Deal, now: MonotonicTime) -> Game {
   claim result.turn_began == now and result.hints_used == 0 and result.skipped.is_empty()
   claim every at, seat in result.seats {
     seat.name == guests[at].name
+      and seat.kind == guests[at].kind
+      and seat.presence is :here
       and seat.face_up.is_empty()
-      and if guests[at].kind is :person { seat.is_here() } else { seat.is_computer() }
   }
 
   // The first turn goes to the earliest person.
   claim guests[result.turn].kind is :person
     and every at in 0..result.turn { guests[at].kind is not :person }
 
-  seats = guests.map(guest => Seat {
-    name: guest.name,
-    presence: if guest.kind is :person { :here } else { :computer },
-  })
-
+  seats = guests.map(guest => Seat { name: guest.name, kind: guest.kind })
   turn = guests.find_where(guest => guest.kind is :person) else panic("a person starts each show")
   is_hopeless = looks_hopeless(seats, dealt, [])
   Game { deal: dealt, seats, turn, turn_began: now, is_hopeless }
@@ -118,9 +118,8 @@ pub fn new(guests: [Guest], take dealt: Deal, now: MonotonicTime) -> Game {
 
 pub fn Game.find_guest(self, name: Str) -> Size? { @seats.find_where(seat => seat.name == name) }
 
-// Whether there's a person's seat with this name, and they haven't left.
-pub spec fn Game.is_here(self, name: Str) -> Bool {
-  any seat in @seats { seat.name == name and seat.is_here() }
+pub spec fn Game.is_person_here(self, name: Str) -> Bool {
+  any seat in @seats { seat.name == name and seat.is_person_here() }
 }
 
 pub spec fn Game.is_computer(self, name: Str) -> Bool {

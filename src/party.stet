@@ -38,7 +38,7 @@ pub type Party {
 
   // The game never waits for someone who has no connection, or treats a member as having left.
   claim if @playing is some(current) {
-    every name: Name { @outboxes.has(name) == current.is_here(name) }
+    every name: Name { @outboxes.has(name) == current.is_person_here(name) }
   }
 
   // A show has just the party's computers, and is never left waiting for one.

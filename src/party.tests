@@ -105,7 +105,9 @@ test "whatever guests do, those in the party are the ones seated and here" (
     }
 
     if party.playing is some(current) {
-      here = current.view(0).rows.filter(row => row.is_here).map(row => row.name)
+      here = current.view(0).rows
+        .filter(row => row.kind is :person and not row.is_away)
+        .map(row => row.name)
       expect here.sorted() == party.outboxes.keys().sorted()
     }
   }

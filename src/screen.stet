@@ -2,7 +2,7 @@
 import unicode
 import ./command { Name }
 import ./deal { Level }
-import ./game { Card, Ending, Guest, Row, Slide, View }
+import ./game { Card, Ending, Guest, Kind, Slide, View }
 import ./seat_code { Code }
 import ./story { Picture }
 
@@ -104,7 +104,8 @@ pub fn board(view: View) -> Text {
   var rows = List<List<Text>>()
   for guest, row in view.rows {
     rows.push(
-      ["  {row.name}{note(row, guest == view.viewer)}"] + row.cards.map(card => card_text(card))
+      ["  {row.name}{note(row.kind, row.is_away, guest == view.viewer)}"]
+        + row.cards.map(card => card_text(card))
     )
   }
 
@@ -119,11 +120,11 @@ pub fn board(view: View) -> Text {
     + "Slots left: {view.slots - view.slots_used} of {view.slots}. Hints left: {view.hints_left}. {turn}\n"
 }
 
-table note(row: Row, is_viewer: Bool) -> Str {
-  _                             | true => " (you)"
-  Row { is_computer: true, .. } | _    => " (computer)"
-  Row { is_here: false, .. }    | _    => " (away)"
-  else                                 => ""
+table note(kind: Kind, is_away: Bool, is_viewer: Bool) -> Str {
+  _            | _     | true  => " (you)"
+  :computer(_) | _     | false => " (computer)"
+  :person      | true  | false => " (away)"
+  :person      | false | false => ""
 }
 
 fn card_text(card: Card) -> Text {

@@ -2,10 +2,10 @@ import ./testing/notation { deal_of }
 
 test "a board shows each kind of card, and whose turn it is" {
   rows: List<game.Row> = [
-    game.Row { name: "ann", is_here: true, cards: [:told(:dog), :face_up(:job), :own(:baby)] },
-    game.Row { name: "bob", is_here: true, cards: [:hidden, :face_up(:seaside), :hidden] },
-    game.Row { name: "cy", is_here: false, cards: [:told(:dog), :face_up(:job), :face_up(:train)] },
-    game.Row { name: "di", is_here: false, is_computer: true, cards: [:hidden, :hidden, :hidden] },
+    game.Row { name: "ann", cards: [:told(:dog), :face_up(:job), :own(:baby)] },
+    game.Row { name: "bob", cards: [:hidden, :face_up(:seaside), :hidden] },
+    game.Row { name: "cy", is_away: true, cards: [:told(:dog), :face_up(:job), :face_up(:train)] },
+    game.Row { name: "di", kind: :computer(Clock.monotonic()), cards: [:hidden, :hidden, :hidden] },
   ]
   expect board(View { viewer: 0, rows, turn: 1, slots: 7, slots_used: 1, hints_left: 2 }) == """
       ann (you)      [dog]  JOB      baby
@@ -63,7 +63,7 @@ const pronouns: List<Text> = "i me you he him she her we us they them all both n
 // The words of a board, and of a slide's announcement whoever it moves.
 fn words_of_play() -> List<Text> {
   names: List<Name> = ["ann", "bob", "cy"]
-  rows = names.map(name => game.Row { name, is_here: name != "cy", cards: [] })
+  rows = names.map(name => game.Row { name, is_away: name == "cy", cards: [] })
   var text = hint("ann", [:dog, :job])
   for count in 0..=3 { text.add(slide("ann", :dog, names[..count])) }
   for turn in 0..2 {

@@ -25,7 +25,7 @@ spec fn Game.is_won_by(self, steps: [Step]) -> Bool {
 // People who are alone choose every slide, so they can play the shortest show, which always fits.
 pub spec fn Game.is_winnable(self) -> Bool {
   opaque
-  (@slides.is_empty() and every seat in @seats { seat.is_here() })
+  (@slides.is_empty() and every seat in @seats { seat.is_person_here() })
     or any steps: [Step] { @is_won_by(steps) }
 }
 

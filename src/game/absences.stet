@@ -3,6 +3,7 @@ part of game
 
 // The guest's story stays in the show, with its secrets, and slides still move it.
 pub fn Game.leave(edit self, guest: Size, now: MonotonicTime) {
+  require @seats[guest].kind is :person
   claim self == Game { ..old self, seats: @seats, turn: @turn, turn_began: @turn_began }
   claim every other, seat in @seats {
     if other != guest { seat == (old @seats)[other] }
@@ -24,16 +25,17 @@ pub fn Game.leave(edit self, guest: Size, now: MonotonicTime) {
 
 // The seat that a person may come back to, which is theirs until it's released.
 pub fn Game.find_kept_seat(self, name: Str) -> Size? {
-  claim (result is not none)
-    == any seat in @seats { seat.name == name and seat.presence is :here | :away(_) }
+  claim (result is not none) == any seat in @seats {
+    seat.name == name and seat.kind is :person and seat.presence is :here | :away(_)
+  }
 
   guest = try @find_guest(name)
-  if @seats[guest].presence is :released | :computer { none } else { guest }
+  if @seats[guest].is_computer() or @seats[guest].presence is :released { none } else { guest }
 }
 
 pub proof fn Game.has_room_for(self, present: [Name], name: Name) {
   require are_different(present) and not present.has(name)
-  require every other in present { @is_here(other) or @is_computer(other) }
+  require every other in present { @is_person_here(other) or @is_computer(other) }
   claim if @find_guest(name) is not none { present.size < 5 }
 
   if @find_guest(name) is not none {
@@ -42,6 +44,7 @@ pub proof fn Game.has_room_for(self, present: [Name], name: Name) {
 }
 
 pub fn Game.come_back(edit self, guest: Size) {
+  require @seats[guest].kind is :person
   claim self == Game { ..old self, seats: @seats, turn: @turn }
   claim every other, seat in @seats {
     before = (old @seats)[other]
@@ -49,9 +52,9 @@ pub fn Game.come_back(edit self, guest: Size) {
   }
 
   // Coming back never moves the turn while anyone else is here.
-  claim if any seat in old @seats { seat.is_here() } { @turn == old @turn }
+  claim if any seat in old @seats { seat.is_person_here() } { @turn == old @turn }
 
-  if not @seats.any(seat => seat.is_here()) { @turn = guest }
+  if not @seats.any(seat => seat.is_person_here()) { @turn = guest }
   @seats[guest].presence = :here
 }
 
@@ -60,7 +63,7 @@ pub fn Game.come_back(edit self, guest: Size) {
 pub fn Game.release(edit self, asker: Size, name: Str, now: MonotonicTime) {
   spec holder = (old @seats)[old @turn]
   spec is_holding_up = holder.name == name
-    and holder.is_here()
+    and holder.is_person_here()
     and (old @skipped).has(old @turn)
     and asker != old @turn
   claim succeeds
@@ -90,18 +93,18 @@ pub fn Game.release(edit self, asker: Size, name: Str, now: MonotonicTime) {
 
   claim every guest, seat in old @seats {
     if succeeds and seat.name == name {
-      @seats[guest] == Seat { name: seat.name, presence: :released, face_up: @seats[guest].face_up }
+      @seats[guest] == Seat { ..seat, presence: :released, face_up: @seats[guest].face_up }
         and adds_run(seat.face_up, @seats[guest].face_up, 0, @deal.stories[guest].size)
     } else {
       @seats[guest] == seat
     }
   }
 
-  guest = @find_guest(name) else fail Refusal.not_away
+  guest = @find_kept_seat(name) else fail Refusal.not_away
   since = match @seats[guest].presence {
     :away(left) => left
     :here if guest == @turn and guest != asker and @skipped.has(guest) => @turn_began
-    :here | :released | :computer => fail Refusal.not_away
+    :here | :released => fail Refusal.not_away
   }
 
   if too_soon(@seats[guest].name, now - since) is some(refusal) { fail refusal }

@@ -4,7 +4,8 @@ part of game
 // A memory as one guest sees it. An `own` memory is hidden from the others.
 pub type Card = told(Picture) | face_up(Picture) | own(Picture) | hidden
 
-pub data Row { name: Name, is_here: Bool, is_computer: Bool = false, cards: List<Card> }
+// A guest who has been released is away too.
+pub data Row { name: Name, kind: Kind = :person, is_away: Bool = false, cards: List<Card> }
 
 pub data View {
   viewer: Size,
@@ -24,8 +25,8 @@ pub fn Game.view(self, viewer: Size) -> View {
   claim result.rows.size == @seats.size
   claim every guest, row in result.rows {
     row.name == @seats[guest].name
-      and row.is_here == @seats[guest].is_here()
-      and row.is_computer == @seats[guest].is_computer()
+      and row.kind == @seats[guest].kind
+      and row.is_away == (@seats[guest].presence is :away(_) | :released)
   }
 
   // A memory that is still to come is a secret, unless it has been turned face up. Nobody else sees
@@ -49,8 +50,8 @@ pub fn Game.view(self, viewer: Size) -> View {
 
   rows = List.filled_by(@seats.size, guest => Row {
     name: @seats[guest].name,
-    is_here: @seats[guest].is_here(),
-    is_computer: @seats[guest].is_computer(),
+    kind: @seats[guest].kind,
+    is_away: @seats[guest].presence is not :here,
     cards: List.filled_by(@deal.stories[guest].size, at => @card(viewer, guest, at)),
   })
 

@@ -71,7 +71,7 @@ pub data Slide { shown_by: Name, picture: Picture, served: List<Name> }
 
 // Computers don't play to an empty room.
 pub fn Game.awaits_computer(self) -> Bool {
-  @seats[@turn].is_computer() and not @is_over() and @seats.any(seat => seat.is_here())
+  @seats[@turn].is_computer() and not @is_over() and @seats.any(seat => seat.is_person_here())
 }
 
 // Plays each computer that the turn reaches, until it's a person's turn or the show is over.

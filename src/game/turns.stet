@@ -37,11 +37,11 @@ fn next_turn(
     order[if guest > turn { guest - turn - 1 } else { guest + seats.size - turn - 1 }] == guest
   }
 
-  at_table = order.filter(guest => seats[guest].presence is :here | :computer and guest != skipped)
+  at_table = order.filter(guest => seats[guest].presence is :here and guest != skipped)
   unfinished = at_table.first_where(
     guest => story.told_count(dealt.stories[guest], slides) < dealt.stories[guest].size
   )
-  unfinished else at_table.first_where(guest => seats[guest].is_here()) else turn
+  unfinished else at_table.first_where(guest => seats[guest].is_person_here()) else turn
 }
 
 // Nobody who may have the turn, unless they were skipped, should have come before `next`. Those
@@ -67,8 +67,8 @@ spec fn is_next_turn(
 
 spec fn may_have_turn(seats: [Seat], dealt: Deal, slides: [Picture], guest: Int) -> Bool {
   seats.get(guest) is some(seat)
-    and (seat.presence is :here
-      or (seat.presence is :computer and is_unfinished(dealt, slides, guest)))
+    and seat.presence is :here
+    and (seat.kind is :person or is_unfinished(dealt, slides, guest))
 }
 
 spec fn is_unfinished(dealt: Deal, slides: [Picture], guest: Int) -> Bool {
@@ -102,7 +102,9 @@ pub fn Game.skip(edit self, guest: Size, now: MonotonicTime) {
   }
 
   // So nobody can keep the turn from those who are here.
-  claim if succeeds and @seats.get(guest) is some(seat) and seat.is_here() { @turn != old @turn }
+  claim if succeeds and @seats.get(guest) is some(seat) and seat.is_person_here() {
+    @turn != old @turn
+  }
 
   if guest == @turn { fail Refusal.own_turn }
   if too_soon(@whose_turn(), now - @turn_began) is some(refusal) { fail refusal }

@@ -72,7 +72,7 @@ pub proof fn nobody_waits_for_a_computer(party: Party, name: Name) {
   require party.outboxes.has(name) and not is_over(party.playing)
   claim if party.playing is some(current) {
     view = current.view(seat_of(current, name))
-    view.rows[view.turn].is_here and not view.rows[view.turn].is_computer
+    view.rows[view.turn].kind is :person and not view.rows[view.turn].is_away
   }
 }
 
