@@ -17,8 +17,13 @@ pub data Guest { name: Name, kind: Kind = :person }
 
 type Presence = here | away(since: MonotonicTime) | released
 
-// `face_up` has the indexes of the memories that have been revealed before their slides.
-data Seat { name: Name, kind: Kind, presence: Presence = :here, face_up: Set<Int> = Set() }
+data Seat {
+  name: Name,
+  kind: Kind,
+  presence: Presence = :here,
+  is_skipped: Bool = false,   // since the guest's last slide
+  face_up: Set<Int> = Set(),  // the indexes of the memories that were revealed before their slides
+}
 
 fn Seat.is_computer(self) -> Bool { @kind is :computer(_) }
 
@@ -31,7 +36,6 @@ pub type Game {
   slides: List<Picture> = [],
   turn: Size = 0,
   turn_began: MonotonicTime,
-  skipped: Set<Int> = Set(),  // the guests who have been skipped, and have shown no slide since
   hints_used: Size = 0,
   is_hopeless: Bool,  // This is kept so that a board doesn't need a search.
 }
@@ -55,7 +59,9 @@ pub type Game {
   claim every method { @is_hopeless or not old @is_hopeless }
 
   // Only a skip counts against a guest, and only a slide makes up for it.
-  claim every method except [skip, show, play_computers] { @skipped == old @skipped }
+  claim every method except [skip, show, play_computers] {
+    every guest, seat in @seats { seat.is_skipped == (old @seats)[guest].is_skipped }
+  }
 
   // Whatever else happens to a game, now or in a later version, it turns no memory face up.
   claim every method except [hint, release] {
@@ -98,11 +104,12 @@ pub fn new(guests: [Guest], take dealt: Deal, now: MonotonicTime) -> Game {
   require guests.size == dealt.stories.size and guests.size <= deal.max_guests
   proved require are_different(guests.map(guest => guest.name))
   claim result.slides.is_empty() and result.deal == dealt
-  claim result.turn_began == now and result.hints_used == 0 and result.skipped.is_empty()
+  claim result.turn_began == now and result.hints_used == 0
   claim every at, seat in result.seats {
     seat.name == guests[at].name
       and seat.kind == guests[at].kind
       and seat.presence is :here
+      and not seat.is_skipped
       and seat.face_up.is_empty()
   }
 

@@ -62,10 +62,8 @@ pub fn Game.come_back(edit self, guest: Size) {
 // have to be away, or else to be holding the turn again after a skip.
 pub fn Game.release(edit self, asker: Size, name: Str, now: MonotonicTime) {
   spec holder = (old @seats)[old @turn]
-  spec is_holding_up = holder.name == name
-    and holder.is_person_here()
-    and (old @skipped).has(old @turn)
-    and asker != old @turn
+  spec is_holding_up =
+    holder.name == name and holder.is_person_here() and holder.is_skipped and asker != old @turn
   claim succeeds
     == if is_holding_up {
       now - old @turn_began >= 120s
@@ -103,7 +101,7 @@ pub fn Game.release(edit self, asker: Size, name: Str, now: MonotonicTime) {
   guest = @find_kept_seat(name) else fail Refusal.not_away
   since = match @seats[guest].presence {
     :away(left) => left
-    :here if guest == @turn and guest != asker and @skipped.has(guest) => @turn_began
+    :here if guest == @turn and guest != asker and @seats[guest].is_skipped => @turn_began
     :here | :released => fail Refusal.not_away
   }
 

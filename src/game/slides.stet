@@ -19,17 +19,17 @@ pub fn Game.show(edit self, guest: Size, slide: Picture, now: MonotonicTime) -> 
   claim if succeeds {
     self == Game {
       ..old self,
+      seats: @seats,
       slides: old @slides + [slide],
       turn: @turn,
       turn_began: now,
-      skipped: @skipped,
       is_hopeless: @is_hopeless,
     } and is_next_turn(@seats, @deal, @slides, guest, @turn, none)
   }
 
   claim if succeeds {
-    every other: Int {
-      @skipped.has(other) == ((old @skipped).has(other) and other != guest)
+    every other, seat in old @seats {
+      @seats[other] == if other == guest { Seat { ..seat, is_skipped: false } } else { seat }
     }
   }
 
@@ -42,7 +42,7 @@ pub fn Game.show(edit self, guest: Size, slide: Picture, now: MonotonicTime) -> 
   }
 
   // It names just the guests whose stories have got further, in the order of their seats.
-  claim if succeeds { result == moved(@seats, @deal, old @slides, @slides) }
+  claim if succeeds { result == moved(old @seats, @deal, old @slides, @slides) }
 
   if @is_over() { fail Refusal.show_is_over }
   if guest != @turn { fail Refusal.not_your_turn(@seats[@turn].name) }
@@ -53,11 +53,11 @@ pub fn Game.show(edit self, guest: Size, slide: Picture, now: MonotonicTime) -> 
   }
 
   @slides.push(slide)
-  @skipped.swap_remove(guest)
+  @seats[guest].is_skipped = false
   @turn = next_turn(@seats, @deal, @slides, @turn)
   @turn_began = now
   @is_hopeless = looks_hopeless(@seats, @deal, @slides)
-  proof warning_stays(@seats, @seats, @deal, old @slides, [slide])
+  proof warning_stays(old @seats, @seats, @deal, old @slides, [slide])
   served
 }
 
@@ -79,15 +79,16 @@ pub fn Game.play_computers(edit self, now: MonotonicTime) -> List<Slide> {
   claim not @awaits_computer()
   claim self == Game {
     ..old self,
+    seats: @seats,
     slides: @slides,
     turn: @turn,
     turn_began: @turn_began,
-    skipped: @skipped,
     is_hopeless: @is_hopeless,
   }
 
-  claim every guest, seat in @seats {
-    seat.is_computer() or @skipped.has(guest) == (old @skipped).has(guest)
+  claim every guest, seat in old @seats {
+    @seats[guest] == seat
+      or (seat.is_computer() and @seats[guest] == Seat { ..seat, is_skipped: false })
   }
 
   claim if (old self).awaits_computer() {

@@ -94,10 +94,10 @@ pub fn Game.skip(edit self, guest: Size, now: MonotonicTime) {
   }
 
   claim if succeeds {
-    self == Game { ..old self, turn: @turn, turn_began: now, skipped: @skipped }
+    self == Game { ..old self, seats: @seats, turn: @turn, turn_began: now }
       and is_next_turn(@seats, @deal, @slides, old @turn, @turn, old @turn)
-      and every other: Int {
-        @skipped.has(other) == ((old @skipped).has(other) or other == old @turn)
+      and every other, seat in old @seats {
+        @seats[other] == if other == old @turn { Seat { ..seat, is_skipped: true } } else { seat }
       }
   }
 
@@ -109,7 +109,7 @@ pub fn Game.skip(edit self, guest: Size, now: MonotonicTime) {
   if guest == @turn { fail Refusal.own_turn }
   if too_soon(@whose_turn(), now - @turn_began) is some(refusal) { fail refusal }
 
-  @skipped.add(@turn)
+  @seats[@turn].is_skipped = true
   @turn = next_turn(@seats, @deal, @slides, @turn, skipped: @turn)
   @turn_began = now
 }

@@ -10,7 +10,6 @@ pub spec fn look_alike(a: Game, b: Game, viewer: Str) -> Bool {
     and a.slides == b.slides
     and a.turn == b.turn
     and a.turn_began == b.turn_began
-    and a.skipped == b.skipped
     and a.hints_used == b.hints_used
     and a.deal.slots == b.deal.slots
     and a.deal.spare() == b.deal.spare()
