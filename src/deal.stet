@@ -26,7 +26,8 @@ pub type Deal {
 }
   claim is_shortest(@shortest, @stories)
 
-  // The deal can be won, but not without sharing pictures.
+  // The stories fit into the slots, but not without sharing pictures. With computers choosing some
+  // of the slides, that doesn't make the deal winnable, which winnable.stet sees to.
   claim @shortest.size <= @slots < @stories.sum(each => each.size)
 
   // Everyone knows this, so the warning may go by it.

@@ -82,7 +82,7 @@ pub type Refusal =
   | not_needed(Picture)
   | already_known
   | own_turn
-  | not_away
+  | cannot_be_released
   | too_soon(Name, seconds: Int)
 
 pub Refusal is Shown {
@@ -94,7 +94,7 @@ pub Refusal is Shown {
       :not_needed(picture) => "You have no {picture} still to come."
       :already_known => "That hint would tell the others nothing new."
       :own_turn => "It's your own turn."
-      :not_away => "Nobody by that name is waiting to come back."
+      :cannot_be_released => "Nobody by that name is waiting to come back."
       :too_soon(name, seconds) => "Give {name} {seconds.with_noun("more second")}."
     }
   }

@@ -193,7 +193,7 @@ test "computers don't play on once every person has left" {
 test "a computer's seat can't be come back to or released" {
   var game = sample(computers: ["bob"])
   expect game.find_kept_seat("bob") is none
-  expect game.release(0, "bob", now + 1h) fails :not_away
+  expect game.release(0, "bob", now + 1h) fails :cannot_be_released
 }
 
 fn stories_for(guests: [Guest], level: Level, seed: u64) -> List<Story> {

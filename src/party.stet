@@ -66,15 +66,15 @@ pub type Party {
   // Only five moves tell a secret, and `act` and `apply` just pass them on. Leaving may pass the
   // turn to a computer, and `leave` says that only its slides tell any.
   claim every method except [show, hint, ask, skip, release, act, apply, leave] {
-    keeps_secrets(old @playing, @playing)
+    reveals_nothing(old @playing, @playing)
   }
 
 spec fn has_computer(guests: [Guest], name: Str) -> Bool {
   any guest in guests { guest.name == name and guest.kind is :computer(_) }
 }
 
-spec fn keeps_secrets(before: Game?, after: Game?) -> Bool {
-  if before is some(was) and after is some(current) { game.keeps_secrets(was, current) }
+spec fn reveals_nothing(before: Game?, after: Game?) -> Bool {
+  if before is some(was) and after is some(current) { game.reveals_nothing(was, current) }
 }
 
 pub type Refusal =

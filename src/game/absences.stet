@@ -98,11 +98,11 @@ pub fn Game.release(edit self, asker: Size, name: Str, now: MonotonicTime) {
     }
   }
 
-  guest = @find_kept_seat(name) else fail Refusal.not_away
+  guest = @find_kept_seat(name) else fail Refusal.cannot_be_released
   since = match @seats[guest].presence {
     :away(left) => left
     :here if guest == @turn and guest != asker and @seats[guest].is_skipped => @turn_began
-    :here | :released => fail Refusal.not_away
+    :here | :released => fail Refusal.cannot_be_released
   }
 
   if too_soon(@seats[guest].name, now - since) is some(refusal) { fail refusal }

@@ -44,7 +44,7 @@ pub fn Game.hint(edit self, guest: Size, first: Picture?) -> List<Picture> {
         and every at in 0..size { not before.fits_hint(guest, first, at) }
       :already_known =>
         is_allowed and (first is none or any at in 0..size { before.fits_hint(guest, first, at) })
-      :not_your_turn(_) | :own_turn | :not_away | :too_soon(_, _) => false
+      :not_your_turn(_) | :own_turn | :cannot_be_released | :too_soon(_, _) => false
     }
   }
 

@@ -27,7 +27,7 @@ pub fn Party.act(
 
   // A skip may pass the turn to a computer, and then only its slides tell a secret.
   claim move is :show(_) | :hint(_) | :ask(_) | :release(_) | :skip
-    or keeps_secrets(old @playing, @playing)
+    or reveals_nothing(old @playing, @playing)
 
   match move {
     :start(level) => @start(name, level, seed, now)
@@ -119,7 +119,7 @@ fn Party.skip(edit self, name: Name, now: MonotonicTime) {
     played = current.with_skip(seat_of(current, name), now)
     succeeds == (played.refusal is none)
       and if succeeds {
-        keeps_secrets(current, played.game)
+        reveals_nothing(current, played.game)
           and @has_played_on(
             old @outboxes,
             played.game,

@@ -95,7 +95,7 @@ pub fn Party.leave(edit self, name: Name, now: MonotonicTime) {
   claim @outboxes.keys() == (old @outboxes).keys().filter(other => other != name)
   claim if old @playing is some(current) {
     left = current.without(seat_of(current, name), now)
-    keeps_secrets(current, left)
+    reveals_nothing(current, left)
       and @has_played_on(old @outboxes, left, screen.departure(name, @guests), now)
   } else {
     @has_announced(old @outboxes, none, screen.departure(name, @guests))

@@ -1,5 +1,5 @@
 // What a guest may know of a game, and proofs that the game tells them no more. Each compares two
-// games that differ only in other guests' secrets.
+// games that differ only in other guests' secrets, and "keeps secrets" if they can't be told apart.
 part of game
 
 // Whether two games agree on all that the viewer may know. They may differ in the other guests'
@@ -25,7 +25,7 @@ pub spec fn look_alike(a: Game, b: Game, viewer: Str) -> Bool {
 }
 
 // Whether every memory that was a secret in one game is still a secret in the next.
-pub spec fn keeps_secrets(before: Game, after: Game) -> Bool {
+pub spec fn reveals_nothing(before: Game, after: Game) -> Bool {
   after.deal == before.deal and every guest in 0..before.seats.size {
     every at in 0..before.deal.stories[guest].size {
       if before.is_secret(guest, at) { after.is_secret(guest, at) }

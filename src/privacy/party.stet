@@ -72,22 +72,25 @@ pub fn announcements_keep_secrets(
   claim result
 
   moved = compare_outcomes(a, b, viewer, name, event, now, unseen)
+
+  // This is called for its claim, which shows that both parties object to the event or neither
+  // does.
   _ = compare_objections(a, b, viewer, name, event, now, a.is_code_of(name, unseen.0.given_code))
   (ours, theirs) = compare_computers(moved.0, moved.1, viewer, event, now)
   spec reveals_the_same = games_look_alike(moved.0.playing, moved.1.playing, viewer)
     and games_look_alike(ours.playing, theirs.playing, viewer)
     and not is_over(ours.playing)
-  spec a0 = a
-  spec b0 = b
+  spec before_a = a
+  spec before_b = b
   proof status_agrees(ours.playing, theirs.playing, viewer)
   refusals = (a.apply(name, event, now, unseen.0), b.apply(name, event, now, unseen.1))
   prove if reveals_the_same { (refusals.0 is none) == (refusals.1 is none) }
-  proof if reveals_the_same and refusals.0 is none and a0.is_announced(name, event) {
-    announcements_agree(a, b, a0.outboxes, b0.outboxes, ours, theirs, viewer)
+  proof if reveals_the_same and refusals.0 is none and before_a.is_announced(name, event) {
+    announcements_agree(a, b, before_a.outboxes, before_b.outboxes, ours, theirs, viewer)
   }
 
-  proof if reveals_the_same and refusals.0 is none and not a0.is_announced(name, event) {
-    replies_agree(a, b, a0, b0, viewer, name, event)
+  proof if reveals_the_same and refusals.0 is none and not before_a.is_announced(name, event) {
+    replies_agree(a, b, before_a, before_b, viewer, name, event)
   }
 
   // Taking a refusal by itself keeps the proof quick.
