@@ -82,6 +82,9 @@ pub fn Game.release(edit self, asker: Size, name: Str, now: MonotonicTime) {
     is_hopeless: @is_hopeless,
   }
 
+  // Every guest keeps their place at the table, even the one who is released.
+  claim every other: Name { @find_guest(other) == (old self).find_guest(other) }
+
   // The turn passes as if they had left.
   claim if succeeds and holder.name == name {
     is_next_turn(@seats, @deal, @slides, old @turn, @turn, none) and @turn_began == now

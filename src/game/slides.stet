@@ -117,7 +117,18 @@ pub fn Game.play_computers(edit self, now: MonotonicTime) -> List<Slide> {
 
     shown_by = @whose_turn()
     picture = computer.choose(@view(@turn)) else panic("it can see its own next memory")
+    spec earlier = self
     served = @show(@turn, picture, now) catch _ { panic("it's the computer's turn") }
+    prove every guest, seat in before.seats {
+      earlier.seats[guest].name == seat.name
+        and @seats[guest].kind == seat.kind
+        and @seats[guest].presence == seat.presence
+    }
+
+    prove served == moved(before.seats, before.deal, earlier.slides, @slides)
+    prove is_next_turn(before.seats, before.deal, @slides, earlier.turn, @turn, none)
+    prove may_have_turn(before.seats, before.deal, @slides, @turn)
+    prove before.find_guest(shown_by) == earlier.turn
     played.push(Slide { shown_by, picture, served })
   }
 

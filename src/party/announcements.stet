@@ -13,6 +13,12 @@ fn Party.announce(edit self, news: Str) {
   }
 
   for name, edit outbox in @outboxes {
+    invariant every other, before in old @outboxes {
+      told = if finale is some(text) { before.plus(news).plus(text) } else { before.plus(news) }
+      @outboxes[other]
+        == if _rest.has(other) { before } else { told.plus(status(@playing, @guests.size, other)) }
+    }
+
     outbox.add(news)
     if finale is some(text) { outbox.add(text) }
     outbox.add(status(@playing, @guests.size, name))
@@ -22,6 +28,7 @@ fn Party.announce(edit self, news: Str) {
 // Whether the game now stands as `playing`, and each member has been sent the news, their own view
 // of that game, and nothing else. If that game is over, it's put away, and they get its finale.
 spec fn Party.has_announced(self, before: Map<Name, Outbox>, playing: Game?, news: Str) -> Bool {
+  opaque
   if playing is some(current) and current.ending() is some(ending) {
     return @playing is none and every name, outbox in @outboxes {
       outbox == (before.get(name) else Outbox())
@@ -39,6 +46,9 @@ spec fn Party.has_announced(self, before: Map<Name, Outbox>, playing: Game?, new
 // Plays any computers that the turn has reached, and returns the news followed by their slides. It
 // takes just the game, since a Party's claims don't hold while it's waiting for a computer.
 fn play_on(edit current: Game, news: Str, now: MonotonicTime) -> Text {
+  spec played = (old current).with_computers(now)
+  claim identical(current, played.game) and result == screen.followed_by(news, played.reply)
+
   screen.followed_by(news, current.play_computers(now))
 }
 

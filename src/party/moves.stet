@@ -105,7 +105,7 @@ fn Party.ask(edit self, asked: Str) {
           )
         }
     } else {
-      fails
+      fails :no_computer
     }
   }
 
@@ -157,8 +157,7 @@ fn Party.release(edit self, name: Name, released: Str, now: MonotonicTime) -> Pa
   current.release(seat_of(current, name), released, now)
   parting = @outboxes.get(released)
     .map(unsent => Parting { name: released, outbox: unsent.ending_with(:released) })
-  @guests.retain(guest => guest.name != released)
-  @outboxes.retain((other, _) => other != released)
+  remove_person(edit @guests, edit @outboxes, released)
   @announce(play_on(edit current, screen.release(name, released), now))
   parting
 }

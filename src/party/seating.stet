@@ -101,16 +101,40 @@ pub fn Party.leave(edit self, name: Name, now: MonotonicTime) {
     @has_announced(old @outboxes, none, screen.departure(name, @guests))
   }
 
-  @guests.retain(guest => guest.name != name)
-  @outboxes.retain((other, _) => other != name)
-  news = screen.departure(name, @guests)
+  remove_person(edit @guests, edit @outboxes, name)
+  var news = screen.departure(name, @guests)
   if edit @playing is some(current) {
     current.leave(seat_of(current, name), now)
-    @announce(play_on(edit current, news, now))
+    news = play_on(edit current, news, now)
   } else {
     @codes.retain((other, _) => other != name)
-    @announce(news)
   }
+
+  @announce(news)
+}
+
+// Like `play_on`, this takes just its fields, since it's called partway through a change.
+fn remove_person(edit guests: List<Guest>, edit outboxes: Map<Name, Outbox>, name: Str) {
+  claim guests == (old guests).filter(guest => guest.name != name)
+  claim if game.are_different((old guests).map(guest => guest.name)) {
+    game.are_different(guests.map(guest => guest.name))
+  }
+
+  claim outboxes.keys() == (old outboxes).keys().filter(other => other != name)
+  claim every other: Name {
+    outboxes.get(other) == if other == name { none } else { (old outboxes).get(other) }
+  }
+
+  proof keys_without(outboxes.entry_list(), name)
+  guests.retain(guest => guest.name != name)
+  outboxes.retain((other, _) => other != name)
+}
+
+proof fn keys_without(entries: [MapEntry<Name, Outbox>], name: Str) {
+  claim entries.filter(entry => entry.key != name).map(entry => entry.key)
+    == entries.map(entry => entry.key).filter(key => key != name)
+
+  if entries.size > 0 { keys_without(entries[..entries.size - 1], name) }
 }
 
 fn Party.invite(edit self, name: Name, invited: Name, now: MonotonicTime) {

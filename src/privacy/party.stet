@@ -277,25 +277,29 @@ fn Party.apply(edit self, name: Name, event: Event, now: MonotonicTime, unseen: 
     @has_replied(old self, name, event)
   }
 
+  // Calling `act` with one kind of move at a time keeps the proof quick.
+  seed = unseen.seed
   match event {
     :arrive => _ = @join(name, unseen.given_code, unseen.fresh_code) catch refusal {
       return "{refusal}"
     }
     :depart => @leave(name, now)
-    :act(move) => _ = @act(name, move, unseen.seed, now) catch refusal {
-      // Taking one move at a time keeps the proof quick.
-      prove if (old self).foresee(name, event, now, unseen) returns outcome {
-        some("{refusal}")
-          == ((old self).objection(name, event, now, false)
-            else outcome.refusal.map(each => "{each}"))
-      } by {
-        cases move
-      }
-
-      return "{refusal}"
-    }
+    :act(:start(level)) => return try_move(edit self, name, :start(level), seed, now)
+    :act(:show(picture)) => return try_move(edit self, name, :show(picture), seed, now)
+    :act(:hint(first)) => return try_move(edit self, name, :hint(first), seed, now)
+    :act(:ask(asked)) => return try_move(edit self, name, :ask(asked), seed, now)
+    :act(:skip) => return try_move(edit self, name, :skip, seed, now)
+    :act(:release(released)) => return try_move(edit self, name, :release(released), seed, now)
+    :act(:invite(invited)) => return try_move(edit self, name, :invite(invited), seed, now)
+    :act(:dismiss(dismissed)) => return try_move(edit self, name, :dismiss(dismissed), seed, now)
+    :act(:look) => return try_move(edit self, name, :look, seed, now)
   }
 
+  none
+}
+
+fn try_move(edit party: Party, name: Name, move: Move, seed: u64, now: MonotonicTime) -> Text? {
+  party.act(name, move, seed, now) catch refusal { return "{refusal}" }
   none
 }
 
