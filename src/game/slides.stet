@@ -119,16 +119,7 @@ pub fn Game.play_computers(edit self, now: MonotonicTime) -> List<Slide> {
     picture = computer.choose(@view(@turn)) else panic("it can see its own next memory")
     spec earlier = self
     served = @show(@turn, picture, now) catch _ { panic("it's the computer's turn") }
-    prove every guest, seat in before.seats {
-      earlier.seats[guest].name == seat.name
-        and @seats[guest].kind == seat.kind
-        and @seats[guest].presence == seat.presence
-    }
-
-    prove served == moved(before.seats, before.deal, earlier.slides, @slides)
-    prove is_next_turn(before.seats, before.deal, @slides, earlier.turn, @turn, none)
-    prove may_have_turn(before.seats, before.deal, @slides, @turn)
-    prove before.find_guest(shown_by) == earlier.turn
+    proof skips_make_no_difference(before, earlier, self)
     played.push(Slide { shown_by, picture, served })
   }
 
@@ -149,4 +140,25 @@ spec fn Game.leads_to(self, played: [Slide], slides: [Picture], turn: Int) -> Bo
     and may_have_turn(@seats, @deal, slides, turn)
     and is_next_turn(@seats, @deal, slides, guest, turn, none)
     and @leads_to(played[..played.size - 1], earlier, guest)
+}
+
+// `leads_to` goes by the seats as they first were, though each slide may clear an `is_skipped`.
+// That changes neither who the slide from `earlier` to `later` moved, nor whose turn follows.
+proof fn skips_make_no_difference(first: Game, earlier: Game, later: Game) {
+  require earlier.deal == first.deal and later.deal == first.deal
+  require every guest, seat in first.seats {
+    earlier.seats[guest].name == seat.name
+      and later.seats[guest].kind == seat.kind
+      and later.seats[guest].presence == seat.presence
+  }
+
+  claim moved(earlier.seats, earlier.deal, earlier.slides, later.slides)
+    == moved(first.seats, first.deal, earlier.slides, later.slides)
+  claim if is_next_turn(later.seats, later.deal, later.slides, earlier.turn, later.turn, none) {
+    is_next_turn(first.seats, first.deal, later.slides, earlier.turn, later.turn, none)
+  }
+
+  claim may_have_turn(later.seats, later.deal, later.slides, later.turn)
+    == may_have_turn(first.seats, first.deal, later.slides, later.turn)
+  claim first.find_guest(earlier.whose_turn()) == earlier.turn
 }
