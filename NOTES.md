@@ -18,7 +18,7 @@ These are the ones that neither SPEC.md nor README.md gives.
 
 **Names and seats**
 - Names of guests and parties are 1 to 12 letters (a to z) or digits. Case is ignored everywhere. No guest, person or computer, can be called `nobody`, `you`, `everyone`, `all`, `both` or `none`.
-- A code is the first thing that a guest is told on arriving or coming back. Between shows a free name gets a new code, and any word given as one is ignored.
+- A code is eight letters or digits, and is the first thing that a guest is told on arriving or coming back. Between shows a free name gets a new code, and any word given as one is ignored.
 - When a seat is taken over, the old connection is told so and closed, and any news that it hadn't been sent is dropped. The new one gets just the board or the lobby.
 - A seat stays taken for at least a second, however soon its guest goes, and a computer can't be dismissed sooner. So others who come and go can't send a guest more than 8 KB a second, or get one who reads that fast disconnected.
 
@@ -28,14 +28,14 @@ These are the ones that neither SPEC.md nor README.md gives.
 - Each turn has its own two minutes, even if it's the same guest's, and they don't add up over several turns. Looking, hinting or taking over a seat doesn't restart them. After a computer's slides, they start when the next person gets the board.
 - A skip counts toward a release until the guest shows a slide, even if they hint, leave and return, or take over their seat. An absence is counted from when it was announced.
 - A `skip` or `release` that comes too soon is answered with the seconds left, rounded up. Any other `release` that's refused during a show gets "Nobody by that name is waiting to come back."
-- Until the show ends, a released guest is refused like any newcomer. One who was here gets any news that they hadn't been sent, and then "Your seat was released. Goodbye." Their story is turned face up before the turn passes on, so computers go by it.
+- Until the show ends, a released guest is refused like any newcomer. One who was here gets any news that they hadn't been sent, and then "Your seat was released. Goodbye." The others hear only of the release. The story is turned face up before the turn passes on, so computers go by it.
 
 **The warning**
 - It takes a secret to be any picture that everyone can't see elsewhere in its story, and if it's next, that hasn't been shown since that story last moved. Two secrets in one story may be taken for the same picture.
 - It counts as wasted how many fewer slides could have told all that has been told.
 
 **Computers**
-- A computer counts as a guest for the deal, the spare slots and the hints. It hints only when it's asked, and nobody can join under its name.
+- A computer counts as a guest for the deal, the spare slots and the hints. It hints only when it's asked. It has no code and is never away, and nobody can join under its name.
 - Boards and lists of who is here mark it "(computer)". Announcements and the finale give just its name.
 - `invite`, `dismiss` and `ask` check whether a show is on before whose name it is. But as with `join`, a malformed or confusing name for `invite` is refused first, even during a show.
 
