@@ -107,12 +107,6 @@ pub fn Game.play_computers(edit self, now: MonotonicTime) -> List<Slide> {
   spec before = self
   var played = List<Slide>()
   while @awaits_computer() {
-    invariant if played.is_empty() {
-      self == before
-    } else {
-      before.awaits_computer() and @turn_began == now
-    }
-
     invariant before.leads_to(played, @slides, @turn)
 
     shown_by = @whose_turn()
